@@ -1,0 +1,16 @@
+# Notes
+
+## Open questions about the spec
+- **Can two garages swap directly?** The spec speaks of three or four, so a pair is never offered a ring.
+- **Who is a garage?** The spec doesn't say, but an acceptance means nothing if anyone can give it. Whoever runs the server lists the garages, and gives each a token. Anyone may watch.
+- **Whose word is a fit note?** Any garage's, and it counts for everyone. A ring names the note that it relies on, so a member who doubts it can decline.
+- **What if a garage never answers, or never hands its part over?** Nothing expires, and a closed swap is never undone. The other members can decline an open ring.
+
+## Rules that must always hold
+1. **No swap closes without me.** A swap closes only when every member has accepted that exact ring. A ring never changes, and my yes to one never counts for another.
+2. **My part is promised once.** No part is in two closed swaps. When a ring closes, every ring that competed with it disappears.
+3. **I'm never offered a guess.** A part is made for my engine, or one note says that it fits my engine. A fit is never inferred through another substitute, or read backward.
+4. **I give one and I get one.** A ring has three or four different garages, and each gives one part that it has and receives one that it needs.
+5. **Nobody speaks for me.** Only I can post, withdraw, accept or decline in my garage's name.
+6. **What I was told stays true.** Whatever the server has confirmed or shown survives a power cut.
+7. **We all see the same board.** A watcher who follows the news has exactly the board that the server has.
