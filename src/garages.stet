@@ -1,0 +1,35 @@
+// The garages that may trade, which whoever runs the server lists in a file.
+import net
+import server/auth_throttle
+import server/config
+import ./posts { Word }
+import ./rejection { Rejection }
+
+pub const max_garages = 200
+
+pub type Garages { tokens: config.Tokens }
+
+pub fn load(file: Path) -> Garages {
+  tokens = config.tokens_from_file(file)
+  names = tokens.names()
+  if names.size > max_garages {
+    fail config.exit_error(2, "there can be at most {max_garages} garages")
+  }
+
+  for name in names {
+    if posts.to_word(name) != name {
+      fail config.exit_error(2, "a garage's name has to be one word in lower case, unlike {name}")
+    }
+  }
+
+  Garages { tokens }
+}
+
+// Returns the garage whose token this is.
+pub fn Garages.identify(self, socket: net.Conn, token: Str) -> Word fails Rejection {
+  match auth_throttle.verify_token_text(socket, token, @tokens) {
+    :valid(name) => Word.of(name) else panic("`load` checked each name")
+    :invalid => fail Rejection.bad_token
+    :try_later => fail Rejection.later
+  }
+}

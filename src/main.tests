@@ -1,0 +1,84 @@
+// These tests run the real main on a simulated network, disk and clock.
+import server/scenarios { checkpoint, power_loss, send_sigterm, start, write_bytes }
+
+with scenarios
+
+const garage_names = ["ana", "beto", "caro", "dani", "eli"]
+const flags = ["--listen", "127.0.0.1:8090", "--garages", "garages.txt"]
+
+fn token_of(garage: Str) -> Text { "the-secret-token-of-{garage}" }
+
+fn garage_list(names: [Str]) -> Text { names.map(name => "{name} 0 {token_of(name)}\n").join("") }
+
+fn with_server(scenario: fn()) {
+  files = garage_list(garage_names)
+  scenarios.run(main, settings: flags, files: [("garages.txt", files)], scenario)
+}
+
+// Sends a line on the named connection, which stays open, and returns what arrives.
+fn send(connection: Str, line: Str) -> Text {
+  write_bytes(connection, "{line}\n", 10s).bytes().utf8_lossy().trim_end()
+}
+
+// Returns the word that follows ERR.
+fn rejection_of(connection: Str, line: Str) -> Text {
+  reply = send(connection, line)
+  ["ERR", word, ..] = reply.words().list() else return "not rejected: {reply}"
+  word
+}
+
+// Signs each garage in, on a connection with its own name.
+fn sign_in(names: [Str]) {
+  for name in names { expect send(name, "LOGIN {token_of(name)}") == "OK {name}" }
+}
+
+fn reconnect(names: [Str]) {
+  for name in names { scenarios.close(name) }
+  sign_in(names)
+}
+
+test "only a garage that has signed in can post" {
+  with_server(() => {
+    expect rejection_of("ana", "HAVE pump lada") == "login"
+    sign_in(["ana"])
+    expect send("ana", "HAVE pump lada") == "OK 1"
+  })
+}
+
+test "a wrong token or a stranger's nonsense closes the connection" {
+  with_server(() => {
+    first_line = each("LOGIN the-secret-token-of-nobody", "LOGIN ana", "HELLO")
+    reply = write_bytes("stranger", "{first_line}\nLOGIN {token_of("ana")}\n", 1s)
+    expect reply.bytes().starts_with("ERR ") and not reply.bytes().contains("OK")
+    expect reply.is_closed()
+  })
+}
+
+test "a mechanic's typo or blank line doesn't close the connection" {
+  with_server(() => {
+    sign_in(["ana"])
+    expect rejection_of("ana", "HAEV pump lada") == "unknown"
+    expect send("ana", "\r\nHAVE pump lada\r") == "OK 1"
+  })
+}
+
+test "a number isn't given out again after a power cut" {
+  with_server(() => {
+    sign_in(["ana"])
+    expect send("ana", "HAVE pump lada") == "OK 1"
+    power_loss()
+    start([])
+    reconnect(["ana"])
+    expect send("ana", "HAVE piston lada") == "OK 2"
+  })
+}
+
+test "a shutdown doesn't wait for an idle client" {
+  with_server(() => {
+    sign_in(["ana"])
+    since = checkpoint()
+    send_sigterm()
+    expect since.exit_codes() == [0]
+    expect checkpoint().at - since.at < 1000
+  })
+}

@@ -1,0 +1,47 @@
+// What a garage can call out on the floor, and the words that it's written in.
+import unicode
+
+pub const max_word_size = 48  // in bytes, as is the next
+pub const max_remark_size = 200
+
+// The number of a post. A number is never given out twice.
+pub type Id = Int
+
+// The name of a garage, a part or an engine. It can't hold a space or the protocol's punctuation.
+pub type Word = Text where is_word(it)
+
+// Free text for other mechanics to read. It can't move a terminal's cursor or begin a new line.
+pub type Remark = Text where is_remark(it)
+
+fn is_word(text: Str) -> Bool {
+  1 <= text.size <= max_word_size and text.char_list().all(c => is_word_char(c))
+}
+
+fn is_word_char(c: Char) -> Bool {
+  unicode.is_letter(c) or c is '0'..='9' | '-' | '_' | '.' | '/'
+}
+
+fn is_remark(text: Str) -> Bool {
+  text.size <= max_remark_size and not text.char_list().any(c => c.is_unsafe_to_print())
+}
+
+// Names are compared in lower case, however their accents were encoded.
+pub fn to_word(typed: Str) -> Word? { Word.of(unicode.name_key(typed)) }
+
+// A kind of part, and the engine that it was made for, such as a Lada's carburetor.
+pub data Item { part: Word, engine: Word }
+
+pub type Kind =
+  | offer  // The garage has one such item.
+
+pub data Post { garage: Word, kind: Kind, item: Item, remark: Remark = "" }
+
+test to_word {
+  "Lada-2107"    => "lada-2107"
+  "CIGÜEÑAL"     => "cigüeñal"
+  "buji\u{301}a" => "bujía"
+  ""             => none
+  "a;b"          => none
+  "a\u{1b}"      => none
+  "a".repeat(49) => none
+}

@@ -1,0 +1,48 @@
+// Parses a client's line into a request.
+import ./posts { Item, Kind, Remark, Word }
+import ./rejection { Rejection }
+
+// A request that changes the floor. It names no garage, since it's always the signed-in one's.
+pub type Command = post(kind: Kind, item: Item, remark: Remark)
+
+pub type Request = login(token: Text) | command(Command)
+
+pub fn parse(line: [u8]) -> Request fails Rejection {
+  words = (line.utf8() else fail Rejection.encoding).words().list()
+  verb = words.first() else fail Rejection.unknown
+  arguments = words[1..]
+  match verb.upper_ascii() {
+    "LOGIN" => {
+      [token] = arguments else fail Rejection.usage
+      :login(token)
+    }
+    "HAVE" => :command(:post(:offer, parse_item(arguments), parse_remark(arguments[2..])))
+    else => fail Rejection.unknown
+  }
+}
+
+// Reads the first two arguments.
+fn parse_item(arguments: [Str]) -> Item {
+  [part, engine, ..] = arguments else fail Rejection.usage
+  Item { part: parse_word(part), engine: parse_word(engine) }
+}
+
+fn parse_word(typed: Str) -> Word { posts.to_word(typed) else fail Rejection.bad_name }
+
+fn parse_remark(words: [Str]) -> Remark {
+  Remark.of(words.join(" ")) else fail Rejection.bad_remark
+}
+
+test "a post's names are folded, and its remark is kept" {
+  item = Item { part: "bomba", engine: "lada" }
+  expect parse("have  Bomba LADA casi  Nueva") == :command(:post(:offer, item, "casi Nueva"))
+}
+
+test "a malformed line is rejected with its reason" {
+  expect parse("HELLO") fails :unknown
+  expect parse("HAVE pump") fails :usage
+  expect parse("HAVE pump; lada") fails :bad_name
+  expect parse("HAVE pump lada \u{1b}[2J") fails :bad_remark
+  expect parse("HAVE pump lada {"x".repeat(201)}") fails :bad_remark
+  expect parse([0xff]) fails :encoding
+}

@@ -1,0 +1,14 @@
+// Why a request was turned down. The client gets "ERR", the case's name and its advice.
+pub table Rejection | advice: Str {
+  unknown           | "there's no such command"
+  usage             | "that command takes other arguments"
+  encoding          | "a line has to be UTF-8"
+  bad_name          | "a name is up to 48 bytes of letters, digits and - _ . /"
+  bad_remark        | "a remark is up to 200 bytes of plain text"
+  bad_token         | "that's no garage's token"
+  login             | "sign in first, with LOGIN"
+  later             | "nothing was done, so try again later"
+  unsure            | "that may or may not have been saved, so look before you repeat it"
+}
+
+pub fn Rejection.line(self) -> Text { "ERR {@name} {@advice}\n" }
