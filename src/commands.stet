@@ -8,5 +8,9 @@ import ./protocol { Command }
 pub fn run(edit floor: Floor, garage: Word, command: Command) -> Text {
   match command {
     :post(kind, item, remark) => "OK {floor.add_post(Post { garage, kind, item, remark })}"
+    :withdraw(id) => {
+      floor.withdraw(garage, id)
+      "OK"
+    }
   }
 }

@@ -45,6 +45,36 @@ test "only a garage that has signed in can post" {
   })
 }
 
+test "anyone can read the board, which has each post until its garage withdraws it" {
+  with_server(() => {
+    sign_in(["ana", "beto"])
+    expect send("ana", "HAVE Cigüeñal lada a bit worn") == "OK 1"
+    expect send("beto", "NEED pump volga") == "OK 2"
+    expect send("beto", "FITS pump lada volga file the flange") == "OK 3"
+    expect send("visitor", "BOARD") == """
+      HAVE 1 ana cigüeñal lada a bit worn
+      NEED 2 beto pump volga
+      FITS 3 beto pump lada volga file the flange
+      OK
+      """
+
+    expect rejection_of("visitor", "WITHDRAW 2") == "login"
+    expect rejection_of("ana", "WITHDRAW 2") == "not_yours"
+    expect send("beto", "WITHDRAW 2\nWITHDRAW 3") == "OK\nOK"
+    expect rejection_of("beto", "WITHDRAW 2") == "missing"
+    expect send("visitor", "BOARD") == "HAVE 1 ana cigüeñal lada a bit worn\nOK"
+  })
+}
+
+test "an offer that's sent twice is still one part" {
+  with_server(() => {
+    sign_in(["ana"])
+    expect send("ana", "HAVE pump lada") == "OK 1"
+    expect rejection_of("ana", "have PUMP lada") == "duplicate"
+    expect send("ana", "HAVE pump lada the second one") == "OK 2"
+  })
+}
+
 test "a wrong token or a stranger's nonsense closes the connection" {
   with_server(() => {
     first_line = each("LOGIN the-secret-token-of-nobody", "LOGIN ana", "HELLO")

@@ -32,7 +32,13 @@ pub fn to_word(typed: Str) -> Word? { Word.of(unicode.name_key(typed)) }
 pub data Item { part: Word, engine: Word }
 
 pub type Kind =
-  | offer  // The garage has one such item.
+  | offer              // The garage has one such item.
+  | want               // The garage needs one such item, or a recorded substitute.
+  | fit(target: Word)  // The garage knows that such an item also fits the target engine.
+
+pub fn Kind.is_like(self, other: Kind) -> Bool {
+  (self, other) is (:offer, :offer) | (:want, :want) | (:fit(_), :fit(_))
+}
 
 pub data Post { garage: Word, kind: Kind, item: Item, remark: Remark = "" }
 

@@ -1,11 +1,11 @@
 // Parses a client's line into a request.
-import ./posts { Item, Kind, Remark, Word }
+import ./posts { Id, Item, Kind, Remark, Word }
 import ./rejection { Rejection }
 
 // A request that changes the floor. It names no garage, since it's always the signed-in one's.
-pub type Command = post(kind: Kind, item: Item, remark: Remark)
+pub type Command = post(kind: Kind, item: Item, remark: Remark) | withdraw(Id)
 
-pub type Request = login(token: Text) | command(Command)
+pub type Request = login(token: Text) | board | command(Command)
 
 pub fn parse(line: [u8]) -> Request fails Rejection {
   words = (line.utf8() else fail Rejection.encoding).words().list()
@@ -17,8 +17,30 @@ pub fn parse(line: [u8]) -> Request fails Rejection {
       :login(token)
     }
     "HAVE" => :command(:post(:offer, parse_item(arguments), parse_remark(arguments[2..])))
+    "NEED" => :command(:post(:want, parse_item(arguments), parse_remark(arguments[2..])))
+    "FITS" => :command(parse_fit(arguments))
+    "WITHDRAW" => :command(:withdraw(parse_id(arguments)))
+    "BOARD" => without_arguments(arguments, :board)
     else => fail Rejection.unknown
   }
+}
+
+fn without_arguments(arguments: [Str], take request: Request) -> Request {
+  if not arguments.is_empty() { fail Rejection.usage }
+  request
+}
+
+fn parse_id(arguments: [Str]) -> Id {
+  [digits] = arguments else fail Rejection.usage
+  Id.of(digits.parse_digits(10) else fail Rejection.usage) else fail Rejection.usage
+}
+
+fn parse_fit(arguments: [Str]) -> Command {
+  [_, _, typed_target, ..] = arguments else fail Rejection.usage
+  item = parse_item(arguments)
+  target = parse_word(typed_target)
+  if target == item.engine { fail Rejection.same_engine }
+  :post(:fit(target), item, parse_remark(arguments[3..]))
 }
 
 // Reads the first two arguments.
@@ -41,6 +63,10 @@ test "a post's names are folded, and its remark is kept" {
 test "a malformed line is rejected with its reason" {
   expect parse("HELLO") fails :unknown
   expect parse("HAVE pump") fails :usage
+  expect parse("FITS pump lada") fails :usage
+  expect parse("FITS pump lada LADA") fails :same_engine
+  expect parse("WITHDRAW {each("", "x", "-1", "1 2", "99999999999999999999")}") fails :usage
+  expect parse("BOARD 1") fails :usage
   expect parse("HAVE pump; lada") fails :bad_name
   expect parse("HAVE pump lada \u{1b}[2J") fails :bad_remark
   expect parse("HAVE pump lada {"x".repeat(201)}") fails :bad_remark

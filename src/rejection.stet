@@ -7,6 +7,11 @@ pub table Rejection | advice: Str {
   bad_remark        | "a remark is up to 200 bytes of plain text"
   bad_token         | "that's no garage's token"
   login             | "sign in first, with LOGIN"
+  same_engine       | "a fit note names two different engines"
+  duplicate         | "you've posted that already; if you have a second one, give it a remark"
+  quota             | "you have too many posts of that kind, so withdraw one first"
+  missing           | "there's no such thing on the board"
+  not_yours         | "that's another garage's business"
   later             | "nothing was done, so try again later"
   unsure            | "that may or may not have been saved, so look before you repeat it"
 }

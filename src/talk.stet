@@ -5,18 +5,21 @@ import server/listener
 import server/rules
 import ./commands
 import ./garages { Garages }
+import ./lines
 import ./posts { Word }
 import ./protocol { Command }
 import ./rejection { Rejection }
 import ./state { database }
 
 const max_line_size = 1024
+const batch_size = 32 << 10  // A long listing is sent in batches of about this many bytes.
 
 pub const options: listener.Options = listener.Options {
   idle_timeout: 5m,
   request_read_timeout: 5m,  // Someone may be typing it.
   shutdown_timeout: 4s,
   files_per_connection: 0,
+  memory_per_connection: 4 * batch_size,
 }
 
 data Session { garage: Word? = none }
@@ -48,11 +51,22 @@ fn Session.respond(edit self, edit connection: listener.Connection, garages: Gar
       connection.idle_timeout = forever  // TCP keepalive drops a dead one.
       connection.send("OK {garage}\n")
     }
+    :board => {
+      var batch = ""
+      lines.board(database.state().floor, text => queue_line(edit connection, edit batch, text))
+      connection.send("{batch}OK\n")
+    }
     :command(command) => connection.send("{save(@signed_in_garage(), command)}\n")
   }
 }
 
 fn Session.signed_in_garage(self) -> Word { @garage else fail Rejection.login }
+
+// Adds a line to the batch, and sends the batch if that fills it.
+fn queue_line(edit connection: listener.Connection, edit batch: Text, line: Str) {
+  batch.add("{line}\n")
+  if batch.size >= batch_size { connection.send(replace(edit batch, "")) }
+}
 
 // Runs a command as one change, and returns its reply.
 fn save(garage: Word, command: Command) -> Text fails Rejection {
