@@ -1,7 +1,8 @@
 // Everything that's on the floor. Only this module can change it.
 import server/store
-import ./posts { Id, Kind, Post, Word }
+import ./posts { Id, Item, Kind, Post, Word }
 import ./rejection { Rejection }
+import ./rings { Leg, Legs, Ring }
 
 pub data PostIndexes { garage: store.Index<Text> }
 
@@ -9,9 +10,16 @@ pub PostIndexes is store.Indexes<Id, Post> {
   fn add_keys(edit self, _id: Id, post: Post) { @garage.add(post.garage) }
 }
 
+pub data RingIndexes { route: store.Index<Text> }
+
+pub RingIndexes is store.Indexes<Id, Ring> {
+  fn add_keys(edit self, _id: Id, ring: Ring) { @route.add_unique(rings.route_of(ring.legs)) }
+}
+
 pub type Floor {
   pub readonly last_id: Id = 0,
   pub readonly posts: store.Table<Id, Post, store.InMemory, PostIndexes> = store.Table(),
+  pub readonly rings: store.Table<Id, Ring, store.InMemory, RingIndexes> = store.Table(),
 }
 
 pub Floor is store.Tables
@@ -51,5 +59,43 @@ fn Floor.check_room_for(self, post: Post) {
 pub fn Floor.withdraw(edit self, garage: Word, id: Id) {
   post = @posts.get(id) else fail Rejection.missing
   if post.garage != garage { fail Rejection.not_yours }
-  @posts.remove(id)
+  @remove_posts([id])
+}
+
+// Removes these posts, and every ring that relies on one of them.
+fn Floor.remove_posts(edit self, ids: [Id]) {
+  for ring_id in @rings.keys_in(:all) {
+    is_affected = @rings.read(ring_id, ring => ids.any(id => ring.relies_on(id))) == true
+    if is_affected { @rings.remove(ring_id) }
+  }
+
+  for id in ids { @posts.remove(id) }
+}
+
+// ## Rings
+
+// Whether the posts on the floor say just what this leg does. A substitute needs a single note that
+// leads straight from the offered item to the receiver's engine.
+pub fn Floor.backs(self, leg: Leg) -> Bool {
+  offer = @posts.get(leg.offer) else return false
+  want = @posts.get(leg.want) else return false
+  is_offered = offer.kind is :offer and offer.garage == leg.giver and offer.item == leg.item
+  is_wanted = want.kind is :want
+    and want.garage == leg.receiver
+    and want.item == Item { part: leg.item.part, engine: leg.needed_for }
+  fits = match leg.note {
+    none => leg.item.engine == leg.needed_for
+    some(id) => {
+      @posts.get(id) is some(note) and note.item == leg.item and note.kind == :fit(leg.needed_for)
+    }
+  }
+
+  is_offered and is_wanted and fits
+}
+
+pub fn Floor.open_ring(edit self, legs: Legs) {
+  require legs.all(leg => @backs(leg))
+
+  id = @new_id()
+  @rings.insert(id, Ring { legs })
 }

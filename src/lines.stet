@@ -1,6 +1,7 @@
 // How the things on the floor are written for a client. Each takes one line.
 import ./floor { Floor }
 import ./posts { Id, Post }
+import ./rings { Leg }
 
 fn post_line(id: Id, post: Post) -> Text {
   subject = "{id} {post.garage} {post.item.part} {post.item.engine}"
@@ -13,7 +14,16 @@ fn post_line(id: Id, post: Post) -> Text {
   if post.remark.is_empty() { line } else { "{line} {post.remark}" }
 }
 
+fn leg_text(leg: Leg) -> Text {
+  gift = "{leg.giver} gives {leg.receiver} {leg.item.part} {leg.item.engine}"
+  note = leg.note else return "{gift} (have {leg.offer}, need {leg.want})"
+  "{gift} for {leg.needed_for} (have {leg.offer}, need {leg.want}, fits {note})"
+}
+
+fn legs_text(legs: [Leg]) -> Text { legs.map(leg => leg_text(leg)).join("; ") }
+
 // Passes each line of the board to `emit`. A full board is megabytes, so it's never built whole.
 pub fn board<E>(floor: Floor, emit: fn(Str) fails E) fails E {
   for row in floor.posts.all() { emit(post_line(row.key(), row.value())) }
+  for row in floor.rings.all() { emit("RING {row.key()} {legs_text(row.value().legs)}") }
 }

@@ -1,0 +1,36 @@
+// A ring of garages, each of which hands one part to the next.
+import ./posts { Id, Item, Word }
+
+// One hand-over. It repeats what its posts say, so that it still reads well once they're gone.
+pub data Leg {
+  giver: Word,
+  receiver: Word,
+  item: Item,        // what's handed over
+  needed_for: Word,  // the receiver's engine
+  offer: Id,
+  want: Id,
+  note: Id?,  // the fit note that a substitute relies on
+}
+
+pub type Legs = List<Leg> where is_circle(it)
+
+// Three or four different garages each give one part and receive one.
+fn is_circle(legs: [Leg]) -> Bool {
+  3 <= legs.size <= 4
+    and (every i in 0..legs.size {
+      every j in 0..i { legs[i].giver != legs[j].giver }
+    })
+    and legs[legs.size - 1].receiver == legs[0].giver
+    and every i in 1..legs.size { legs[i - 1].receiver == legs[i].giver }
+}
+
+pub data Ring { legs: Legs }
+
+pub fn Ring.relies_on(self, post: Id) -> Bool {
+  @legs.any(leg => leg.offer == post or leg.want == post or leg.note == post)
+}
+
+// Two rings have the same route exactly when they send the same offers to the same wants.
+pub fn route_of(legs: [Leg]) -> Text {
+  legs.sorted_by(leg => leg.offer).map(leg => "{leg.offer}>{leg.want}").join(" ")
+}
