@@ -93,6 +93,9 @@ pub fn Floor.backs(self, leg: Leg) -> Bool {
   is_offered and is_wanted and fits
 }
 
+// Whether a ring with this route is on the board.
+pub fn Floor.knows_route(self, route: Str) -> Bool { @rings.count_by(it => it.route, route) > 0 }
+
 pub fn Floor.open_ring(edit self, legs: Legs) {
   require legs.all(leg => @backs(leg))
 

@@ -75,6 +75,49 @@ test "an offer that's sent twice is still one part" {
   })
 }
 
+// Makes posts 1 to 6, which form ring 7.
+fn form_triangle() {
+  sign_in(garage_names)
+  expect send("ana", "HAVE pump lada\nNEED valve chevy") == "OK 1\nOK 2"
+  expect send("beto", "HAVE piston volga\nNEED pump lada") == "OK 3\nOK 4"
+  expect send("caro", "HAVE valve chevy\nNEED piston volga") == "OK 5\nOK 6"
+}
+
+const triangle = "ana gives beto pump lada (have 1, need 4); "
+  + "beto gives caro piston volga (have 3, need 6); "
+  + "caro gives ana valve chevy (have 5, need 2)"
+
+// Returns the board's lines that begin with this word.
+fn on_board(word: Str) -> List<Text> {
+  send("visitor", "BOARD").lines().filter(line => line.starts_with("{word} ")).map(line => "{line}")
+}
+
+test "a ring appears with its last post, and goes when one is withdrawn" {
+  with_server(() => {
+    form_triangle()
+    expect on_board("RING") == ["RING 7 {triangle}"]
+    expect send("beto", "WITHDRAW 4") == "OK"
+    expect on_board("RING") == []
+  })
+}
+
+test "a ring with a substitute names its note, and lasts only as long as the note does" {
+  with_server(() => {
+    form_triangle()
+    expect send("beto", "WITHDRAW 4\nNEED pump moskvich") == "OK\nOK 8"
+    expect on_board("RING") == []
+
+    expect send("eli", "FITS pump lada moskvich") == "OK 9"
+    [ring] = on_board("RING") else panic("there isn't one ring")
+    expect ring.starts_with(
+      "RING 10 ana gives beto pump lada for moskvich (have 1, need 8, fits 9);"
+    )
+
+    expect send("eli", "WITHDRAW 9") == "OK"
+    expect on_board("RING") == []
+  })
+}
+
 test "a wrong token or a stranger's nonsense closes the connection" {
   with_server(() => {
     first_line = each("LOGIN the-secret-token-of-nobody", "LOGIN ana", "HELLO")

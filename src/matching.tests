@@ -1,0 +1,54 @@
+import ./posts { Kind, Post }
+
+fn call_out(edit floor: Floor, garage: Word, kind: Kind, part: Word, engine: Word = "lada") {
+  item = Item { part, engine }
+  _ = floor.add_post(Post { garage, kind, item, remark: "number {floor.last_id}" })
+}
+
+// Takes pairs such as "ab", in which a has a part that only b needs.
+fn floor_with(pairs: Str) -> Floor {
+  var floor = Floor.new()
+  for pair in pairs.words() {
+    call_out(edit floor, pair[..1], :offer, pair)
+    call_out(edit floor, pair[1..], :want, pair)
+  }
+
+  floor
+}
+
+// Returns the givers of each new ring, as in "abc".
+fn circles(floor: Floor) -> List<Text> {
+  new_rings(floor).map(legs => legs.map(leg => leg.giver).join(""))
+}
+
+test "rings have three or four different garages, and the shorter come first" {
+  expect circles(floor_with("ab bc cd da ca")) == ["abc", "abcd"]
+  expect circles(floor_with("ab ba bc cb ca ac")).sorted() == ["abc", "acb"]
+
+  for pairs in ["", "aa ab ba", "ab bc cd", "ab ba ac ca", "ab bc cd de ea"] {
+    expect circles(floor_with(pairs)) == []
+  }
+}
+
+test "a fit isn't read backward, or through another substitute" {
+  var floor = floor_with("bc ca")
+  call_out(edit floor, "a", :offer, "pump", "lada")
+  call_out(edit floor, "b", :want, "pump", "chevy")
+  call_out(edit floor, "e", :fit("volga"), "pump", "lada")
+  call_out(edit floor, "e", :fit("chevy"), "pump", "volga")
+  call_out(edit floor, "e", :fit("lada"), "pump", "chevy")
+  expect circles(floor) == []
+
+  call_out(edit floor, "e", :fit("chevy"), "pump", "lada")
+  expect circles(floor) == ["bca"]
+}
+
+test "a post is in five rings at most, and a ring that's on the board isn't found again" {
+  var floor = floor_with("ab bc ca")
+  for _ in 0..6 { call_out(edit floor, "a", :offer, "ab") }
+  found = new_rings(floor)
+  expect found.size == 5
+
+  for legs in found[..2] { floor.open_ring(legs) }
+  expect new_rings(floor) == found[2..]
+}
