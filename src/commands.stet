@@ -20,5 +20,10 @@ fn apply(edit floor: Floor, garage: Word, command: Command) -> Text {
       floor.withdraw(garage, id)
       "OK"
     }
+    :accept(id) => if floor.accept(garage, id) is some(swap) {
+      "OK closed {swap}"
+    } else {
+      "OK open"
+    }
   }
 }

@@ -2,7 +2,7 @@
 import server/store
 import ./posts { Id, Item, Kind, Post, Word }
 import ./rejection { Rejection }
-import ./rings { Leg, Legs, Ring }
+import ./rings { Leg, Legs, Ring, Swap }
 
 pub data PostIndexes { garage: store.Index<Text> }
 
@@ -16,10 +16,24 @@ pub RingIndexes is store.Indexes<Id, Ring> {
   fn add_keys(edit self, _id: Id, ring: Ring) { @route.add_unique(rings.route_of(ring.legs)) }
 }
 
+pub data SwapIndexes { ring: store.Index<Id>, offer: store.Index<Id> }
+
+pub SwapIndexes is store.Indexes<Id, Swap> {
+  fn add_keys(edit self, _id: Id, swap: Swap) {
+    @ring.add_unique(swap.ring_id)
+
+    // Nothing looks this up. It makes the store refuse a second swap of the same part.
+    for leg in swap.ring.legs { @offer.add_unique(leg.offer) }
+  }
+}
+
+// Posts, rings and swaps take their numbers from one count, so that a mistyped command can't hit
+// the wrong kind of thing.
 pub type Floor {
   pub readonly last_id: Id = 0,
   pub readonly posts: store.Table<Id, Post, store.InMemory, PostIndexes> = store.Table(),
   pub readonly rings: store.Table<Id, Ring, store.InMemory, RingIndexes> = store.Table(),
+  pub readonly swaps: store.Table<Id, Swap, store.InMemory, SwapIndexes> = store.Table(),
 }
 
 pub Floor is store.Tables
@@ -101,4 +115,32 @@ pub fn Floor.open_ring(edit self, legs: Legs) {
 
   id = @new_id()
   @rings.insert(id, Ring { legs })
+}
+
+// Records a member's yes. Returns the number of the swap, if the ring has now closed.
+pub fn Floor.accept(edit self, garage: Word, id: Id) -> Id? {
+  var ring = @rings.get(id) else return @earlier_swap(garage, id)
+  if not ring.has_member(garage) { fail Rejection.not_yours }
+  if ring.accepted.has(garage) { return none }
+
+  ring.accepted.push(garage)
+  if ring.is_accepted_by_all() { return @close(id, ring) }
+  @rings.put(id, ring)
+  none
+}
+
+// A member whose reply was lost can accept again, and learn that the ring closed.
+fn Floor.earlier_swap(self, garage: Word, ring_id: Id) -> Id {
+  (id, swap) = @swaps.find(it => it.ring, ring_id) else fail Rejection.missing
+  if not swap.ring.has_member(garage) { fail Rejection.not_yours }
+  id
+}
+
+// The swap uses up its offers and wants, which ends every ring that competed for them.
+fn Floor.close(edit self, ring_id: Id, ring: Ring) -> Id {
+  id = @new_id()
+  @swaps.insert(id, Swap { ring_id, ring })
+  @rings.remove(ring_id)
+  @remove_posts(ring.legs.map(leg => leg.offer) + ring.legs.map(leg => leg.want))
+  id
 }

@@ -1,7 +1,7 @@
 // How the things on the floor are written for a client. Each takes one line.
 import ./floor { Floor }
-import ./posts { Id, Post }
-import ./rings { Leg }
+import ./posts { Id, Post, Word }
+import ./rings { Leg, Ring }
 
 fn post_line(id: Id, post: Post) -> Text {
   subject = "{id} {post.garage} {post.item.part} {post.item.engine}"
@@ -22,8 +22,17 @@ fn leg_text(leg: Leg) -> Text {
 
 fn legs_text(legs: [Leg]) -> Text { legs.map(leg => leg_text(leg)).join("; ") }
 
+fn ring_line(id: Id, legs: [Leg]) -> Text { "RING {id} {legs_text(legs)}" }
+
+fn acceptance_line(ring: Id, garage: Word) -> Text { "ACCEPTED {ring} {garage}" }
+
+fn emit_ring<E>(id: Id, ring: Ring, emit: fn(Str) fails E) fails E {
+  emit(ring_line(id, ring.legs))
+  for garage in ring.accepted { emit(acceptance_line(id, garage)) }
+}
+
 // Passes each line of the board to `emit`. A full board is megabytes, so it's never built whole.
 pub fn board<E>(floor: Floor, emit: fn(Str) fails E) fails E {
   for row in floor.posts.all() { emit(post_line(row.key(), row.value())) }
-  for row in floor.rings.all() { emit("RING {row.key()} {legs_text(row.value().legs)}") }
+  for row in floor.rings.all() { emit_ring(row.key(), row.value(), emit) }
 }

@@ -1,5 +1,7 @@
 // These tests run the real main on a simulated network, disk and clock.
-import server/scenarios { checkpoint, power_loss, send_sigterm, start, write_bytes }
+import tasks
+import server/scenarios { checkpoint, power_loss, send_sigterm, set_disk_fault, start, write_bytes }
+import ./rejection { Rejection }
 
 with scenarios
 
@@ -115,6 +117,107 @@ test "a ring with a substitute names its note, and lasts only as long as the not
 
     expect send("eli", "WITHDRAW 9") == "OK"
     expect on_board("RING") == []
+  })
+}
+
+// Adds ring 10, in which dani and not caro stands between beto and ana.
+fn form_rival() {
+  expect send("dani", "HAVE valve chevy\nNEED piston volga") == "OK 8\nOK 9"
+  expect on_board("RING").size == 2
+}
+
+fn accept_without_closing(names: [Str], ring: Int) {
+  for name in names { expect send(name, "ACCEPT {ring}") == "OK open" }
+}
+
+test "a ring closes with its last member's yes, and its rivals and its posts go" {
+  with_server(() => {
+    form_triangle()
+    form_rival()
+    accept_without_closing(["ana", "ana", "ana", "beto"], 7)
+    expect rejection_of("dani", "ACCEPT 7") == "not_yours"
+    expect on_board("ACCEPTED") == ["ACCEPTED 7 ana", "ACCEPTED 7 beto"]
+
+    expect send("caro", "ACCEPT 7") == "OK closed 11"
+    expect send("visitor", "BOARD") == "HAVE 8 dani valve chevy\nNEED 9 dani piston volga\nOK"
+    expect rejection_of("dani", "ACCEPT 10") == "missing"
+    expect rejection_of("ana", "WITHDRAW 1") == "missing"
+
+    expect send("ana", "ACCEPT 7") == "OK closed 11"
+    expect rejection_of("dani", "ACCEPT 7") == "not_yours"
+  })
+}
+
+test "a yes to one ring doesn't count for a rival, or for the same parts posted again" {
+  with_server(() => {
+    form_triangle()
+    form_rival()
+    accept_without_closing(["ana", "beto"], 7)
+    accept_without_closing(["dani"], 10)
+
+    expect send("caro", "WITHDRAW 5\nHAVE valve chevy cracked") == "OK\nOK 11"
+    expect rejection_of("caro", "ACCEPT 7") == "missing"
+    accept_without_closing(["caro"], 12)
+  })
+}
+
+test "when two rivals get their last yes at once, just one closes" {
+  with_server(() => {
+    form_triangle()
+    form_rival()
+    for ring in [7, 10] { accept_without_closing(["ana", "beto"], ring) }
+
+    last_words = [("caro", "ACCEPT 7"), ("dani", "ACCEPT 10")]
+    replies = simulate(only: [], () => tasks.map(last_words, ((name, line)) => send(name, line)))
+    expect replies.sorted() == [Rejection.missing.line().trim_end(), "OK closed 11"]
+    expect on_board("HAVE").size == 1
+  })
+}
+
+test "when all the members accept at once, just one is told that it closed" {
+  with_server(() => {
+    form_triangle()
+    replies = simulate(only: [], () => tasks.map(garage_names[..3], name => send(name, "ACCEPT 7")))
+    expect replies.sorted() == ["OK closed 8", "OK open", "OK open"]
+  })
+}
+
+test "a part is either withdrawn or swapped, and never both" {
+  with_server(() => {
+    form_triangle()
+    accept_without_closing(["ana", "beto"], 7)
+    (withdrawal, acceptance) = simulate(only: [], () => {
+      tasks.all(() => send("ana", "WITHDRAW 1"), () => send("caro", "ACCEPT 7"))
+    })
+
+    missing = Rejection.missing.line().trim_end()
+    expect [withdrawal, acceptance] == ["OK", missing]
+      or [withdrawal, acceptance] == [missing, "OK closed 8"]
+  })
+}
+
+// This runs many times, with a crash, a power cut or a bad disk at each write and sync in turn.
+test "whatever fails, a swap closes whole or not at all, and a confirmed one is kept" {
+  with_server(() => {
+    form_triangle()
+    accept_without_closing(["ana", "beto"], 7)
+    board_before = send("early visitor", "BOARD")
+    reply = simulate(() => send("caro", "ACCEPT 7"))
+
+    board = send("late visitor", "BOARD")
+    expect board == "OK" or (board == board_before and not reply.starts_with("OK"))
+  })
+}
+
+test "a yes that can't be saved isn't confirmed or shown" {
+  with_server(() => {
+    form_triangle()
+    set_disk_fault(:full)
+    expect rejection_of("ana", "ACCEPT 7") == "later"
+    expect on_board("ACCEPTED") == []
+
+    set_disk_fault(:ok)
+    accept_without_closing(["ana"], 7)
   })
 }
 

@@ -24,7 +24,15 @@ fn is_circle(legs: [Leg]) -> Bool {
     and every i in 1..legs.size { legs[i - 1].receiver == legs[i].giver }
 }
 
-pub data Ring { legs: Legs }
+// `accepted` has the members who have said yes, in the order that they did.
+pub data Ring { legs: Legs, accepted: List<Word> = [] }
+
+// A ring that has closed, as it was then.
+pub data Swap { ring_id: Id, ring: Ring }
+
+pub fn Ring.has_member(self, garage: Word) -> Bool { @legs.any(leg => leg.giver == garage) }
+
+pub fn Ring.is_accepted_by_all(self) -> Bool { @legs.all(leg => @accepted.has(leg.giver)) }
 
 pub fn Ring.relies_on(self, post: Id) -> Bool {
   @legs.any(leg => leg.offer == post or leg.want == post or leg.note == post)
