@@ -14,3 +14,6 @@
 5. **Nobody speaks for me.** Only I can post, withdraw, accept or decline in my garage's name.
 6. **What I was told stays true.** Whatever the server has confirmed or shown survives a power cut.
 7. **We all see the same board.** A watcher who follows the news has exactly the board that the server has.
+
+## Other rules
+- A garage's newest 200 declines are remembered, not counting those whose posts have gone. A ring whose decline is forgotten may come back, with a new number and no acceptances.

@@ -20,6 +20,10 @@ fn apply(edit floor: Floor, garage: Word, command: Command) -> Text {
       floor.withdraw(garage, id)
       "OK"
     }
+    :decline(id) => {
+      floor.decline(garage, id)
+      "OK"
+    }
     :accept(id) => if floor.accept(garage, id) is some(swap) {
       "OK closed {swap}"
     } else {

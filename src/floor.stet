@@ -27,6 +27,17 @@ pub SwapIndexes is store.Indexes<Id, Swap> {
   }
 }
 
+// A ring that was turned down, which is kept so that it isn't offered again.
+data Decline { garage: Word, legs: Legs }
+data DeclineIndexes { garage: store.Index<Text>, route: store.Index<Text> }
+
+DeclineIndexes is store.Indexes<Id, Decline> {
+  fn add_keys(edit self, _id: Id, decline: Decline) {
+    @garage.add(decline.garage)
+    @route.add(rings.route_of(decline.legs))
+  }
+}
+
 // Posts, rings and swaps take their numbers from one count, so that a mistyped command can't hit
 // the wrong kind of thing.
 pub type Floor {
@@ -34,6 +45,7 @@ pub type Floor {
   pub readonly posts: store.Table<Id, Post, store.InMemory, PostIndexes> = store.Table(),
   pub readonly rings: store.Table<Id, Ring, store.InMemory, RingIndexes> = store.Table(),
   pub readonly swaps: store.Table<Id, Swap, store.InMemory, SwapIndexes> = store.Table(),
+  declines: store.Table<Id, Decline, store.InMemory, DeclineIndexes> = store.Table(),
 }
 
 pub Floor is store.Tables
@@ -107,8 +119,10 @@ pub fn Floor.backs(self, leg: Leg) -> Bool {
   is_offered and is_wanted and fits
 }
 
-// Whether a ring with this route is on the board.
-pub fn Floor.knows_route(self, route: Str) -> Bool { @rings.count_by(it => it.route, route) > 0 }
+// Whether a ring with this route is on the board, or has been declined.
+pub fn Floor.knows_route(self, route: Str) -> Bool {
+  @rings.count_by(it => it.route, route) > 0 or @declines.count_by(it => it.route, route) > 0
+}
 
 pub fn Floor.open_ring(edit self, legs: Legs) {
   require legs.all(leg => @backs(leg))
@@ -116,6 +130,8 @@ pub fn Floor.open_ring(edit self, legs: Legs) {
   id = @new_id()
   @rings.insert(id, Ring { legs })
 }
+
+// ## Accepting
 
 // Records a member's yes. Returns the number of the swap, if the ring has now closed.
 pub fn Floor.accept(edit self, garage: Word, id: Id) -> Id? {
@@ -143,4 +159,31 @@ fn Floor.close(edit self, ring_id: Id, ring: Ring) -> Id {
   @rings.remove(ring_id)
   @remove_posts(ring.legs.map(leg => leg.offer) + ring.legs.map(leg => leg.want))
   id
+}
+
+// ## Declining
+
+// The search has to step over each declined ring, so a garage can't pile them up without end.
+const max_declines_per_garage = 200
+
+// Takes a ring off the board, even if this member had accepted it.
+pub fn Floor.decline(edit self, garage: Word, id: Id) {
+  ring = @rings.get(id) else fail Rejection.missing
+  if not ring.has_member(garage) { fail Rejection.not_yours }
+
+  @rings.remove(id)
+  @make_room_for_decline(garage)
+  @declines.insert(@new_id(), Decline { garage, legs: ring.legs })
+}
+
+// Forgets a decline whose ring can never form again, if there's one, and otherwise the oldest.
+fn Floor.make_room_for_decline(edit self, garage: Word) {
+  if @declines.count_by(it => it.garage, garage) < max_declines_per_garage { return }
+
+  earlier = @declines.all_with_key(it => it.garage, garage).to_list()
+  spent = earlier.find_where(((_, decline)) => {
+    decline.legs.any(leg => not @posts.has(leg.offer) or not @posts.has(leg.want))
+  })
+
+  @declines.remove(earlier[spent else 0].0)
 }

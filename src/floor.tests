@@ -81,3 +81,36 @@ test "a ring goes when one of its posts is withdrawn" {
   floor.withdraw("beto", each(legs[0].want, legs[1].offer))
   expect floor.rings.size() == 0
 }
+
+// Opens and declines a ring that has these offers in place of two in `legs`, and returns its legs.
+fn Floor.decline_variant(edit self, legs: [Leg], pump: Id, valve: Id) -> List<Leg> {
+  variant: List<Leg> = [Leg { ..legs[0], offer: pump }, legs[1], Leg { ..legs[2], offer: valve }]
+  @open_ring(variant)
+  @decline("ana", @last_id)
+  variant
+}
+
+test "past its quota, a garage's spent declines are forgotten first, and then its oldest" {
+  var floor = Floor.new()
+  legs = floor.post_triangle()
+  pumps = List.filled_by(20, i => floor.add_post(pump_post("ana", :offer, "number {i}")))
+  valves = List.filled_by(11, i => {
+    floor.add_post(Post { garage: "caro", kind: :offer, item: legs[2].item, remark: "number {i}" })
+  })
+
+  var routes = List<Text>()
+  for valve in valves[..10] {
+    for pump in pumps {
+      routes.push(rings.route_of(floor.decline_variant(legs, pump, valve)))
+    }
+  }
+
+  expect routes.size == 200 and routes.all(route => floor.knows_route(route))
+
+  _ = floor.decline_variant(legs, pumps[0], valves[10])
+  expect routes.filter(route => not floor.knows_route(route)) == [routes[0]]
+
+  floor.withdraw("caro", valves[9])
+  _ = floor.decline_variant(legs, pumps[1], valves[10])
+  expect routes.filter(route => not floor.knows_route(route)) == [routes[0], routes[180]]
+}

@@ -161,6 +161,51 @@ test "a yes to one ring doesn't count for a rival, or for the same parts posted 
   })
 }
 
+test "a member can decline even after accepting, and that ring never comes back" {
+  with_server(() => {
+    form_triangle()
+    form_rival()
+    accept_without_closing(["ana", "beto"], 7)
+    expect rejection_of("dani", "DECLINE 7") == "not_yours"
+    expect send("ana", "DECLINE 7") == "OK"
+    expect rejection_of("caro", "ACCEPT 7") == "missing"
+
+    power_loss()
+    start([])
+    reconnect(["dani"])
+    expect send("dani", "DECLINE 10") == "OK"
+    expect not send("dani", "BOARD").contains("RING")
+  })
+}
+
+test "a ring that had no room appears once another is declined" {
+  with_server(() => {
+    form_triangle()
+    for count in 1..=5 {
+      expect send("caro", "HAVE valve chevy spare {count}").starts_with("OK")
+    }
+
+    expect on_board("RING").size == 5 and not on_board("RING").any(ring => ring.contains("have 16"))
+
+    expect send("beto", "DECLINE 7") == "OK"
+    expect on_board("RING").size == 5 and on_board("RING").any(ring => ring.contains("have 16"))
+  })
+}
+
+test "a ring is either declined or closed, and never both" {
+  with_server(() => {
+    form_triangle()
+    accept_without_closing(["ana", "beto"], 7)
+    (refusal, acceptance) = simulate(only: [], () => {
+      tasks.all(() => send("ana", "DECLINE 7"), () => send("caro", "ACCEPT 7"))
+    })
+
+    missing = Rejection.missing.line().trim_end()
+    expect [refusal, acceptance] == ["OK", missing]
+      or [refusal, acceptance] == [missing, "OK closed 8"]
+  })
+}
+
 test "when two rivals get their last yes at once, just one closes" {
   with_server(() => {
     form_triangle()

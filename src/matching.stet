@@ -37,8 +37,8 @@ type Search {
   found: List<List<Leg>> = [],
 }
 
-// Returns rings that aren't on the board, until each one that's left has a post with no room.
-// Rings of three come first, since they need one yes fewer.
+// Returns rings that aren't on the board or declined, until each one that's left has a post with no
+// room. Rings of three come first, since they need one yes fewer.
 pub fn new_rings(floor: Floor) -> List<List<Leg>> {
   var search = Search.new(floor)
   for first in 0..search.stalls.size { search.try_threes(floor, first) }

@@ -3,7 +3,11 @@ import ./posts { Id, Item, Kind, Remark, Word }
 import ./rejection { Rejection }
 
 // A request that changes the floor. It names no garage, since it's always the signed-in one's.
-pub type Command = post(kind: Kind, item: Item, remark: Remark) | withdraw(Id) | accept(Id)
+pub type Command =
+  | post(kind: Kind, item: Item, remark: Remark)
+  | withdraw(Id)
+  | accept(Id)
+  | decline(Id)
 
 pub type Request = login(token: Text) | board | command(Command)
 
@@ -21,6 +25,7 @@ pub fn parse(line: [u8]) -> Request fails Rejection {
     "FITS" => :command(parse_fit(arguments))
     "WITHDRAW" => :command(:withdraw(parse_id(arguments)))
     "ACCEPT" => :command(:accept(parse_id(arguments)))
+    "DECLINE" => :command(:decline(parse_id(arguments)))
     "BOARD" => without_arguments(arguments, :board)
     else => fail Rejection.unknown
   }
