@@ -1,5 +1,6 @@
 // Everything that's on the floor. Only this module can change it.
 import server/store
+import ./news { Cause, News }
 import ./posts { Id, Item, Kind, Post, Word }
 import ./rejection { Rejection }
 import ./rings { Leg, Legs, Ring, Swap }
@@ -45,6 +46,7 @@ pub type Floor {
   pub readonly posts: store.Table<Id, Post, store.InMemory, PostIndexes> = store.Table(),
   pub readonly rings: store.Table<Id, Ring, store.InMemory, RingIndexes> = store.Table(),
   pub readonly swaps: store.Table<Id, Swap, store.InMemory, SwapIndexes> = store.Table(),
+  pub readonly news: News = News(),
   declines: store.Table<Id, Decline, store.InMemory, DeclineIndexes> = store.Table(),
 }
 
@@ -69,6 +71,7 @@ pub fn Floor.add_post(edit self, post: Post) -> Id {
   @check_room_for(post)
   id = @new_id()
   @posts.insert(id, post)
+  @news.add(:posted(id, post))
   id
 }
 
@@ -85,17 +88,20 @@ fn Floor.check_room_for(self, post: Post) {
 pub fn Floor.withdraw(edit self, garage: Word, id: Id) {
   post = @posts.get(id) else fail Rejection.missing
   if post.garage != garage { fail Rejection.not_yours }
-  @remove_posts([id])
+  @remove_posts([id], :withdrawn(id))
 }
 
 // Removes these posts, and every ring that relies on one of them.
-fn Floor.remove_posts(edit self, ids: [Id]) {
+fn Floor.remove_posts(edit self, ids: [Id], cause: Cause) {
   for ring_id in @rings.keys_in(:all) {
     is_affected = @rings.read(ring_id, ring => ids.any(id => ring.relies_on(id))) == true
-    if is_affected { @rings.remove(ring_id) }
+    if is_affected { @remove_ring(ring_id, cause) }
   }
 
-  for id in ids { @posts.remove(id) }
+  for id in ids {
+    @posts.remove(id)
+    @news.add(:gone(id, cause))
+  }
 }
 
 // ## Rings
@@ -129,6 +135,12 @@ pub fn Floor.open_ring(edit self, legs: Legs) {
 
   id = @new_id()
   @rings.insert(id, Ring { legs })
+  @news.add(:opened(id, legs))
+}
+
+fn Floor.remove_ring(edit self, id: Id, cause: Cause) {
+  @rings.remove(id)
+  @news.add(:gone(id, cause))
 }
 
 // ## Accepting
@@ -140,6 +152,7 @@ pub fn Floor.accept(edit self, garage: Word, id: Id) -> Id? {
   if ring.accepted.has(garage) { return none }
 
   ring.accepted.push(garage)
+  @news.add(:accepted(id, garage))
   if ring.is_accepted_by_all() { return @close(id, ring) }
   @rings.put(id, ring)
   none
@@ -155,9 +168,12 @@ fn Floor.earlier_swap(self, garage: Word, ring_id: Id) -> Id {
 // The swap uses up its offers and wants, which ends every ring that competed for them.
 fn Floor.close(edit self, ring_id: Id, ring: Ring) -> Id {
   id = @new_id()
-  @swaps.insert(id, Swap { ring_id, ring })
-  @rings.remove(ring_id)
-  @remove_posts(ring.legs.map(leg => leg.offer) + ring.legs.map(leg => leg.want))
+  swap = Swap { ring_id, ring }
+  @swaps.insert(id, swap)
+  @news.add(:closed(id, swap))
+
+  @remove_ring(ring_id, :swapped(id))
+  @remove_posts(ring.legs.map(leg => leg.offer) + ring.legs.map(leg => leg.want), :swapped(id))
   id
 }
 
@@ -171,7 +187,7 @@ pub fn Floor.decline(edit self, garage: Word, id: Id) {
   ring = @rings.get(id) else fail Rejection.missing
   if not ring.has_member(garage) { fail Rejection.not_yours }
 
-  @rings.remove(id)
+  @remove_ring(id, :declined(garage))
   @make_room_for_decline(garage)
   @declines.insert(@new_id(), Decline { garage, legs: ring.legs })
 }

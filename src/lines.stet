@@ -1,7 +1,8 @@
 // How the things on the floor are written for a client. Each takes one line.
 import ./floor { Floor }
+import ./news { Event }
 import ./posts { Id, Post, Word }
-import ./rings { Leg, Ring }
+import ./rings { Leg, Ring, Swap }
 
 fn post_line(id: Id, post: Post) -> Text {
   subject = "{id} {post.garage} {post.item.part} {post.item.engine}"
@@ -25,6 +26,22 @@ fn legs_text(legs: [Leg]) -> Text { legs.map(leg => leg_text(leg)).join("; ") }
 fn ring_line(id: Id, legs: [Leg]) -> Text { "RING {id} {legs_text(legs)}" }
 
 fn acceptance_line(ring: Id, garage: Word) -> Text { "ACCEPTED {ring} {garage}" }
+
+fn swap_line(id: Id, swap: Swap) -> Text {
+  "SWAP {id} ring {swap.ring_id} {legs_text(swap.ring.legs)}"
+}
+
+pub fn event_line(event: Event) -> Text {
+  match event {
+    :posted(id, post) => post_line(id, post)
+    :opened(id, legs) => ring_line(id, legs)
+    :accepted(ring, garage) => acceptance_line(ring, garage)
+    :closed(id, swap) => swap_line(id, swap)
+    :gone(id, :withdrawn(post)) => "GONE {id} withdrawn {post}"
+    :gone(id, :declined(garage)) => "GONE {id} declined {garage}"
+    :gone(id, :swapped(swap)) => "GONE {id} swapped {swap}"
+  }
+}
 
 fn emit_ring<E>(id: Id, ring: Ring, emit: fn(Str) fails E) fails E {
   emit(ring_line(id, ring.legs))

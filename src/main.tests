@@ -266,6 +266,77 @@ test "a yes that can't be saved isn't confirmed or shown" {
   })
 }
 
+// Returns what has been pushed to this connection since it was last read.
+fn pushed_to(connection: Str) -> Text {
+  write_bytes(connection, "", 1s).bytes().utf8_lossy().trim_end()
+}
+
+test "a watcher gets the board, and then sees a swap close and its rival go" {
+  with_server(() => {
+    form_triangle()
+    accept_without_closing(["ana"], 7)
+    board = send("visitor", "BOARD").trim_suffix("\nOK").replace("\n", "\n* ")
+    expect send("watcher", "WATCH") == "OK watching\n* BOARD\n* {board}\n* LIVE"
+
+    form_rival()
+    expect pushed_to("watcher") == """
+      * HAVE 8 dani valve chevy
+      * NEED 9 dani piston volga
+      * {on_board("RING")[1]}
+      """
+
+    accept_without_closing(["ana", "beto"], 7)
+    expect send("caro", "ACCEPT 7") == "OK closed 11"
+    expect pushed_to("watcher") == """
+      * ACCEPTED 7 beto
+      * ACCEPTED 7 caro
+      * SWAP 11 ring 7 {triangle}
+      * GONE 7 swapped 11
+      * GONE 10 swapped 11
+      {[1, 3, 5, 4, 6, 2].map(post => "* GONE {post} swapped 11").join("\n")}
+      """
+  })
+}
+
+test "a garage can trade as it watches, and each reply comes before its news" {
+  with_server(() => {
+    form_triangle()
+    form_rival()
+    expect send("ana", "WATCH").ends_with("* LIVE")
+    expect send("ana", "DECLINE 7\nWITHDRAW 1") == """
+      OK
+      * GONE 7 declined ana
+      OK
+      * GONE 10 withdrawn 1
+      * GONE 1 withdrawn 1
+      """
+  })
+}
+
+test "a watcher may be silent for a day, but another stranger may not" {
+  with_server(() => {
+    expect send("watcher", "WATCH") == "OK watching\n* BOARD\n* LIVE"
+    expect send("visitor", "BOARD") == "OK"
+    scenarios.wait(24h)
+    expect pushed_to("visitor") == "BYE you were silent for too long"
+
+    sign_in(["ana"])
+    expect send("ana", "HAVE pump lada") == "OK 1"
+    expect pushed_to("watcher") == "* HAVE 1 ana pump lada"
+  })
+}
+
+test "whatever fails, a swap that a watcher has seen is kept" {
+  with_server(() => {
+    form_triangle()
+    accept_without_closing(["ana", "beto"], 7)
+    expect send("watcher", "WATCH").ends_with("* LIVE")
+    _ = simulate(() => send("caro", "ACCEPT 7"))
+
+    if pushed_to("watcher").contains("SWAP") { expect send("visitor", "BOARD") == "OK" }
+  })
+}
+
 test "a wrong token or a stranger's nonsense closes the connection" {
   with_server(() => {
     first_line = each("LOGIN the-secret-token-of-nobody", "LOGIN ana", "HELLO")
@@ -297,6 +368,7 @@ test "a number isn't given out again after a power cut" {
 test "a shutdown doesn't wait for an idle client" {
   with_server(() => {
     sign_in(["ana"])
+    expect send("watcher", "WATCH").ends_with("* LIVE")
     since = checkpoint()
     send_sigterm()
     expect since.exit_codes() == [0]

@@ -9,7 +9,7 @@ pub type Command =
   | accept(Id)
   | decline(Id)
 
-pub type Request = login(token: Text) | board | command(Command)
+pub type Request = login(token: Text) | board | watch | command(Command)
 
 pub fn parse(line: [u8]) -> Request fails Rejection {
   words = (line.utf8() else fail Rejection.encoding).words().list()
@@ -27,6 +27,7 @@ pub fn parse(line: [u8]) -> Request fails Rejection {
     "ACCEPT" => :command(:accept(parse_id(arguments)))
     "DECLINE" => :command(:decline(parse_id(arguments)))
     "BOARD" => without_arguments(arguments, :board)
+    "WATCH" => without_arguments(arguments, :watch)
     else => fail Rejection.unknown
   }
 }

@@ -4,6 +4,7 @@ import net
 import server/listener
 import server/rules
 import ./commands
+import ./floor { Floor }
 import ./garages { Garages }
 import ./lines
 import ./posts { Word }
@@ -22,13 +23,15 @@ pub const options: listener.Options = listener.Options {
   memory_per_connection: 4 * batch_size,
 }
 
-data Session { garage: Word? = none }
+data Session {
+  garage: Word? = none,
+  seen: Int? = none,  // for a watcher, the number of the last event that it has been sent
+}
 
 pub fn handle_connection(edit connection: listener.Connection, garages: Garages) {
   var session = Session {}
   loop {
-    connection.mark_idle()  // A shutdown doesn't wait for a connection that is between requests.
-    line = connection.read_line(max_line_size)
+    line = session.next_line(edit connection)
     if line.trim().is_empty() { continue }
 
     session.respond(edit connection, garages, line) catch Rejection(reason) {
@@ -36,6 +39,23 @@ pub fn handle_connection(edit connection: listener.Connection, garages: Garages)
       if session.is_ended_by(reason) { return }
     }
   }
+}
+
+// Waits for the client's next line, and keeps a watcher up to date in the meantime.
+fn Session.next_line(edit self, edit connection: listener.Connection) -> List<u8> {
+  while @seen is some(earlier) {
+    seen = send_news(edit connection, database.state().floor, earlier)
+    @seen = seen
+    more = database.watch(state => state.floor.news.latest > seen) catch _ {
+      fail listener.EndReason.aborted
+    }
+
+    connection.mark_idle()
+    return connection.read_line_or(max_line_size, more.key, () => more.is_due()) else continue
+  }
+
+  connection.mark_idle()  // A shutdown doesn't wait for a connection that is between requests.
+  connection.read_line(max_line_size)
 }
 
 // A stranger who sends nonsense may be speaking another protocol, but a mechanic has made a typo.
@@ -49,6 +69,7 @@ fn Session.respond(edit self, edit connection: listener.Connection, garages: Gar
       garage = garages.identify(connection.socket, token)
       @garage = garage
       connection.idle_timeout = forever  // TCP keepalive drops a dead one.
+      connection.evict_when_full = :never
       connection.send("OK {garage}\n")
     }
     :board => {
@@ -56,11 +77,37 @@ fn Session.respond(edit self, edit connection: listener.Connection, garages: Gar
       lines.board(database.state().floor, text => queue_line(edit connection, edit batch, text))
       connection.send("{batch}OK\n")
     }
+    :watch => {
+      connection.idle_timeout = forever
+      if @garage is none { connection.evict_when_full = :any_idle }
+      connection.send("OK watching\n")
+      @seen = send_whole_board(edit connection, database.state().floor)
+    }
     :command(command) => connection.send("{save(@signed_in_garage(), command)}\n")
   }
 }
 
 fn Session.signed_in_garage(self) -> Word { @garage else fail Rejection.login }
+
+// Sends a watcher what came after the event `seen`. Returns the number of the last event.
+fn send_news(edit connection: listener.Connection, floor: Floor, seen: Int) -> Int {
+  events = floor.news.after(seen) else return send_whole_board(edit connection, floor)
+  var batch = ""
+  for event in events {
+    queue_line(edit connection, edit batch, "* {lines.event_line(event)}")
+  }
+
+  connection.send(batch)
+  floor.news.latest
+}
+
+// Has a watcher start afresh. Returns the number of the last event that this board reflects.
+fn send_whole_board(edit connection: listener.Connection, floor: Floor) -> Int {
+  var batch = "* BOARD\n"
+  lines.board(floor, text => queue_line(edit connection, edit batch, "* {text}"))
+  connection.send("{batch}* LIVE\n")
+  floor.news.latest
+}
 
 // Adds a line to the batch, and sends the batch if that fills it.
 fn queue_line(edit connection: listener.Connection, edit batch: Text, line: Str) {
