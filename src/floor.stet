@@ -17,11 +17,12 @@ pub RingIndexes is store.Indexes<Id, Ring> {
   fn add_keys(edit self, _id: Id, ring: Ring) { @route.add_unique(rings.route_of(ring.legs)) }
 }
 
-pub data SwapIndexes { ring: store.Index<Id>, offer: store.Index<Id> }
+pub data SwapIndexes { ring: store.Index<Id>, offer: store.Index<Id>, member: store.Index<Text> }
 
 pub SwapIndexes is store.Indexes<Id, Swap> {
   fn add_keys(edit self, _id: Id, swap: Swap) {
     @ring.add_unique(swap.ring_id)
+    for leg in swap.ring.legs { @member.add(leg.giver) }
 
     // Nothing looks this up. It makes the store refuse a second swap of the same part.
     for leg in swap.ring.legs { @offer.add_unique(leg.offer) }

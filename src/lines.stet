@@ -4,6 +4,8 @@ import ./news { Event }
 import ./posts { Id, Post, Word }
 import ./rings { Leg, Ring, Swap }
 
+const swaps_per_page = 50
+
 fn post_line(id: Id, post: Post) -> Text {
   subject = "{id} {post.garage} {post.item.part} {post.item.engine}"
   line = match post.kind {
@@ -52,4 +54,27 @@ fn emit_ring<E>(id: Id, ring: Ring, emit: fn(Str) fails E) fails E {
 pub fn board<E>(floor: Floor, emit: fn(Str) fails E) fails E {
   for row in floor.posts.all() { emit(post_line(row.key(), row.value())) }
   for row in floor.rings.all() { emit_ring(row.key(), row.value(), emit) }
+}
+
+// The same for what concerns one garage, followed by its latest swaps, newest first.
+pub fn own_board<E>(floor: Floor, garage: Word, emit: fn(Str) fails E) fails E {
+  for row in floor.posts.all_with_key(it => it.garage, garage) {
+    emit(post_line(row.key(), row.value()))
+  }
+
+  for row in floor.rings.all() {
+    ring = row.value()
+    if ring.has_member(garage) { emit_ring(row.key(), ring, emit) }
+  }
+
+  for row in floor.swaps.all_with_key(it => it.member, garage).reversed().limit(swaps_per_page) {
+    emit(swap_line(row.key(), row.value()))
+  }
+}
+
+// A page of everyone's swaps, newest first.
+pub fn swaps<E>(floor: Floor, before: Id, emit: fn(Str) fails E) fails E {
+  for row in floor.swaps.all().before(before).reversed().limit(swaps_per_page) {
+    emit(swap_line(row.key(), row.value()))
+  }
 }

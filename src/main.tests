@@ -266,6 +266,43 @@ test "a yes that can't be saved isn't confirmed or shown" {
   })
 }
 
+test "a garage that was away finds its own posts, rings and swaps" {
+  with_server(() => {
+    form_triangle()
+    form_rival()
+    accept_without_closing(["ana", "beto"], 7)
+    expect rejection_of("visitor", "MINE") == "login"
+    expect send("eli", "MINE") == "OK"
+    expect send("caro", "MINE") == """
+      HAVE 5 caro valve chevy
+      NEED 6 caro piston volga
+      RING 7 {triangle}
+      ACCEPTED 7 ana
+      ACCEPTED 7 beto
+      OK
+      """
+
+    expect send("caro", "ACCEPT 7") == "OK closed 11"
+    expect send("ana", "MINE") == "SWAP 11 ring 7 {triangle}\nOK"
+    expect send("dani", "MINE") == "HAVE 8 dani valve chevy\nNEED 9 dani piston volga\nOK"
+    expect send("visitor", "SWAPS") == "SWAP 11 ring 7 {triangle}\nOK"
+    expect send("visitor", "SWAPS 11") == "OK"
+  })
+}
+
+test "HELP names only commands that exist, and QUIT closes the connection" {
+  with_server(() => {
+    sign_in(["ana"])
+    help = send("visitor", "HELP").trim_suffix("\nOK").lines()
+    verbs = help.filter_map(line => line.words().get(1))
+    expect verbs.size == 12 and verbs.last() == "QUIT"
+    for verb in verbs[..11] { expect rejection_of("ana", verb) != "unknown" }
+
+    reply = write_bytes("visitor", "QUIT\nBOARD\n", 1s)
+    expect reply.bytes().utf8() == "BYE\n" and reply.is_closed()
+  })
+}
+
 // Returns what has been pushed to this connection since it was last read.
 fn pushed_to(connection: Str) -> Text {
   write_bytes(connection, "", 1s).bytes().utf8_lossy().trim_end()

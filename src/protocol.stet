@@ -9,7 +9,25 @@ pub type Command =
   | accept(Id)
   | decline(Id)
 
-pub type Request = login(token: Text) | board | watch | command(Command)
+// A request whose reply has a line for each thing that it lists.
+pub type Listing = board | mine | swaps(before: Id) | help
+
+pub type Request = login(token: Text) | list(Listing) | watch | quit | command(Command)
+
+pub const help = """
+  BOARD                       every post and open ring
+  WATCH                       the same, and then each change as it happens
+  SWAPS [BEFORE]              the latest closed swaps, or those before that number
+  LOGIN TOKEN                 sign in as a garage, for the commands below
+  HAVE PART ENGINE [REMARK]   offer one part, made for that engine
+  NEED PART ENGINE [REMARK]   ask for one part, for that engine
+  FITS PART FROM TO [REMARK]  record that the part made for FROM also fits TO
+  WITHDRAW POST               take back one of your posts
+  MINE                        your posts, rings and latest swaps
+  ACCEPT RING                 say yes to a ring, which closes once all its members have
+  DECLINE RING                say no to a ring, which takes it off the board
+  QUIT                        close the connection
+  """
 
 pub fn parse(line: [u8]) -> Request fails Rejection {
   words = (line.utf8() else fail Rejection.encoding).words().list()
@@ -26,7 +44,12 @@ pub fn parse(line: [u8]) -> Request fails Rejection {
     "WITHDRAW" => :command(:withdraw(parse_id(arguments)))
     "ACCEPT" => :command(:accept(parse_id(arguments)))
     "DECLINE" => :command(:decline(parse_id(arguments)))
-    "BOARD" => without_arguments(arguments, :board)
+    "BOARD" => without_arguments(arguments, :list(:board))
+    "MINE" => without_arguments(arguments, :list(:mine))
+    "SWAPS" =>
+      :list(:swaps(if arguments.is_empty() { Id.max_value() } else { parse_id(arguments) }))
+    "HELP" => :list(:help)
+    "QUIT" => without_arguments(arguments, :quit)
     "WATCH" => without_arguments(arguments, :watch)
     else => fail Rejection.unknown
   }
@@ -73,7 +96,7 @@ test "a malformed line is rejected with its reason" {
   expect parse("FITS pump lada") fails :usage
   expect parse("FITS pump lada LADA") fails :same_engine
   expect parse("WITHDRAW {each("", "x", "-1", "1 2", "99999999999999999999")}") fails :usage
-  expect parse("BOARD 1") fails :usage
+  expect parse(each("BOARD 1", "MINE ana", "SWAPS all", "SWAPS 1 2")) fails :usage
   expect parse("HAVE pump; lada") fails :bad_name
   expect parse("HAVE pump lada \u{1b}[2J") fails :bad_remark
   expect parse("HAVE pump lada {"x".repeat(201)}") fails :bad_remark

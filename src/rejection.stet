@@ -1,7 +1,7 @@
 // Why a request was turned down. The client gets "ERR", the case's name and its advice.
 pub table Rejection | advice: Str {
-  unknown           | "there's no such command"
-  usage             | "that command takes other arguments"
+  unknown           | "there's no such command; HELP lists them"
+  usage             | "that command takes other arguments; HELP lists them"
   encoding          | "a line has to be UTF-8"
   bad_name          | "a name is up to 48 bytes of letters, digits and - _ . /"
   bad_remark        | "a remark is up to 200 bytes of plain text"

@@ -8,7 +8,7 @@ import ./floor { Floor }
 import ./garages { Garages }
 import ./lines
 import ./posts { Word }
-import ./protocol { Command }
+import ./protocol { Command, Listing }
 import ./rejection { Rejection }
 import ./state { database }
 
@@ -25,12 +25,13 @@ pub const options: listener.Options = listener.Options {
 
 data Session {
   garage: Word? = none,
+  has_quit: Bool = false,
   seen: Int? = none,  // for a watcher, the number of the last event that it has been sent
 }
 
 pub fn handle_connection(edit connection: listener.Connection, garages: Garages) {
   var session = Session {}
-  loop {
+  while not session.has_quit {
     line = session.next_line(edit connection)
     if line.trim().is_empty() { continue }
 
@@ -72,10 +73,14 @@ fn Session.respond(edit self, edit connection: listener.Connection, garages: Gar
       connection.evict_when_full = :never
       connection.send("OK {garage}\n")
     }
-    :board => {
+    :list(listing) => {
       var batch = ""
-      lines.board(database.state().floor, text => queue_line(edit connection, edit batch, text))
+      @list(listing, text => queue_line(edit connection, edit batch, text))
       connection.send("{batch}OK\n")
+    }
+    :quit => {
+      @has_quit = true
+      connection.send("BYE\n")
     }
     :watch => {
       connection.idle_timeout = forever
@@ -84,6 +89,16 @@ fn Session.respond(edit self, edit connection: listener.Connection, garages: Gar
       @seen = send_whole_board(edit connection, database.state().floor)
     }
     :command(command) => connection.send("{save(@signed_in_garage(), command)}\n")
+  }
+}
+
+fn Session.list(self, listing: Listing, emit: fn(Str) fails listener.EndReason) {
+  floor = database.state().floor
+  match listing {
+    :board => lines.board(floor, emit)
+    :mine => lines.own_board(floor, @signed_in_garage(), emit)
+    :swaps(before) => lines.swaps(floor, before, emit)
+    :help => for line in protocol.help.lines() { emit("# {line}") }
   }
 }
 

@@ -1,0 +1,35 @@
+import ./commands
+import ./posts { Item }
+
+// Has ana, beto and caro swap a pump each, and returns the number of the swap.
+fn swap_pumps(edit floor: Floor) -> Id {
+  members: List<Word> = ["ana", "beto", "caro"]
+  for at, giver in members {
+    item = Item { part: "pump", engine: giver }
+    _ = commands.run(edit floor, giver, :post(:offer, item, ""))
+    _ = commands.run(edit floor, members[(at + 1) % 3], :post(:want, item, ""))
+  }
+
+  ring = floor.last_id
+  for member in members { _ = commands.run(edit floor, member, :accept(ring)) }
+  floor.last_id
+}
+
+fn id_in(line: Str) -> Id { line.words().get(1)?.to_int() else panic("it has no number") }
+
+fn page_before(floor: Floor, before: Id) -> List<Id> {
+  var ids = List<Id>()
+  swaps(floor, before, line => ids.push(id_in(line)))
+  ids
+}
+
+test "swaps are listed fifty at a time, newest first" {
+  var floor = Floor.new()
+  newest_first = List.filled_by(52, _ => swap_pumps(edit floor)).reversed()
+  expect page_before(floor, Id.max_value()) == newest_first[..50]
+  expect page_before(floor, newest_first[49]) == newest_first[50..]
+
+  var own = List<Id>()
+  own_board(floor, "beto", line => own.push(id_in(line)))
+  expect own == newest_first[..50]
+}
