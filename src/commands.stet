@@ -8,9 +8,21 @@ import ./protocol { Command }
 // Returns the reply.
 pub fn run(edit floor: Floor, garage: Word, command: Command) -> Text {
   reply = apply(edit floor, garage, command)
-  for legs in matching.new_rings(floor) { floor.open_ring(legs) }
-
+  open_new_rings(edit floor)
   reply
+}
+
+// Withdraws the posts of every garage but these. Returns how many there were.
+pub fn keep_only(edit floor: Floor, garages: [Text]) -> Int {
+  strays = floor.posts.all().to_list().filter(((_, post)) => not garages.has(post.garage))
+  for (id, post) in strays { floor.withdraw(post.garage, id) }
+
+  open_new_rings(edit floor)
+  strays.size
+}
+
+fn open_new_rings(edit floor: Floor) {
+  for legs in matching.new_rings(floor) { floor.open_ring(legs) }
 }
 
 fn apply(edit floor: Floor, garage: Word, command: Command) -> Text {

@@ -25,6 +25,8 @@ pub fn load(file: Path) -> Garages {
   Garages { tokens }
 }
 
+pub fn Garages.names(self) -> List<Text> { @tokens.names() }
+
 // Returns the garage whose token this is.
 pub fn Garages.identify(self, socket: net.Conn, token: Str) -> Word fails Rejection {
   match auth_throttle.verify_token_text(socket, token, @tokens) {

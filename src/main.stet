@@ -6,7 +6,9 @@ import net
 import system
 import tasks
 import server/listener
+import server/rules
 import server/saved_state
+import ./commands
 import ./garages { Garages }
 import ./state { database }
 import ./talk
@@ -15,6 +17,16 @@ data Options is cli.Cli {
   listen: net.Address,  // where clients connect
   garages: cli.File,    // the garages and their tokens, a line each: NAME 0 TOKEN
   data: cli.File?,      // the folder that holds the floor (data by default)
+}
+
+// A garage that's off the list can't answer or withdraw, so its rings would hold up the others.
+fn clear_out_former_garages(members: Garages) {
+  names = members.names()
+  count =
+    database.change(rules.no_caller(), (state, _) => commands.keep_only(edit state.floor, names))
+  if count > 0 {
+    Log.line("withdrew {count} posts of garages that are no longer listed")
+  }
 }
 
 fn run_listener(address: net.Address, members: Garages) {
@@ -37,6 +49,7 @@ fn main() {
   members = garages.load(options.garages.path())
   data: Path = options.data?.path() else "data"
   with saved_state.Store = database.open_in(data) {
+    clear_out_former_garages(members)
     database.upkeep().run(() => run_listener(options.listen, members))
   }
 }

@@ -412,3 +412,35 @@ test "a shutdown doesn't wait for an idle client" {
     expect checkpoint().at - since.at < 1000
   })
 }
+
+fn restart_with(names: [Str]) {
+  send_sigterm()
+  scenarios.write_file("garages.txt", garage_list(names))
+  start([])
+}
+
+test "a garage that's taken off the list loses its posts, and its yes closes nothing" {
+  with_server(() => {
+    form_triangle()
+    form_rival()
+    accept_without_closing(["caro", "beto"], 7)
+    restart_with(["ana", "beto", "dani"])
+
+    reconnect(["ana"])
+    expect rejection_of("ana", "ACCEPT 7") == "missing"
+    board = send("ana", "BOARD")
+    expect board.contains("RING 10") and not board.contains("caro")
+    expect rejection_of("late caro", "LOGIN {token_of("caro")}") == "bad_token"
+  })
+}
+
+test "a list with a bad name or too many garages is refused" {
+  with_server(() => {
+    crowd = List.filled_by(201, number => "garage-{number}")
+    send_sigterm()
+    scenarios.write_file("garages.txt", garage_list(each(crowd, ["Ana"], ["ana;beto"])))
+    since = checkpoint()
+    start([])
+    expect since.exit_codes() == [2]
+  })
+}
