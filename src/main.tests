@@ -374,6 +374,19 @@ test "whatever fails, a swap that a watcher has seen is kept" {
   })
 }
 
+test "a flood of changes or listings is cut short, and other garages carry on" {
+  with_server(() => {
+    sign_in(["ana", "beto"])
+    (request, burst) = each(("ACCEPT 1", 300), ("BOARD", 100), ("WATCH", 100))
+    replies = send("ana", "{request}\n".repeat(burst + 20))
+    expect replies.count("ERR too_fast") == 20
+    expect send("beto", "HAVE pump lada") == "OK 1"
+
+    scenarios.wait(1s)
+    expect not send("ana", request).contains("too_fast")
+  })
+}
+
 test "a wrong token or a stranger's nonsense closes the connection" {
   with_server(() => {
     first_line = each("LOGIN the-secret-token-of-nobody", "LOGIN ana", "HELLO")

@@ -2,6 +2,7 @@
 import error
 import net
 import server/listener
+import server/rate
 import server/rules
 import ./commands
 import ./floor { Floor }
@@ -14,6 +15,10 @@ import ./state { database }
 
 const max_line_size = 1024
 const batch_size = 32 << 10  // A long listing is sent in batches of about this many bytes.
+
+// On a full floor, a change or a listing takes tens of milliseconds, which nobody else can use.
+const changes_per_garage = rate.Rate { name: "changes", n: 5, per: 1s, burst: 300 }
+const listings_per_address = rate.Rate { name: "listings", n: 5, per: 1s, burst: 100 }
 
 pub const options: listener.Options = listener.Options {
   idle_timeout: 5m,
@@ -74,6 +79,7 @@ fn Session.respond(edit self, edit connection: listener.Connection, garages: Gar
       connection.send("OK {garage}\n")
     }
     :list(listing) => {
+      keep_pace(listings_per_address, "{connection.source()}")
       var batch = ""
       @list(listing, text => queue_line(edit connection, edit batch, text))
       connection.send("{batch}OK\n")
@@ -83,13 +89,22 @@ fn Session.respond(edit self, edit connection: listener.Connection, garages: Gar
       connection.send("BYE\n")
     }
     :watch => {
+      keep_pace(listings_per_address, "{connection.source()}")
       connection.idle_timeout = forever
       if @garage is none { connection.evict_when_full = :any_idle }
       connection.send("OK watching\n")
       @seen = send_whole_board(edit connection, database.state().floor)
     }
-    :command(command) => connection.send("{save(@signed_in_garage(), command)}\n")
+    :command(command) => {
+      garage = @signed_in_garage()
+      keep_pace(changes_per_garage, garage)
+      connection.send("{save(garage, command)}\n")
+    }
   }
+}
+
+fn keep_pace(pace: rate.Rate, key: Str) {
+  if not rate.spend(pace, key, 1) { fail Rejection.too_fast }
 }
 
 fn Session.list(self, listing: Listing, emit: fn(Str) fails listener.EndReason) {
