@@ -1,0 +1,82 @@
+#!/usr/bin/env python3
+"""Fills every quota with the longest names and remarks, and times each command on that floor.
+
+It takes about ten minutes. Run it in an empty folder, with PROGRAM and PORT set.
+"""
+import pathlib
+import sys
+import time
+
+sys.path.append(str(pathlib.Path(__file__).parent.parent / "test"))
+from support.harness import Client, Server, Watcher
+
+
+def word(text):
+    return text.ljust(48, "-")
+
+
+def remark(count):
+    return f"{count}".ljust(200, ".")
+
+
+def timed(name, action):
+    start = time.monotonic()
+    result = action()
+    print(f"{name}: {time.monotonic() - start:.3f} s", flush=True)
+    return result
+
+
+def confirmed(client, line):
+    reply = timed(line.split()[0], lambda: client.ask(line))
+    assert reply.startswith("OK"), reply
+    return reply.removeprefix("OK ")
+
+
+def rings_in(board):
+    """Returns the number of each ring, and its members."""
+    lines = [line.split(" ", 2) for line in board if line.startswith("RING")]
+    return [(number, [leg.split()[0] for leg in legs.split("; ")]) for _, number, legs in lines]
+
+
+GARAGES = [word(f"garage{number}") for number in range(200)]
+PUMP, LADA, VOLGA = word("pump"), word("lada"), word("volga")
+
+with Server(GARAGES) as process:
+    clients = {garage: Client(garage) for garage in GARAGES}
+    for count in range(50):
+        for garage, client in clients.items():
+            client.send(f"HAVE {PUMP} {LADA} {remark(count)}\nNEED {PUMP} {VOLGA} {remark(count)}")
+            for target in (f"a{count}", f"b{count}"):
+                client.send(f"FITS {garage} {LADA} {word(target)} {remark(count)}")
+        for client in clients.values():
+            assert all(client.read().startswith("OK") for _ in range(4))
+
+    first = clients[GARAGES[0]]
+    assert first.ask(f"HAVE {PUMP} {LADA}").startswith("ERR quota")
+    confirmed(first, f"WITHDRAW {first.listing('MINE')[-1].split()[1]}")
+    note = confirmed(first, f"FITS {PUMP} {LADA} {VOLGA} {remark(0)}")
+
+    board = timed("BOARD", lambda: first.listing("BOARD"))
+    rings = rings_in(board)
+    print(f"{len(rings)} rings, on a board of {sum(map(len, board)) >> 20} MB")
+    assert len(board) - len(rings) == 40_000 and len(rings) > 16_000
+    assert timed("WATCH", lambda: Watcher().follow_until("LIVE")) == sorted(board)
+    timed("MINE", lambda: first.listing("MINE"))
+
+    ring, members = rings[0]
+    confirmed(clients[members[0]], f"DECLINE {ring}")
+    ring, members = rings[-1]
+    assert [confirmed(clients[member], f"ACCEPT {ring}") for member in members][-1] != "open"
+    assert len(timed("SWAPS", lambda: first.listing("SWAPS"))) == 1
+
+    board = first.listing("BOARD")
+    status = pathlib.Path(f"/proc/{process.pid}/status").read_text()
+    print(*[line for line in status.splitlines() if line.startswith("VmHWM")])
+
+start = time.monotonic()
+with Server(GARAGES):
+    print(f"restart: {time.monotonic() - start:.3f} s")
+    first = Client(GARAGES[0])
+    assert first.listing("BOARD") == board
+    confirmed(first, f"WITHDRAW {note}")
+    assert not rings_in(first.listing("BOARD"))

@@ -1,0 +1,87 @@
+"""Starts the built server, and talks to it over real sockets."""
+import os
+import socket
+import subprocess
+
+ADDRESS = ("127.0.0.1", int(os.environ["PORT"]))
+
+
+def token_of(garage):
+    return f"the-secret-token-of-{garage}"
+
+
+class Server:
+    """Runs for the length of a `with` block. Its data stays in the current folder."""
+
+    def __init__(self, garages):
+        with open("garages.txt", "w") as file:
+            file.writelines(f"{name} 0 {token_of(name)}\n" for name in garages)
+
+    def __enter__(self):
+        flags = ["--listen", "%s:%d" % ADDRESS, "--garages", "garages.txt"]
+        self.process = subprocess.Popen([os.environ["PROGRAM"], *flags], stdout=subprocess.PIPE)
+        assert self.process.stdout.readline().startswith(b"listening on"), "it didn't start"
+        return self.process
+
+    def __exit__(self, *_):
+        self.process.kill()
+        self.process.wait()
+
+
+class Client:
+    def __init__(self, garage=None):
+        self.socket = socket.create_connection(ADDRESS, timeout=120)
+        self.reader = self.socket.makefile(encoding="utf-8")
+        if garage:
+            assert self.ask(f"LOGIN {token_of(garage)}") == f"OK {garage}"
+
+    def send(self, line):
+        self.socket.sendall(f"{line}\n".encode())
+
+    def read(self):
+        line = self.reader.readline()
+        if not line.endswith("\n"):
+            raise ConnectionError("the server closed the connection")
+        return line[:-1]
+
+    def ask(self, line):
+        self.send(line)
+        return self.read()
+
+    def listing(self, line):
+        self.send(line)
+        lines = []
+        while (reply := self.read()) != "OK":
+            assert not reply.startswith("ERR"), reply
+            lines.append(reply)
+        return lines
+
+
+class Watcher(Client):
+    """Keeps a board of its own, from nothing but what WATCH sends."""
+
+    def __init__(self):
+        super().__init__()
+        assert self.ask("WATCH") == "OK watching"
+        self.lines_by_id = {}
+        self.fresh_starts = 0
+
+    def follow_until(self, ending):
+        """Applies the news, up to the first line that ends this way, and returns the board."""
+        while True:
+            line = self.read().removeprefix("* ")
+            match line.split(" "):
+                case ["BOARD"]:
+                    self.lines_by_id.clear()
+                    self.fresh_starts += 1
+                case ["HAVE" | "NEED" | "FITS" | "RING", number, *_]:
+                    assert number not in self.lines_by_id, line
+                    self.lines_by_id[number] = [line]
+                case ["ACCEPTED", number, _]:
+                    self.lines_by_id[number].append(line)
+                case ["GONE", number, *_]:
+                    del self.lines_by_id[number]
+                case other:
+                    assert other[0] in ("SWAP", "LIVE"), line
+            if line.endswith(ending):
+                return sorted(line for lines in self.lines_by_id.values() for line in lines)
