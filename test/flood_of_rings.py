@@ -1,27 +1,26 @@
 #!/usr/bin/env python3
-"""One fit note opens more rings than the news keeps, and withdrawing it ends them all."""
+"""One fit note opens thousands of rings, over and over, while a watcher has stopped reading."""
 from support.harness import Client, Server, Watcher
 
-GARAGES = [f"garage{number}" for number in range(130)]
+GARAGES = [f"garage{number}" for number in range(40)]
 
 with Server(GARAGES):
     clients = [Client(garage) for garage in GARAGES]
     for client in clients:
         for count in range(50):
             client.send(f"HAVE pump lada number {count}\nNEED pump volga number {count}")
-    for client in clients:
         assert all(client.read().startswith("OK") for _ in range(100))
 
     watcher, client = Watcher(), clients[0]
-    watcher.follow_until("LIVE")
+    for _ in range(40):
+        note = client.ask("FITS pump lada volga").removeprefix("OK ")
+        assert client.ask(f"WITHDRAW {note}") == "OK"
+    assert len(client.listing("BOARD")) == 4000
 
-    note = client.ask("FITS pump lada volga").removeprefix("OK ")
-
+    assert client.ask("FITS pump lada volga for the last time").startswith("OK")
     board = client.listing("BOARD")
-    assert sum(line.startswith("RING") for line in board) > 10_000
-    assert watcher.follow_until("LIVE") == sorted(board) and watcher.fresh_starts == 2
+    assert sum(line.startswith("RING") for line in board) > 3000
 
-    assert client.ask(f"WITHDRAW {note}") == "OK"
-    board = client.listing("BOARD")
-    assert len(board) == 13_000
-    assert watcher.follow_until("LIVE") == sorted(board)
+    # By now the watcher has missed more than the news keeps.
+    watcher.follow_until("for the last time")
+    assert watcher.follow_until("LIVE") == sorted(board) and watcher.fresh_starts > 1
