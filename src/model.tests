@@ -1,0 +1,269 @@
+// Plays generated days on the real floor and on a plain model that's written from SPEC.md and
+// README.md. The model knows only the protocol's text, and finds rings by trying everything.
+import random
+import ./commands
+import ./floor { Floor }
+import ./lines
+import ./protocol
+import ./rejection { Rejection }
+
+// ## The model
+
+data Call { verb: Text, garage: Text, part: Text, engine: Text, target: Text = "" }
+
+// A ring, by the numbers of its posts. Each hand-over is an offer and the want that it meets.
+data Proposal { pairs: List<(Int, Int)>, notes: List<Int>, legs: Text, yeses: Set<Text> = Set() }
+
+data Model {
+  calls: Map<Int, Call> = Map(),
+  open: Map<Int, Proposal> = Map(),
+  closed: Map<Int, (Int, Proposal)> = Map(),  // by ring, with the swap's number
+  declined: Set<List<(Int, Int)>> = Set(),
+  owners: Map<Int, Text> = Map(),  // of every post that there has ever been
+}
+
+fn Model.call(self, id: Int) -> Call { @calls.get(id) else panic("post {id} isn't on the floor") }
+
+fn Model.members(self, ring: Proposal) -> Set<Text> {
+  Set.of(ring.pairs.filter_map(((offer, _)) => @owners.get(offer)))
+}
+
+fn says_it_fits(note: Call, offer: Call, want: Call) -> Bool {
+  note.verb == "FITS"
+    and (note.part, note.engine, note.target) == (offer.part, offer.engine, want.engine)
+}
+
+fn Model.meets(self, offer: Call, want: Call) -> Bool {
+  (offer.verb, want.verb) == ("HAVE", "NEED")
+    and offer.part == want.part
+    and (offer.engine == want.engine or @calls.any((_, note) => says_it_fits(note, offer, want)))
+}
+
+// Every ring that the posts allow, with its pairs sorted.
+fn Model.possible_rings(self) -> Set<List<(Int, Int)>> {
+  var pairs = List<(Int, Int)>(), found = Set<List<(Int, Int)>>()
+  for offer_id, offer in @calls {
+    for want_id, want in @calls {
+      if @meets(offer, want) { pairs.push((offer_id, want_id)) }
+    }
+  }
+
+  for pair in pairs { @grow([pair], pairs, edit found) }
+  found
+}
+
+fn Model.grow(self, chain: [(Int, Int)], pairs: [(Int, Int)], edit found: Set<List<(Int, Int)>>) {
+  givers = chain.map(((offer, _)) => @call(offer).garage)
+  holder = @call(chain[chain.size - 1].1).garage
+  if holder == givers[0] and chain.size >= 3 { found.add(chain.sorted()) }
+  if givers.has(holder) or chain.size == 4 { return }
+
+  for pair in pairs {
+    if pair.0 > chain[0].0 and @call(pair.0).garage == holder {
+      @grow(chain + [pair], pairs, edit found)
+    }
+  }
+}
+
+fn Model.rings_with(self, post: Int) -> Int {
+  @open.count((_, ring) => ring.pairs.any(((offer, want)) => post == offer or post == want))
+}
+
+fn Model.remove_post(edit self, post: Int) {
+  _ = @calls.swap_remove(post)
+  @open.retain((_, ring) => {
+    not ring.notes.has(post) and ring.pairs.all(((offer, want)) => post != offer and post != want)
+  })
+}
+
+// ## Following the replies
+
+fn number(text: Str) -> Int {
+  text.trim_chars(ascii_set(",)")).to_int() else panic("not a number")
+}
+
+fn Model.post(edit self, call: Call, reply: Str) {
+  id = number(reply.trim_prefix("OK "))
+  expect not @owners.has(id) and not @open.has(id) and not @closed.has(id)
+  @calls[id] = call
+  @owners[id] = call.garage
+}
+
+// Each of these returns the reply that the server should have given.
+fn Model.withdraw(edit self, garage: Str, id: Int) -> Text {
+  if (@calls.get(id) else return "missing").garage != garage { return "not_yours" }
+  @remove_post(id)
+  "OK"
+}
+
+fn Model.decline(edit self, garage: Str, id: Int) -> Text {
+  ring = @open.get(id) else return "missing"
+  if not @members(ring).has(garage) { return "not_yours" }
+  @declined.add(ring.pairs)
+  _ = @open.swap_remove(id)
+  "OK"
+}
+
+// The server chooses the number of a new swap, so that's taken from `reply`.
+fn Model.accept(edit self, garage: Str, id: Int, reply: Str) -> Text {
+  if @closed.get(id) is some((swap, ring)) {
+    return if @members(ring).has(garage) { "OK closed {swap}" } else { "not_yours" }
+  }
+
+  var ring = @open.get(id) else return "missing"
+  if not @members(ring).has(garage) { return "not_yours" }
+  ring.yeses.add(garage)
+  @open[id] = ring
+  if ring.yeses != @members(ring) { return "OK open" }
+
+  for (offer, want) in ring.pairs {
+    for post in [offer, want] { @remove_post(post) }
+  }
+
+  swap = number(reply.strip_prefix("OK closed ") else return "OK closed")
+  @closed[id] = (swap, ring)
+  "OK closed {swap}"
+}
+
+// ## Judging the board
+
+// Reads a ring's legs, and checks that each says what its posts do.
+fn Model.read_ring(self, legs: Str) -> Proposal {
+  var ring = Proposal { pairs: [], notes: [], legs }
+  for leg in legs.split_text("; ") {
+    cited = (leg.cut('(').1 else "").words().list()
+    (offer_id, want_id) = (number(cited[1]), number(cited[3]))
+    (offer, want) = (@call(offer_id), @call(want_id))
+    gift = "{offer.garage} gives {want.garage} {offer.part} {offer.engine}"
+    if offer.engine == want.engine {
+      expect leg == "{gift} (have {offer_id}, need {want_id})"
+    } else {
+      note = number(cited[5])
+      expect says_it_fits(@call(note), offer, want)
+      expect leg == "{gift} for {want.engine} (have {offer_id}, need {want_id}, fits {note})"
+      ring.notes.push(note)
+    }
+
+    ring.pairs.push((offer_id, want_id))
+  }
+
+  ring.pairs.sort()
+  ring
+}
+
+// The server may choose among the possible rings, so the model takes on those that it has opened.
+fn Model.judge(edit self, board: [Text]) {
+  possible = @possible_rings()
+  for line in board {
+    (id, legs) = (line.strip_prefix("RING ") else continue).cut(' ')
+    if @open.has(number(id)) { continue }
+
+    ring = @read_ring(legs else "")
+    expect possible.has(ring.pairs) and not @declined.has(ring.pairs)
+    expect not @open.any((_, other) => other.pairs == ring.pairs)
+    @open[number(id)] = ring
+  }
+
+  expect board.sorted() == @board().sorted()
+  expect @calls.all((id, _) => @rings_with(id) <= 5)
+  for pairs in possible {
+    expect @declined.has(pairs)
+      or @open.any((_, ring) => ring.pairs == pairs)
+      or pairs.any(((offer, want)) => @rings_with(offer) == 5 or @rings_with(want) == 5)
+  }
+}
+
+fn Model.board(self) -> List<Text> {
+  var board = @calls.map((id, call) => {
+    "{call.verb} {id} {call.garage} {call.part} {call.engine} {call.target}".trim_end() + ""
+  })
+
+  for id, ring in @open {
+    board.push("RING {id} {ring.legs}")
+    for garage in ring.yeses { board.push("ACCEPTED {id} {garage}") }
+  }
+
+  board
+}
+
+// ## Playing
+
+fn reply_to(edit floor: Floor, garage: Str, line: Str) -> Text {
+  :command(command) = protocol.parse(line) else panic("that changes nothing")
+  commands.run(edit floor, garage, command) catch Rejection(reason) { reason.name }
+}
+
+fn board_of(floor: Floor) -> List<Text> {
+  var board = List<Text>()
+  lines.board(floor, line => board.push(line))
+  board
+}
+
+// Applies one line of news to a watcher's own copy of the board.
+fn follow(edit board: List<Text>, news: Str) {
+  match news.words().list() {
+    ["SWAP", ..] => {}
+    ["GONE", id, ..] => board.retain(line => line.words().get(1) != id)
+    else => board.push(news)
+  }
+}
+
+fn one_of(edit rng: random.Rng, words: Str) -> Text {
+  rng.choice(words.words().list()) else panic("there are no words")
+}
+
+// Returns how many swaps closed.
+fn play_day(seed: Int) -> Int {
+  var rng = random.new(seed), floor = Floor.new(), model = Model {}, watched = List<Text>()
+  for _ in 0..150 {
+    var garage = one_of(edit rng, "a b c d e")
+    seen = floor.news.latest
+    verb = one_of(edit rng, "HAVE HAVE NEED NEED FITS WITHDRAW DECLINE ACCEPT ACCEPT ACCEPT")
+    if verb is "HAVE" | "NEED" | "FITS" {
+      (part, engine) = (one_of(edit rng, "pump valve"), one_of(edit rng, "lada volga chevy"))
+      target = if verb == "FITS" { one_of(edit rng, "lada volga chevy") } else { "" }
+      call = Call { verb, garage, part, engine, target }
+      if target == engine { continue }
+
+      reply = reply_to(edit floor, garage, "{verb} {part} {engine} {target}")
+      expect (reply == "duplicate") == model.calls.values().has(call)
+      if reply != "duplicate" { model.post(call, reply) }
+    } else {
+      // Any number at all, or more often one of the first few rings and one of its members.
+      var id = rng.below(floor.last_id + 2)
+      ring = rng.choice(model.open.entry_list().first_items(3))
+      if verb != "WITHDRAW" and rng.below(5) > 0 and ring is some(entry) {
+        id = entry.key
+        garage = rng.choice(model.members(entry.value).keys()) else panic("it has members")
+      } else if rng.below(2) == 0 and model.owners.get(id) is some(owner) {
+        garage = owner
+      }
+
+      reply = reply_to(edit floor, garage, "{verb} {id}")
+      expect reply == match verb {
+        "WITHDRAW" => model.withdraw(garage, id)
+        "DECLINE" => model.decline(garage, id)
+        else => model.accept(garage, id, reply)
+      }
+    }
+
+    model.judge(board_of(floor))
+    for event in floor.news.after(seen) else [] { follow(edit watched, lines.event_line(event)) }
+    expect watched.sorted() == board_of(floor).sorted()
+  }
+
+  var swaps = List<Text>()
+  lines.swaps(floor, Int.max_value(), line => swaps.push(line))
+  expected = model.closed.map((id, (swap, ring)) => "SWAP {swap} ring {id} {ring.legs}")
+  expect swaps == expected.reversed()
+  swaps.size
+}
+
+test "the floor does what the model says" (seed: Int) {
+  set_time_limit(120s)
+  _ = play_day(seed)
+}
+
+test "the days that are played do close swaps" {
+  expect List.filled_by(10, seed => play_day(seed)).sum() >= 10
+}
