@@ -1,3 +1,6 @@
+import server/saved_state
+import ./state { State }
+
 fn pump_post(garage: Word, kind: Kind, remark: Str) -> Post {
   Post { garage, kind, item: Item { part: "pump", engine: "lada" }, remark }
 }
@@ -113,4 +116,63 @@ test "past its quota, a garage's spent declines are forgotten first, and then it
   floor.withdraw("caro", valves[9])
   _ = floor.decline_variant(legs, pumps[1], valves[10])
   expect routes.filter(route => not floor.knows_route(route)) == [routes[0], routes[180]]
+}
+
+// ## The rules in state.stet
+// These tests are here because only this module can make a change that breaks one.
+
+// Makes a change to a floor on which these members have accepted ring 7.
+fn rule_broken_by(accepted: [Word], change: fn(edit Floor, Ring)) -> Text? {
+  var before = State {}
+  before.floor.open_ring(before.floor.post_triangle())
+  for member in accepted { _ = before.floor.accept(member, 7) }
+
+  var after = copy before, tx = saved_state.fake_tx("", Moment.epoch())
+  change(edit after.floor, before.floor.rings.get(7) else panic("ring 7 is open"))
+  saved_state.run_rules(before, after, edit tx)
+  tx.broken_rule.map(name => "{name}")
+}
+
+fn Ring.with_other_want(self) -> Ring {
+  Ring { ..self, legs: [Leg { ..@legs[0], want: 99 }] + @legs[1..] }
+}
+
+fn Ring.with_every_yes(self) -> Ring { Ring { ..self, accepted: ["ana", "beto", "caro"] } }
+
+test "a ring can't be altered, or appear with a yes or an old number" {
+  expect rule_broken_by(["ana"], (floor, ring) => floor.rings.put(7, ring.with_other_want()))
+    == "a ring's legs never change"
+
+  (id, accepted) = each((8, ["ana"][..]), (3, []))
+  expect rule_broken_by([], (floor, ring) => {
+    floor.rings.put(id, Ring { ..ring.with_other_want(), accepted: accepted.map(name => name) })
+  }) == "a new ring has a new number and no acceptances"
+}
+
+test "a swap can't be made from anything but an open ring's last yes" {
+  rule = "a swap is an open ring that has just had its last yes"
+  expect rule_broken_by(["ana", "beto"], (floor, _) => { _ = floor.accept("caro", 7) }) is none
+  expect rule_broken_by(["ana", "beto"], (floor, ring) => { _ = floor.close(7, ring) }) == rule
+  expect rule_broken_by(["ana"], (floor, ring) => { _ = floor.close(7, ring.with_every_yes()) })
+    == rule
+  expect rule_broken_by(["ana", "beto"], (floor, ring) => {
+    _ = floor.close(7, ring.with_every_yes().with_other_want())
+  }) == rule
+}
+
+test "a swap can't leave its parts on offer" {
+  expect rule_broken_by(["ana", "beto"], (floor, ring) => {
+    floor.swaps.insert(8, Swap { ring_id: 7, ring: ring.with_every_yes() })
+  }) == "a swap takes its parts off the floor"
+}
+
+test "a swap can't be undone" {
+  var before = State {}
+  before.floor.open_ring(before.floor.post_triangle())
+  for member in ["ana", "beto", "caro"] { _ = before.floor.accept(member, 7) }
+
+  var after = copy before, tx = saved_state.fake_tx("", Moment.epoch())
+  after.floor.swaps.remove(8)
+  saved_state.run_rules(before, after, edit tx)
+  expect "{tx.broken_rule else panic("no rule was broken")}" == "a swap is final"
 }
