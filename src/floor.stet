@@ -2,6 +2,7 @@
 import server/store
 import ./news { Cause, News }
 import ./posts { Id, Item, Kind, Post, Word }
+import ./promises { is_real, is_sound }
 import ./rejection { Rejection }
 import ./rings { Leg, Legs, Ring, Swap }
 
@@ -69,6 +70,8 @@ table quota(kind: Kind) -> Int {
 }
 
 pub fn Floor.add_post(edit self, post: Post) -> Id {
+  claim if is_sound(old self) { is_sound(self) }
+
   @check_room_for(post)
   id = @new_id()
   @posts.insert(id, post)
@@ -87,6 +90,8 @@ fn Floor.check_room_for(self, post: Post) {
 }
 
 pub fn Floor.withdraw(edit self, garage: Word, id: Id) {
+  claim if is_sound(old self) { is_sound(self) }
+
   post = @posts.get(id) else fail Rejection.missing
   if post.garage != garage { fail Rejection.not_yours }
   @remove_posts([id], :withdrawn(id))
@@ -94,14 +99,43 @@ pub fn Floor.withdraw(edit self, garage: Word, id: Id) {
 
 // Removes these posts, and every ring that relies on one of them.
 fn Floor.remove_posts(edit self, ids: [Id], cause: Cause) {
-  for ring_id in @rings.keys_in(:all) {
+  claim @last_id == old @last_id and identical(@swaps, old @swaps)
+  claim every id: Id {
+    @posts.row(id) == if ids.has(id) { none } else { (old @posts).row(id) }
+  }
+
+  claim every id: Id {
+    @rings.row(id) == if (old self).needs_any(id, ids) { none } else { (old @rings).row(id) }
+  }
+
+  ring_ids = @rings.keys_in(:all)
+  for done, ring_id in ring_ids {
+    invariant every id: Id {
+      @rings.row(id)
+        == if ring_ids[..done].has(id) and (old self).needs_any(id, ids) {
+          none
+        } else {
+          (old @rings).row(id)
+        }
+    }
+
     is_affected = @rings.read(ring_id, ring => ids.any(id => ring.relies_on(id))) == true
     if is_affected { @remove_ring(ring_id, cause) }
   }
 
-  for id in ids {
-    @posts.remove(id)
-    @news.add(:gone(id, cause))
+  for done, post in ids {
+    invariant every id: Id {
+      @posts.row(id) == if ids[..done].has(id) { none } else { (old @posts).row(id) }
+    }
+
+    @posts.remove(post)
+    @news.add(:gone(post, cause))
+  }
+}
+
+spec fn Floor.needs_any(self, ring_id: Id, ids: [Id]) -> Bool {
+  @rings.row(ring_id) is some(ring) and any leg in ring.legs {
+    ids.has(leg.offer) or ids.has(leg.want) or (leg.note is some(note) and ids.has(note))
   }
 }
 
@@ -110,6 +144,8 @@ fn Floor.remove_posts(edit self, ids: [Id], cause: Cause) {
 // Whether the posts on the floor say just what this leg does. A substitute needs a single note that
 // leads straight from the offered item to the receiver's engine.
 pub fn Floor.backs(self, leg: Leg) -> Bool {
+  claim result == is_real(self, leg)
+
   offer = @posts.get(leg.offer) else return false
   want = @posts.get(leg.want) else return false
   is_offered = offer.kind is :offer and offer.garage == leg.giver and offer.item == leg.item
@@ -133,6 +169,7 @@ pub fn Floor.knows_route(self, route: Str) -> Bool {
 
 pub fn Floor.open_ring(edit self, legs: Legs) {
   require legs.all(leg => @backs(leg))
+  claim if is_sound(old self) { is_sound(self) }
 
   id = @new_id()
   @rings.insert(id, Ring { legs })
@@ -148,6 +185,8 @@ fn Floor.remove_ring(edit self, id: Id, cause: Cause) {
 
 // Records a member's yes. Returns the number of the swap, if the ring has now closed.
 pub fn Floor.accept(edit self, garage: Word, id: Id) -> Id? {
+  claim if is_sound(old self) { is_sound(self) }
+
   var ring = @rings.get(id) else return @earlier_swap(garage, id)
   if not ring.has_member(garage) { fail Rejection.not_yours }
   if ring.accepted.has(garage) { return none }
@@ -168,6 +207,8 @@ fn Floor.earlier_swap(self, garage: Word, ring_id: Id) -> Id {
 
 // The swap uses up its offers and wants, which ends every ring that competed for them.
 fn Floor.close(edit self, ring_id: Id, ring: Ring) -> Id {
+  claim if is_sound(old self) and (old @rings).row(ring_id)?.legs == ring.legs { is_sound(self) }
+
   id = @new_id()
   swap = Swap { ring_id, ring }
   @swaps.insert(id, swap)
@@ -185,6 +226,8 @@ const max_declines_per_garage = 200
 
 // Takes a ring off the board, even if this member had accepted it.
 pub fn Floor.decline(edit self, garage: Word, id: Id) {
+  claim if is_sound(old self) { is_sound(self) }
+
   ring = @rings.get(id) else fail Rejection.missing
   if not ring.has_member(garage) { fail Rejection.not_yours }
 

@@ -164,6 +164,10 @@ fn Search.try_cycle(edit self, floor: Floor, cycle: [Size]) {
 // Tries each way to finish the ring that `picks` begins. Returns false if one of the remaining
 // hand-overs has nothing to pick from, in which case the whole cycle is spent.
 fn Search.pick_rest(edit self, floor: Floor, cycle: [Size], edit picks: List<Pick>) -> Bool {
+  require picks.size <= cycle.size <= 4
+  decreases cycle.size - picks.size
+  claim picks.size == old picks.size
+
   if picks.size == cycle.size {
     @propose(floor, picks)
     return true

@@ -2,6 +2,7 @@
 import server/saved_state
 import server/store
 import ./floor { Floor }
+import ./promises { is_sound }
 
 pub data State { floor: Floor = Floor.new() }
 pub State is store.Tables
@@ -12,6 +13,9 @@ pub State is saved_state.Stored {
   fn rules(before: State, after: State, edit tx: saved_state.Tx) {
     check_rings(before.floor, after.floor, edit tx)
     check_swaps(before.floor, after.floor, edit tx)
+    if not tx.skips_proof {
+      proved require if is_sound(before.floor) { is_sound(after.floor) }
+    }
   }
 }
 

@@ -1,0 +1,79 @@
+// The terms in which the claims state the rules of NOTES.md. None of this runs.
+import ./floor { Floor }
+import ./posts { Id, Word }
+import ./rings { Leg, Swap }
+
+// What's true of the floor after every change.
+pub spec fn is_sound(floor: Floor) -> Bool {
+  (every id: Id {
+    if floor.posts.row(id) is not none { id <= floor.last_id }
+  })
+    and open_rings_are_real(floor)
+    and swapped_parts_are_gone(floor)
+    and no_part_is_promised_twice(floor)
+}
+
+pub proof fn an_empty_floor_is_sound() { claim is_sound(Floor.new()) }
+
+// ## I'm never offered a guess
+
+pub spec fn open_rings_are_real(floor: Floor) -> Bool {
+  every id: Id {
+    if floor.rings.row(id) is some(ring) {
+      every leg in ring.legs { is_real(floor, leg) }
+    }
+  }
+}
+
+// The giver has the part, the receiver needs it, and it's known to fit.
+pub spec fn is_real(floor: Floor, leg: Leg) -> Bool {
+  floor.posts.row(leg.offer) is some(offer)
+    and floor.posts.row(leg.want) is some(want)
+    and (offer.kind is :offer and offer.garage == leg.giver and offer.item == leg.item)
+    and (want.kind is :want and want.garage == leg.receiver and want.item.engine == leg.needed_for)
+    and offer.item.part == want.item.part
+    and if leg.note is some(id) {
+      floor.posts.row(id) is some(note)
+        and note.item == offer.item
+        and note.kind is :fit(target)
+        and target == want.item.engine
+    } else {
+      offer.item.engine == want.item.engine
+    }
+}
+
+// ## My part is promised once
+
+// A later post gets a higher number, so a swapped offer can't come back.
+pub spec fn swapped_parts_are_gone(floor: Floor) -> Bool {
+  every id: Id {
+    if floor.swaps.row(id) is some(swap) {
+      every leg in swap.ring.legs {
+        leg.offer <= floor.last_id and floor.posts.row(leg.offer) is none
+      }
+    }
+  }
+}
+
+pub spec fn no_part_is_promised_twice(floor: Floor) -> Bool {
+  every one: Id {
+    every other: Id {
+      if one != other and floor.swaps.row(one) is some(a) and floor.swaps.row(other) is some(b) {
+        not share_a_part(a.ring.legs, b.ring.legs)
+      }
+    }
+  }
+}
+
+pub spec fn share_a_part(some_legs: [Leg], other_legs: [Leg]) -> Bool {
+  any a in some_legs {
+    any b in other_legs { a.offer == b.offer }
+  }
+}
+
+pub proof fn no_open_ring_competes_with_a_swap(floor: Floor, ring_id: Id, swap_id: Id) {
+  require is_sound(floor)
+  claim if floor.rings.row(ring_id) is some(ring) and floor.swaps.row(swap_id) is some(swap) {
+    not share_a_part(ring.legs, swap.ring.legs)
+  }
+}
