@@ -2,11 +2,20 @@
 // command is rejected.
 import ./floor { Floor }
 import ./matching
-import ./posts { Post, Word }
+import ./posts { Id, Post, Word }
+import ./promises { forges_no_yes, is_sound, leaves_others_posts }
 import ./protocol { Command }
 
 // Returns the reply.
 pub fn run(edit floor: Floor, garage: Word, command: Command) -> Text {
+  claim forges_no_yes(
+    old floor,
+    floor,
+    if command is :accept(ring) { (garage, ring) } else { none },
+  )
+  claim if is_sound(old floor) { is_sound(floor) }
+  claim leaves_others_posts(old floor, floor, garage)
+
   reply = apply(edit floor, garage, command)
   open_new_rings(edit floor)
   reply
@@ -22,7 +31,28 @@ pub fn keep_only(edit floor: Floor, garages: [Text]) -> Int {
 }
 
 fn open_new_rings(edit floor: Floor) {
-  for legs in matching.new_rings(floor) { floor.open_ring(legs) }
+  claim if is_sound(old floor) { is_sound(floor) }
+  claim only_opens_rings(old floor, floor)
+
+  for legs in matching.new_rings(floor) {
+    invariant if is_sound(old floor) { is_sound(floor) }
+    invariant only_opens_rings(old floor, floor)
+
+    floor.open_ring(legs)
+  }
+}
+
+spec fn only_opens_rings(before: Floor, after: Floor) -> Bool {
+  identical(after.posts, before.posts)
+    and identical(after.swaps, before.swaps)
+    and after.last_id >= before.last_id
+    and every id: Id {
+      after.rings.row(id) == before.rings.row(id)
+        or (id > before.last_id
+          and before.rings.row(id) is none
+          and after.rings.row(id) is some(ring)
+          and ring.accepted.is_empty())
+    }
 }
 
 fn apply(edit floor: Floor, garage: Word, command: Command) -> Text {

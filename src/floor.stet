@@ -185,6 +185,19 @@ fn Floor.remove_ring(edit self, id: Id, cause: Cause) {
 
 // Records a member's yes. Returns the number of the swap, if the ring has now closed.
 pub fn Floor.accept(edit self, garage: Word, id: Id) -> Id? {
+  // A member's yes is never refused, and it closes the ring exactly when it's the last.
+  claim if (old @rings).row(id) is some(was)
+      and was.has_member(garage)
+      and not was.accepted.has(garage) {
+    succeeds
+      and (result is not none)
+        == every leg in was.legs { leg.giver == garage or was.accepted.has(leg.giver) }
+  }
+
+  claim if (old @rings).row(id) is not none and succeeds and result is some(swap) {
+    @swaps.row(swap)?.ring_id == id and @rings.row(id) is none
+  }
+
   claim if is_sound(old self) { is_sound(self) }
 
   var ring = @rings.get(id) else return @earlier_swap(garage, id)
@@ -226,6 +239,9 @@ const max_declines_per_garage = 200
 
 // Takes a ring off the board, even if this member had accepted it.
 pub fn Floor.decline(edit self, garage: Word, id: Id) {
+  claim succeeds
+    == ((old @rings).row(id) is some(was) and any leg in was.legs { leg.giver == garage })
+  claim if succeeds { @rings.row(id) is none }
   claim if is_sound(old self) { is_sound(self) }
 
   ring = @rings.get(id) else fail Rejection.missing

@@ -1,7 +1,7 @@
 // The terms in which the claims state the rules of NOTES.md. None of this runs.
 import ./floor { Floor }
 import ./posts { Id, Word }
-import ./rings { Leg, Swap }
+import ./rings { Leg }
 
 // What's true of the floor after every change.
 pub spec fn is_sound(floor: Floor) -> Bool {
@@ -75,5 +75,58 @@ pub proof fn no_open_ring_competes_with_a_swap(floor: Floor, ring_id: Id, swap_i
   require is_sound(floor)
   claim if floor.rings.row(ring_id) is some(ring) and floor.swaps.row(swap_id) is some(swap) {
     not share_a_part(ring.legs, swap.ring.legs)
+  }
+}
+
+// ## No swap closes without me
+
+// Each yes on the board, and each member of a new swap, had said yes to that very ring before.
+// The one exception is `new_yes`, a garage and a ring's number.
+pub spec fn forges_no_yes(before: Floor, after: Floor, new_yes: (Word, Id)?) -> Bool {
+  (every id: Id {
+    if after.rings.row(id) is some(ring) {
+      every garage in ring.accepted { stands_behind(before, new_yes, garage, id, ring.legs) }
+    }
+  })
+    and every id: Id {
+      if before.swaps.row(id) is none and after.swaps.row(id) is some(swap) {
+        every leg in swap.ring.legs {
+          stands_behind(before, new_yes, leg.giver, swap.ring_id, swap.ring.legs)
+        }
+      }
+    }
+}
+
+spec fn stands_behind(
+  before: Floor,
+  new_yes: (Word, Id)?,
+  garage: Word,
+  ring_id: Id,
+  legs: [Leg],
+) -> Bool {
+  before.rings.row(ring_id) is some(ring)
+    and ring.legs == legs
+    and (ring.accepted.has(garage) or new_yes == (garage, ring_id))
+}
+
+// ## Nobody speaks for me
+
+// No post is made or altered in another garage's name, and only a new swap takes one away.
+pub spec fn leaves_others_posts(before: Floor, after: Floor, garage: Word) -> Bool {
+  every id: Id {
+    match (before.posts.row(id), after.posts.row(id)) {
+      (none, none) => true
+      (none, some(post)) => post.garage == garage
+      (some(was), some(now)) => now == was
+      (some(was), none) => was.garage == garage or is_swapped(before, after, id)
+    }
+  }
+}
+
+spec fn is_swapped(before: Floor, after: Floor, post: Id) -> Bool {
+  any id: Id {
+    before.swaps.row(id) is none
+      and after.swaps.row(id) is some(swap)
+      and any leg in swap.ring.legs { leg.offer == post or leg.want == post }
   }
 }

@@ -35,11 +35,15 @@ fn check_rings(before: Floor, after: Floor, edit tx: saved_state.Tx) {
     }
   })
 
-  tx.guard_rule("a new ring has a new number and no acceptances", starts_afresh)
+  kept_starts_afresh =
+    tx.keeps_rule("a new ring has a new number and no acceptances", starts_afresh)
+  proved require kept_starts_afresh
 }
 
 fn check_swaps(before: Floor, after: Floor, edit tx: saved_state.Tx) {
-  tx.guard_rule("a swap is final", after.swaps.all_old_rows(before.swaps, _ => false))
+  is_final = after.swaps.all_old_rows(before.swaps, _ => false)
+  kept_is_final = tx.keeps_rule("a swap is final", is_final)
+  proved require kept_is_final
 
   is_agreed = after.swaps.all_changes(before.swaps, (_, _, new_swap) => {
     swap = new_swap else return true
