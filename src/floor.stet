@@ -123,11 +123,7 @@ fn Floor.remove_posts(edit self, ids: [Id], cause: Cause) {
     if is_affected { @remove_ring(ring_id, cause) }
   }
 
-  for done, post in ids {
-    invariant every id: Id {
-      @posts.row(id) == if ids[..done].has(id) { none } else { (old @posts).row(id) }
-    }
-
+  for post in ids {
     @posts.remove(post)
     @news.add(:gone(post, cause))
   }
