@@ -13,16 +13,23 @@ pub type Word = Text where is_word(it)
 // Free text for other mechanics to read. It can't move a terminal's cursor or begin a new line.
 pub type Remark = Text where is_remark(it)
 
+// These checks run each time the store unpacks a row, so they try the quick case of ASCII first.
 fn is_word(text: Str) -> Bool {
-  1 <= text.size <= max_word_size and text.char_list().all(c => is_word_char(c))
-}
-
-fn is_word_char(c: Char) -> Bool {
-  unicode.is_letter(c) or c is '0'..='9' | '-' | '_' | '.' | '/'
+  if not 1 <= text.size <= max_word_size { return false }
+  text.skip(0, plain_word_bytes) == text.size or text.char_list().all(c => is_word_char(c))
 }
 
 fn is_remark(text: Str) -> Bool {
-  text.size <= max_remark_size and not text.char_list().any(c => c.is_unsafe_to_print())
+  if text.size > max_remark_size { return false }
+  text.skip(0, plain_remark_bytes) == text.size
+    or not text.char_list().any(c => c.is_unsafe_to_print())
+}
+
+const plain_word_bytes = ascii_set_where(byte => is_word_char(Char(byte)))
+const plain_remark_bytes = ascii_set_where(byte => not Char(byte).is_unsafe_to_print())
+
+fn is_word_char(c: Char) -> Bool {
+  unicode.is_letter(c) or c is '0'..='9' | '-' | '_' | '.' | '/'
 }
 
 // Names are compared in lower case, however their accents were encoded.
@@ -50,4 +57,14 @@ test to_word {
   "a;b"          => none
   "a\u{1b}"      => none
   "a".repeat(49) => none
+}
+
+test is_remark {
+  ""                 => true
+  "casi nueva (90%)" => true
+  "¡de mi cuñado!"   => true
+  "a\rb"             => false
+  "a\u{7f}"          => false
+  "ñ\u{9b}2J"        => false
+  "ñ".repeat(101)    => false
 }
