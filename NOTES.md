@@ -4,6 +4,7 @@
 - **Can two garages swap directly?** The spec speaks of three or four, so a pair is never offered a ring.
 - **Who is a garage?** The spec doesn't say, but an acceptance means nothing if anyone can give it. Whoever runs the server lists the garages, and gives each a token. Anyone may watch.
 - **Whose word is a fit note?** Any garage's, and it counts for everyone. A ring names the note that it relies on, so a member who doubts it can decline.
+- **What is one part?** One offer. The server can't tell that two offers are the same piece of metal, so it only refuses a post that's identical to one that the garage has on the board.
 - **What if a garage never answers, or never hands its part over?** Nothing expires, and a closed swap is never undone. The other members can decline an open ring.
 
 ## Rules that must always hold
@@ -17,3 +18,11 @@
 
 ## Other rules
 - A garage's newest 200 declines are remembered, not counting those whose posts have gone. A ring whose decline is forgotten may come back, with a new number and no acceptances.
+- A garage may accept several rings that compete for its part. The first to close wins.
+- When there isn't room for every ring, new rings of three come before new rings of four. An open ring is never pushed out.
+- A ring cites the oldest note for its substitute. If that's withdrawn and another says the same, the ring comes back with a new number and no acceptances.
+- A swap uses up its offers and wants, but not its fit notes.
+- Posts, rings and swaps share one count, in which some numbers are skipped.
+- A garage may make 300 changes at once and then 5 a second, and an address may ask for 100 listings at once and then 5 a second. Past that, the reply is `ERR too_fast`.
+- A connection is closed after a wrong token or a line over 1,024 bytes. One that hasn't signed in is also closed after a line that's no command, or after 5 silent minutes unless it's watching.
+- When the server is full, a watcher who hasn't signed in may lose its place to a new client.

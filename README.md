@@ -1,2 +1,104 @@
 # Spare Parts Swap Floor
-A TCP server where mechanics call out the parts that they have and need. SPEC.md describes it.
+A TCP server where mechanics call out the parts that they have and need. It finds rings of three or four garages in which each gives one part and gets one, and shows them on a board that anyone can watch. A ring closes into a swap when all its members accept it, and the rings that competed with it disappear.
+
+## Running it
+Build it with `stet build`. List the garages, each with a secret token to hand to its mechanic, and start it:
+
+```sh
+for name in ana beto caro; do echo "$name 0 $(openssl rand -hex 16)"; done > garages.txt
+tmp/main --listen 0.0.0.0:7000 --garages garages.txt
+```
+
+The floor is saved in `data`, or the folder given by `--data`. To change the list, edit it and restart. **A garage that's no longer listed loses its posts.** Tokens travel unencrypted, so keep the server on a network that you trust.
+
+## A swap
+Connect with any program that sends lines, such as `nc` or `telnet`. Here three mechanics each have a connection, and Ana watches on hers:
+
+```
+ana>  LOGIN (her token)
+      OK ana
+ana>  HAVE pump lada
+      OK 1
+ana>  NEED valve chevy
+      OK 2
+beto> LOGIN (his token)
+      OK beto
+beto> HAVE piston volga
+      OK 3
+beto> NEED pump moskvich
+      OK 4
+caro> LOGIN (her token)
+      OK caro
+caro> HAVE valve chevy
+      OK 5
+caro> NEED piston volga
+      OK 6
+caro> FITS pump lada moskvich file the flange
+      OK 7
+beto> ACCEPT 8
+      OK open
+ana>  WATCH
+      OK watching
+      * BOARD
+      * HAVE 1 ana pump lada
+      …
+      * FITS 7 caro pump lada moskvich file the flange
+      * RING 8 ana gives beto pump lada for moskvich (have 1, need 4, fits 7); beto gives caro piston volga (have 3, need 6); caro gives ana valve chevy (have 5, need 2)
+      * ACCEPTED 8 beto
+      * LIVE
+caro> ACCEPT 8
+      OK open
+ana>  ACCEPT 8
+      * ACCEPTED 8 caro
+      OK closed 9
+      * ACCEPTED 8 ana
+      * SWAP 9 ring 8 ana gives beto pump lada for moskvich (have 1, need 4, fits 7); …
+      * GONE 8 swapped 9
+      * GONE 1 swapped 9
+      …
+```
+
+## The protocol
+A request is one line of UTF-8. Its reply ends with a line that begins `OK`, or `ERR` and a one-word reason. `BYE` means that the server is closing the connection.
+
+| Request | Does | Reply |
+|-|-|-|
+| `BOARD` | Lists every post and open ring | `HAVE`, `NEED`, `FITS`, `RING` and `ACCEPTED` lines, then `OK` |
+| `WATCH` | Pushes the board, and then each change | `OK watching` |
+| `SWAPS [BEFORE]` | Lists the latest 50 swaps, or the 50 before that number | `SWAP` lines, then `OK` |
+| `HELP`, `QUIT` | List the commands, and close the connection | `#` lines, then `OK`; `BYE` |
+| `LOGIN TOKEN` | Signs in, which the rest need | `OK GARAGE` |
+| `HAVE PART ENGINE [REMARK]` | Offers one part, made for that engine | `OK NUMBER` |
+| `NEED PART ENGINE [REMARK]` | Asks for one part, for that engine | `OK NUMBER` |
+| `FITS PART FROM TO [REMARK]` | Records that the part made for FROM also fits TO | `OK NUMBER` |
+| `WITHDRAW POST` | Takes back your post, and ends the rings that rely on it | `OK` |
+| `MINE` | Lists your posts, your rings and your latest 50 swaps | The same lines, then `OK` |
+| `ACCEPT RING` | Says yes, and is safe to repeat | `OK open`, or `OK closed SWAP` |
+| `DECLINE RING` | Ends an open ring, even after your yes | `OK` |
+
+Pushed lines begin with `* `, and never come in the middle of a reply. `* BOARD` means to start from an empty board, and is sent again to a watcher who falls too far behind. `* LIVE` ends that copy. `* GONE NUMBER` removes a post or a ring, and gives the cause: `withdrawn POST`, `declined GARAGE` or `swapped SWAP`.
+
+**Limits.** There can be 200 garages, each with 50 offers, 50 wants and 100 fit notes. A name is up to 48 bytes of letters, digits and `-_./`, in which case doesn't count and accents do. A remark is up to 200 bytes. An offer or a want is in at most 5 open rings at once, and others appear as those go.
+
+## How sure it is
+**Proved** of every command that gets past sign-in and the rate limit, in any order, taking the store library's word for saving it:
+- A swap closes only if each member sent ACCEPT for that ring, while it had just those legs. The last member's yes closes it.
+- No offer is in two swaps, no open ring has an offer that's been swapped, and a swap is never changed or removed.
+- Each leg of an open ring has an offer from its giver and a want from its receiver, for the same part. Their engines are the same, or one note on the board leads straight from one to the other. The search isn't proved: each ring that it proposes is checked as it's opened, and the proof carries on from there.
+- A command never adds a yes or a post in another garage's name, and removes another's post only by closing a swap that uses it.
+- Any member can decline an open ring, and nobody else can.
+
+**Checked on every change,** which is refused if it fails: a ring has three or four different garages in a circle, and its legs never change.
+
+**Only tested:** that the search finds every ring that has room, and that a declined one stays away; reading requests, signing in and writing replies; that a watcher's board matches the server's; and that what was confirmed survives crashes, power cuts and a full disk. A plain model replays generated days, and the scripts in test/ put the built server under load. slow/full_floor.py fills every quota.
+
+## The code
+| In src/ | Has |
+|-|-|
+| posts, rings | What's on the floor |
+| floor, news | The only code that changes it, and the record of changes for watchers |
+| matching | The search for rings |
+| commands, state | One command as one saved change, and the rules that the store enforces |
+| promises | The terms in which the claims are written |
+| protocol, rejection, lines | Requests, errors and the lines of the board |
+| main, garages, talk | Starting up, signing in, and each connection |
