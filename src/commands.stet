@@ -3,7 +3,7 @@
 import ./floor { Floor }
 import ./matching
 import ./posts { Id, Post, Word }
-import ./promises { forges_no_yes, is_sound, leaves_others_posts }
+import ./promises { awaits_only, forges_no_yes, is_member, is_sound, leaves_others_posts }
 import ./protocol { Command }
 
 // Returns the reply.
@@ -15,6 +15,13 @@ pub fn run(edit floor: Floor, garage: Word, command: Command) -> Text {
   )
   claim if is_sound(old floor) { is_sound(floor) }
   claim leaves_others_posts(old floor, floor, garage)
+
+  // Those would all hold of a server that refused everything.
+  claim if command is :accept(ring) and awaits_only(old floor, ring, garage) {
+    succeeds and any swap: Id { floor.swaps.row(swap)?.ring_id == ring }
+  }
+
+  claim if command is :decline(ring) { succeeds == is_member(old floor, ring, garage) }
 
   reply = apply(edit floor, garage, command)
   open_new_rings(edit floor)

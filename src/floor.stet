@@ -2,7 +2,7 @@
 import server/store
 import ./news { Cause, News }
 import ./posts { Id, Item, Kind, Post, Word }
-import ./promises { is_real, is_sound }
+import ./promises { is_member, is_real, is_sound }
 import ./rejection { Rejection }
 import ./rings { Leg, Legs, Ring, Swap }
 
@@ -183,7 +183,7 @@ fn Floor.remove_ring(edit self, id: Id, cause: Cause) {
 pub fn Floor.accept(edit self, garage: Word, id: Id) -> Id? {
   // A member's yes is never refused, and it closes the ring exactly when it's the last.
   claim if (old @rings).row(id) is some(was)
-      and was.has_member(garage)
+      and is_member(old self, id, garage)
       and not was.accepted.has(garage) {
     succeeds
       and (result is not none)
@@ -235,8 +235,7 @@ const max_declines_per_garage = 200
 
 // Takes a ring off the board, even if this member had accepted it.
 pub fn Floor.decline(edit self, garage: Word, id: Id) {
-  claim succeeds
-    == ((old @rings).row(id) is some(was) and any leg in was.legs { leg.giver == garage })
+  claim succeeds == is_member(old self, id, garage)
   claim if succeeds { @rings.row(id) is none }
   claim if is_sound(old self) { is_sound(self) }
 

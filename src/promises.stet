@@ -109,6 +109,17 @@ spec fn stands_behind(
     and (ring.accepted.has(garage) or new_yes == (garage, ring_id))
 }
 
+pub spec fn is_member(floor: Floor, ring_id: Id, garage: Word) -> Bool {
+  floor.rings.row(ring_id) is some(ring) and any leg in ring.legs { leg.giver == garage }
+}
+
+// Whether this garage is the one member of an open ring that has yet to say yes.
+pub spec fn awaits_only(floor: Floor, ring_id: Id, garage: Word) -> Bool {
+  is_member(floor, ring_id, garage)
+    and floor.rings.row(ring_id) is some(ring)
+    and every leg in ring.legs { ring.accepted.has(leg.giver) == (leg.giver != garage) }
+}
+
 // ## Nobody speaks for me
 
 // No post is made or altered in another garage's name, and only a new swap takes one away.
