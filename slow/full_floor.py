@@ -1,7 +1,7 @@
 #!/usr/bin/env python3
 """Fills every quota with the longest names and remarks, and times each command on that floor.
 
-It takes about ten minutes. Run it in an empty folder, with PROGRAM and PORT set.
+It takes about five minutes. Run it in an empty folder, with PROGRAM and PORT set.
 """
 import pathlib
 import sys
