@@ -396,6 +396,59 @@ test "a wrong token or a stranger's nonsense closes the connection" {
   })
 }
 
+test "after a second LOGIN, a connection acts only as the garage that it was told" {
+  with_server(() => {
+    form_triangle()
+    expect send("ana", "LOGIN {token_of("dani")}") == "OK dani"
+    expect send("ana", "MINE") == "OK"
+    for line in ["ACCEPT 7", "DECLINE 7", "WITHDRAW 1"] {
+      expect rejection_of("ana", line) == "not_yours"
+    }
+
+    expect send("ana", "HAVE hose lada") == "OK 8"
+    expect send("dani", "MINE") == "HAVE 8 dani hose lada\nOK"
+  })
+}
+
+test "a wrong token closes even a connection that has signed in" {
+  with_server(() => {
+    sign_in(["ana"])
+    reply = write_bytes("ana", "LOGIN {token_of("nobody")}\nHAVE pump lada\n", 1s)
+    expect reply.bytes().utf8() == Rejection.bad_token.line() and reply.is_closed()
+    expect send("visitor", "BOARD") == "OK"
+  })
+}
+
+test "a stranger can change nothing, even on a connection that follows a garage's" {
+  with_server(() => {
+    form_triangle()
+    board = send("visitor", "BOARD")
+    scenarios.close("ana")
+    for line in ["NEED a b", "FITS a b c", "WITHDRAW 1", "ACCEPT 7", "DECLINE 7"] {
+      expect rejection_of("ana", line) == "login"
+    }
+
+    expect send("visitor", "BOARD") == board
+  })
+}
+
+test "a token isn't echoed, logged or saved, even if it's mistyped" {
+  with_server(() => {
+    since = checkpoint()
+    token = token_of("ana")
+    sign_in(["ana"])
+    expect send("ana", "HAVE pump lada rebuilt-in-march") == "OK 1"
+    for line in ["LOGN {token}", "LOGIN ana {token}", "ACCEPT {token}", "LOGIN {token}x"] {
+      reply = send("ana", line)
+      expect Rejection.all.any(reason => reason.line() == "{reply}\n")
+    }
+
+    expect since.places_reached(token) == [] and not since.output().contains(token)
+    expect scenarios.count_writes_containing(token) == 0
+    expect scenarios.count_writes_containing("rebuilt-in-march") > 0
+  })
+}
+
 test "a mechanic's typo or blank line doesn't close the connection" {
   with_server(() => {
     sign_in(["ana"])
@@ -452,6 +505,16 @@ test "a list with a bad name or too many garages is refused" {
     crowd = List.filled_by(201, number => "garage-{number}")
     send_sigterm()
     scenarios.write_file("garages.txt", garage_list(each(crowd, ["Ana"], ["ana;beto"])))
+    since = checkpoint()
+    start([])
+    expect since.exit_codes() == [2]
+  })
+}
+
+test "a list on which two garages share a token is refused" {
+  with_server(() => {
+    send_sigterm()
+    scenarios.write_file("garages.txt", "{garage_list(["ana"])}beto 0 {token_of("ana")}\n")
     since = checkpoint()
     start([])
     expect since.exit_codes() == [2]
