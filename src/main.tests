@@ -363,6 +363,26 @@ test "a watcher may be silent for a day, but another stranger may not" {
   })
 }
 
+test "a garage that has signed in may be silent for a day" {
+  with_server(() => {
+    sign_in(["ana"])
+    scenarios.wait(24h)
+    expect send("ana", "HAVE pump lada") == "OK 1"
+  })
+}
+
+test "a stranger has five minutes between lines, and anyone has five to finish one" {
+  with_server(() => {
+    (first_line, unfinished) =
+      each(("BOARD", ""), ("WATCH", "BOA"), ("LOGIN {token_of("ana")}"[..], "HAVE pu"))
+    expect send("client", first_line).starts_with("OK")
+    expect write_bytes("client", unfinished, 295s).bytes().is_empty()
+
+    reply = write_bytes("client", "", 10s)
+    expect reply.bytes().utf8() == "BYE you were silent for too long\n" and reply.is_closed()
+  })
+}
+
 test "whatever fails, a swap that a watcher has seen is kept" {
   with_server(() => {
     form_triangle()
@@ -387,10 +407,28 @@ test "a flood of changes or listings is cut short, and other garages carry on" {
   })
 }
 
+// Sends a line this many times at once, and returns how many got past the rate limit.
+fn count_allowed(connection: Str, line: Str, times: Size) -> Int {
+  times - send(connection, "{line}\n".repeat(times)).count("ERR too_fast")
+}
+
+test "after a flood, five a second get through, however many connections send them" {
+  with_server(() => {
+    sign_in(["ana"])
+    expect send("ana again", "LOGIN {token_of("ana")}") == "OK ana"
+    (flood, burst, request) = each(("ACCEPT 1", 300, "WITHDRAW 1"), ("WATCH", 100, "SWAPS"))
+    expect count_allowed("ana", flood, burst) == burst
+
+    // With the 100 ms for which `send` listens, this is the time for ten and a half.
+    scenarios.wait(2s)
+    expect count_allowed("ana again", request, 20) == 10
+  })
+}
+
 test "a wrong token or a stranger's nonsense closes the connection" {
   with_server(() => {
-    first_line = each("LOGIN the-secret-token-of-nobody", "LOGIN ana", "HELLO")
-    reply = write_bytes("stranger", "{first_line}\nLOGIN {token_of("ana")}\n", 1s)
+    first_line: [u8] = each("LOGIN the-secret-token-of-nobody", "LOGIN ana", "HELLO", [0xff])
+    reply = write_bytes("stranger", concat([first_line, "\nLOGIN {token_of("ana")}\n"]), 1s)
     expect reply.bytes().starts_with("ERR ") and not reply.bytes().contains("OK")
     expect reply.is_closed()
   })
@@ -457,6 +495,28 @@ test "a mechanic's typo or blank line doesn't close the connection" {
   })
 }
 
+test "the longest names and remark fit in one post" {
+  with_server(() => {
+    sign_in(["ana"])
+    post = "{"p".repeat(48)} {"ñ".repeat(24)} {"t".repeat(48)} {"é".repeat(100)}"
+    expect send("ana", "FITS {post}") == "OK 1"
+    expect on_board("FITS") == ["FITS 1 ana {post}"]
+  })
+}
+
+test "a line may have 1,024 bytes, and a longer one closes the connection" {
+  with_server(() => {
+    sign_in(["ana"])
+    if each(false, true) { expect send("ana", "WATCH").ends_with("* LIVE") }
+    line_end = each("", "\r")
+    expect send("ana", "HAVE pump lada".pad_end(1024) + line_end).lines()[0] == "OK 1"
+
+    reply = write_bytes("ana", "{"HAVE hose lada".pad_end(1025)}{line_end}\n", 1s)
+    expect reply.bytes().utf8() == "BYE that line is too long\n" and reply.is_closed()
+    expect on_board("HAVE") == ["HAVE 1 ana pump lada"]
+  })
+}
+
 test "a number isn't given out again after a power cut" {
   with_server(() => {
     sign_in(["ana"])
@@ -497,6 +557,14 @@ test "a garage that's taken off the list loses its posts, and its yes closes not
     board = send("ana", "BOARD")
     expect board.contains("RING 10") and not board.contains("caro")
     expect rejection_of("late caro", "LOGIN {token_of("caro")}") == "bad_token"
+  })
+}
+
+test "the list may have 200 garages" {
+  with_server(() => {
+    crowd = List.filled_by(200, number => "garage-{number}")
+    restart_with(crowd)
+    sign_in(["garage-0", "garage-199"])
   })
 }
 
