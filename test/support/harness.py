@@ -1,5 +1,6 @@
 """Starts the built server, and talks to it over real sockets."""
 import os
+import resource
 import socket
 import subprocess
 
@@ -13,15 +14,23 @@ def token_of(garage):
 class Server:
     """Runs for the length of a `with` block. Its data stays in the current folder."""
 
-    def __init__(self, garages):
+    def __init__(self, garages, max_files=None):
+        self.max_files = max_files
         with open("garages.txt", "w") as file:
             file.writelines(f"{name} 0 {token_of(name)}\n" for name in garages)
 
     def __enter__(self):
         flags = ["--listen", "%s:%d" % ADDRESS, "--garages", "garages.txt"]
-        self.process = subprocess.Popen([os.environ["PROGRAM"], *flags], stdout=subprocess.PIPE)
+        self.process = subprocess.Popen(
+            [os.environ["PROGRAM"], *flags],
+            stdout=subprocess.PIPE,
+            preexec_fn=self.limit_files if self.max_files else None,
+        )
         assert self.process.stdout.readline().startswith(b"listening on"), "it didn't start"
         return self.process
+
+    def limit_files(self):
+        resource.setrlimit(resource.RLIMIT_NOFILE, (self.max_files, self.max_files))
 
     def __exit__(self, *_):
         self.process.kill()
