@@ -120,6 +120,24 @@ test "a ring with a substitute names its note, and lasts only as long as the not
   })
 }
 
+test "a ring cites the oldest note, and starts afresh on the next if that's withdrawn" {
+  with_server(() => {
+    form_triangle()
+    for number, name in ["eli", "ana", "dani"] {
+      expect send(name, "FITS pump lada moskvich") == "OK {8 + number}"
+    }
+
+    expect send("beto", "WITHDRAW 4\nNEED pump moskvich") == "OK\nOK 11"
+    legs = triangle.replace("(have 1, need 4)", "for moskvich (have 1, need 11, fits 8)")
+    expect on_board("RING") == ["RING 12 {legs}"]
+    accept_without_closing(["ana", "beto"], 12)
+
+    expect send("eli", "WITHDRAW 8") == "OK"
+    expect on_board("RING") == ["RING 13 {legs.replace("fits 8", "fits 9")}"]
+    expect on_board("ACCEPTED") == []
+  })
+}
+
 // Adds ring 10, in which dani and not caro stands between beto and ana.
 fn form_rival() {
   expect send("dani", "HAVE valve chevy\nNEED piston volga") == "OK 8\nOK 9"
@@ -557,6 +575,39 @@ test "a garage that's taken off the list loses its posts, and its yes closes not
     board = send("ana", "BOARD")
     expect board.contains("RING 10") and not board.contains("caro")
     expect rejection_of("late caro", "LOGIN {token_of("caro")}") == "bad_token"
+  })
+}
+
+test "a garage that's taken off the list loses its notes, and the rings that cited them" {
+  with_server(() => {
+    form_triangle()
+    expect send("eli", "FITS pump lada moskvich") == "OK 8"
+    expect send("beto", "NEED pump moskvich") == "OK 9"
+    accept_without_closing(["ana"], 7)
+    expect on_board("RING").size == 2
+    restart_with(["ana", "beto", "caro"])
+
+    scenarios.close("visitor")
+    expect on_board("FITS") == []
+    expect on_board("RING") == ["RING 7 {triangle}"] and on_board("ACCEPTED") == ["ACCEPTED 7 ana"]
+  })
+}
+
+test "a ring that had no room opens as soon as a garage is taken off the list" {
+  with_server(() => {
+    form_triangle()
+    for count in 1..=4 {
+      expect send("caro", "HAVE valve chevy spare {count}").starts_with("OK")
+    }
+
+    expect send("dani", "HAVE valve chevy\nNEED piston volga") == "OK 16\nOK 17"
+    expect not on_board("RING").any(ring => ring.contains("dani"))
+    restart_with(["ana", "beto", "dani"])
+
+    scenarios.close("visitor")
+    legs =
+      triangle.replace("caro", "dani").replace("have 5", "have 16").replace("need 6", "need 17")
+    expect on_board("RING") == ["RING 18 {legs}"]
   })
 }
 

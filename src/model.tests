@@ -76,6 +76,12 @@ fn Model.remove_post(edit self, post: Int) {
   })
 }
 
+fn Model.remove_garage(edit self, garage: Str) -> Int {
+  posts = @calls.filter_map((id, call) => if call.garage == garage { id } else { none })
+  for post in posts { @remove_post(post) }
+  posts.size
+}
+
 // ## Following the replies
 
 fn number(text: Str) -> Int {
@@ -140,6 +146,7 @@ fn Model.read_ring(self, legs: Str) -> Proposal {
     } else {
       note = number(cited[5])
       expect says_it_fits(@call(note), offer, want)
+      expect not @calls.any((id, other) => id < note and says_it_fits(other, offer, want))
       expect leg == "{gift} for {want.engine} (have {offer_id}, need {want_id}, fits {note})"
       ring.notes.push(note)
     }
@@ -154,23 +161,31 @@ fn Model.read_ring(self, legs: Str) -> Proposal {
 // The server may choose among the possible rings, so the model takes on those that it has opened.
 fn Model.judge(edit self, board: [Text]) {
   possible = @possible_rings()
-  for line in board {
-    (id, legs) = (line.strip_prefix("RING ") else continue).cut(' ')
-    if @open.has(number(id)) { continue }
 
-    ring = @read_ring(legs else "")
-    expect possible.has(ring.pairs) and not @declined.has(ring.pairs)
-    expect not @open.any((_, other) => other.pairs == ring.pairs)
-    @open[number(id)] = ring
+  // A new ring of four mustn't be the reason that a ring of three has no room.
+  for size in [3, 4] {
+    for line in board {
+      (id, legs) = (line.strip_prefix("RING ") else continue).cut(' ')
+      if @open.has(number(id)) or line.count(" gives ") != size { continue }
+
+      ring = @read_ring(legs else "")
+      expect possible.has(ring.pairs) and not @declined.has(ring.pairs)
+      expect not @open.any((_, other) => other.pairs == ring.pairs)
+      @open[number(id)] = ring
+    }
+
+    for pairs in possible { expect pairs.size != size or @is_accounted_for(pairs) }
   }
 
   expect board.sorted() == @board().sorted()
   expect @calls.all((id, _) => @rings_with(id) <= 5)
-  for pairs in possible {
-    expect @declined.has(pairs)
-      or @open.any((_, ring) => ring.pairs == pairs)
-      or pairs.any(((offer, want)) => @rings_with(offer) == 5 or @rings_with(want) == 5)
-  }
+}
+
+// Whether this ring is open, has been declined, or has a post with no room.
+fn Model.is_accounted_for(self, pairs: [(Int, Int)]) -> Bool {
+  @declined.has(pairs)
+    or @open.any((_, ring) => ring.pairs == pairs)
+    or pairs.any(((offer, want)) => @rings_with(offer) == 5 or @rings_with(want) == 5)
 }
 
 fn Model.board(self) -> List<Text> {
@@ -219,7 +234,11 @@ fn play_day(seed: Int) -> Int {
     var garage = one_of(edit rng, "a b c d e")
     seen = floor.news.latest
     verb = one_of(edit rng, "HAVE HAVE NEED NEED FITS WITHDRAW DECLINE ACCEPT ACCEPT ACCEPT")
-    if verb is "HAVE" | "NEED" | "FITS" {
+    if rng.below(100) == 0 {
+      // The garage is taken off the list, and is put back later.
+      listed: List<Text> = "a b c d e".words().filter(name => name != garage).map(name => "{name}")
+      expect commands.keep_only(edit floor, listed) == model.remove_garage(garage)
+    } else if verb is "HAVE" | "NEED" | "FITS" {
       (part, engine) = (one_of(edit rng, "pump valve"), one_of(edit rng, "lada volga chevy"))
       target = if verb == "FITS" { one_of(edit rng, "lada volga chevy") } else { "" }
       call = Call { verb, garage, part, engine, target }
