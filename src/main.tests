@@ -272,6 +272,46 @@ test "whatever fails, a swap closes whole or not at all, and a confirmed one is 
   })
 }
 
+test "whatever fails, a command is kept if it was confirmed, and left undone if it was refused" {
+  with_server(() => {
+    form_triangle()
+    before = send("early visitor", "BOARD")
+    ring = "RING 7 {triangle}\n"
+    (line, after) = each(
+      ("FITS pump lada volga", before.replace(ring, "FITS 8 ana pump lada volga\n{ring}")),
+      ("WITHDRAW 1", before.replace(ring, "").replace("HAVE 1 ana pump lada\n", "")),
+      ("ACCEPT 7", before.replace(ring, "{ring}ACCEPTED 7 ana\n")),
+      ("DECLINE 7", before.replace(ring, "")),
+    )
+
+    reply = simulate(() => send("ana", line))
+    shown = send("visitor", "BOARD")
+    power_loss()
+    start([])
+
+    kept = send("late visitor", "BOARD")
+    expect kept == before or kept == after
+    if reply.starts_with("OK") or shown == after { expect kept == after }
+    if reply.starts_with("ERR later") { expect kept == before }
+  })
+}
+
+test "a change isn't confirmed or shown while it's on its way to the disk" {
+  with_server(() => {
+    sign_in(["ana"])
+    expect send("watcher", "WATCH").ends_with("* LIVE")
+    set_disk_fault(:slow(5s))
+    expect write_bytes("ana", "HAVE pump lada\n", 1s).bytes().is_empty()
+    expect send("visitor", "BOARD") == "OK"
+    expect send("visitor", "WATCH") == "OK watching\n* BOARD\n* LIVE"
+    expect pushed_to("watcher") == ""
+
+    scenarios.wait(10s)
+    expect pushed_to("ana") == "OK 1"
+    for name in ["watcher", "visitor"] { expect pushed_to(name) == "* HAVE 1 ana pump lada" }
+  })
+}
+
 test "a yes that can't be saved isn't confirmed or shown" {
   with_server(() => {
     form_triangle()
@@ -349,6 +389,37 @@ test "a watcher gets the board, and then sees a swap close and its rival go" {
       * GONE 7 swapped 11
       * GONE 10 swapped 11
       {[1, 3, 5, 4, 6, 2].map(post => "* GONE {post} swapped 11").join("\n")}
+      """
+  })
+}
+
+test "a watcher who arrives as others post hears of each post just once" {
+  with_server(() => {
+    sign_in(["ana", "beto"])
+    requests = [("ana", "HAVE pump lada"), ("watcher", "WATCH"), ("beto", "NEED pump lada")]
+    replies = simulate(only: [], () => tasks.map(requests, ((name, line)) => send(name, line)))
+
+    heard = "{replies[1]}\n{pushed_to("watcher")}".replace("\n* LIVE", "").trim_end() + ""
+    board = send("visitor", "BOARD").trim_suffix("\nOK").replace("\n", "\n* ")
+    expect heard == "OK watching\n* BOARD\n* {board}"
+  })
+}
+
+test "a second WATCH starts afresh, and the news still comes once" {
+  with_server(() => {
+    sign_in(["ana"])
+    expect send("ana", "WATCH\nHAVE pump lada\nWATCH\nNEED valve chevy") == """
+      OK watching
+      * BOARD
+      * LIVE
+      OK 1
+      * HAVE 1 ana pump lada
+      OK watching
+      * BOARD
+      * HAVE 1 ana pump lada
+      * LIVE
+      OK 2
+      * NEED 2 ana valve chevy
       """
   })
 }
