@@ -3,7 +3,10 @@
 import ./floor { Floor }
 import ./matching
 import ./posts { Id, Post, Word }
-import ./promises { awaits_only, forges_no_yes, is_member, is_sound, leaves_others_posts }
+import ./promises {
+  awaits_only, forges_no_yes, is_member, is_sound, keeps_other_rings, leaves_others_posts,
+  records_yes,
+}
 import ./protocol { Command }
 
 // Returns the reply.
@@ -15,10 +18,22 @@ pub fn run(edit floor: Floor, garage: Word, command: Command) -> Text {
   )
   claim if is_sound(old floor) { is_sound(floor) }
   claim leaves_others_posts(old floor, floor, garage)
+  claim keeps_other_rings(
+    old floor,
+    floor,
+    if command is :accept(ring) | :decline(ring) { ring } else { none },
+  )
+  claim if fails { identical(floor, old floor) }
 
   // Those would all hold of a server that refused everything.
   claim if command is :accept(ring) and awaits_only(old floor, ring, garage) {
     succeeds and any swap: Id { floor.swaps.row(swap)?.ring_id == ring }
+  }
+
+  claim if command is :accept(ring)
+      and is_member(old floor, ring, garage)
+      and not awaits_only(old floor, ring, garage) {
+    succeeds and result == "OK open" and records_yes(old floor, floor, ring, garage)
   }
 
   claim if command is :decline(ring) { succeeds == is_member(old floor, ring, garage) }

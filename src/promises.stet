@@ -1,7 +1,7 @@
 // The terms in which the claims state the rules of NOTES.md. None of this runs.
 import ./floor { Floor }
 import ./posts { Id, Word }
-import ./rings { Leg }
+import ./rings { Leg, Ring }
 
 // What's true of the floor after every change.
 pub spec fn is_sound(floor: Floor) -> Bool {
@@ -140,4 +140,32 @@ spec fn is_swapped(before: Floor, after: Floor, post: Id) -> Bool {
       and after.swaps.row(id) is some(swap)
       and any leg in swap.ring.legs { leg.offer == post or leg.want == post }
   }
+}
+
+// ## Nobody else's business undoes my yes
+
+// Each open ring but the named one is just as it was, with its yeses, unless it has lost a post.
+pub spec fn keeps_other_rings(before: Floor, after: Floor, named: Id?) -> Bool {
+  every id: Id {
+    if id != named and before.rings.row(id) is some(ring) and has_posts_of(after, ring) {
+      after.rings.row(id) == ring
+    }
+  }
+}
+
+spec fn has_posts_of(floor: Floor, ring: Ring) -> Bool {
+  every leg in ring.legs {
+    floor.posts.row(leg.offer) is not none
+      and floor.posts.row(leg.want) is not none
+      and if leg.note is some(id) { floor.posts.row(id) is not none }
+  }
+}
+
+// The ring is still open, and has its earlier yeses and this garage's.
+pub spec fn records_yes(before: Floor, after: Floor, ring_id: Id, garage: Word) -> Bool {
+  before.rings.row(ring_id) is some(was)
+    and after.rings.row(ring_id) is some(now)
+    and now.legs == was.legs
+    and now.accepted
+      == if was.accepted.has(garage) { was.accepted } else { was.accepted + [garage] }
 }
