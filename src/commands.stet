@@ -4,8 +4,8 @@ import ./floor { Floor }
 import ./matching
 import ./posts { Id, Post, Word }
 import ./promises {
-  awaits_only, forges_no_yes, is_member, is_sound, keeps_other_rings, leaves_others_posts,
-  records_yes,
+  awaits_only, forges_no_yes, is_member, is_sound, keeps_other_rings, leaves_others_posts, may_post,
+  sets_only_post, records_yes,
 }
 import ./protocol { Command }
 
@@ -26,6 +26,25 @@ pub fn run(edit floor: Floor, garage: Word, command: Command) -> Text {
   claim if fails { identical(floor, old floor) }
 
   // Those would all hold of a server that refused everything.
+  claim if command is :post(kind, item, remark) {
+    succeeds == may_post(old floor, Post { garage, kind, item, remark })
+  }
+
+  claim if command is :post(kind, item, remark) and succeeds {
+    any id: Id {
+      id > old floor.last_id
+        and result == "OK {id}"
+        and sets_only_post(old floor, floor, id, Post { garage, kind, item, remark })
+    }
+  }
+
+  claim if command is :withdraw(id) {
+    succeeds == ((old floor).posts.row(id)?.garage == garage)
+      and if succeeds {
+        result == "OK" and sets_only_post(old floor, floor, id, none)
+      }
+  }
+
   claim if command is :accept(ring) and awaits_only(old floor, ring, garage) {
     succeeds and any swap: Id { floor.swaps.row(swap)?.ring_id == ring }
   }

@@ -2,7 +2,7 @@
 import server/store
 import ./news { Cause, News }
 import ./posts { Id, Item, Kind, Post, Word }
-import ./promises { is_member, is_real, is_sound }
+import ./promises { is_member, is_real, is_sound, may_post, posts_like }
 import ./rejection { Rejection }
 import ./rings { Leg, Legs, Ring, Swap }
 
@@ -80,13 +80,25 @@ pub fn Floor.add_post(edit self, post: Post) -> Id {
 }
 
 fn Floor.check_room_for(self, post: Post) {
-  earlier = @posts.all_with_key(it => it.garage, post.garage).values()
+  claim succeeds == may_post(self, post)
+
+  earlier = @posts.all_with_key(it => it.garage, post.garage).to_list()
+  alike = earlier.filter(((_, other)) => other.kind.is_like(post.kind))
+
+  // The index finds each post that counts toward the quota, and finds it once.
+  spec counted = posts_like(self, post)
+  prove @posts.entries().all_distinct(row => row.0)
+  prove counted.all_distinct(row => row.0)
+  prove every row in counted { earlier.map(it => it.0).has(row.0) }
+  prove every row in counted { earlier.has(row) }
+  prove every row in counted { alike.has(row) }
+  prove every row in counted { alike.map(it => it.0).has(row.0) }
+  proof pigeonhole(alike, row => row.0, counted.map(row => row.0))
+  proof pigeonhole(counted, row => row.0, alike.map(row => row.0))
 
   // A post that's sent again, as after a lost reply, mustn't turn one part into two.
-  if earlier.has(post) { fail Rejection.duplicate }
-  if earlier.count(other => other.kind.is_like(post.kind)) >= quota(post.kind) {
-    fail Rejection.quota
-  }
+  if earlier.any(((_, other)) => other == post) { fail Rejection.duplicate }
+  if alike.size >= quota(post.kind) { fail Rejection.quota }
 }
 
 pub fn Floor.withdraw(edit self, garage: Word, id: Id) {

@@ -1,6 +1,6 @@
 // The terms in which the claims state the rules of NOTES.md. None of this runs.
 import ./floor { Floor }
-import ./posts { Id, Word }
+import ./posts { Id, Post, Word }
 import ./rings { Leg, Ring }
 
 // What's true of the floor after every change.
@@ -168,4 +168,26 @@ pub spec fn records_yes(before: Floor, after: Floor, ring_id: Id, garage: Word) 
     and now.legs == was.legs
     and now.accepted
       == if was.accepted.has(garage) { was.accepted } else { was.accepted + [garage] }
+}
+
+// ## A command does what it says
+
+// The garage hasn't posted just this already, and is under its quota for that kind of post.
+pub spec fn may_post(floor: Floor, post: Post) -> Bool {
+  (every id: Id { floor.posts.row(id) != post })
+    and posts_like(floor, post).size < if post.kind is :fit(_) { 100 } else { 50 }
+}
+
+pub spec fn posts_like(floor: Floor, post: Post) -> [(Id, Post)] {
+  floor.posts.entries().filter(((_, other)) => {
+    other.garage == post.garage
+      and (other.kind == post.kind or (other.kind is :fit(_) and post.kind is :fit(_)))
+  })
+}
+
+// This number now has this post, or none, and every other post and every swap is as it was.
+pub spec fn sets_only_post(before: Floor, after: Floor, id: Id, post: Post?) -> Bool {
+  identical(after.swaps, before.swaps) and every other: Id {
+    after.posts.row(other) == if other == id { post } else { before.posts.row(other) }
+  }
 }
