@@ -4,8 +4,8 @@ import ./floor { Floor }
 import ./matching
 import ./posts { Id, Post, Word }
 import ./promises {
-  awaits_only, forges_no_yes, is_member, is_sound, keeps_other_rings, leaves_others_posts, may_post,
-  sets_only_post, records_yes,
+  awaits_only, closes_ring, keeps_posts_and_swaps, forges_no_yes, is_member, is_sound,
+  keeps_other_rings, leaves_others_posts, may_post, sets_only_post, records_yes,
 }
 import ./protocol { Command }
 
@@ -46,7 +46,9 @@ pub fn run(edit floor: Floor, garage: Word, command: Command) -> Text {
   }
 
   claim if command is :accept(ring) and awaits_only(old floor, ring, garage) {
-    succeeds and any swap: Id { floor.swaps.row(swap)?.ring_id == ring }
+    succeeds and any swap: Id {
+      result == "OK closed {swap}" and closes_ring(old floor, floor, ring, swap)
+    }
   }
 
   claim if command is :accept(ring)
@@ -55,7 +57,24 @@ pub fn run(edit floor: Floor, garage: Word, command: Command) -> Text {
     succeeds and result == "OK open" and records_yes(old floor, floor, ring, garage)
   }
 
-  claim if command is :decline(ring) { succeeds == is_member(old floor, ring, garage) }
+  claim if command is :accept(ring) and not awaits_only(old floor, ring, garage) {
+    keeps_posts_and_swaps(old floor, floor)
+  }
+
+  claim if command is :decline(ring) {
+    succeeds == is_member(old floor, ring, garage)
+      and keeps_posts_and_swaps(old floor, floor)
+      and if succeeds { result == "OK" }
+  }
+
+  // A ring that has been declined or has closed is off the board.
+  claim if is_sound(old floor) and succeeds {
+    match command {
+      :decline(ring) => floor.rings.row(ring) is none
+      :accept(ring) => if awaits_only(old floor, ring, garage) { floor.rings.row(ring) is none }
+      :post(_, _, _) | :withdraw(_) => true
+    }
+  }
 
   reply = apply(edit floor, garage, command)
   open_new_rings(edit floor)
@@ -85,16 +104,13 @@ fn open_new_rings(edit floor: Floor) {
 }
 
 spec fn only_opens_rings(before: Floor, after: Floor) -> Bool {
-  identical(after.posts, before.posts)
-    and identical(after.swaps, before.swaps)
-    and after.last_id >= before.last_id
-    and every id: Id {
-      after.rings.row(id) == before.rings.row(id)
-        or (id > before.last_id
-          and before.rings.row(id) is none
-          and after.rings.row(id) is some(ring)
-          and ring.accepted.is_empty())
-    }
+  keeps_posts_and_swaps(before, after) and after.last_id >= before.last_id and every id: Id {
+    after.rings.row(id) == before.rings.row(id)
+      or (id > before.last_id
+        and before.rings.row(id) is none
+        and after.rings.row(id) is some(ring)
+        and ring.accepted.is_empty())
+  }
 }
 
 fn apply(edit floor: Floor, garage: Word, command: Command) -> Text {

@@ -2,7 +2,7 @@
 import server/store
 import ./news { Cause, News }
 import ./posts { Id, Item, Kind, Post, Word }
-import ./promises { is_member, is_real, is_sound, may_post, posts_like }
+import ./promises { closes_ring, is_member, is_real, is_sound, may_post, posts_like }
 import ./rejection { Rejection }
 import ./rings { Leg, Legs, Ring, Swap }
 
@@ -229,6 +229,9 @@ fn Floor.earlier_swap(self, garage: Word, ring_id: Id) -> Id {
 // The swap uses up its offers and wants, which ends every ring that competed for them.
 fn Floor.close(edit self, ring_id: Id, ring: Ring) -> Id {
   claim if is_sound(old self) and (old @rings).row(ring_id)?.legs == ring.legs { is_sound(self) }
+  claim if (old @rings).row(ring_id)?.legs == ring.legs {
+    closes_ring(old self, self, ring_id, result)
+  }
 
   id = @new_id()
   swap = Swap { ring_id, ring }

@@ -6,10 +6,10 @@ import ./rings { Leg, Ring }
 // What's true of the floor after every change.
 pub spec fn is_sound(floor: Floor) -> Bool {
   (every id: Id {
-    if floor.posts.row(id) is not none { id <= floor.last_id }
+    if floor.posts.row(id) is not none or floor.rings.row(id) is not none { id <= floor.last_id }
   })
     and open_rings_are_real(floor)
-    and swapped_parts_are_gone(floor)
+    and swapped_posts_are_gone(floor)
     and no_part_is_promised_twice(floor)
 }
 
@@ -44,37 +44,41 @@ pub spec fn is_real(floor: Floor, leg: Leg) -> Bool {
 
 // ## My part is promised once
 
-// A later post gets a higher number, so a swapped offer can't come back.
-pub spec fn swapped_parts_are_gone(floor: Floor) -> Bool {
+pub spec fn swapped_posts_are_gone(floor: Floor) -> Bool {
   every id: Id {
     if floor.swaps.row(id) is some(swap) {
       every leg in swap.ring.legs {
-        leg.offer <= floor.last_id and floor.posts.row(leg.offer) is none
+        is_gone_for_good(floor, leg.offer) and is_gone_for_good(floor, leg.want)
       }
     }
   }
+}
+
+// A later post gets a higher number, so this one can't come back.
+spec fn is_gone_for_good(floor: Floor, post: Id) -> Bool {
+  post <= floor.last_id and floor.posts.row(post) is none
 }
 
 pub spec fn no_part_is_promised_twice(floor: Floor) -> Bool {
   every one: Id {
     every other: Id {
       if one != other and floor.swaps.row(one) is some(a) and floor.swaps.row(other) is some(b) {
-        not share_a_part(a.ring.legs, b.ring.legs)
+        not share_a_post(a.ring.legs, b.ring.legs)
       }
     }
   }
 }
 
-pub spec fn share_a_part(some_legs: [Leg], other_legs: [Leg]) -> Bool {
+pub spec fn share_a_post(some_legs: [Leg], other_legs: [Leg]) -> Bool {
   any a in some_legs {
-    any b in other_legs { a.offer == b.offer }
+    any b in other_legs { a.offer == b.offer or a.want == b.want }
   }
 }
 
 pub proof fn no_open_ring_competes_with_a_swap(floor: Floor, ring_id: Id, swap_id: Id) {
   require is_sound(floor)
   claim if floor.rings.row(ring_id) is some(ring) and floor.swaps.row(swap_id) is some(swap) {
-    not share_a_part(ring.legs, swap.ring.legs)
+    not share_a_post(ring.legs, swap.ring.legs)
   }
 }
 
@@ -190,4 +194,26 @@ pub spec fn sets_only_post(before: Floor, after: Floor, id: Id, post: Post?) -> 
   identical(after.swaps, before.swaps) and every other: Id {
     after.posts.row(other) == if other == id { post } else { before.posts.row(other) }
   }
+}
+
+pub spec fn keeps_posts_and_swaps(before: Floor, after: Floor) -> Bool {
+  identical(after.posts, before.posts) and identical(after.swaps, before.swaps)
+}
+
+// The ring has become this one new swap, which has used up its offers and wants and no other post.
+pub spec fn closes_ring(before: Floor, after: Floor, ring_id: Id, swap_id: Id) -> Bool {
+  before.rings.row(ring_id) is some(ring)
+    and after.swaps.row(swap_id) is some(swap)
+    and swap_id > before.last_id
+    and swap.ring_id == ring_id
+    and swap.ring.legs == ring.legs
+    and (every id: Id { id == swap_id or after.swaps.row(id) == before.swaps.row(id) })
+    and every id: Id {
+      after.posts.row(id)
+        == if any leg in ring.legs { leg.offer == id or leg.want == id } {
+          none
+        } else {
+          before.posts.row(id)
+        }
+    }
 }
