@@ -83,8 +83,34 @@ pub fn run(edit floor: Floor, garage: Word, command: Command) -> Text {
 
 // Withdraws the posts of every garage but these. Returns how many there were.
 pub fn keep_only(edit floor: Floor, garages: [Text]) -> Int {
+  claim succeeds and identical(floor.swaps, old floor.swaps)
+  claim every id: Id {
+    floor.posts.row(id)
+      == if (old floor).posts.row(id) is some(post) and garages.has(post.garage) {
+        post
+      } else {
+        none
+      }
+  }
+
+  claim keeps_other_rings(old floor, floor, none) and forges_no_yes(old floor, floor, none)
+
   strays = floor.posts.all().to_list().filter(((_, post)) => not garages.has(post.garage))
-  for (id, post) in strays { floor.withdraw(post.garage, id) }
+  for done, (id, post) in strays {
+    invariant identical(floor.swaps, old floor.swaps)
+    invariant every other: Id {
+      floor.posts.row(other)
+        == if strays[..done].any(row => row.0 == other) {
+          none
+        } else {
+          (old floor).posts.row(other)
+        }
+    }
+
+    invariant keeps_other_rings(old floor, floor, none) and forges_no_yes(old floor, floor, none)
+
+    floor.withdraw(post.garage, id)
+  }
 
   open_new_rings(edit floor)
   strays.size

@@ -14,6 +14,7 @@ pub State is saved_state.Stored {
     check_rings(before.floor, after.floor, edit tx)
     check_swaps(before.floor, after.floor, edit tx)
     if not tx.skips_proof {
+      proved require after.floor.last_id >= before.floor.last_id
       proved require if is_sound(before.floor) { is_sound(after.floor) }
     }
   }
@@ -26,6 +27,9 @@ fn check_rings(before: Floor, after: Floor, edit tx: saved_state.Tx) {
   })
 
   tx.guard_rule("a ring's legs never change", is_fixed)
+  if not tx.skips_proof {
+    proved require if is_sound(before) { is_fixed }
+  }
 
   starts_afresh = after.rings.all_changes(before.rings, (id, old_ring, new_ring) => {
     if old_ring is none and new_ring is some(ring) {
