@@ -13,6 +13,9 @@ import ./garages { Garages }
 import ./state { database }
 import ./talk
 
+// A new caller would go round the claims about who is signed in.
+claim never uses saved_state.Database.change except [talk.save, clear_out_former_garages]
+
 data Options is cli.Cli {
   listen: net.Address,  // where clients connect
   garages: cli.File,    // the garages and their tokens, a line each: NAME 0 TOKEN

@@ -35,8 +35,14 @@ data Session {
 }
 
 pub fn handle_connection(edit connection: listener.Connection, garages: Garages) {
+  // A command runs only for a garage whose token was given on this connection. That's the one in
+  // the latest LOGIN, unless that was refused.
+  claim before save(garage, _) { is_signed_in_as(garage) }
+
   var session = Session {}
   while not session.has_quit {
+    invariant if session.garage is some(garage) { is_signed_in_as(garage) }
+
     line = session.next_line(edit connection)
     if line.trim().is_empty() { continue }
 
@@ -45,6 +51,11 @@ pub fn handle_connection(edit connection: listener.Connection, garages: Garages)
       if session.is_ended_by(reason) { return }
     }
   }
+}
+
+spec fn is_signed_in_as(garage: Word) -> Bool {
+  (any Garages.identify returned named { named == garage })
+    and if last Garages.identify returned named { named == garage }
 }
 
 // Waits for the client's next line, and keeps a watcher up to date in the meantime.
@@ -70,6 +81,9 @@ fn Session.is_ended_by(self, reason: Rejection) -> Bool {
 }
 
 fn Session.respond(edit self, edit connection: listener.Connection, garages: Garages, line: [u8]) {
+  claim before save(_, command) { last protocol.parse(line) returned :command(command) }
+  claim save.calls.size <= 1
+
   match protocol.parse(line) {
     :login(token) => {
       garage = garages.identify(connection.socket, token)
@@ -147,6 +161,8 @@ fn queue_line(edit connection: listener.Connection, edit batch: Text, line: Str)
 
 // Runs a command as one change, and returns its reply.
 fn save(garage: Word, command: Command) -> Text fails Rejection {
+  claim before commands.run(_, name, given) { name == garage and given == command }
+
   database.change(rules.no_caller(), (state, _) => {
     commands.run(edit state.floor, garage, command)
   }) catch error.Error(failure) {
