@@ -4,8 +4,8 @@ import ./floor { Floor }
 import ./matching
 import ./posts { Id, Post, Word }
 import ./promises {
-  awaits_only, closes_ring, keeps_posts_and_swaps, forges_no_yes, is_member, is_sound,
-  keeps_other_rings, leaves_others_posts, may_post, sets_only_post, records_yes,
+  awaits_only, closes_ring, forges_no_yes, is_member, is_sound, keeps_other_rings,
+  keeps_posts_and_swaps, leaves_others_posts, may_post, records_yes, sets_only_post,
 }
 import ./protocol { Command }
 
@@ -25,7 +25,7 @@ pub fn run(edit floor: Floor, garage: Word, command: Command) -> Text {
   )
   claim if fails { identical(floor, old floor) }
 
-  // Those would all hold of a server that refused everything.
+  // Those would all hold of a server that refused everything, so these say what each command does.
   claim if command is :post(kind, item, remark) {
     succeeds == may_post(old floor, Post { garage, kind, item, remark })
   }
@@ -43,6 +43,10 @@ pub fn run(edit floor: Floor, garage: Word, command: Command) -> Text {
       and if succeeds {
         result == "OK" and sets_only_post(old floor, floor, id, none)
       }
+  }
+
+  claim if command is :accept(ring) and (old floor).rings.row(ring) is not none {
+    succeeds == is_member(old floor, ring, garage)
   }
 
   claim if command is :accept(ring) and awaits_only(old floor, ring, garage) {
