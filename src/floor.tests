@@ -18,6 +18,15 @@ test "each garage has a quota for each kind of post, and withdrawing one makes r
   }
 }
 
+test "the quota on fit notes counts them all, whichever engine they lead to" {
+  var floor = Floor.new()
+  for count in 0..100 {
+    _ = floor.add_post(pump_post("ana", :fit("engine-{count}"), ""))
+  }
+
+  expect floor.add_post(pump_post("ana", :fit("volga"), "")) fails :quota
+}
+
 fn Floor.call_out(edit self, garage: Word, kind: Kind, part: Word, engine: Word) -> Id {
   @add_post(Post { garage, kind, item: Item { part, engine } })
 }
@@ -96,6 +105,8 @@ fn Floor.decline_variant(edit self, legs: [Leg], pump: Id, valve: Id) -> List<Le
 test "past its quota, a garage's spent declines are forgotten first, and then its oldest" {
   var floor = Floor.new()
   legs = floor.post_triangle()
+  floor.open_ring(legs)
+  floor.decline("beto", floor.last_id)
   pumps = List.filled_by(20, i => floor.add_post(pump_post("ana", :offer, "number {i}")))
   valves = List.filled_by(11, i => {
     floor.add_post(Post { garage: "caro", kind: :offer, item: legs[2].item, remark: "number {i}" })
@@ -116,6 +127,27 @@ test "past its quota, a garage's spent declines are forgotten first, and then it
   floor.withdraw("caro", valves[9])
   _ = floor.decline_variant(legs, pumps[1], valves[10])
   expect routes.filter(route => not floor.knows_route(route)) == [routes[0], routes[180]]
+  expect floor.knows_route(rings.route_of(legs))  // Beto's is older still, but isn't Ana's to lose.
+}
+
+test "each garage has its own quota of declines, and a withdrawn want spends one" {
+  var floor = Floor.new()
+  legs = floor.post_triangle()
+  floor.open_ring(legs)
+  floor.decline("beto", floor.last_id)
+
+  var routes: List<Text> = [rings.route_of(legs)]
+  for count in 0..201 {
+    want = floor.add_post(pump_post("beto", :want, "number {count}"))
+    variant = [Leg { ..legs[0], want }] + legs[1..]
+    routes.push(rings.route_of(variant))
+    floor.open_ring(variant)
+    floor.decline("ana", floor.last_id)
+    if count > 0 { floor.withdraw("beto", want) }
+  }
+
+  // Beto's decline is the oldest of all, and the next is the only one of Ana's that isn't spent.
+  expect routes.filter(route => not floor.knows_route(route)) == [routes[2]]
 }
 
 // ## The rules in state.stet

@@ -324,6 +324,14 @@ test "a yes that can't be saved isn't confirmed or shown" {
   })
 }
 
+test "a change whose sync fails isn't reported as done or as undone" {
+  with_server(() => {
+    sign_in(["ana"])
+    set_disk_fault(:error)
+    expect rejection_of("ana", "HAVE pump lada") == "unsure"
+  })
+}
+
 test "a garage that was away finds its own posts, rings and swaps" {
   with_server(() => {
     form_triangle()
@@ -580,7 +588,14 @@ test "a mechanic's typo or blank line doesn't close the connection" {
   with_server(() => {
     sign_in(["ana"])
     expect rejection_of("ana", "HAEV pump lada") == "unknown"
+    expect write_bytes("ana", [0xf1, '\n'], 1s).bytes().utf8() == Rejection.encoding.line()
     expect send("ana", "\r\nHAVE pump lada\r") == "OK 1"
+  })
+}
+
+test "a stranger who gets a command's arguments wrong can try again" {
+  with_server(() => {
+    expect send("ana", "LOGIN\nLOGIN {token_of("ana")}") == "{Rejection.usage.line()}OK ana"
   })
 }
 
@@ -632,6 +647,15 @@ fn restart_with(names: [Str]) {
   send_sigterm()
   scenarios.write_file("garages.txt", garage_list(names))
   start([])
+}
+
+test "each data folder has a floor of its own" {
+  with_server(() => {
+    form_triangle()
+    send_sigterm()
+    start(["--listen", "127.0.0.1:8090", "--garages", "garages.txt", "--data", "elsewhere"])
+    expect send("visitor", "BOARD") == "OK"
+  })
 }
 
 test "a garage that's taken off the list loses its posts, and its yes closes nothing" {

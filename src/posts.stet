@@ -53,6 +53,8 @@ test to_word {
   "Lada-2107"    => "lada-2107"
   "CIGÜEÑAL"     => "cigüeñal"
   "buji\u{301}a" => "bujía"
+  "PISTÓN"       => "pistón"
+  "v8_4.6/b"     => "v8_4.6/b"
   ""             => none
   "a;b"          => none
   "a\u{1b}"      => none

@@ -88,6 +88,7 @@ fn parse_remark(words: [Str]) -> Remark {
 test "a post's names are folded, and its remark is kept" {
   item = Item { part: "bomba", engine: "lada" }
   expect parse("have  Bomba LADA casi  Nueva") == :command(:post(:offer, item, "casi Nueva"))
+  expect parse("Need bomba lada para Hoy") == :command(:post(:want, item, "para Hoy"))
 }
 
 test "a malformed line is rejected with its reason" {
