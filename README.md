@@ -81,16 +81,31 @@ Pushed lines begin with `* `, and never come in the middle of a reply. `* BOARD`
 **Limits.** There can be 200 garages, each with 50 offers, 50 wants and 100 fit notes. A name is up to 48 bytes of letters, digits and `-_./`, in which case doesn't count and accents do. A remark is up to 200 bytes. An offer or a want is in at most 5 open rings at once, and others appear as those go.
 
 ## How sure it is
-**Proved** of every command that gets past sign-in and the rate limit, in any order, taking the store library's word for saving it:
-- A swap closes only if each member sent ACCEPT for that ring, while it had just those legs. The last member's yes closes it.
-- No offer is in two swaps, no open ring has an offer that's been swapped, and a swap is never changed or removed.
-- Each leg of an open ring has an offer from its giver and a want from its receiver, for the same part. Their engines are the same, or one note on the board leads straight from one to the other. The search isn't proved: each ring that it proposes is checked as it's opened, and the proof carries on from there.
+**Proved** of every command that gets past sign-in and the rate limit, in any order:
+- A swap closes only if each member sent ACCEPT for that ring, while it had just those legs. An open ring's legs never change.
+- No offer or want is in two swaps, no open ring has one that's been swapped, and a swap is never changed or removed.
+- Each leg of an open ring has an offer from its giver and a want from its receiver, for the same part. Their engines are the same, or one note on the board leads straight from one to the other.
 - A command never adds a yes or a post in another garage's name, and removes another's post only by closing a swap that uses it.
-- Any member can decline an open ring, and nobody else can.
+- An open ring stays just as it is, with its yeses, unless the command accepts or declines that ring or takes away one of its posts. A command that the floor refuses changes nothing.
+- A post is refused only if it's a duplicate or over the quota. Otherwise it's stored as it was given, under the new number in the reply. A garage can withdraw any post of its own, and no other. Neither command touches another post or a swap.
+- Any member can accept or decline an open ring, and nobody else can. A decline takes the ring off the board. A yes is added to the earlier ones, and the last closes the ring into the swap that's named in the reply. That uses up its offers and wants, and no other post.
 
-**Checked on every change,** which is refused if it fails: a ring has three or four different garages in a circle, and its legs never change.
+**Also proved:**
+- A connection runs at most one command for each line, and it's the one that the parser returned. It runs only for a garage whose token was accepted on that connection, which is the one in the latest LOGIN unless that was refused.
+- Clearing out the garages that aren't listed removes all their posts, fit notes included, and nobody else's. It leaves alone the swaps, and the rings that didn't rely on those posts.
 
-**Only tested:** that the search finds every ring that has room, and that a declined one stays away; reading requests, signing in and writing replies; that a watcher's board matches the server's; and that what was confirmed survives crashes, power cuts and a full disk. A plain model replays generated days, and the scripts in test/ put the built server under load. slow/full_floor.py fills every quota.
+**Where the proofs stop.** They take the store library's word for its tables and for saving them. They follow a floor that began empty, and don't check the data that's read at startup. They say nothing of a command that panics, which isn't saved. The search isn't proved: each ring that it proposes is checked as it's opened, and the proof carries on from there.
+
+**Checked as it runs:** a ring has three or four different garages in a circle. The store also checks each change against the rules in src/state.stet, and refuses one that breaks them.
+
+**Only tested:**
+- that the search finds every ring that has room, threes before fours, also after a garage is taken off the list; that it cites the oldest note; and that a declined ring stays away
+- reading the list of garages, matching a token to its garage, and keeping tokens out of replies, the log and the saved data
+- parsing requests, sending replies and writing the board's lines, and that a watcher's board matches the server's
+- the limits on a line's length, on silence and on pace, and who keeps their place on a full server
+- that what was confirmed or shown survives crashes, power cuts and a full disk
+
+A plain model replays generated days, and the scripts in test/ put the built server under load. slow/full_floor.py fills every quota.
 
 ## The code
 | In src/ | Has |
