@@ -1,3 +1,4 @@
+import ./commands
 import ./posts { Kind, Post }
 
 fn call_out(edit floor: Floor, garage: Word, kind: Kind, part: Word, engine: Word = "lada") {
@@ -51,4 +52,26 @@ test "a post is in five rings at most, and a ring that's on the board isn't foun
 
   for legs in found[..2] { floor.open_ring(legs) }
   expect new_rings(floor) == found[2..]
+}
+
+fn decline_oldest_ring(edit floor: Floor, garage: Word) {
+  _ = commands.run(edit floor, garage, :decline(floor.rings.keys_in(:all)[0]))
+}
+
+test "a garage with a large stock that never answers doesn't hide another garage's ring" {
+  var floor = floor_with("ab")
+  call_out(edit floor, "a", :want, "valve")
+  call_out(edit floor, "b", :offer, "piston")
+  for garage in List.filled(15, "c") + ["d"] {
+    call_out(edit floor, garage, :want, "piston")
+    call_out(edit floor, garage, :offer, "valve")
+  }
+
+  for legs in new_rings(floor) { floor.open_ring(legs) }
+  for _ in 0..300 {
+    if floor.rings.all().values().any(ring => ring.has_member("d")) { return }
+    decline_oldest_ring(edit floor, "a")
+  }
+
+  panic("d's ring never appeared")
 }
