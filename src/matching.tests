@@ -75,3 +75,41 @@ test "a garage with a large stock that never answers doesn't hide another garage
 
   panic("d's ring never appeared")
 }
+
+// How many times each garage has posted its offer and its want.
+type Stock = Int where 1 <= it <= 6
+type Stocks = List<Stock> where it.size <= 6
+
+// Every ring has a and b. One of the garages named for valves completes a ring of three, and one of
+// those named for hoses makes a ring of four with z.
+test "a mechanic who keeps declining is soon offered each set of partners" (
+  valves: Stocks,
+  hoses: Stocks,
+) {
+  var floor = floor_with("ab"), unseen = Set<Text>()
+  call_out(edit floor, "a", :want, "valve")
+  call_out(edit floor, "b", :offer, "piston")
+  call_out(edit floor, "z", :want, "hose")
+  call_out(edit floor, "z", :offer, "valve")
+  for (part, stocks) in [("valve", valves), ("hose", hoses)] {
+    for number, stock in stocks {
+      garage = "{part}-{number}"
+      unseen.add(garage)
+      for _ in 0..stock {
+        call_out(edit floor, garage, :want, "piston")
+        call_out(edit floor, garage, :offer, part)
+      }
+    }
+  }
+
+  for legs in new_rings(floor) { floor.open_ring(legs) }
+
+  // Each set of partners may fill a's five places once.
+  for _ in 0..5 * unseen.size {
+    for ring in floor.rings.all().values() { unseen.retain(garage => not ring.has_member(garage)) }
+    if unseen.is_empty() { return }
+    decline_oldest_ring(edit floor, "a")
+  }
+
+  expect unseen.keys() == []
+}

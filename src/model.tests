@@ -18,14 +18,16 @@ data Model {
   calls: Map<Int, Call> = Map(),
   open: Map<Int, Proposal> = Map(),
   closed: Map<Int, (Int, Proposal)> = Map(),  // by ring, with the swap's number
-  declined: Set<List<(Int, Int)>> = Set(),
-  owners: Map<Int, Text> = Map(),  // of every post that there has ever been
+  declined: Set<List<(Int, Int)>> = Set(),    // oldest first
+  owners: Map<Int, Text> = Map(),             // of every post that there has ever been
 }
 
 fn Model.call(self, id: Int) -> Call { @calls.get(id) else panic("post {id} isn't on the floor") }
 
-fn Model.members(self, ring: Proposal) -> Set<Text> {
-  Set.of(ring.pairs.filter_map(((offer, _)) => @owners.get(offer)))
+fn Model.members(self, ring: Proposal) -> Set<Text> { @givers(ring.pairs) }
+
+fn Model.givers(self, pairs: [(Int, Int)]) -> Set<Text> {
+  Set.of(pairs.filter_map(((offer, _)) => @owners.get(offer)))
 }
 
 fn says_it_fits(note: Call, offer: Call, want: Call) -> Bool {
@@ -162,23 +164,36 @@ fn Model.read_ring(self, legs: Str) -> Proposal {
 fn Model.judge(edit self, board: [Text]) {
   possible = @possible_rings()
 
-  // A new ring of four mustn't be the reason that a ring of three has no room.
-  for size in [3, 4] {
-    for line in board {
-      (id, legs) = (line.strip_prefix("RING ") else continue).cut(' ')
-      if @open.has(number(id)) or line.count(" gives ") != size { continue }
+  var opened = List<(Int, Proposal)>()
+  for line in board {
+    (id, legs) = (line.strip_prefix("RING ") else continue).cut(' ')
+    if not @open.has(number(id)) { opened.push((number(id), @read_ring(legs else ""))) }
+  }
 
-      ring = @read_ring(legs else "")
-      expect possible.has(ring.pairs) and not @declined.has(ring.pairs)
+  // A new ring mustn't be the reason that one whose turn comes earlier has no room.
+  expect opened.all(((_, ring)) => possible.has(ring.pairs))
+  by_turn = possible.keys().group_by(pairs => @turn(pairs))
+  for turn in by_turn.keys().sorted() {
+    for (id, ring) in opened {
+      if @turn(ring.pairs) != turn { continue }
+
+      expect not @declined.has(ring.pairs)
       expect not @open.any((_, other) => other.pairs == ring.pairs)
-      @open[number(id)] = ring
+      @open[id] = ring
     }
 
-    for pairs in possible { expect pairs.size != size or @is_accounted_for(pairs) }
+    for pairs in by_turn[turn] { expect @is_accounted_for(pairs) }
   }
 
   expect board.sorted() == @board().sorted()
   expect @calls.all((id, _) => @rings_with(id) <= 5)
+}
+
+// Garages among whom no ring has been declined come first, in threes and then fours. The others
+// follow in the order of their latest declines.
+fn Model.turn(self, pairs: [(Int, Int)]) -> (Int, Int) {
+  garages = @givers(pairs)
+  (@declined.keys().find_last_where(other => @givers(other) == garages) else -1, pairs.size)
 }
 
 // Whether this ring is open, has been declined, or has a post with no room.
