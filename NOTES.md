@@ -19,7 +19,7 @@
 ## Other rules
 - A garage's newest 200 declines are remembered, not counting those whose posts have gone. A ring whose decline is forgotten may come back, with a new number and no acceptances.
 - A garage may accept several rings that compete for its part. The first to close wins.
-- When there isn't room for every ring, new rings of three come before new rings of four. An open ring is never pushed out.
+- When there isn't room for every ring, new rings of three come before new rings of four. But a decline sends any further ring among just the same garages to the back of the line. An open ring is never pushed out.
 - A ring cites the oldest note for its substitute. If that's withdrawn and another says the same, the ring comes back with a new number and no acceptances.
 - A swap uses up its offers and wants, but not its fit notes.
 - Posts, rings and swaps share one count, in which some numbers are skipped.

@@ -99,7 +99,7 @@ Pushed lines begin with `* `, and never come in the middle of a reply. `* BOARD`
 **Checked as it runs:** a ring has three or four different garages in a circle. The store also checks each change against the rules in src/state.stet, and refuses one that breaks them.
 
 **Only tested:**
-- that the search finds every ring that has room, threes before fours, also after a garage is taken off the list; that it cites the oldest note; and that a declined ring stays away
+- that the search finds every ring that has room, in the order that NOTES.md gives, also after a garage is taken off the list; that it cites the oldest note; and that a declined ring stays away
 - reading the list of garages, matching a token to its garage, and keeping tokens out of replies, the log and the saved data
 - parsing requests, sending replies and writing the board's lines, and that a watcher's board matches the server's
 - the limits on a line's length, on silence and on pace, and who keeps their place on a full server

@@ -32,12 +32,18 @@ pub SwapIndexes is store.Indexes<Id, Swap> {
 
 // A ring that was turned down, which is kept so that it isn't offered again.
 data Decline { garage: Word, legs: Legs }
-data DeclineIndexes { garage: store.Index<Text>, route: store.Index<Text> }
+
+data DeclineIndexes {
+  garage: store.Index<Text>,
+  route: store.Index<Text>,
+  party: store.Index<Text>,
+}
 
 DeclineIndexes is store.Indexes<Id, Decline> {
   fn add_keys(edit self, _id: Id, decline: Decline) {
     @garage.add(decline.garage)
     @route.add(rings.route_of(decline.legs))
+    @party.add(rings.party_of(decline.legs.map(leg => leg.giver)))
   }
 }
 
@@ -173,6 +179,11 @@ pub fn Floor.backs(self, leg: Leg) -> Bool {
 // Whether a ring with this route is on the board, or has been declined.
 pub fn Floor.knows_route(self, route: Str) -> Bool {
   @rings.count_by(it => it.route, route) > 0 or @declines.count_by(it => it.route, route) > 0
+}
+
+// Returns the number of the latest decline of a ring among just these garages.
+pub fn Floor.latest_decline_among(self, garages: [Word]) -> Id? {
+  @declines.all_with_key(it => it.party, rings.party_of(garages)).reversed().limit(1).keys().first()
 }
 
 pub fn Floor.open_ring(edit self, legs: Legs) {

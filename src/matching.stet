@@ -34,15 +34,20 @@ type Search {
   // turns out that its listings have no room left.
   gives_to: List<BitSet>,
   gets_from: List<BitSet>,
+  put_off: List<(Id, List<Size>)> = [],  // cycles, each with the latest decline among its garages
   found: List<List<Leg>> = [],
 }
 
 // Returns rings that aren't on the board or declined, until each one that's left has a post with no
-// room. Rings of three come first, since they need one yes fewer.
+// room. Rings of three come first, since they need one yes fewer. But a decline sends its garages
+// to the back of the line, or a silent one with a large stock would get each place that's freed.
 pub fn new_rings(floor: Floor) -> List<List<Leg>> {
   var search = Search.new(floor)
   for first in 0..search.stalls.size { search.try_threes(floor, first) }
   for first in 0..search.stalls.size { search.try_fours(floor, first) }
+  for (_, cycle) in search.put_off.sorted() {
+    if search.is_linked(cycle) { search.pick_parts(floor, cycle) }
+  }
 
   search.found
 }
@@ -150,13 +155,22 @@ fn Search.go_betweens(self, from: Size, to: Size, after: Size) -> List<Size> {
   both.iter_from(after + 1).list()
 }
 
+fn Search.try_cycle(edit self, floor: Floor, cycle: [Size]) {
+  if not @is_linked(cycle) { return }
+
+  match floor.latest_decline_among(cycle.map(stall => @stalls[stall].garage)) {
+    some(decline) => @put_off.push((decline, cycle))
+    none => @pick_parts(floor, cycle)
+  }
+}
+
+fn Search.is_linked(self, cycle: [Size]) -> Bool {
+  every at in 0..cycle.size { @gives_to[cycle[at]].has(cycle[(at + 1) % cycle.size]) }
+}
+
 // ## Parts for a cycle
 
-fn Search.try_cycle(edit self, floor: Floor, cycle: [Size]) {
-  for at, giver in cycle {
-    if not @gives_to[giver].has(cycle[(at + 1) % cycle.size]) { return }
-  }
-
+fn Search.pick_parts(edit self, floor: Floor, cycle: [Size]) {
   var picks = List<Pick>()
   _ = @pick_rest(floor, cycle, edit picks)
 }

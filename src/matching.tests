@@ -54,6 +54,10 @@ test "a post is in five rings at most, and a ring that's on the board isn't foun
   expect new_rings(floor) == found[2..]
 }
 
+fn has_ring(floor: Floor, garage: Word) -> Bool {
+  floor.rings.all().values().any(ring => ring.has_member(garage))
+}
+
 fn decline_oldest_ring(edit floor: Floor, garage: Word) {
   _ = commands.run(edit floor, garage, :decline(floor.rings.keys_in(:all)[0]))
 }
@@ -68,12 +72,10 @@ test "a garage with a large stock that never answers doesn't hide another garage
   }
 
   for legs in new_rings(floor) { floor.open_ring(legs) }
-  for _ in 0..300 {
-    if floor.rings.all().values().any(ring => ring.has_member("d")) { return }
-    decline_oldest_ring(edit floor, "a")
-  }
+  expect not has_ring(floor, "d")
 
-  panic("d's ring never appeared")
+  decline_oldest_ring(edit floor, "a")
+  expect has_ring(floor, "d")
 }
 
 // How many times each garage has posted its offer and its want.
@@ -106,7 +108,7 @@ test "a mechanic who keeps declining is soon offered each set of partners" (
 
   // Each set of partners may fill a's five places once.
   for _ in 0..5 * unseen.size {
-    for ring in floor.rings.all().values() { unseen.retain(garage => not ring.has_member(garage)) }
+    unseen.retain(garage => not has_ring(floor, garage))
     if unseen.is_empty() { return }
     decline_oldest_ring(edit floor, "a")
   }

@@ -42,3 +42,6 @@ pub fn Ring.relies_on(self, post: Id) -> Bool {
 pub fn route_of(legs: [Leg]) -> Text {
   legs.sorted_by(leg => leg.offer).map(leg => "{leg.offer}>{leg.want}").join(" ")
 }
+
+// Two rings have the same party exactly when they have the same members, in whatever order.
+pub fn party_of(garages: [Word]) -> Text { garages.sorted().join(" ") }
