@@ -14,8 +14,9 @@ def token_of(garage):
 class Server:
     """Runs for the length of a `with` block. Its data stays in the current folder."""
 
-    def __init__(self, garages, max_files=None):
+    def __init__(self, garages, max_files=None, memory=None):
         self.max_files = max_files
+        self.settings = {"STET_MEMORY": memory} if memory else {}
         with open("garages.txt", "w") as file:
             file.writelines(f"{name} 0 {token_of(name)}\n" for name in garages)
 
@@ -23,6 +24,7 @@ class Server:
         flags = ["--listen", "%s:%d" % ADDRESS, "--garages", "garages.txt"]
         self.process = subprocess.Popen(
             [os.environ["PROGRAM"], *flags],
+            env=os.environ | self.settings,
             stdout=subprocess.PIPE,
             preexec_fn=self.limit_files if self.max_files else None,
         )
