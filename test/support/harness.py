@@ -40,8 +40,8 @@ class Server:
 
 
 class Client:
-    def __init__(self, garage=None):
-        self.socket = socket.create_connection(ADDRESS, timeout=120)
+    def __init__(self, garage=None, source="127.0.0.1"):
+        self.socket = socket.create_connection(ADDRESS, timeout=120, source_address=(source, 0))
         self.reader = self.socket.makefile(encoding="utf-8")
         if garage:
             assert self.ask(f"LOGIN {token_of(garage)}") == f"OK {garage}"
