@@ -282,7 +282,10 @@ fn play_day(seed: Int) -> Int {
     }
 
     model.judge(board_of(floor))
-    for event in floor.news.after(seen) else [] { follow(edit watched, lines.event_line(event)) }
+    for event in floor.news.after(seen)?.values() else [] {
+      follow(edit watched, lines.event_line(event))
+    }
+
     expect watched.sorted() == board_of(floor).sorted()
   }
 

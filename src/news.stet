@@ -28,18 +28,21 @@ pub fn News.add(edit self, take event: Event) {
   @events.remove(@latest - events_kept)
 }
 
-// Returns none if some of those events are no longer kept.
-pub fn News.after(self, seen: Int) -> List<Event>? {
+// Returns none if some of those events are no longer kept. They're read one at a time, since a list
+// of them can be megabytes for each watcher.
+pub fn News.after(self, seen: Int) -> store.Iter<Int, Event>? {
   if @latest - seen > events_kept { return none }
-  @events.all().after(seen).values()
+  @events.all().after(seen)
 }
 
 test "a watcher gets every event that it missed, or is told that it can't" {
   var news = News()
   for id in 1..=10_002 { news.add(:gone(id, :withdrawn(id))) }
 
-  expect news.after(10_002) == []
-  expect news.after(10_001) == [:gone(10_002, :withdrawn(10_002))]
-  expect news.after(2) is some(missed) and missed.size == 10_000 and missed[0] is :gone(3, _)
+  expect news.after(10_002)?.values() == []
+  expect news.after(10_001)?.values() == [:gone(10_002, :withdrawn(10_002))]
+  expect news.after(2)?.values() is some(missed)
+    and missed.size == 10_000
+    and missed[0] is :gone(3, _)
   expect news.after(1) is none
 }

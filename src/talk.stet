@@ -137,8 +137,8 @@ fn Session.signed_in_garage(self) -> Word { @garage else fail Rejection.login }
 fn send_news(edit connection: listener.Connection, floor: Floor, seen: Int) -> Int {
   events = floor.news.after(seen) else return send_whole_board(edit connection, floor)
   var batch = ""
-  for event in events {
-    queue_line(edit connection, edit batch, "* {lines.event_line(event)}")
+  for row in events {
+    queue_line(edit connection, edit batch, "* {lines.event_line(row.value())}")
   }
 
   connection.send(batch)
