@@ -1,5 +1,5 @@
 #!/usr/bin/env python3
-"""Fills every quota with the longest names and remarks, and times each command on that floor.
+"""Fills every quota with the longest names and remarks, and times each command and kind of start.
 
 It takes about five minutes. Run it in an empty folder, with PROGRAM and PORT set.
 """
@@ -19,10 +19,16 @@ def remark(count):
     return f"{count}".ljust(200, ".")
 
 
+def check_time(name, start):
+    seconds = time.monotonic() - start
+    print(f"{name}: {seconds:.3f} s", flush=True)
+    assert seconds < 5, "nothing should keep everyone waiting for that long"
+
+
 def timed(name, action):
     start = time.monotonic()
     result = action()
-    print(f"{name}: {time.monotonic() - start:.3f} s", flush=True)
+    check_time(name, start)
     return result
 
 
@@ -75,8 +81,13 @@ with Server(GARAGES) as process:
 
 start = time.monotonic()
 with Server(GARAGES):
-    print(f"restart: {time.monotonic() - start:.3f} s")
+    check_time("restart", start)
+    assert Client().listing("BOARD") == board
+
+start = time.monotonic()
+with Server(GARAGES[:100]):
+    check_time("restart without half of the garages", start)
     first = Client(GARAGES[0])
-    assert first.listing("BOARD") == board
+    assert len(rings_in(first.listing("BOARD"))) > 8000
     confirmed(first, f"WITHDRAW {note}")
     assert not rings_in(first.listing("BOARD"))
