@@ -99,25 +99,9 @@ pub fn keep_only(edit floor: Floor, garages: [Text]) -> Int {
 
   claim keeps_other_rings(old floor, floor, none) and forges_no_yes(old floor, floor, none)
 
-  strays = floor.posts.all().to_list().filter(((_, post)) => not garages.has(post.garage))
-  for done, (id, post) in strays {
-    invariant identical(floor.swaps, old floor.swaps)
-    invariant every other: Id {
-      floor.posts.row(other)
-        == if strays[..done].any(row => row.0 == other) {
-          none
-        } else {
-          (old floor).posts.row(other)
-        }
-    }
-
-    invariant keeps_other_rings(old floor, floor, none) and forges_no_yes(old floor, floor, none)
-
-    floor.withdraw(post.garage, id)
-  }
-
+  count = floor.withdraw_all_except(garages)
   open_new_rings(edit floor)
-  strays.size
+  count
 }
 
 fn open_new_rings(edit floor: Floor) {

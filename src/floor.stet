@@ -112,11 +112,21 @@ pub fn Floor.withdraw(edit self, garage: Word, id: Id) {
 
   post = @posts.get(id) else fail Rejection.missing
   if post.garage != garage { fail Rejection.not_yours }
-  @remove_posts([id], :withdrawn(id))
+  @remove_posts([id], none)
 }
 
-// Removes these posts, and every ring that relies on one of them.
-fn Floor.remove_posts(edit self, ids: [Id], cause: Cause) {
+// Withdraws the posts of every garage but these. Returns how many there were.
+pub fn Floor.withdraw_all_except(edit self, garages: [Text]) -> Int {
+  claim if is_sound(old self) { is_sound(self) }
+
+  strays = @posts.all().to_list().filter(((_, post)) => not garages.has(post.garage))
+  @remove_posts(strays.map(row => row.0), none)
+  strays.size
+}
+
+// Removes these posts, and every ring that relies on one of them. They were used up by `swap`, or
+// else withdrawn. This reads every open ring, so give it all the posts at once.
+fn Floor.remove_posts(edit self, ids: [Id], swap: Id?) {
   claim @last_id == old @last_id and identical(@swaps, old @swaps)
   claim every id: Id {
     @posts.row(id) == if ids.has(id) { none } else { (old @posts).row(id) }
@@ -126,6 +136,7 @@ fn Floor.remove_posts(edit self, ids: [Id], cause: Cause) {
     @rings.row(id) == if (old self).needs_any(id, ids) { none } else { (old @rings).row(id) }
   }
 
+  leaving = Set.of(ids)
   ring_ids = @rings.keys_in(:all)
   for done, ring_id in ring_ids {
     invariant every id: Id {
@@ -137,14 +148,18 @@ fn Floor.remove_posts(edit self, ids: [Id], cause: Cause) {
         }
     }
 
-    is_affected = @rings.read(ring_id, ring => ids.any(id => ring.relies_on(id))) == true
-    if is_affected { @remove_ring(ring_id, cause) }
+    ring = @rings.get(ring_id) else panic("it was just listed")
+    if ring.first_post_in(leaving) is some(post) { @remove_ring(ring_id, cause_for(post, swap)) }
   }
 
   for post in ids {
     @posts.remove(post)
-    @news.add(:gone(post, cause))
+    @news.add(:gone(post, cause_for(post, swap)))
   }
+}
+
+fn cause_for(post: Id, swap: Id?) -> Cause {
+  if swap is some(id) { :swapped(id) } else { :withdrawn(post) }
 }
 
 spec fn Floor.needs_any(self, ring_id: Id, ids: [Id]) -> Bool {
@@ -250,7 +265,7 @@ fn Floor.close(edit self, ring_id: Id, ring: Ring) -> Id {
   @news.add(:closed(id, swap))
 
   @remove_ring(ring_id, :swapped(id))
-  @remove_posts(ring.legs.map(leg => leg.offer) + ring.legs.map(leg => leg.want), :swapped(id))
+  @remove_posts(ring.legs.map(leg => leg.offer) + ring.legs.map(leg => leg.want), id)
   id
 }
 

@@ -34,8 +34,19 @@ pub fn Ring.has_member(self, garage: Word) -> Bool { @legs.any(leg => leg.giver 
 
 pub fn Ring.is_accepted_by_all(self) -> Bool { @legs.all(leg => @accepted.has(leg.giver)) }
 
-pub fn Ring.relies_on(self, post: Id) -> Bool {
-  @legs.any(leg => leg.offer == post or leg.want == post or leg.note == post)
+// Returns one of these posts that the ring relies on, if there's one.
+pub fn Ring.first_post_in(self, ids: Set<Id>) -> Id? {
+  claim (result is not none) == any leg in @legs {
+    ids.has(leg.offer) or ids.has(leg.want) or (leg.note is some(note) and ids.has(note))
+  }
+
+  for leg in @legs {
+    if ids.has(leg.offer) { return leg.offer }
+    if ids.has(leg.want) { return leg.want }
+    if leg.note is some(note) and ids.has(note) { return note }
+  }
+
+  none
 }
 
 // Two rings have the same route exactly when they send the same offers to the same wants.
