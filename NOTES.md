@@ -26,4 +26,4 @@
 - A garage may make 300 changes at once and then 5 a second, and an address may ask for 100 listings at once and then 5 a second. Past that, the reply is `ERR too_fast`.
 - A connection is closed after a wrong token or a line over 1,024 bytes. One that hasn't signed in is also closed after a line that's no command, or after 5 silent minutes unless it's watching. Anyone has 5 minutes to finish a line that they've begun.
 - After a second LOGIN, a connection acts only for the garage that was named last.
-- When the server is full, a watcher who hasn't signed in may lose its place to a new client.
+- When the server is full, a watcher who hasn't signed in may lose its place to a new client. Once it's three quarters full, an address that has 16 connections gets no more.

@@ -24,6 +24,7 @@ pub const options: listener.Options = listener.Options {
   idle_timeout: 5m,
   request_read_timeout: 5m,  // Someone may be typing it.
   shutdown_timeout: 4s,
+  max_per_address: 16,  // This applies only once three quarters of the places are taken.
   files_per_connection: 0,
   memory_per_connection: 4 * batch_size,
 }
