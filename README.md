@@ -89,9 +89,10 @@ Pushed lines begin with `* `, and never come in the middle of a reply. `* BOARD`
 - An open ring stays just as it is, with its yeses, unless the command accepts or declines that ring or takes away one of its posts. A command that the floor refuses changes nothing.
 - The floor refuses a post only if it's a duplicate or over the quota. Otherwise it's stored as it was given, under the new number in the reply. A garage can withdraw any post of its own, and no other. Neither command touches another post or a swap.
 - Any member can accept or decline an open ring, and nobody else can. A decline takes the ring off the board. A yes is added to the earlier ones, and the last closes the ring into the swap that's named in the reply. That uses up its offers and wants, and no other post.
+- Accepting a ring that's no longer open is refused, unless the reply names the swap that it became and you're in that swap.
 
 **Also proved:**
-- Answering a line runs at most one command, and it's the one that the parser returned. It runs only for a garage whose token was accepted on that connection, which is the one in the latest LOGIN unless that was refused.
+- Answering a line runs no command but the one that the parser returned, and changes the floor in no other way. It runs only for a garage whose token was accepted on that connection, which is the one in the latest LOGIN unless that was refused.
 - Clearing out the garages that aren't listed removes all their posts, fit notes included, and nobody else's. It leaves alone the swaps, and the rings that didn't rely on those posts.
 
 **Where the proofs stop.** They take the store library's word for its tables and for saving them. A valid command can still be refused if it can't be saved. They follow a floor that began empty, and don't check the data that's read at startup. They say nothing of a command that panics, which isn't saved. The search isn't proved: each ring that it proposes is checked as it's opened, and the proof carries on from there.

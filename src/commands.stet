@@ -4,7 +4,7 @@ import ./floor { Floor }
 import ./matching
 import ./posts { Id, Post, Word }
 import ./promises {
-  awaits_only, closes_ring, forges_no_yes, is_member, is_sound, keeps_other_rings,
+  awaits_only, closes_ring, forges_no_yes, is_member, is_own_swap, is_sound, keeps_other_rings,
   keeps_posts_and_swaps, leaves_others_posts, may_post, records_yes, sets_only_post,
 }
 import ./protocol { Command }
@@ -63,6 +63,13 @@ pub fn run(edit floor: Floor, garage: Word, command: Command) -> Text {
 
   claim if command is :accept(ring) and not awaits_only(old floor, ring, garage) {
     keeps_posts_and_swaps(old floor, floor)
+  }
+
+  // Once a ring is off the board, a yes gets nothing but news of the swap that it became.
+  claim if command is :accept(ring) and (old floor).rings.row(ring) is none and succeeds {
+    any swap: Id {
+      result == "OK closed {swap}" and is_own_swap(old floor, swap, ring, garage)
+    }
   }
 
   claim if command is :decline(ring) {

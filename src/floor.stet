@@ -22,6 +22,8 @@ pub data SwapIndexes { ring: store.Index<Id>, offer: store.Index<Id>, member: st
 
 pub SwapIndexes is store.Indexes<Id, Swap> {
   fn add_keys(edit self, _id: Id, swap: Swap) {
+    claim every id: Id { @ring.has(id) == ((old @ring).has(id) or id == swap.ring_id) }
+
     @ring.add_unique(swap.ring_id)
     for leg in swap.ring.legs { @member.add(leg.giver) }
 

@@ -9,12 +9,21 @@ import server/listener
 import server/rules
 import server/saved_state
 import ./commands
+import ./floor { Floor }
 import ./garages { Garages }
 import ./state { database }
 import ./talk
 
 // A new caller would go round the claims about who is signed in.
 claim never uses saved_state.Database.change except [talk.save, clear_out_former_garages]
+
+// The same goes for the claims about commands, if anything else could change the floor.
+claim never uses Floor.add_post except [commands.run]
+claim never uses Floor.withdraw except [commands.run]
+claim never uses Floor.accept except [commands.run]
+claim never uses Floor.decline except [commands.run]
+claim never uses Floor.withdraw_all_except except [commands.keep_only]
+claim never uses Floor.open_ring except [commands.run, commands.keep_only]
 
 data Options is cli.Cli {
   listen: net.Address,  // where clients connect

@@ -124,6 +124,13 @@ pub spec fn awaits_only(floor: Floor, ring_id: Id, garage: Word) -> Bool {
     and every leg in ring.legs { ring.accepted.has(leg.giver) == (leg.giver != garage) }
 }
 
+// Whether that ring has become this swap, in which the garage gives a part.
+pub spec fn is_own_swap(floor: Floor, swap_id: Id, ring_id: Id, garage: Word) -> Bool {
+  floor.swaps.row(swap_id) is some(swap)
+    and swap.ring_id == ring_id
+    and any leg in swap.ring.legs { leg.giver == garage }
+}
+
 // ## Nobody speaks for me
 
 // No post is made or altered in another garage's name, and only a new swap takes one away.

@@ -84,6 +84,7 @@ fn Session.is_ended_by(self, reason: Rejection) -> Bool {
 fn Session.respond(edit self, edit connection: listener.Connection, garages: Garages, line: [u8]) {
   claim before save(_, command) { last protocol.parse(line) returned :command(command) }
   claim save.calls.size <= 1
+  claim after protocol.parse returned :login(given) { Garages.identify(token: given) called }
 
   match protocol.parse(line) {
     :login(token) => {
@@ -163,6 +164,7 @@ fn queue_line(edit connection: listener.Connection, edit batch: Text, line: Str)
 // Runs a command as one change, and returns its reply.
 fn save(garage: Word, command: Command) -> Text fails Rejection {
   claim before commands.run(_, name, given) { name == garage and given == command }
+  claim if succeeds { commands.run returned result }
 
   database.change(rules.no_caller(), (state, _) => {
     commands.run(edit state.floor, garage, command)
