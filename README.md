@@ -76,6 +76,8 @@ A request is one line of UTF-8. Its reply ends with a line that begins `OK`, or 
 | `ACCEPT RING` | Says yes, and is safe to repeat | `OK open`, or `OK closed SWAP` |
 | `DECLINE RING` | Ends an open ring, even after your yes | `OK` |
 
+**A part or an engine is one word,** so write `water-pump`. `HAVE water pump lada` offers a `water` for the engine `pump`, which would match `NEED water pump chevy`.
+
 Pushed lines begin with `* `, and never come in the middle of a reply. `* BOARD` means to start from an empty board, and is sent again to a watcher who falls too far behind. `* LIVE` ends that copy. `* GONE NUMBER` removes a post or a ring, and gives the cause: `withdrawn POST`, `declined GARAGE` or `swapped SWAP`.
 
 **Limits.** There can be 200 garages, each with 50 offers, 50 wants and 100 fit notes. A name is up to 48 bytes of letters, digits and `-_./`, in which case doesn't count and accents do. A remark is up to 200 bytes. An offer or a want is in at most 5 open rings at once, and others appear as those go.

@@ -19,8 +19,8 @@ pub const help = """
   WATCH                       the same, and then each change as it happens
   SWAPS [BEFORE]              the latest closed swaps, or those before that number
   LOGIN TOKEN                 sign in as a garage, for the commands below
-  HAVE PART ENGINE [REMARK]   offer one part, made for that engine
-  NEED PART ENGINE [REMARK]   ask for one part, for that engine
+  HAVE PART ENGINE [REMARK]   offer one part, made for that engine: HAVE water-pump lada
+  NEED PART ENGINE [REMARK]   ask for one part, for that engine: NEED water-pump lada
   FITS PART FROM TO [REMARK]  record that the part made for FROM also fits TO
   WITHDRAW POST               take back one of your posts
   MINE                        your posts, rings and latest swaps
