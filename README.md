@@ -80,7 +80,7 @@ A request is one line of UTF-8. Its reply ends with a line that begins `OK`, or 
 
 Pushed lines begin with `* `, and never come in the middle of a reply. `* BOARD` means to start from an empty board, and is sent again to a watcher who falls too far behind. `* LIVE` ends that copy. `* GONE NUMBER` removes a post or a ring, and gives the cause: `withdrawn POST`, `declined GARAGE` or `swapped SWAP`.
 
-**Limits.** There can be 200 garages, each with 50 offers, 50 wants and 100 fit notes. A name is up to 48 bytes of letters, digits and `-_./`, in which case doesn't count and accents do. A remark is up to 200 bytes. An offer or a want is in at most 5 open rings at once, and others appear as those go.
+**Limits.** There can be 200 garages, each with 50 offers, 50 wants and 100 fit notes. A name is up to 48 bytes of letters, digits and `-_./`, in which case doesn't count and accents do. A remark is up to 200 bytes. An offer or a want is in at most 5 open rings at once, and others take their turn as those go.
 
 ## How sure it is
 **Proved** of every command that gets past sign-in and the rate limit, in any order:
@@ -102,13 +102,13 @@ Pushed lines begin with `* `, and never come in the middle of a reply. `* BOARD`
 **Checked as it runs:** a ring has three or four different garages in a circle. The store also checks each change against the rules in src/state.stet, and refuses one that breaks them.
 
 **Only tested:**
-- that the search finds every ring that has room, in the order that NOTES.md gives, also after a garage is taken off the list; that it cites the oldest note; and that a declined ring stays away
+- that the search finds every ring that has room, in the order that NOTES.md gives, also after a garage is taken off the list; that it cites the oldest note; and that a declined ring stays away while its decline is remembered
 - reading the list of garages, matching a token to its garage, and keeping tokens out of replies, the log and the saved data
 - parsing requests, sending replies and writing the board's lines, and that a watcher's board matches the server's
-- the limits on a line's length, on silence and on pace, and who keeps their place on a full server
+- the limits on a line's length, on silence and on pace, and who gets or keeps a place on a full server
 - that what was confirmed or shown survives crashes, power cuts and a full disk
 
-A plain model replays generated days, and the scripts in test/ put the built server under load. slow/full_floor.py fills every quota.
+A plain model replays generated days, and the scripts in test/ put the built server under load, also with little memory. slow/full_floor.py fills every quota.
 
 ## The code
 | In src/ | Has |
