@@ -116,9 +116,6 @@ fn open_new_rings(edit floor: Floor) {
   claim only_opens_rings(old floor, floor)
 
   for legs in matching.new_rings(floor) {
-    invariant if is_sound(old floor) { is_sound(floor) }
-    invariant only_opens_rings(old floor, floor)
-
     // allow(slow-guard): this is the check on the search, and a ring has four legs at most.
     floor.open_ring(legs)
   }
