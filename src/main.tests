@@ -77,6 +77,20 @@ test "an offer that's sent twice is still one part" {
   })
 }
 
+test "a post with too many names or too few is refused, and the mechanic can try again" {
+  with_server(() => {
+    sign_in(["ana"])
+    expect rejection_of("ana", "HAVE water pump lada") == "extra_words"
+    expect rejection_of("ana", "NEED water pump chevy") == "extra_words"
+    expect rejection_of("ana", "FITS water pump lada chevy") == "extra_words"
+    expect rejection_of("ana", "HAVE pump lada nearly new!") == "extra_words"
+    expect rejection_of("ana", "HAVE water pump lada : used") == "extra_words"
+    expect rejection_of("ana", "HAVE pump : lada") == "usage"
+    expect rejection_of("ana", "FITS pump lada : chevy") == "usage"
+    expect send("ana", "BOARD") == "OK"
+  })
+}
+
 // Makes posts 1 to 6, which form ring 7.
 fn form_triangle() {
   sign_in(garage_names)
