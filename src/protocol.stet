@@ -30,6 +30,13 @@ pub const help = """
   """
 
 pub fn parse(line: [u8]) -> Request fails Rejection {
+  // A remark is just what follows the first colon, and no word before that is left over.
+  claim if succeeds and result is :command(:post(kind, _, remark)) {
+    (head, tail) = line.cut(':')
+    remark.bytes == (tail else []).word_list().join(" ")
+      and head.word_list().size == if kind is :fit(_) { 4 } else { 3 }
+  }
+
   words = (line.utf8() else fail Rejection.encoding).words().list()
   verb = words.first() else fail Rejection.unknown
   arguments = words[1..]

@@ -1,0 +1,28 @@
+// Returns the word that would follow ERR.
+fn rejection_of(line: Str) -> Text? {
+  _ = parse(line) catch reason { return reason.name }
+  none
+}
+
+test "a post has just its names before the first colon, and just its remark after it" {
+  (verb, kind, needed) =
+    each(("HAVE", Kind.offer, 2), ("need", Kind.want, 2), ("FITS", Kind.fit("volga"), 3))
+  count = each(0..=5)
+  names = [" pump", " lada", "\tvolga", " used", " new!"][..count].join("")
+  (ending, remark) = each(
+    ("", ""),
+    (":", ""),
+    (" :  ", ""),
+    (":chevy", "chevy"),
+    (": casi  Nueva", "casi Nueva"),
+    (" :call at 8:30", "call at 8:30"),
+    (" : : a : b:", ": a : b:"),
+  )
+
+  line = "{verb}{names}{ending}"
+  if count == needed {
+    expect parse(line) == :command(:post(kind, Item { part: "pump", engine: "lada" }, remark))
+  } else {
+    expect rejection_of(line) == if count < needed { "usage" } else { "extra_words" }
+  }
+}
