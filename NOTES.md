@@ -4,7 +4,6 @@
 - **Can two garages swap directly?** The spec speaks of three or four, so a pair is never offered a ring.
 - **Who is a garage?** The spec doesn't say, but an acceptance means nothing if anyone can give it. Whoever runs the server lists the garages, and gives each a token. Anyone may watch. A short token only gets a warning in the log, and wrong guesses from the local network aren't slowed.
 - **Whose word is a fit note?** Any garage's, and it counts for everyone. A ring names the note that it relies on, so a member who doubts it can decline. The giver may have written that note, and MINE and SWAPS show only its number. The decline stands even if a more trusted note follows, until a member posts their offer or want again.
-- **Should a remark need a separator?** It has none, so `HAVE water pump lada` and `NEED water pump chevy` match with no fit note: the real engines are read as remarks. A `:` before the remark would let the server refuse both, but would change the protocol.
 - **What is one part?** One offer. The server can't tell that two offers are the same piece of metal, so it only refuses a post that's identical to one that the garage has on the board.
 - **What if a garage never answers, or never hands its part over?** Nothing expires, and a closed swap is never undone. The other members can decline an open ring, which gives other garages their turn. But only 200 declines are remembered, so a ring that waits behind more than 200 others may never be shown. That can happen among the same three garages, if one has 15 like offers and 15 like wants. Expiry, or a way to refuse a garage or a post, would settle it.
 - **Should a garage's posts outlast a slip in the list?** One start with its name missing or misspelled removes them for good. They could be hidden instead.
@@ -17,12 +16,14 @@
 5. **Nobody speaks for me.** Only I can post, withdraw, accept or decline in my garage's name.
 6. **What I was told stays true.** Whatever the server has confirmed or shown survives a power cut.
 7. **We all see the same board.** A watcher who follows the news has exactly the board that the server has.
+8. **My engine is never read as a remark.** Only what I type after a colon is ever taken for a remark.
 
 ## Other rules
 - A garage's newest 200 declines are remembered, not counting those that have lost an offer or a want. A ring whose decline is forgotten may come back, with a new number and no acceptances.
 - A garage may accept several rings that compete for its part. The first to close wins.
 - When there isn't room for every ring, new rings of three come before new rings of four. But a decline sends any further ring among just the same garages to the back of the line. An open ring is never pushed out.
 - A ring cites the oldest note for its substitute. If that's withdrawn and another says the same, the ring comes back with a new number and no acceptances.
+- A remark is trimmed, and each run of spaces or tabs in it becomes one space, before its bytes are counted.
 - A swap uses up its offers and wants, but not its fit notes.
 - Posts, rings and swaps share one count, in which some numbers are skipped.
 - A garage may make 300 changes at once and then 5 a second, and an address may ask for 100 listings at once and then 5 a second. Past that, the reply is `ERR too_fast`.

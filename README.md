@@ -33,7 +33,7 @@ caro> HAVE valve chevy
       OK 5
 caro> NEED piston volga
       OK 6
-caro> FITS pump lada moskvich file the flange
+caro> FITS pump lada moskvich : file the flange
       OK 7
 beto> ACCEPT 8
       OK open
@@ -42,7 +42,7 @@ ana>  WATCH
       * BOARD
       * HAVE 1 ana pump lada
       …
-      * FITS 7 caro pump lada moskvich file the flange
+      * FITS 7 caro pump lada moskvich : file the flange
       * RING 8 ana gives beto pump lada for moskvich (have 1, need 4, fits 7); beto gives caro piston volga (have 3, need 6); caro gives ana valve chevy (have 5, need 2)
       * ACCEPTED 8 beto
       * LIVE
@@ -68,19 +68,21 @@ A request is one line of UTF-8. Its reply ends with a line that begins `OK`, or 
 | `SWAPS [BEFORE]` | Lists the latest 50 swaps, or the 50 before that number | `SWAP` lines, then `OK` |
 | `HELP`, `QUIT` | List the commands, and close the connection | `#` lines, then `OK`; `BYE` |
 | `LOGIN TOKEN` | Signs in, which the rest need | `OK GARAGE` |
-| `HAVE PART ENGINE [REMARK]` | Offers one part, made for that engine | `OK NUMBER` |
-| `NEED PART ENGINE [REMARK]` | Asks for one part, for that engine | `OK NUMBER` |
-| `FITS PART FROM TO [REMARK]` | Records that the part made for FROM also fits TO | `OK NUMBER` |
+| `HAVE PART ENGINE [: REMARK]` | Offers one part, made for that engine | `OK NUMBER` |
+| `NEED PART ENGINE [: REMARK]` | Asks for one part, for that engine | `OK NUMBER` |
+| `FITS PART FROM TO [: REMARK]` | Records that the part made for FROM also fits TO | `OK NUMBER` |
 | `WITHDRAW POST` | Takes back your post, and ends the rings that rely on it | `OK` |
 | `MINE` | Lists your posts, your rings and your latest 50 swaps | The same lines, then `OK` |
 | `ACCEPT RING` | Says yes, and is safe to repeat | `OK open`, or `OK closed SWAP` |
 | `DECLINE RING` | Ends an open ring, even after your yes | `OK` |
 
-**A part or an engine is one word,** so write `water-pump`. `HAVE water pump lada` offers a `water` for the engine `pump`, which would match `NEED water pump chevy`.
+**A part or an engine is one word, and a remark follows a colon,** as in `HAVE water-pump lada : call at 8:30`. The first colon starts the remark, with or without spaces around it, and a colon with nothing after it means no remark. Before it come exactly two names, or three for FITS. Fewer get `ERR usage`, and more get `ERR extra_words`. BOARD, MINE and WATCH write ` : ` before a remark.
+
+`HAVE water pump`, with no engine, can't be told from a good line. It offers a `water` for the engine `pump`, and would match `NEED water pump`.
 
 Pushed lines begin with `* `, and never come in the middle of a reply. `* BOARD` means to start from an empty board, and is sent again to a watcher who falls too far behind. `* LIVE` ends that copy. `* GONE NUMBER` removes a post or a ring, and gives the cause: `withdrawn POST`, `declined GARAGE` or `swapped SWAP`.
 
-**Limits.** There can be 200 garages, each with 50 offers, 50 wants and 100 fit notes. A name is up to 48 bytes of letters, digits and `-_./`, in which case doesn't count and accents do. A remark is up to 200 bytes. An offer or a want is in at most 5 open rings at once, and others take their turn as those go.
+**Limits.** There can be 200 garages, each with 50 offers, 50 wants and 100 fit notes. A name is up to 48 bytes of letters, digits and `-_./`, in which case doesn't count and accents do. A remark is up to 200 bytes, not counting the colon that starts it. An offer or a want is in at most 5 open rings at once, and others take their turn as those go.
 
 ## How sure it is
 **Proved** of every command that gets past sign-in and the rate limit, in any order:
@@ -94,6 +96,7 @@ Pushed lines begin with `* `, and never come in the middle of a reply. `* BOARD`
 - Accepting a ring that's no longer open is refused, unless the reply names the swap that it became and you're in that swap.
 
 **Also proved:**
+- A line is read as a post only if it has just the command and two names before its first colon, or three for a fit note. Its remark is the words after that colon, and it has none if there's no colon.
 - Answering a line runs no command but the one that the parser returned, and changes the floor in no other way. It runs only for a garage whose token was accepted on that connection, which is the one in the latest LOGIN unless that was refused.
 - Clearing out the garages that aren't listed removes all their posts, fit notes included, and nobody else's. It leaves alone the swaps, and the rings that didn't rely on those posts.
 
@@ -104,7 +107,7 @@ Pushed lines begin with `* `, and never come in the middle of a reply. `* BOARD`
 **Only tested:**
 - that the search finds every ring that has room, in the order that NOTES.md gives, also after a garage is taken off the list; that it cites the oldest note; and that a declined ring stays away while its decline is remembered
 - reading the list of garages, matching a token to its garage, and keeping tokens out of replies, the log and the saved data
-- parsing requests, sending replies and writing the board's lines, and that a watcher's board matches the server's
+- the rest of parsing, such as which name is which and that a good line is accepted; sending replies and writing the board's lines, and that a watcher's board matches the server's
 - the limits on a line's length, on silence and on pace, and who gets or keeps a place on a full server
 - that what was confirmed or shown survives crashes, power cuts and a full disk
 

@@ -51,16 +51,17 @@ with Server(GARAGES) as process:
     clients = {garage: Client(garage) for garage in GARAGES}
     for count in range(50):
         for garage, client in clients.items():
-            client.send(f"HAVE {PUMP} {LADA} {remark(count)}\nNEED {PUMP} {VOLGA} {remark(count)}")
+            client.send(f"HAVE {PUMP} {LADA} : {remark(count)}")
+            client.send(f"NEED {PUMP} {VOLGA} : {remark(count)}")
             for target in (f"a{count}", f"b{count}"):
-                client.send(f"FITS {garage} {LADA} {word(target)} {remark(count)}")
+                client.send(f"FITS {garage} {LADA} {word(target)} : {remark(count)}")
         for client in clients.values():
             assert all(client.read().startswith("OK") for _ in range(4))
 
     first = clients[GARAGES[0]]
     assert first.ask(f"HAVE {PUMP} {LADA}").startswith("ERR quota")
     confirmed(first, f"WITHDRAW {first.listing('MINE')[-1].split()[1]}")
-    note = confirmed(first, f"FITS {PUMP} {LADA} {VOLGA} {remark(0)}")
+    note = confirmed(first, f"FITS {PUMP} {LADA} {VOLGA} : {remark(0)}")
 
     board = timed("BOARD", lambda: first.listing("BOARD"))
     rings = rings_in(board)

@@ -14,7 +14,7 @@ fn post_line(id: Id, post: Post) -> Text {
     :fit(target) => "FITS {subject} {target}"
   }
 
-  if post.remark.is_empty() { line } else { "{line} {post.remark}" }
+  if post.remark.is_empty() { line } else { "{line} : {post.remark}" }
 }
 
 fn leg_text(leg: Leg) -> Text {

@@ -1,5 +1,6 @@
 import ./commands
 import ./posts { Item }
+import ./protocol
 
 // Has ana, beto and caro swap a pump each, and returns the number of the swap.
 fn swap_pumps(edit floor: Floor) -> Id {
@@ -32,4 +33,16 @@ test "swaps are listed fifty at a time, newest first" {
   var own = List<Id>()
   own_board(floor, "beto", line => own.push(id_in(line)))
   expect own == newest_first[..50]
+}
+
+test "a stored post's remark is set apart, even if it reads like an engine" {
+  var floor = Floor.new(), shown = List<Text>()
+  item = Item { part: "water", engine: "pump" }
+  _ = floor.add_post(Post { garage: "ana", kind: :offer, item, remark: "lada" })
+  board(floor, line => shown.push(line))
+  expect shown == ["HAVE 1 ana water pump : lada"]
+
+  :command(again) = protocol.parse("HAVE water pump : lada") else panic("that's a post")
+  expect commands.run(edit floor, "ana", again) fails :duplicate
+  expect commands.run(edit floor, "ana", :withdraw(1)) == "OK"
 }

@@ -50,13 +50,13 @@ test "only a garage that has signed in can post" {
 test "anyone can read the board, which has each post until its garage withdraws it" {
   with_server(() => {
     sign_in(["ana", "beto"])
-    expect send("ana", "HAVE Cigüeñal lada a bit worn") == "OK 1"
+    expect send("ana", "HAVE Cigüeñal lada : a bit worn") == "OK 1"
     expect send("beto", "NEED pump volga") == "OK 2"
-    expect send("beto", "FITS pump lada volga file the flange") == "OK 3"
+    expect send("beto", "FITS pump lada volga : file the flange") == "OK 3"
     expect send("visitor", "BOARD") == """
-      HAVE 1 ana cigüeñal lada a bit worn
+      HAVE 1 ana cigüeñal lada : a bit worn
       NEED 2 beto pump volga
-      FITS 3 beto pump lada volga file the flange
+      FITS 3 beto pump lada volga : file the flange
       OK
       """
 
@@ -64,7 +64,7 @@ test "anyone can read the board, which has each post until its garage withdraws 
     expect rejection_of("ana", "WITHDRAW 2") == "not_yours"
     expect send("beto", "WITHDRAW 2\nWITHDRAW 3") == "OK\nOK"
     expect rejection_of("beto", "WITHDRAW 2") == "missing"
-    expect send("visitor", "BOARD") == "HAVE 1 ana cigüeñal lada a bit worn\nOK"
+    expect send("visitor", "BOARD") == "HAVE 1 ana cigüeñal lada : a bit worn\nOK"
   })
 }
 
@@ -73,7 +73,7 @@ test "an offer that's sent twice is still one part" {
     sign_in(["ana"])
     expect send("ana", "HAVE pump lada") == "OK 1"
     expect rejection_of("ana", "have PUMP lada") == "duplicate"
-    expect send("ana", "HAVE pump lada the second one") == "OK 2"
+    expect send("ana", "HAVE pump lada : the second one") == "OK 2"
   })
 }
 
@@ -88,6 +88,36 @@ test "a post with too many names or too few is refused, and the mechanic can try
     expect rejection_of("ana", "HAVE pump : lada") == "usage"
     expect rejection_of("ana", "FITS pump lada : chevy") == "usage"
     expect send("ana", "BOARD") == "OK"
+  })
+}
+
+// Makes posts 1 to 7, of which beto has three. They form ring 8, which ana accepts.
+fn form_water_pump_ring() {
+  sign_in(["ana", "beto", "caro"])
+  expect send("ana", "HAVE water-pump lada: call at 8:30") == "OK 1"
+  expect rejection_of("ana", "HAVE water-pump lada :call at 8:30") == "duplicate"
+  expect send("beto", "NEED water-pump chevy :") == "OK 2"
+  expect send("visitor", "BOARD") == """
+    HAVE 1 ana water-pump lada : call at 8:30
+    NEED 2 beto water-pump chevy
+    OK
+    """
+
+  expect send("beto", "HAVE piston volga") == "OK 3"
+  expect send("caro", "NEED piston volga\nHAVE valve chevy") == "OK 4\nOK 5"
+  expect send("ana", "NEED valve chevy") == "OK 6"
+  expect on_board("RING") == []
+  expect send("beto", "FITS water-pump lada chevy:file the flange") == "OK 7"
+  accept_without_closing(["ana"], 8)
+}
+
+test "a remark is typed after a colon, and is shown after one" {
+  with_server(() => {
+    expect send("watcher", "WATCH").ends_with("* LIVE")
+    form_water_pump_ring()
+    note = "FITS 7 beto water-pump lada chevy : file the flange"
+    expect pushed_to("watcher").contains("\n* {note}\n* RING 8 ")
+    expect send("beto", "MINE").lines().has(note)
   })
 }
 
@@ -187,7 +217,7 @@ test "a yes to one ring doesn't count for a rival, or for the same parts posted 
     accept_without_closing(["ana", "beto"], 7)
     accept_without_closing(["dani"], 10)
 
-    expect send("caro", "WITHDRAW 5\nHAVE valve chevy cracked") == "OK\nOK 11"
+    expect send("caro", "WITHDRAW 5\nHAVE valve chevy : cracked") == "OK\nOK 11"
     expect rejection_of("caro", "ACCEPT 7") == "missing"
     accept_without_closing(["caro"], 12)
   })
@@ -214,7 +244,7 @@ test "a ring that had no room appears once another is declined" {
   with_server(() => {
     form_triangle()
     for count in 1..=5 {
-      expect send("caro", "HAVE valve chevy spare {count}").starts_with("OK")
+      expect send("caro", "HAVE valve chevy : spare {count}").starts_with("OK")
     }
 
     expect on_board("RING").size == 5 and not on_board("RING").any(ring => ring.contains("have 16"))
@@ -586,7 +616,7 @@ test "a token isn't echoed, logged or saved, even if it's mistyped" {
     since = checkpoint()
     token = token_of("ana")
     sign_in(["ana"])
-    expect send("ana", "HAVE pump lada rebuilt-in-march") == "OK 1"
+    expect send("ana", "HAVE pump lada : rebuilt-in-march") == "OK 1"
     for line in ["LOGN {token}", "LOGIN ana {token}", "ACCEPT {token}", "LOGIN {token}x"] {
       reply = send("ana", line)
       expect Rejection.all.any(reason => reason.line() == "{reply}\n")
@@ -616,7 +646,7 @@ test "a stranger who gets a command's arguments wrong can try again" {
 test "the longest names and remark fit in one post" {
   with_server(() => {
     sign_in(["ana"])
-    post = "{"p".repeat(48)} {"ñ".repeat(24)} {"t".repeat(48)} {"é".repeat(100)}"
+    post = "{"p".repeat(48)} {"ñ".repeat(24)} {"t".repeat(48)} : {"é".repeat(100)}"
     expect send("ana", "FITS {post}") == "OK 1"
     expect on_board("FITS") == ["FITS 1 ana {post}"]
   })
@@ -706,7 +736,7 @@ test "a ring that had no room opens as soon as a garage is taken off the list" {
   with_server(() => {
     form_triangle()
     for count in 1..=4 {
-      expect send("caro", "HAVE valve chevy spare {count}").starts_with("OK")
+      expect send("caro", "HAVE valve chevy : spare {count}").starts_with("OK")
     }
 
     expect send("dani", "HAVE valve chevy\nNEED piston volga") == "OK 16\nOK 17"

@@ -15,18 +15,18 @@ pub type Listing = board | mine | swaps(before: Id) | help
 pub type Request = login(token: Text) | list(Listing) | watch | quit | command(Command)
 
 pub const help = """
-  BOARD                       every post and open ring
-  WATCH                       the same, and then each change as it happens
-  SWAPS [BEFORE]              the latest closed swaps, or those before that number
-  LOGIN TOKEN                 sign in as a garage, for the commands below
-  HAVE PART ENGINE [REMARK]   offer one part, made for that engine: HAVE water-pump lada
-  NEED PART ENGINE [REMARK]   ask for one part, for that engine: NEED water-pump lada
-  FITS PART FROM TO [REMARK]  record that the part made for FROM also fits TO
-  WITHDRAW POST               take back one of your posts
-  MINE                        your posts, rings and latest swaps
-  ACCEPT RING                 say yes to a ring, which closes once all its members have
-  DECLINE RING                say no to a ring, which takes it off the board
-  QUIT                        close the connection
+  BOARD                         every post and open ring
+  WATCH                         the same, and then each change as it happens
+  SWAPS [BEFORE]                the latest closed swaps, or those before that number
+  LOGIN TOKEN                   sign in as a garage, for the commands below
+  HAVE PART ENGINE [: REMARK]   offer one part, made for that engine: HAVE water-pump lada : used
+  NEED PART ENGINE [: REMARK]   ask for one part, for that engine: NEED water-pump lada
+  FITS PART FROM TO [: REMARK]  record that the part made for FROM also fits TO
+  WITHDRAW POST                 take back one of your posts
+  MINE                          your posts, rings and latest swaps
+  ACCEPT RING                   say yes to a ring, which closes once all its members have
+  DECLINE RING                  say no to a ring, which takes it off the board
+  QUIT                          close the connection
   """
 
 pub fn parse(line: [u8]) -> Request fails Rejection {
@@ -37,7 +37,10 @@ pub fn parse(line: [u8]) -> Request fails Rejection {
       and head.word_list().size == if kind is :fit(_) { 4 } else { 3 }
   }
 
-  words = (line.utf8() else fail Rejection.encoding).words().list()
+  text = line.utf8() else fail Rejection.encoding
+  if parse_post(text) is some(post) { return :command(post) }
+
+  words = text.words().list()
   verb = words.first() else fail Rejection.unknown
   arguments = words[1..]
   match verb.upper_ascii() {
@@ -45,9 +48,6 @@ pub fn parse(line: [u8]) -> Request fails Rejection {
       [token] = arguments else fail Rejection.usage
       :login(token)
     }
-    "HAVE" => :command(:post(:offer, parse_item(arguments), parse_remark(arguments[2..])))
-    "NEED" => :command(:post(:want, parse_item(arguments), parse_remark(arguments[2..])))
-    "FITS" => :command(parse_fit(arguments))
     "WITHDRAW" => :command(:withdraw(parse_id(arguments)))
     "ACCEPT" => :command(:accept(parse_id(arguments)))
     "DECLINE" => :command(:decline(parse_id(arguments)))
@@ -72,30 +72,49 @@ fn parse_id(arguments: [Str]) -> Id {
   Id.of(digits.parse_digits(10) else fail Rejection.usage) else fail Rejection.usage
 }
 
-fn parse_fit(arguments: [Str]) -> Command {
-  [_, _, typed_target, ..] = arguments else fail Rejection.usage
-  item = parse_item(arguments)
-  target = parse_word(typed_target)
-  if target == item.engine { fail Rejection.same_engine }
-  :post(:fit(target), item, parse_remark(arguments[3..]))
+// Returns none for any other command, in which a colon is nothing special. A token may have one.
+fn parse_post(line: Str) -> Command? {
+  (head, tail) = line.cut(':')
+  words = head.words().list()
+  verb = try words.first()
+  (kind, item) = match verb.upper_ascii() {
+    "HAVE" => (Kind.offer, parse_item(words[1..]))
+    "NEED" => (Kind.want, parse_item(words[1..]))
+    "FITS" => parse_fit(words[1..])
+    else => return none
+  }
+
+  :post(kind, item, parse_remark(tail else ""))
 }
 
-// Reads the first two arguments.
-fn parse_item(arguments: [Str]) -> Item {
-  [part, engine, ..] = arguments else fail Rejection.usage
-  Item { part: parse_word(part), engine: parse_word(engine) }
+fn parse_fit(names: [Str]) -> (Kind, Item) {
+  check_count(names, 3)
+  item = parse_item(names[..2])
+  target = parse_word(names[2])
+  if target == item.engine { fail Rejection.same_engine }
+  (:fit(target), item)
+}
+
+fn parse_item(names: [Str]) -> Item {
+  check_count(names, 2)
+  Item { part: parse_word(names[0]), engine: parse_word(names[1]) }
+}
+
+fn check_count(names: [Str], count: Int) {
+  if names.size < count { fail Rejection.usage }
+  if names.size > count { fail Rejection.extra_words }
 }
 
 fn parse_word(typed: Str) -> Word { posts.to_word(typed) else fail Rejection.bad_name }
 
-fn parse_remark(words: [Str]) -> Remark {
-  Remark.of(words.join(" ")) else fail Rejection.bad_remark
+fn parse_remark(typed: Str) -> Remark {
+  Remark.of(typed.words().list().join(" ")) else fail Rejection.bad_remark
 }
 
 test "a post's names are folded, and its remark is kept" {
   item = Item { part: "bomba", engine: "lada" }
-  expect parse("have  Bomba LADA casi  Nueva") == :command(:post(:offer, item, "casi Nueva"))
-  expect parse("Need bomba lada para Hoy") == :command(:post(:want, item, "para Hoy"))
+  expect parse("have  Bomba LADA : casi  Nueva") == :command(:post(:offer, item, "casi Nueva"))
+  expect parse("Need bomba lada : para Hoy") == :command(:post(:want, item, "para Hoy"))
 }
 
 test "a malformed line is rejected with its reason" {
@@ -106,7 +125,7 @@ test "a malformed line is rejected with its reason" {
   expect parse("WITHDRAW {each("", "x", "-1", "1 2", "99999999999999999999")}") fails :usage
   expect parse(each("BOARD 1", "MINE ana", "SWAPS all", "SWAPS 1 2")) fails :usage
   expect parse("HAVE pump; lada") fails :bad_name
-  expect parse("HAVE pump lada \u{1b}[2J") fails :bad_remark
-  expect parse("HAVE pump lada {"x".repeat(201)}") fails :bad_remark
+  expect parse("HAVE pump lada : \u{1b}[2J") fails :bad_remark
+  expect parse("HAVE pump lada : {"x".repeat(201)}") fails :bad_remark
   expect parse([0xff]) fails :encoding
 }

@@ -26,3 +26,15 @@ test "a post has just its names before the first colon, and just its remark afte
     expect rejection_of(line) == if count < needed { "usage" } else { "extra_words" }
   }
 }
+
+test "a remark's 200 bytes count each colon but the first" {
+  post = "HAVE pump lada{each(":", " : ")}"
+  expect rejection_of(post + ":".repeat(200)) is none
+  expect rejection_of(post + ":".repeat(201)) == "bad_remark"
+}
+
+test "a colon starts no remark in any other command" {
+  expect parse("LOGIN 0123456789:bcdef") == :login("0123456789:bcdef")
+  expect parse(each("ACCEPT 8 : if it's new", "WITHDRAW 1:", "BOARD :")) fails :usage
+  expect parse(each("BOARD:", ":", ": HAVE pump lada")) fails :unknown
+}

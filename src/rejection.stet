@@ -2,6 +2,7 @@
 pub table Rejection | advice: Str {
   unknown           | "there's no such command; HELP lists them"
   usage             | "that command takes other arguments; HELP lists them"
+  extra_words       | "use - in a name and : before a remark, as in HAVE water-pump lada : used"
   encoding          | "a line has to be UTF-8"
   bad_name          | "a name is up to 48 bytes of letters, digits and - _ . /"
   bad_remark        | "a remark is up to 200 bytes of plain text"

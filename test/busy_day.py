@@ -17,8 +17,8 @@ def trade(garage):
     accepted, closed = set(), set()
     for turn in range(20):
         remark = f"turn {turn} of {garage}"
-        assert client.ask(f"HAVE part{rng.randrange(5)} lada {remark}").startswith("OK")
-        assert client.ask(f"NEED part{rng.randrange(5)} lada {remark}!").startswith("OK")
+        assert client.ask(f"HAVE part{rng.randrange(5)} lada : {remark}").startswith("OK")
+        assert client.ask(f"NEED part{rng.randrange(5)} lada : {remark}!").startswith("OK")
 
         board = watcher.follow_until(f"{remark}!")
         rings = [line.split()[1] for line in board if re.match(f"RING .* {garage} gives", line)]
@@ -46,7 +46,7 @@ with Server(GARAGES):
         outcomes = dict(zip(GARAGES, pool.map(trade, GARAGES)))
 
     client = Client(GARAGES[0])
-    assert client.ask("HAVE sign none closing time").startswith("OK")
+    assert client.ask("HAVE sign none : closing time").startswith("OK")
     board, swaps = client.listing("BOARD"), all_swaps(client)
     for watcher in watchers:
         assert watcher.follow_until("closing time") == sorted(board)

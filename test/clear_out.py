@@ -19,7 +19,7 @@ def restart_with(garages):
 with Server(GARAGES):
     for client in [Client(garage) for garage in GARAGES]:
         for count in range(50):
-            client.send(f"HAVE pump lada number {count}\nNEED pump volga number {count}")
+            client.send(f"HAVE pump lada : number {count}\nNEED pump volga : number {count}")
         assert all(client.read().startswith("OK") for _ in range(100))
     assert client.ask("FITS pump lada volga").startswith("OK")
 

@@ -8,7 +8,7 @@ with Server(GARAGES):
     clients = [Client(garage) for garage in GARAGES]
     for client in clients:
         for count in range(50):
-            client.send(f"HAVE pump lada number {count}\nNEED pump volga number {count}")
+            client.send(f"HAVE pump lada : number {count}\nNEED pump volga : number {count}")
         assert all(client.read().startswith("OK") for _ in range(100))
 
     watcher, client = Watcher(), clients[0]
@@ -17,7 +17,7 @@ with Server(GARAGES):
         assert client.ask(f"WITHDRAW {note}") == "OK"
     assert len(client.listing("BOARD")) == 4000
 
-    assert client.ask("FITS pump lada volga for the last time").startswith("OK")
+    assert client.ask("FITS pump lada volga : for the last time").startswith("OK")
     board = client.listing("BOARD")
     assert sum(line.startswith("RING") for line in board) > 3000
 

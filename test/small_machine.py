@@ -24,7 +24,7 @@ with Server(GARAGES, memory="128M"):
     garages = [Client(garage) for garage in GARAGES]
     for client in garages:
         for count in range(50):
-            client.send(f"HAVE pump lada number {count}\nNEED pump volga number {count}")
+            client.send(f"HAVE pump lada : number {count}\nNEED pump volga : number {count}")
         assert all(client.read().startswith("OK") for _ in range(100))
 
     # Each has an address of its own, and so its own allowance of listings.
@@ -34,7 +34,7 @@ with Server(GARAGES, memory="128M"):
     assert len(all_hear(crowd, "* LIVE")) == 8003
 
     note = garages[0].ask("FITS pump lada volga").removeprefix("OK ")
-    assert garages[0].ask("FITS hose lada volga the end").startswith("OK")
+    assert garages[0].ask("FITS hose lada volga : the end").startswith("OK")
     assert sum(line.startswith("* RING") for line in all_hear(crowd, "the end")) > 6000
 
     for request, ending in [("BOARD", "OK"), ("WATCH", "* LIVE")]:
