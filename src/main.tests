@@ -702,6 +702,20 @@ test "each data folder has a floor of its own" {
   })
 }
 
+test "a typo in the list stops the start, and costs nobody a post, a ring or a yes" {
+  with_server(() => {
+    form_water_pump_ring()
+    board = send("visitor", "BOARD")
+    expect board.contains("\nRING 8 ") and board.ends_with("\nACCEPTED 8 ana\nOK")
+
+    since = checkpoint()
+    restart_with(["ana", "betto", "caro"])
+    restart_with(["ana", "beto", "caro"])
+    expect send("late visitor", "BOARD") == board
+    expect since.exit_codes() == [0, 2] and since.was_logged("garage beto has 3 posts")
+  })
+}
+
 test "a garage that's taken off the list loses its posts, and its yes closes nothing" {
   with_server(() => {
     form_triangle()
