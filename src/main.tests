@@ -687,10 +687,16 @@ test "a shutdown doesn't wait for an idle client" {
   })
 }
 
-fn restart_with(names: [Str]) {
-  send_sigterm()
+// Returns a checkpoint from just before the start.
+fn restart_with(names: [Str], remove: Str = "") -> scenarios.Checkpoint {
+  if scenarios.program_is_running() { send_sigterm() }
   scenarios.write_file("garages.txt", garage_list(names))
-  start([])
+  var arguments: List<Text> = flags.map(flag => "{flag}")
+  if remove != "" { arguments += ["--remove", remove] }
+
+  since = checkpoint()
+  start(arguments)
+  since
 }
 
 test "each data folder has a floor of its own" {
@@ -708,11 +714,32 @@ test "a typo in the list stops the start, and costs nobody a post, a ring or a y
     board = send("visitor", "BOARD")
     expect board.contains("\nRING 8 ") and board.ends_with("\nACCEPTED 8 ana\nOK")
 
-    since = checkpoint()
-    restart_with(["ana", "betto", "caro"])
-    restart_with(["ana", "beto", "caro"])
+    since = restart_with(["ana", "betto", "caro"])
+    _ = restart_with(["ana", "beto", "caro"])
     expect send("late visitor", "BOARD") == board
-    expect since.exit_codes() == [0, 2] and since.was_logged("garage beto has 3 posts")
+    expect since.exit_codes() == [2] and since.was_logged("garage beto has 3 posts")
+  })
+}
+
+test "whoever is listed or named, a start removes just the named garages' posts, or is refused" {
+  with_server(() => {
+    sign_in(["ana", "beto", "caro"])
+    expect send("ana", "HAVE pump lada\nNEED valve chevy") == "OK 1\nOK 2"
+    expect send("beto", "FITS pump lada volga") == "OK 3"
+    expect send("caro", "HAVE hose lada\nWITHDRAW 4") == "OK 4\nOK"
+    board = send("visitor", "BOARD")
+
+    named = garage_names[..3].filter(_ => each(false, true))
+    listed = garage_names[..3].filter(_ => each(true, false))
+    since = restart_with(listed + ["dani"], remove: named.join(","))
+    starts = not named.any(name => listed.has(name))
+      and ["ana", "beto"].all(name => listed.has(name) or named.has(name))
+    _ = restart_with(garage_names)
+
+    kept = board.lines().filter(line => not (starts and named.any(name => line.contains(name))))
+    expect send("late visitor", "BOARD").lines() == kept
+    expect since.exit_codes() == [if starts { 0 } else { 2 }]
+    expect since.output().count("listening on") == if starts { 2 } else { 1 }
   })
 }
 
@@ -721,7 +748,7 @@ test "a garage that's taken off the list loses its posts, and its yes closes not
     form_triangle()
     form_rival()
     accept_without_closing(["caro", "beto"], 7)
-    restart_with(["ana", "beto", "dani"])
+    _ = restart_with(["ana", "beto", "dani"])
 
     reconnect(["ana"])
     expect rejection_of("ana", "ACCEPT 7") == "missing"
@@ -738,7 +765,7 @@ test "a garage that's taken off the list loses its notes, and the rings that cit
     expect send("beto", "NEED pump moskvich") == "OK 9"
     accept_without_closing(["ana"], 7)
     expect on_board("RING").size == 2
-    restart_with(["ana", "beto", "caro"])
+    _ = restart_with(["ana", "beto", "caro"])
 
     scenarios.close("visitor")
     expect on_board("FITS") == []
@@ -755,7 +782,7 @@ test "a ring that had no room opens as soon as a garage is taken off the list" {
 
     expect send("dani", "HAVE valve chevy\nNEED piston volga") == "OK 16\nOK 17"
     expect not on_board("RING").any(ring => ring.contains("dani"))
-    restart_with(["ana", "beto", "dani"])
+    _ = restart_with(["ana", "beto", "dani"])
 
     scenarios.close("visitor")
     legs =
@@ -767,7 +794,7 @@ test "a ring that had no room opens as soon as a garage is taken off the list" {
 test "the list may have 200 garages" {
   with_server(() => {
     crowd = List.filled_by(200, number => "garage-{number}")
-    restart_with(crowd)
+    _ = restart_with(crowd)
     sign_in(["garage-0", "garage-199"])
   })
 }
