@@ -6,7 +6,6 @@
 - **Whose word is a fit note?** Any garage's, and it counts for everyone. A ring names the note that it relies on, so a member who doubts it can decline. The giver may have written that note, and MINE and SWAPS show only its number. The decline stands even if a more trusted note follows, until a member posts their offer or want again.
 - **What is one part?** One offer. The server can't tell that two offers are the same piece of metal, so it only refuses a post that's identical to one that the garage has on the board.
 - **What if a garage never answers, or never hands its part over?** Nothing expires, and a closed swap is never undone. The other members can decline an open ring, which gives other garages their turn. But only 200 declines are remembered, so a ring that waits behind more than 200 others may never be shown. That can happen among the same three garages, if one has 15 like offers and 15 like wants. Expiry, or a way to refuse a garage or a post, would settle it.
-- **Should a garage's posts outlast a slip in the list?** One start with its name missing or misspelled removes them for good. They could be hidden instead.
 
 ## Rules that must always hold
 1. **No swap closes without me.** A swap closes only when every member has accepted that exact ring. A ring never changes, and my yes to one never counts for another.
@@ -17,6 +16,7 @@
 6. **What I was told stays true.** Whatever the server has confirmed or shown survives a power cut.
 7. **We all see the same board.** A watcher who follows the news has exactly the board that the server has.
 8. **My engine is never read as a remark.** Only what I type after a colon is ever taken for a remark.
+9. **A slip in the list costs me nothing.** Starting the server never removes a post unless its garage was named in `--remove`.
 
 ## Other rules
 - A garage's newest 200 declines are remembered, not counting those that have lost an offer or a want. A ring whose decline is forgotten may come back, with a new number and no acceptances.
@@ -30,3 +30,4 @@
 - A connection is closed after a wrong token or a line over 1,024 bytes. One that hasn't signed in is also closed after a line that's no command, or after 5 silent minutes unless it's watching. Anyone has 5 minutes to finish a line that they've begun.
 - After a second LOGIN, a connection acts only for the garage that was named last.
 - When the server is full, a watcher who hasn't signed in may lose its place to a new client. Once it's three quarters full, an address that has 16 connections gets no more.
+- `--remove` may be given more than once, and case doesn't count in its names. One that's empty or couldn't be a name stops the start with code 2.

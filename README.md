@@ -9,7 +9,11 @@ for name in ana beto caro; do echo "$name 0 $(openssl rand -hex 16)"; done > gar
 tmp/main --listen 0.0.0.0:7000 --garages garages.txt
 ```
 
-The floor is saved in `data`, or the folder given by `--data`. To change the list, edit it and restart. **A garage that's no longer listed loses its posts.** Tokens travel unencrypted, so keep the server on a network that you trust.
+The floor is saved in `data`, or the folder given by `--data`. Tokens travel unencrypted, so keep the server on a network that you trust.
+
+To change the list, edit it and restart. If a garage has posts and isn't listed, the server names it and exits with code 2, and the floor is unchanged. Correct the list, or if the garage has really left, add `--remove NAME[,NAME…]`. **That removes its posts for good,** with the rings that rely on them. Its closed swaps stay.
+
+The start is also refused, with nothing removed, if `--remove` leaves out an unlisted garage that has posts, or names one that's still listed. It may name an unlisted one with no posts, so the same command works again after a power cut.
 
 ## A swap
 Connect with any program that sends lines, such as `nc` or `telnet`. Here three mechanics each have a connection, and Ana watches on hers:
@@ -98,14 +102,14 @@ Pushed lines begin with `* `, and never come in the middle of a reply. `* BOARD`
 **Also proved:**
 - A line is read as a post only if it has just the command and two names before its first colon, or three for a fit note. Its remark is the words after that colon, and it has none if there's no colon.
 - Answering a line runs no command but the one that the parser returned, and changes the floor in no other way. It runs only for a garage whose token was accepted on that connection, which is the one in the latest LOGIN unless that was refused.
-- Clearing out the garages that aren't listed removes all their posts, fit notes included, and nobody else's. It leaves alone the swaps, and the rings that didn't rely on those posts.
+- Clearing out the garages that have left removes all their posts, fit notes included, and nobody else's. It leaves alone the swaps, and the rings that didn't rely on those posts. It's refused, and changes nothing, just when some other garage has a post and isn't listed.
 
 **Where the proofs stop.** They take the store library's word for its tables and for saving them. A valid command can still be refused if it can't be saved. They follow a floor that began empty, and don't check the data that's read at startup. They say nothing of a command that panics, which isn't saved. The search isn't proved: each ring that it proposes is checked as it's opened, and the proof carries on from there.
 
 **Checked as it runs:** a ring has three or four different garages in a circle. The store also checks each change against the rules in src/state.stet, and refuses one that breaks them.
 
 **Only tested:**
-- that the search finds every ring that has room, in the order that NOTES.md gives, also after a garage is taken off the list; that it cites the oldest note; and that a declined ring stays away while its decline is remembered
+- that the search finds every ring that has room, in the order that NOTES.md gives, also after a garage is removed; that it cites the oldest note; and that a declined ring stays away while its decline is remembered
 - reading the list of garages, matching a token to its garage, and keeping tokens out of replies, the log and the saved data
 - the rest of parsing, such as which name is which and that a good line is accepted; sending replies and writing the board's lines, and that a watcher's board matches the server's
 - the limits on a line's length, on silence and on pace, and who gets or keeps a place on a full server

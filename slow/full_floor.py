@@ -86,7 +86,7 @@ with Server(GARAGES):
     assert Client().listing("BOARD") == board
 
 start = time.monotonic()
-with Server(GARAGES[:100]):
+with Server(GARAGES[:100], remove=GARAGES[100:]):
     check_time("restart without half of the garages", start)
     first = Client(GARAGES[0])
     assert len(rings_in(first.listing("BOARD"))) > 8000

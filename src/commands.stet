@@ -4,8 +4,9 @@ import ./floor { Floor }
 import ./matching
 import ./posts { Id, Post, Word }
 import ./promises {
-  awaits_only, closes_ring, forges_no_yes, is_member, is_own_swap, is_sound, keeps_other_rings,
-  keeps_posts_and_swaps, leaves_others_posts, may_post, records_yes, sets_only_post,
+  all_posts_are_from, awaits_only, closes_ring, forges_no_yes, is_member, is_own_swap, is_sound,
+  keeps_other_rings, keeps_posts_and_swaps, leaves_others_posts, may_post, records_yes,
+  sets_only_post,
 }
 import ./protocol { Command }
 
@@ -92,23 +93,42 @@ pub fn run(edit floor: Floor, garage: Word, command: Command) -> Text {
   reply
 }
 
-// Withdraws the posts of every garage but these. Returns how many there were.
-pub fn keep_only(edit floor: Floor, garages: [Text]) -> Int {
-  claim succeeds and identical(floor.swaps, old floor.swaps)
-  claim every id: Id {
-    floor.posts.row(id)
-      == if (old floor).posts.row(id) is some(post) and garages.has(post.garage) {
-        post
-      } else {
-        none
-      }
+// The garages that have posts, but are neither listed nor known to have left.
+pub data Unlisted { post_counts: Map<Text, Int> }
+
+// Withdraws the posts of the garages that have left. Returns how many there were.
+pub fn clear_out(edit floor: Floor, listed: [Text], former: [Text]) -> Int {
+  claim succeeds == all_posts_are_from(old floor, listed + former)
+  claim if fails { identical(floor, old floor) }
+  claim if succeeds {
+    every id: Id {
+      floor.posts.row(id)
+        == if (old floor).posts.row(id) is some(post) and not former.has(post.garage) {
+          post
+        } else {
+          none
+        }
+    }
   }
 
+  claim identical(floor.swaps, old floor.swaps)
   claim keeps_other_rings(old floor, floor, none) and forges_no_yes(old floor, floor, none)
 
-  count = floor.withdraw_all_except(garages)
+  check_all_posts_are_from(floor, listed + former)
+  count = floor.withdraw_all_of(former)
   open_new_rings(edit floor)
   count
+}
+
+fn check_all_posts_are_from(floor: Floor, garages: [Text]) {
+  claim succeeds == all_posts_are_from(floor, garages)
+
+  strays = floor.posts.all().to_list().filter(((_, post)) => not garages.has(post.garage))
+  if strays.is_empty() { return }
+
+  var post_counts = Map<Text, Int>()
+  for (_, post) in strays { post_counts.increment(post.garage) }
+  fail Unlisted { post_counts }
 }
 
 fn open_new_rings(edit floor: Floor) {

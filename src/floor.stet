@@ -117,13 +117,13 @@ pub fn Floor.withdraw(edit self, garage: Word, id: Id) {
   @remove_posts([id], none)
 }
 
-// Withdraws the posts of every garage but these. Returns how many there were.
-pub fn Floor.withdraw_all_except(edit self, garages: [Text]) -> Int {
+// Withdraws every post of these garages. Returns how many there were.
+pub fn Floor.withdraw_all_of(edit self, garages: [Text]) -> Int {
   claim if is_sound(old self) { is_sound(self) }
 
-  strays = @posts.all().to_list().filter(((_, post)) => not garages.has(post.garage))
-  @remove_posts(strays.map(row => row.0), none)
-  strays.size
+  theirs = @posts.all().to_list().filter(((_, post)) => garages.has(post.garage))
+  @remove_posts(theirs.map(row => row.0), none)
+  theirs.size
 }
 
 // Removes these posts, and every ring that relies on one of them. They were used up by `swap`, or

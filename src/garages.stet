@@ -27,6 +27,27 @@ pub fn load(file: Path) -> Garages {
 
 pub fn Garages.names(self) -> List<Text> { @tokens.names() }
 
+// Reads the names that were given to --remove.
+pub fn Garages.parse_former(self, arguments: [Text]) -> List<Text> {
+  var former = List<Text>()
+  for argument in arguments {
+    for typed in argument.split(',') {
+      name = posts.to_word(typed) else fail config.exit_error(
+        2,
+        "--remove takes names with commas between, unlike {argument}",
+      )
+
+      if @tokens.has(name) {
+        fail config.exit_error(2, "--remove names the garage {name}, which is still listed")
+      }
+
+      former.push(name)
+    }
+  }
+
+  former
+}
+
 // Returns the garage whose token this is.
 pub fn Garages.identify(self, socket: net.Conn, token: Str) -> Word fails Rejection {
   match auth_throttle.verify_token_text(socket, token, @tokens) {

@@ -1,10 +1,11 @@
-// swapfloor --listen HOST:PORT --garages FILE [--data DIR]
+// swapfloor --listen HOST:PORT --garages FILE [--data DIR] [--remove NAME[,NAME…]]
 //
 // A floor on which garages swap spare parts in rings. README.md describes the protocol.
 import cli
 import net
 import system
 import tasks
+import server/config
 import server/listener
 import server/rules
 import server/saved_state
@@ -22,20 +23,36 @@ claim never uses Floor.add_post except [commands.run]
 claim never uses Floor.withdraw except [commands.run]
 claim never uses Floor.accept except [commands.run]
 claim never uses Floor.decline except [commands.run]
-claim never uses Floor.withdraw_all_except except [commands.keep_only]
-claim never uses Floor.open_ring except [commands.run, commands.keep_only]
+claim never uses Floor.withdraw_all_of except [commands.clear_out]
+claim never uses Floor.open_ring except [commands.run, commands.clear_out]
 
-data Options is cli.Cli {
+data Options {
   listen: net.Address,  // where clients connect
   garages: cli.File,    // the garages and their tokens, a line each: NAME 0 TOKEN
   data: cli.File?,      // the folder that holds the floor (data by default)
+  remove: List<Text>,   // unlisted garages that have really left, whose posts go for good
 }
 
-// A garage that's off the list can't answer or withdraw, so its rings would hold up the others.
-fn clear_out_former_garages(members: Garages) {
-  names = members.names()
-  count =
-    database.change(rules.no_caller(), (state, _) => commands.keep_only(edit state.floor, names))
+Options is cli.Cli { remove as "--remove NAME[,NAME...]" }
+
+// A garage that's off the list can't answer or withdraw, so its rings would hold up the others. But
+// it may be off the list by mistake, so the start is refused unless it's among `former`.
+fn clear_out_former_garages(members: Garages, former: [Text]) {
+  listed = members.names()
+  count = database.change(rules.no_caller(), (state, _) => {
+    commands.clear_out(edit state.floor, listed, former)
+  }) catch commands.Unlisted(unlisted) {
+    for garage, post_count in unlisted.post_counts {
+      noun = if post_count == 1 { "post" } else { "posts" }
+      Log.line("garage {garage} has {post_count} {noun}, but isn't listed")
+    }
+
+    fail config.exit_error(
+      2,
+      "nothing was removed: correct the list, or if they have left, add --remove NAME[,NAME...]",
+    )
+  }
+
   if count > 0 {
     Log.line("withdrew {count} posts of garages that are no longer listed")
   }
@@ -59,9 +76,10 @@ fn main() {
   system.private_file_modes()  // so that this machine's other users can't read what it saves
   options = cli.read<Options>("swapfloor")
   members = garages.load(options.garages.path())
+  former = members.parse_former(options.remove)
   data: Path = options.data?.path() else "data"
   with saved_state.Store = database.open_in(data) {
-    clear_out_former_garages(members)
+    clear_out_former_garages(members, former)
     database.upkeep().run(() => run_listener(options.listen, members))
   }
 }

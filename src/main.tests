@@ -721,6 +721,52 @@ test "a typo in the list stops the start, and costs nobody a post, a ring or a y
   })
 }
 
+test "--remove does nothing unless it covers every unlisted garage, and no listed one" {
+  with_server(() => {
+    form_water_pump_ring()
+    board = send("visitor", "BOARD")
+
+    since = restart_with(["ana"], remove: "beto")
+    expect since.exit_codes() == [2] and since.was_logged("garage caro has 2 posts")
+    expect since.was_logged("--remove") and not since.was_logged("garage beto")
+    for remove in ["beto", "BETO", "dani,", "dani eli"] {
+      expect restart_with(["ana", "beto", "caro"], remove).exit_codes() == [2]
+    }
+
+    _ = restart_with(["ana", "beto", "caro"])
+    expect send("late visitor", "BOARD") == board
+  })
+}
+
+test "once a garage is removed, the server starts with or without --remove" {
+  with_server(() => {
+    form_water_pump_ring()
+    for remove in ["beto,dani", "beto,dani", ""] {
+      _ = restart_with(["ana", "caro"], remove)
+      scenarios.close("visitor")
+      expect send("visitor", "BOARD") == """
+        HAVE 1 ana water-pump lada : call at 8:30
+        NEED 4 caro piston volga
+        HAVE 5 caro valve chevy
+        NEED 6 ana valve chevy
+        OK
+        """
+
+      power_loss()
+    }
+  })
+}
+
+test "an unlisted garage with only closed swaps needn't be named" {
+  with_server(() => {
+    form_triangle()
+    accept_without_closing(["ana", "beto"], 7)
+    expect send("caro", "ACCEPT 7") == "OK closed 8"
+    _ = restart_with(["ana"])
+    expect send("visitor", "SWAPS") == "SWAP 8 ring 7 {triangle}\nOK"
+  })
+}
+
 test "whoever is listed or named, a start removes just the named garages' posts, or is refused" {
   with_server(() => {
     sign_in(["ana", "beto", "caro"])
@@ -743,12 +789,12 @@ test "whoever is listed or named, a start removes just the named garages' posts,
   })
 }
 
-test "a garage that's taken off the list loses its posts, and its yes closes nothing" {
+test "a garage that's removed loses its posts, and its yes closes nothing" {
   with_server(() => {
     form_triangle()
     form_rival()
     accept_without_closing(["caro", "beto"], 7)
-    _ = restart_with(["ana", "beto", "dani"])
+    _ = restart_with(["ana", "beto", "dani"], remove: "caro")
 
     reconnect(["ana"])
     expect rejection_of("ana", "ACCEPT 7") == "missing"
@@ -758,14 +804,14 @@ test "a garage that's taken off the list loses its posts, and its yes closes not
   })
 }
 
-test "a garage that's taken off the list loses its notes, and the rings that cited them" {
+test "a garage that's removed loses its notes, and the rings that cited them" {
   with_server(() => {
     form_triangle()
     expect send("eli", "FITS pump lada moskvich") == "OK 8"
     expect send("beto", "NEED pump moskvich") == "OK 9"
     accept_without_closing(["ana"], 7)
     expect on_board("RING").size == 2
-    _ = restart_with(["ana", "beto", "caro"])
+    _ = restart_with(["ana", "beto", "caro"], remove: "eli")
 
     scenarios.close("visitor")
     expect on_board("FITS") == []
@@ -773,7 +819,7 @@ test "a garage that's taken off the list loses its notes, and the rings that cit
   })
 }
 
-test "a ring that had no room opens as soon as a garage is taken off the list" {
+test "a ring that had no room opens as soon as a garage is removed" {
   with_server(() => {
     form_triangle()
     for count in 1..=4 {
@@ -782,7 +828,7 @@ test "a ring that had no room opens as soon as a garage is taken off the list" {
 
     expect send("dani", "HAVE valve chevy\nNEED piston volga") == "OK 16\nOK 17"
     expect not on_board("RING").any(ring => ring.contains("dani"))
-    _ = restart_with(["ana", "beto", "dani"])
+    _ = restart_with(["ana", "beto", "dani"], remove: "caro")
 
     scenarios.close("visitor")
     legs =

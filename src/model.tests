@@ -250,9 +250,15 @@ fn play_day(seed: Int) -> Int {
     seen = floor.news.latest
     verb = one_of(edit rng, "HAVE HAVE NEED NEED FITS WITHDRAW DECLINE ACCEPT ACCEPT ACCEPT")
     if rng.below(100) == 0 {
-      // The garage is taken off the list, and is put back later.
+      // The garage is taken off the list, and is put back later. Its posts go once it's named.
       listed: List<Text> = "a b c d e".words().filter(name => name != garage).map(name => "{name}")
-      expect commands.keep_only(edit floor, listed) == model.remove_garage(garage)
+      count = model.remove_garage(garage)
+      if count > 0 {
+        post_counts = Map.of_pairs([(garage, count)])
+        expect commands.clear_out(edit floor, listed, []) fails commands.Unlisted { post_counts }
+      }
+
+      expect commands.clear_out(edit floor, listed, [garage]) == count
     } else if verb is "HAVE" | "NEED" | "FITS" {
       (part, engine) = (one_of(edit rng, "pump valve"), one_of(edit rng, "lada volga chevy"))
       target = if verb == "FITS" { one_of(edit rng, "lada volga chevy") } else { "" }

@@ -181,6 +181,14 @@ pub spec fn records_yes(before: Floor, after: Floor, ring_id: Id, garage: Word) 
       == if was.accepted.has(garage) { was.accepted } else { was.accepted + [garage] }
 }
 
+// ## A slip in the list costs me nothing
+
+pub spec fn all_posts_are_from(floor: Floor, garages: [Text]) -> Bool {
+  every id: Id {
+    if floor.posts.row(id) is some(post) { garages.has(post.garage) }
+  }
+}
+
 // ## A command does what it says
 
 // The garage hasn't posted just this already, and is under its quota for that kind of post.

@@ -14,14 +14,15 @@ def token_of(garage):
 class Server:
     """Runs for the length of a `with` block. Its data stays in the current folder."""
 
-    def __init__(self, garages, max_files=None, memory=None):
+    def __init__(self, garages, max_files=None, memory=None, remove=()):
+        self.remove = ["--remove", ",".join(remove)] if remove else []
         self.max_files = max_files
         self.settings = {"STET_MEMORY": memory} if memory else {}
         with open("garages.txt", "w") as file:
             file.writelines(f"{name} 0 {token_of(name)}\n" for name in garages)
 
     def __enter__(self):
-        flags = ["--listen", "%s:%d" % ADDRESS, "--garages", "garages.txt"]
+        flags = ["--listen", "%s:%d" % ADDRESS, "--garages", "garages.txt", *self.remove]
         self.process = subprocess.Popen(
             [os.environ["PROGRAM"], *flags],
             env=os.environ | self.settings,
