@@ -102,7 +102,7 @@ Pushed lines begin with `* `, and never come in the middle of a reply. `* BOARD`
 **Also proved:**
 - A line is read as a post only if it has just the command and two names before its first colon, or three for a fit note. Its remark is the words after that colon, and it has none if there's no colon.
 - Answering a line runs no command but the one that the parser returned, and changes the floor in no other way. It runs only for a garage whose token was accepted on that connection, which is the one in the latest LOGIN unless that was refused.
-- Clearing out the garages that have left removes all their posts, fit notes included, and nobody else's. It leaves alone the swaps, and the rings that didn't rely on those posts. It's refused, and changes nothing, just when some other garage has a post and isn't listed.
+- Clearing out the garages that have left removes all their posts, fit notes included, and nobody else's. It leaves alone the swaps, and the rings that didn't rely on those posts. It's refused, and changes nothing, just when some other garage has a post and isn't listed. The garages that it takes to have left are just those that were read from `--remove`.
 
 **Where the proofs stop.** They take the store library's word for its tables and for saving them. A valid command can still be refused if it can't be saved. They follow a floor that began empty, and don't check the data that's read at startup. They say nothing of a command that panics, which isn't saved. The search isn't proved: each ring that it proposes is checked as it's opened, and the proof carries on from there.
 
@@ -110,7 +110,7 @@ Pushed lines begin with `* `, and never come in the middle of a reply. `* BOARD`
 
 **Only tested:**
 - that the search finds every ring that has room, in the order that NOTES.md gives, also after a garage is removed; that it cites the oldest note; and that a declined ring stays away while its decline is remembered
-- reading the list of garages, matching a token to its garage, and keeping tokens out of replies, the log and the saved data
+- reading the list of garages and the names in `--remove`, the exit code and message of a refused start, matching a token to its garage, and keeping tokens out of replies, the log and the saved data
 - the rest of parsing, such as which name is which and that a good line is accepted; sending replies and writing the board's lines, and that a watcher's board matches the server's
 - the limits on a line's length, on silence and on pace, and who gets or keeps a place on a full server
 - that what was confirmed or shown survives crashes, power cuts and a full disk

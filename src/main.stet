@@ -26,6 +26,15 @@ claim never uses Floor.decline except [commands.run]
 claim never uses Floor.withdraw_all_of except [commands.clear_out]
 claim never uses Floor.open_ring except [commands.run, commands.clear_out]
 
+// A start clears out only the garages that --remove named.
+claim before commands.clear_out(_, _, former) {
+  any cli.read<Options> returned options {
+    any Garages.parse_former(_, arguments) returned named {
+      arguments == options.remove and named == former
+    }
+  }
+}
+
 data Options {
   listen: net.Address,  // where clients connect
   garages: cli.File,    // the garages and their tokens, a line each: NAME 0 TOKEN

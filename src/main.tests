@@ -757,6 +757,16 @@ test "once a garage is removed, the server starts with or without --remove" {
   })
 }
 
+test "--remove may be repeated, and takes whole names in any case" {
+  with_server(() => {
+    form_triangle()
+    expect restart_with(["ana"], remove: "bet,betto,caro").exit_codes() == [2]
+
+    start(flags.map(flag => "{flag}") + ["--remove", "Beto", "--remove", "CARO,caro"])
+    expect send("visitor", "BOARD") == "HAVE 1 ana pump lada\nNEED 2 ana valve chevy\nOK"
+  })
+}
+
 test "an unlisted garage with only closed swaps needn't be named" {
   with_server(() => {
     form_triangle()
