@@ -1,4 +1,6 @@
 // These tests run the real main on a simulated network, disk and clock.
+import codec
+import sha256
 import tasks
 import server/scenarios { checkpoint, power_loss, send_sigterm, set_disk_fault, start, write_bytes }
 import ./rejection { Rejection }
@@ -572,6 +574,28 @@ test "a wrong token or a stranger's nonsense closes the connection" {
     reply = write_bytes("stranger", concat([first_line, "\nLOGIN {token_of("ana")}\n"]), 1s)
     expect reply.bytes().starts_with("ERR ") and not reply.bytes().contains("OK")
     expect reply.is_closed()
+  })
+}
+
+fn hashed(token: Str) -> Text { "sha256:{codec.hex(sha256.sha256(token))}" }
+
+// Whether this gets just what a wrong token does.
+fn is_turned_away(token: Str) -> Bool {
+  reply = write_bytes("guesser", "LOGIN {token}\nHAVE pump lada\n", 1s)
+  scenarios.close("guesser")
+  reply.bytes().utf8() == Rejection.bad_token.line() and reply.is_closed()
+}
+
+test "a short token is a wrong one even if it's listed, and the server starts with a warning" {
+  with_server(() => {
+    added = "dani 0 0123456789abcde\neva 0 {hashed("4821")}\nfito 0 0123456789:bcdef\n"
+    scenarios.write_file("garages.txt", garage_list(["ana", "beto", "caro"]) + added)
+    since = checkpoint()
+    start([])
+    expect since.was_logged("a token under 16 bytes")
+
+    for token in ["0123456789abcde", "4821", "4822"] { expect is_turned_away(token) }
+    expect send("fito", "LOGIN 0123456789:bcdef") == "OK fito"
   })
 }
 
