@@ -50,6 +50,8 @@ pub fn Garages.parse_former(self, arguments: [Text]) -> List<Text> {
 
 // Returns the garage whose token this is.
 pub fn Garages.identify(self, socket: net.Conn, token: Str) -> Word fails Rejection {
+  claim if succeeds { token.size >= 16 }
+
   match auth_throttle.verify_token_text(socket, token, @tokens) {
     :valid(name) => Word.of(name) else panic("`load` checked each name")
     :invalid => fail Rejection.bad_token

@@ -599,6 +599,26 @@ test "a short token is a wrong one even if it's listed, and the server starts wi
   })
 }
 
+test "a listed token signs in just when it has 16 bytes, and can't be dressed up to have them" {
+  with_server(() => {
+    token = each("7", "ñ").repeat(each(1..=17))
+    entry = each(token, hashed(token))
+    scenarios.write_file("garages.txt", "ana 0 {entry}\n")
+    start([])
+
+    if token.size >= 16 {
+      expect send("ana", "LOGIN {token}") == "OK ana"
+    } else {
+      for filler in ["", " ", "\u{0}", "\u{b}", "\u{a0}", "="] {
+        expect is_turned_away(token + filler.repeat(16))
+        expect is_turned_away(filler.repeat(16) + token)
+      }
+    }
+
+    expect is_turned_away(hashed(token))
+  })
+}
+
 test "after a second LOGIN, a connection acts only as the garage that it was told" {
   with_server(() => {
     form_triangle()

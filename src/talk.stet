@@ -36,8 +36,8 @@ data Session {
 }
 
 pub fn handle_connection(edit connection: listener.Connection, garages: Garages) {
-  // A command runs only for a garage whose token was given on this connection. That's the one in
-  // the latest LOGIN, unless that was refused.
+  // A command runs only for a garage whose token, of 16 bytes or more, was given on this
+  // connection. That's the one in the latest LOGIN, unless that was refused.
   claim before save(garage, _) { is_signed_in_as(garage) }
 
   var session = Session {}
@@ -55,7 +55,7 @@ pub fn handle_connection(edit connection: listener.Connection, garages: Garages)
 }
 
 spec fn is_signed_in_as(garage: Word) -> Bool {
-  (any Garages.identify returned named { named == garage })
+  (any Garages.identify(token: given) returned named { named == garage and given.size >= 16 })
     and if last Garages.identify returned named { named == garage }
 }
 
