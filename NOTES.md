@@ -17,6 +17,7 @@
 7. **We all see the same board.** A watcher who follows the news has exactly the board that the server has.
 8. **My engine is never read as a remark.** Only what I type after a colon is ever taken for a remark.
 9. **A slip in the list costs me nothing.** Starting the server never removes a post unless its garage was named in `--remove`.
+10. **A short token is no token.** No token under 16 bytes ever speaks for a garage.
 
 ## Other rules
 - A garage's newest 200 declines are remembered, not counting those that have lost an offer or a want. A ring whose decline is forgotten may come back, with a new number and no acceptances.

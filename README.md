@@ -9,7 +9,9 @@ for name in ana beto caro; do echo "$name 0 $(openssl rand -hex 16)"; done > gar
 tmp/main --listen 0.0.0.0:7000 --garages garages.txt
 ```
 
-The floor is saved in `data`, or the folder given by `--data`. Tokens travel unencrypted, so keep the server on a network that you trust.
+The floor is saved in `data`, or the folder given by `--data`.
+
+**A token needs at least 16 bytes.** A shorter one gets `ERR bad_token`, just as a wrong one does, even if it's listed. The server still starts, and warns of it unless it's listed by its `sha256:` hash, which hides its length. Tokens travel unencrypted, so keep the server on a network that you trust.
 
 To change the list, edit it and restart. If a garage has posts and isn't listed, the server names it and exits with code 2, and the floor is unchanged. Correct the list, or if the garage has really left, add `--remove NAME[,NAME…]`. **That removes its posts for good,** with the rings that rely on them. Its closed swaps stay.
 
@@ -101,7 +103,7 @@ Pushed lines begin with `* `, and never come in the middle of a reply. `* BOARD`
 
 **Also proved:**
 - A line is read as a post only if it has just the command and two names before its first colon, or three for a fit note. Its remark is the words after that colon, and it has none if there's no colon.
-- Answering a line runs no command but the one that the parser returned, and changes the floor in no other way. It runs only for a garage whose token was accepted on that connection, which is the one in the latest LOGIN unless that was refused.
+- Answering a line runs no command but the one that the parser returned, and changes the floor in no other way. It runs only for a garage whose token was accepted on that connection, which is the one in the latest LOGIN unless that was refused. No token under 16 bytes is accepted.
 - Clearing out the garages that have left removes all their posts, fit notes included, and nobody else's. It leaves alone the swaps, and the rings that didn't rely on those posts. It's refused, and changes nothing, just when some other garage has a post and isn't listed. The garages that it takes to have left are just those that were read from `--remove`.
 
 **Where the proofs stop.** They take the store library's word for its tables and for saving them. A valid command can still be refused if it can't be saved. They follow a floor that began empty, and don't check the data that's read at startup. They say nothing of a command that panics, which isn't saved. The search isn't proved: each ring that it proposes is checked as it's opened, and the proof carries on from there.
@@ -110,7 +112,7 @@ Pushed lines begin with `* `, and never come in the middle of a reply. `* BOARD`
 
 **Only tested:**
 - that the search finds every ring that has room, in the order that NOTES.md gives, also after a garage is removed; that it cites the oldest note; and that a declined ring stays away while its decline is remembered
-- reading the list of garages and the names in `--remove`, the exit code and message of a refused start, matching a token to its garage, and keeping tokens out of replies, the log and the saved data
+- reading the list of garages and the names in `--remove`, the exit code and message of a refused start, matching a token to its garage, answering a short token like a wrong one, and keeping tokens out of replies, the log and the saved data
 - the rest of parsing, such as which name is which and that a good line is accepted; sending replies and writing the board's lines, and that a watcher's board matches the server's
 - the limits on a line's length, on silence and on pace, and who gets or keeps a place on a full server
 - that what was confirmed or shown survives crashes, power cuts and a full disk

@@ -6,6 +6,7 @@ import ./posts { Word }
 import ./rejection { Rejection }
 
 pub const max_garages = 200
+const min_token_size = 16  // in bytes
 
 pub type Garages { tokens: config.Tokens }
 
@@ -52,7 +53,10 @@ pub fn Garages.parse_former(self, arguments: [Text]) -> List<Text> {
 pub fn Garages.identify(self, socket: net.Conn, token: Str) -> Word fails Rejection {
   claim if succeeds { token.size >= 16 }
 
-  match auth_throttle.verify_token_text(socket, token, @tokens) {
+  // A short token matches nothing, but counts against its address as any wrong one does.
+  no_tokens = config.empty_tokens()
+  candidates = if token.size < min_token_size { no_tokens } else { @tokens }
+  match auth_throttle.verify_token_text(socket, token, candidates) {
     :valid(name) => Word.of(name) else panic("`load` checked each name")
     :invalid => fail Rejection.bad_token
     :try_later => fail Rejection.later

@@ -6,7 +6,7 @@ pub table Rejection | advice: Str {
   encoding          | "a line has to be UTF-8"
   bad_name          | "a name is up to 48 bytes of letters, digits and - _ . /"
   bad_remark        | "a remark is up to 200 bytes of plain text"
-  bad_token         | "that's no garage's token"
+  bad_token         | "that's no garage's token; a token has at least 16 bytes"
   login             | "sign in first, with LOGIN"
   same_engine       | "a fit note names two different engines"
   duplicate         | "you've posted that already; if you have a second one, give it a remark"
