@@ -1,11 +1,7 @@
 # Notes
 
 ## Open questions about the spec
-- **Can two garages swap directly?** The spec speaks of three or four, so a pair is never offered a ring.
-- **Who is a garage?** The spec doesn't say, but an acceptance means nothing if anyone can give it. Whoever runs the server lists the garages, and gives each a token. Anyone may watch. A short token only gets a warning in the log, and wrong guesses from the local network aren't slowed.
-- **Whose word is a fit note?** Any garage's, and it counts for everyone. A ring names the note that it relies on, so a member who doubts it can decline. The giver may have written that note, and MINE and SWAPS show only its number. The decline stands even if a more trusted note follows, until a member posts their offer or want again.
-- **What is one part?** One offer. The server can't tell that two offers are the same piece of metal, so it only refuses a post that's identical to one that the garage has on the board.
-- **What if a garage never answers, or never hands its part over?** Nothing expires, and a closed swap is never undone. The other members can decline an open ring, which gives other garages their turn. But only 200 declines are remembered, so a ring that waits behind more than 200 others may never be shown. That can happen among the same three garages, if one has 15 like offers and 15 like wants. Expiry, or a way to refuse a garage or a post, would settle it.
+None. Those that the owner has settled are marked below.
 
 ## Rules that must always hold
 1. **No swap closes without me.** A swap closes only when every member has accepted that exact ring. A ring never changes, and my yes to one never counts for another.
@@ -20,15 +16,25 @@
 10. **A short token is no token.** No token under 16 bytes ever speaks for a garage.
 
 ## Other rules
+Settled by the owner:
+- Two garages are never offered a ring.
+- One offer is one part. The server can't tell that two offers are the same piece of metal, so it only refuses a post that's identical to one that the garage has on the board.
+- Garages come from the list, and anyone may watch.
+- Any garage's fit note counts for everyone, even the giver's. A later note doesn't undo a decline.
+- A decline sends any further ring among just the same garages to the back of the line.
+- Nothing expires, even if a garage never answers. A closed swap is never undone.
+- After a second LOGIN, a connection acts only for the garage that was named last.
+- Anyone has 5 minutes to finish a line that they've begun.
 - A garage's newest 200 declines are remembered, not counting those that have lost an offer or a want. A ring whose decline is forgotten may come back, with a new number and no acceptances.
+
+The rest:
 - A garage may accept several rings that compete for its part. The first to close wins.
-- When there isn't room for every ring, new rings of three come before new rings of four. But a decline sends any further ring among just the same garages to the back of the line. An open ring is never pushed out.
+- When there isn't room for every ring, new rings of three come before new rings of four, unless a decline has sent them to the back of the line. An open ring is never pushed out.
 - A ring cites the oldest note for its substitute. If that's withdrawn and another says the same, the ring comes back with a new number and no acceptances.
 - A remark is trimmed, and each run of spaces or tabs in it becomes one space, before its bytes are counted.
 - A swap uses up its offers and wants, but not its fit notes.
 - Posts, rings and swaps share one count, in which some numbers are skipped.
 - A garage may make 300 changes at once and then 5 a second, and an address may ask for 100 listings at once and then 5 a second. Past that, the reply is `ERR too_fast`.
-- A connection is closed after a wrong token or a line over 1,024 bytes. One that hasn't signed in is also closed after a line that's no command, or after 5 silent minutes unless it's watching. Anyone has 5 minutes to finish a line that they've begun.
-- After a second LOGIN, a connection acts only for the garage that was named last.
+- A connection is closed after a wrong token or a line over 1,024 bytes. One that hasn't signed in is also closed after a line that's no command, or after 5 silent minutes unless it's watching.
 - When the server is full, a watcher who hasn't signed in may lose its place to a new client. Once it's three quarters full, an address that has 16 connections gets no more.
 - `--remove` may be given more than once, and case doesn't count in its names. One that's empty or couldn't be a name stops the start with code 2.

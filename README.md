@@ -84,11 +84,11 @@ A request is one line of UTF-8. Its reply ends with a line that begins `OK`, or 
 
 **A part or an engine is one word, and a remark follows a colon,** as in `HAVE water-pump lada : call at 8:30`. The first colon starts the remark, with or without spaces around it, and a colon with nothing after it means no remark. Before it come exactly two names, or three for FITS. Fewer get `ERR usage`, and more get `ERR extra_words`. BOARD, MINE and WATCH write ` : ` before a remark.
 
-`HAVE water pump`, with no engine, can't be told from a good line. It offers a `water` for the engine `pump`, and would match `NEED water pump`.
+`HAVE water pump`, with no engine, can't be told from a good line. It offers a `water` for the engine `pump`, and would match `NEED water pump`. A saved post keeps the part and engine that it was first read as, so if the board shows one like `water pump : lada`, withdraw it and post it again.
 
 Pushed lines begin with `* `, and never come in the middle of a reply. `* BOARD` means to start from an empty board, and is sent again to a watcher who falls too far behind. `* LIVE` ends that copy. `* GONE NUMBER` removes a post or a ring, and gives the cause: `withdrawn POST`, `declined GARAGE` or `swapped SWAP`.
 
-**Limits.** There can be 200 garages, each with 50 offers, 50 wants and 100 fit notes. A name is up to 48 bytes of letters, digits and `-_./`, in which case doesn't count and accents do. A remark is up to 200 bytes, not counting the colon that starts it. An offer or a want is in at most 5 open rings at once, and others take their turn as those go.
+**Limits.** There can be 200 garages, each with 50 offers, 50 wants and 100 fit notes. A name is up to 48 bytes of letters, digits and `-_./`, in which case doesn't count and accents do. A remark is up to 200 bytes, not counting the colon that starts it. An offer or a want is in at most 5 open rings at once, and others take their turn as those go. Only a garage's newest 200 declines are remembered, so a ring that waits behind more than 200 others may never be shown.
 
 ## How sure it is
 **Proved** of every command that gets past sign-in and the rate limit, in any order:
