@@ -3,12 +3,14 @@
 
 It takes about five minutes. Run it in an empty folder, with PROGRAM and PORT set.
 """
+import os
 import pathlib
+import subprocess
 import sys
 import time
 
 sys.path.append(str(pathlib.Path(__file__).parent.parent / "test"))
-from support.harness import Client, Server, Watcher
+from support.harness import ADDRESS, Client, Server, Watcher
 
 
 def word(text):
@@ -84,6 +86,12 @@ start = time.monotonic()
 with Server(GARAGES):
     check_time("restart", start)
     assert Client().listing("BOARD") == board
+
+pathlib.Path("nobody.txt").write_text("# no garages\n")
+command = [os.environ["PROGRAM"], "--listen", "%s:%d" % ADDRESS, "--garages", "nobody.txt"]
+refusal = timed("refused start", lambda: subprocess.run(command, capture_output=True, timeout=60))
+assert refusal.returncode == 2
+assert all(f"garage {garage} has ".encode() in refusal.stderr for garage in GARAGES)
 
 start = time.monotonic()
 with Server(GARAGES[:100], remove=GARAGES[100:]):
