@@ -26,7 +26,9 @@ claim never uses Floor.decline except [commands.run]
 claim never uses Floor.withdraw_all_of except [commands.clear_out]
 claim never uses Floor.open_ring except [commands.run, commands.clear_out]
 
-// A start clears out only the garages that --remove named.
+// A start runs no command, and clears out only the garages that --remove named.
+claim never uses commands.run except [talk.save]
+
 claim before commands.clear_out(_, _, former) {
   any cli.read<Options> returned options {
     any Garages.parse_former(_, arguments) returned named {
