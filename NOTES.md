@@ -1,7 +1,9 @@
 # Notes
 
 ## Open questions about the spec
-None. Those that the owner has settled are marked below.
+- Is a NOFIT with another remark "identical" to the one that a `misfit` would post? For now it isn't, just as for `ERR duplicate`. So the report posts a second one, and the substitute stays barred until both are withdrawn.
+
+Those that the owner has settled are marked below.
 
 ## Rules that must always hold
 1. **No swap closes without me.** A swap closes only when every member has accepted that exact ring. A ring never changes, and my yes to one never counts for another.
@@ -14,6 +16,9 @@ None. Those that the owner has settled are marked below.
 8. **My engine is never read as a remark.** Only what I type after a colon is ever taken for a remark.
 9. **A slip in the list costs me nothing.** Starting the server never removes a post unless its garage was named in `--remove`.
 10. **A short token is no token.** No token under 16 bytes ever speaks for a garage.
+11. **I'm not offered what I've ruled out.** While my NOFIT stands, no open ring gives me that substitute.
+12. **Nobody reports for me.** Only I can report on the part that I was promised, and my report never adds, changes or removes another garage's post.
+13. **My want comes back once.** One swap brings my want back at most once, however often I report.
 
 ## Other rules
 Settled by the owner:
@@ -33,6 +38,9 @@ The rest:
 - A ring cites the oldest note for its substitute. If that's withdrawn and another says the same, the ring comes back with a new number and no acceptances.
 - A remark is trimmed, and each run of spaces or tabs in it becomes one space, before its bytes are counted.
 - A swap uses up its offers and wants, but not its fit notes.
+- A want comes back with its remark if its ring closed after REPORT was added, even if the ring opened before.
+- Withdrawing a NOFIT doesn't undo a decline.
+- A report isn't a post. It stays when its garage is removed, and so do the legs that the garage never reported on, in the others' OWED.
 - Posts, rings and swaps share one count, in which some numbers are skipped.
 - A garage may make 300 changes at once and then 5 a second, and an address may ask for 100 listings at once and then 5 a second. Past that, the reply is `ERR too_fast`.
 - A connection is closed after a wrong token or a line over 1,024 bytes. One that hasn't signed in is also closed after a line that's no command, or after 5 silent minutes unless it's watching.
