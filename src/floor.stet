@@ -73,8 +73,8 @@ fn Floor.new_id(edit self) -> Id {
 
 // How many posts of each kind a garage may have on the floor at once.
 table quota(kind: Kind) -> Int {
-  :offer or :want => 50
-  :fit(_)         => 100
+  :offer or :want      => 50
+  :fit(_) or :nofit(_) => 100
 }
 
 pub fn Floor.add_post(edit self, post: Post) -> Id {

@@ -7,7 +7,8 @@ fn pump_post(garage: Word, kind: Kind, remark: Str) -> Post {
 
 test "each garage has a quota for each kind of post, and withdrawing one makes room" {
   var floor = Floor.new()
-  for (kind, limit) in [(Kind.offer, 50), (Kind.want, 50), (Kind.fit("volga"), 100)] {
+  quotas = [(Kind.offer, 50), (Kind.want, 50), (Kind.fit("volga"), 100), (Kind.nofit("volga"), 100)]
+  for (kind, limit) in quotas {
     for count in 0..limit { _ = floor.add_post(pump_post("ana", kind, "{count}")) }
     newest = floor.last_id
 
@@ -25,6 +26,15 @@ test "the quota on fit notes counts them all, whichever engine they lead to" {
   }
 
   expect floor.add_post(pump_post("ana", :fit("volga"), "")) fails :quota
+}
+
+test "the quota on NOFITs counts them all too" {
+  var floor = Floor.new()
+  for count in 0..100 {
+    _ = floor.add_post(pump_post("ana", :nofit("engine-{count}"), ""))
+  }
+
+  expect floor.add_post(pump_post("ana", :nofit("volga"), "")) fails :quota
 }
 
 fn Floor.call_out(edit self, garage: Word, kind: Kind, part: Word, engine: Word) -> Id {

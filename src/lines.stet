@@ -12,6 +12,7 @@ fn post_line(id: Id, post: Post) -> Text {
     :offer => "HAVE {subject}"
     :want => "NEED {subject}"
     :fit(target) => "FITS {subject} {target}"
+    :nofit(target) => "NOFIT {subject} {target}"
   }
 
   if post.remark.is_empty() { line } else { "{line} : {post.remark}" }

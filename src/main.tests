@@ -407,8 +407,8 @@ test "HELP names only commands that exist, and QUIT closes the connection" {
     sign_in(["ana"])
     help = send("visitor", "HELP").trim_suffix("\nOK").lines()
     verbs = help.filter_map(line => line.words().get(1))
-    expect verbs.size == 12 and verbs.last() == "QUIT"
-    for verb in verbs[..11] { expect rejection_of("ana", verb) != "unknown" }
+    expect verbs.size == 13 and verbs.last() == "QUIT"
+    for verb in verbs[..verbs.size - 1] { expect rejection_of("ana", verb) != "unknown" }
 
     reply = write_bytes("visitor", "QUIT\nBOARD\n", 1s)
     expect reply.bytes().utf8() == "BYE\n" and reply.is_closed()
@@ -647,7 +647,7 @@ test "a stranger can change nothing, even on a connection that follows a garage'
     form_triangle()
     board = send("visitor", "BOARD")
     scenarios.close("ana")
-    for line in ["NEED a b", "FITS a b c", "WITHDRAW 1", "ACCEPT 7", "DECLINE 7"] {
+    for line in ["NEED a b", "FITS a b c", "NOFIT a b c", "WITHDRAW 1", "ACCEPT 7", "DECLINE 7"] {
       expect rejection_of("ana", line) == "login"
     }
 
@@ -917,5 +917,40 @@ test "a list on which two garages share a token is refused" {
     since = checkpoint()
     start([])
     expect since.exit_codes() == [2]
+  })
+}
+
+// ## NOFIT
+
+test "a NOFIT is read, refused, listed and withdrawn as a fit note is" {
+  with_server(() => {
+    sign_in(["ana", "dani"])
+    expect rejection_of("dani", "NOFIT pump lada") == "usage"
+    expect rejection_of("dani", "NOFIT water pump lada chevy") == "extra_words"
+    expect rejection_of("dani", "NOFIT pump lada LADA") == "same_engine"
+    expect send("dani", "NOFIT pump lada chevy") == "OK 1"
+    expect rejection_of("dani", "NOFIT pump lada chevy") == "duplicate"
+    expect send("dani", "nofit Pump lada chevy: too wide") == "OK 2"
+
+    second = "NOFIT 2 dani pump lada chevy : too wide"
+    for listing in ["BOARD", "MINE"] {
+      expect send("dani", listing) == "NOFIT 1 dani pump lada chevy\n{second}\nOK"
+    }
+
+    expect rejection_of("ana", "WITHDRAW 1") == "not_yours"
+    expect send("dani", "WITHDRAW 1") == "OK"
+    expect on_board("NOFIT") == [second]
+  })
+}
+
+test "a NOFIT counts as a post when the server starts without its garage" {
+  with_server(() => {
+    sign_in(["dani"])
+    expect send("dani", "NOFIT pump lada chevy") == "OK 1"
+    since = restart_with(["ana", "beto", "caro"])
+    expect since.exit_codes() == [2] and since.was_logged("garage dani has 1 post,")
+
+    _ = restart_with(["ana", "beto", "caro"], remove: "dani")
+    expect send("visitor", "BOARD") == "OK"
   })
 }

@@ -74,12 +74,14 @@ fn read_posts(floor: Floor) -> (List<Stall>, Notes) {
   var stalls = Map<Word, Stall>(), notes = Notes()
   floor.posts.scan_from(0, (id, post) => {
     room = max_rings_per_post - (ring_counts.get(id) else 0)
-    if post.kind is :fit(target) {
-      _ = notes.get_or_insert(post.item, Map()).get_or_insert(target, id)
-    } else if room > 0 {
-      edit stall = stalls.get_or_insert_by(post.garage, () => Stall { garage: post.garage })
-      edit listings = if post.kind is :offer { stall.offers } else { stall.wants }
-      listings.push(Listing { id, item: post.item, room })
+    match post.kind {
+      :fit(target) => _ = notes.get_or_insert(post.item, Map()).get_or_insert(target, id)
+      :nofit(_) => {}
+      :offer | :want => if room > 0 {
+        edit stall = stalls.get_or_insert_by(post.garage, () => Stall { garage: post.garage })
+        edit listings = if post.kind is :offer { stall.offers } else { stall.wants }
+        listings.push(Listing { id, item: post.item, room })
+      }
     }
 
     true

@@ -42,9 +42,11 @@ pub type Kind =
   | offer              // The garage has one such item.
   | want               // The garage needs one such item, or a recorded substitute.
   | fit(target: Word)  // The garage knows that such an item also fits the target engine.
+  // The garage won't take such an item as a substitute for the target engine.
+  | nofit(target: Word)
 
 pub fn Kind.is_like(self, other: Kind) -> Bool {
-  (self, other) is (:offer, :offer) | (:want, :want) | (:fit(_), :fit(_))
+  (self, other) is (:offer, :offer) | (:want, :want) | (:fit(_), :fit(_)) | (:nofit(_), :nofit(_))
 }
 
 pub data Post { garage: Word, kind: Kind, item: Item, remark: Remark = "" }

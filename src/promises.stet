@@ -194,13 +194,15 @@ pub spec fn all_posts_are_from(floor: Floor, garages: [Text]) -> Bool {
 // The garage hasn't posted just this already, and is under its quota for that kind of post.
 pub spec fn may_post(floor: Floor, post: Post) -> Bool {
   (every id: Id { floor.posts.row(id) != post })
-    and posts_like(floor, post).size < if post.kind is :fit(_) { 100 } else { 50 }
+    and posts_like(floor, post).size < if post.kind is :fit(_) | :nofit(_) { 100 } else { 50 }
 }
 
 pub spec fn posts_like(floor: Floor, post: Post) -> [(Id, Post)] {
   floor.posts.entries().filter(((_, other)) => {
     other.garage == post.garage
-      and (other.kind == post.kind or (other.kind is :fit(_) and post.kind is :fit(_)))
+      and (other.kind == post.kind
+        or (other.kind is :fit(_) and post.kind is :fit(_))
+        or (other.kind is :nofit(_) and post.kind is :nofit(_)))
   })
 }
 

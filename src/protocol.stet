@@ -15,18 +15,19 @@ pub type Listing = board | mine | swaps(before: Id) | help
 pub type Request = login(token: Text) | list(Listing) | watch | quit | command(Command)
 
 pub const help = """
-  BOARD                         every post and open ring
-  WATCH                         the same, and then each change as it happens
-  SWAPS [BEFORE]                the latest closed swaps, or those before that number
-  LOGIN TOKEN                   sign in as a garage, for the commands below
-  HAVE PART ENGINE [: REMARK]   offer one part, made for that engine: HAVE water-pump lada : used
-  NEED PART ENGINE [: REMARK]   ask for one part, for that engine: NEED water-pump lada
-  FITS PART FROM TO [: REMARK]  record that the part made for FROM also fits TO
-  WITHDRAW POST                 take back one of your posts
-  MINE                          your posts, rings and latest swaps
-  ACCEPT RING                   say yes to a ring, which closes once all its members have
-  DECLINE RING                  say no to a ring, which takes it off the board
-  QUIT                          close the connection
+  BOARD                           every post and open ring
+  WATCH                           the same, and then each change as it happens
+  SWAPS [BEFORE]                  the latest closed swaps, or those before that number
+  LOGIN TOKEN                     sign in as a garage, for the commands below
+  HAVE PART ENGINE [: REMARK]     offer one part, made for that engine: HAVE water-pump lada : used
+  NEED PART ENGINE [: REMARK]     ask for one part, for that engine: NEED water-pump lada
+  FITS PART FROM TO [: REMARK]    record that the part made for FROM also fits TO
+  NOFIT PART FROM TO [: REMARK]   never be offered the part made for FROM as a substitute for TO
+  WITHDRAW POST                   take back one of your posts
+  MINE                            your posts, rings and latest swaps
+  ACCEPT RING                     say yes to a ring, which closes once all its members have
+  DECLINE RING                    say no to a ring, which takes it off the board
+  QUIT                            close the connection
   """
 
 pub fn parse(line: [u8]) -> Request fails Rejection {
@@ -34,7 +35,7 @@ pub fn parse(line: [u8]) -> Request fails Rejection {
   claim if succeeds and result is :command(:post(kind, _, remark)) {
     (head, tail) = line.cut(':')
     remark.bytes == (tail else []).word_list().join(" ")
-      and head.word_list().size == if kind is :fit(_) { 4 } else { 3 }
+      and head.word_list().size == if kind is :fit(_) | :nofit(_) { 4 } else { 3 }
   }
 
   text = line.utf8() else fail Rejection.encoding
@@ -80,19 +81,20 @@ fn parse_post(line: Str) -> Command? {
   (kind, item) = match verb.upper_ascii() {
     "HAVE" => (Kind.offer, parse_item(words[1..]))
     "NEED" => (Kind.want, parse_item(words[1..]))
-    "FITS" => parse_fit(words[1..])
+    "FITS" => parse_substitute(words[1..], target => Kind.fit(target))
+    "NOFIT" => parse_substitute(words[1..], target => Kind.nofit(target))
     else => return none
   }
 
   :post(kind, item, parse_remark(tail else ""))
 }
 
-fn parse_fit(names: [Str]) -> (Kind, Item) {
+fn parse_substitute(names: [Str], kind_for: fn(Word) -> Kind) -> (Kind, Item) {
   check_count(names, 3)
   item = parse_item(names[..2])
   target = parse_word(names[2])
   if target == item.engine { fail Rejection.same_engine }
-  (:fit(target), item)
+  (kind_for(target), item)
 }
 
 fn parse_item(names: [Str]) -> Item {

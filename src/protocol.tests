@@ -5,8 +5,12 @@ fn rejection_of(line: Str) -> Text? {
 }
 
 test "a post has just its names before the first colon, and just its remark after it" {
-  (verb, kind, needed) =
-    each(("HAVE", Kind.offer, 2), ("need", Kind.want, 2), ("FITS", Kind.fit("volga"), 3))
+  (verb, kind, needed) = each(
+    ("HAVE", Kind.offer, 2),
+    ("need", Kind.want, 2),
+    ("FITS", Kind.fit("volga"), 3),
+    ("NoFit", Kind.nofit("volga"), 3),
+  )
   count = each(0..=5)
   names = [" pump", " lada", "\tvolga", " used", " new!"][..count].join("")
   (ending, remark) = each(
