@@ -6,10 +6,18 @@ import ./promises { closes_ring, is_member, is_real, is_sound, may_post, posts_l
 import ./rejection { Rejection }
 import ./rings { Leg, Legs, Ring, Swap }
 
-pub data PostIndexes { garage: store.Index<Text> }
+pub data PostIndexes {
+  garage: store.Index<Text>,
+  nofit: store.Index<(Text, Text, Text, Text)>,  // by garage, part, engine and target
+}
 
 pub PostIndexes is store.Indexes<Id, Post> {
-  fn add_keys(edit self, _id: Id, post: Post) { @garage.add(post.garage) }
+  fn add_keys(edit self, _id: Id, post: Post) {
+    @garage.add(post.garage)
+    if post.kind is :nofit(target) {
+      @nofit.add((post.garage, post.item.part, post.item.engine, target))
+    }
+  }
 }
 
 pub data RingIndexes { route: store.Index<Text> }
@@ -84,7 +92,15 @@ pub fn Floor.add_post(edit self, post: Post) -> Id {
   id = @new_id()
   @posts.insert(id, post)
   @news.add(:posted(id, post))
+  if post.kind is :nofit(_) { @end_rings_barred_by(id, post) }
   id
+}
+
+fn Floor.end_rings_barred_by(edit self, nofit_id: Id, nofit: Post) {
+  for ring_id in @rings.keys_in(:all) {
+    ring = @rings.get(ring_id) else panic("it was just listed")
+    if ring.legs.any(leg => leg.is_barred_by(nofit)) { @remove_ring(ring_id, :nofit(nofit_id)) }
+  }
 }
 
 fn Floor.check_room_for(self, post: Post) {
@@ -193,6 +209,13 @@ pub fn Floor.backs(self, leg: Leg) -> Bool {
   is_offered and is_wanted and fits
 }
 
+// Whether the receiver has a NOFIT for what this leg would give it.
+pub fn Floor.bars(self, leg: Leg) -> Bool {
+  if not leg.is_substitute() { return false }
+  key = (leg.receiver, leg.item.part, leg.item.engine, leg.needed_for)
+  not @posts.all_with_key(it => it.nofit, key).keys().is_empty()
+}
+
 // Whether a ring with this route is on the board, or has been declined.
 pub fn Floor.knows_route(self, route: Str) -> Bool {
   @rings.count_by(it => it.route, route) > 0 or @declines.count_by(it => it.route, route) > 0
@@ -204,7 +227,7 @@ pub fn Floor.latest_decline_among(self, garages: [Word]) -> Id? {
 }
 
 pub fn Floor.open_ring(edit self, legs: Legs) {
-  require legs.all(leg => @backs(leg))
+  require legs.all(leg => @backs(leg) and not @bars(leg))
   claim if is_sound(old self) { is_sound(self) }
 
   id = @new_id()

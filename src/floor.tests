@@ -93,6 +93,22 @@ test "a substitute needs a note for that part, from its engine straight to the r
   expect floor.backs(Leg { ..leg, note: direct })
 }
 
+test "a leg is barred only by its receiver's NOFIT, for that part in that direction" {
+  var floor = Floor.new()
+  exact = floor.post_leg("ana", "beto", "pump")
+  leg = Leg { ..exact, needed_for: "chevy" }
+  _ = floor.call_out("ana", :nofit("chevy"), "pump", "lada")
+  _ = floor.call_out("beto", :nofit("lada"), "pump", "chevy")
+  _ = floor.call_out("beto", :nofit("chevy"), "valve", "lada")
+  _ = floor.call_out("beto", :nofit("chevy"), "pump", "volga")
+  _ = floor.call_out("beto", :nofit("volga"), "pump", "lada")
+  _ = floor.call_out("beto", :fit("chevy"), "pump", "lada")
+  expect not floor.bars(leg)
+
+  _ = floor.call_out("beto", :nofit("chevy"), "pump", "lada")
+  expect floor.bars(leg) and not floor.bars(exact)
+}
+
 test "a ring goes when one of its posts is withdrawn" {
   var floor = Floor.new()
   legs = floor.post_triangle()

@@ -43,6 +43,7 @@ pub fn event_line(event: Event) -> Text {
     :gone(id, :withdrawn(post)) => "GONE {id} withdrawn {post}"
     :gone(id, :declined(garage)) => "GONE {id} declined {garage}"
     :gone(id, :swapped(swap)) => "GONE {id} swapped {swap}"
+    :gone(id, :nofit(post)) => "GONE {id} nofit {post}"
   }
 }
 

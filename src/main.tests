@@ -954,3 +954,70 @@ test "a NOFIT counts as a post when the server starts without its garage" {
     expect send("visitor", "BOARD") == "OK"
   })
 }
+
+// Makes posts 1 to 7, which form ring 8. In it, beto gets a substitute.
+fn form_substitute_ring() {
+  sign_in(garage_names)
+  expect send("ana", "HAVE pump lada\nNEED valve chevy : urgent") == "OK 1\nOK 2"
+  expect send("beto", "HAVE piston volga\nNEED pump moskvich : blue taxi") == "OK 3\nOK 4"
+  expect send("caro", "HAVE valve chevy\nNEED piston volga") == "OK 5\nOK 6"
+  expect send("dani", "FITS pump lada moskvich") == "OK 7"
+}
+
+const pump_leg = "ana gives beto pump lada for moskvich (have 1, need 4, fits 7)"
+const piston_leg = "beto gives caro piston volga (have 3, need 6)"
+const valve_leg = "caro gives ana valve chevy (have 5, need 2)"
+const substitute_legs = "{pump_leg}; {piston_leg}; {valve_leg}"
+
+test "a NOFIT ends a ring whoever has accepted, and it starts afresh once the last is withdrawn" {
+  with_server(() => {
+    form_substitute_ring()
+    accept_without_closing(["ana", "beto"], 8)
+    expect send("watcher", "WATCH").ends_with("* LIVE")
+    expect send("beto", "NOFIT pump lada moskvich") == "OK 9"
+    expect pushed_to("watcher") == "* NOFIT 9 beto pump lada moskvich\n* GONE 8 nofit 9"
+    expect rejection_of("caro", "ACCEPT 8") == "missing"
+
+    expect send("beto", "NOFIT pump lada moskvich : really\nWITHDRAW 9") == "OK 10\nOK"
+    power_loss()
+    start([])
+    reconnect(["beto"])
+    expect send("beto", "FITS pump lada moskvich") == "OK 11"
+    expect on_board("RING") == []
+
+    expect send("beto", "WITHDRAW 10") == "OK"
+    expect on_board("RING") == ["RING 12 {substitute_legs}"] and on_board("ACCEPTED") == []
+  })
+}
+
+test "after a NOFIT, other rings keep their yeses, and one that was waiting takes the place" {
+  with_server(() => {
+    form_substitute_ring()
+    for count in 1..=5 {
+      expect send("ana", "HAVE pump moskvich : spare {count}") == "OK {7 + 2 * count}"
+    }
+
+    accept_without_closing(["beto"], 10)
+    expect send("watcher", "WATCH").ends_with("* LIVE")
+    expect send("beto", "NOFIT pump lada moskvich") == "OK 18"
+    expect pushed_to("watcher") == """
+      * NOFIT 18 beto pump lada moskvich
+      * GONE 8 nofit 18
+      * RING 19 ana gives beto pump moskvich (have 17, need 4); {piston_leg}; {valve_leg}
+      """
+    expect on_board("ACCEPTED") == ["ACCEPTED 10 beto"]
+  })
+}
+
+test "when a NOFIT and a last yes come at once, the ring closes only if the yes was first" {
+  with_server(() => {
+    form_substitute_ring()
+    accept_without_closing(["ana", "beto"], 8)
+    (nofit, acceptance) = simulate(only: [], () => {
+      tasks.all(() => send("beto", "NOFIT pump lada moskvich"), () => send("caro", "ACCEPT 8"))
+    })
+
+    expect [nofit, acceptance] == ["OK 9", Rejection.missing.line().trim_end()]
+      or [nofit, acceptance] == ["OK 10", "OK closed 9"]
+  })
+}

@@ -21,8 +21,13 @@ data Listing {
 // A garage's offers and wants, oldest first.
 data Stall { garage: Word, offers: List<Listing> = [], wants: List<Listing> = [] }
 
-// For each item, the other engines that it fits, each with the oldest note that says so.
-type Notes = Map<Item, Map<Word, Id>>
+data Fit {
+  note: Id,                   // the oldest that says so
+  barred: BitSet = BitSet(),  // the stalls that have a NOFIT for it
+}
+
+// For each item, the other engines that it fits.
+type Notes = Map<Item, Map<Word, Fit>>
 
 // A hand-over, by the positions of two stalls and of a listing in each.
 data Pick { giver: Size, offer: Size, receiver: Size, want: Size, note: Id? }
@@ -71,12 +76,13 @@ fn Search.new(floor: Floor) -> Search {
 // Leaves out the offers and wants that have no room.
 fn read_posts(floor: Floor) -> (List<Stall>, Notes) {
   ring_counts = count_rings(floor)
-  var stalls = Map<Word, Stall>(), notes = Notes()
+  var stalls = Map<Word, Stall>(), notes = Notes(), nofits = List<(Word, Item, Word)>()
   floor.posts.scan_from(0, (id, post) => {
     room = max_rings_per_post - (ring_counts.get(id) else 0)
     match post.kind {
-      :fit(target) => _ = notes.get_or_insert(post.item, Map()).get_or_insert(target, id)
-      :nofit(_) => {}
+      :fit(target) =>
+        _ = notes.get_or_insert(post.item, Map()).get_or_insert(target, Fit { note: id })
+      :nofit(target) => nofits.push((post.garage, post.item, target))
       :offer | :want => if room > 0 {
         edit stall = stalls.get_or_insert_by(post.garage, () => Stall { garage: post.garage })
         edit listings = if post.kind is :offer { stall.offers } else { stall.wants }
@@ -86,6 +92,12 @@ fn read_posts(floor: Floor) -> (List<Stall>, Notes) {
 
     true
   })
+
+  for (garage, item, target) in nofits {
+    edit fits = notes.get(item) else continue
+    edit fit = fits.get(target) else continue
+    fit.barred.add(stalls.position(garage) else continue)
+  }
 
   (stalls.values(), notes)
 }
@@ -114,8 +126,9 @@ fn mark_wanted_offers(edit stalls: List<Stall>, notes: Notes) {
   // This reads `as_made` and never itself, so one note can't build on another.
   var with_substitutes = copy as_made
   for item, targets in notes {
-    for target, _ in targets {
-      wanting = as_made.get(Item { part: item.part, engine: target }) else continue
+    for target, fit in targets {
+      var wanting = copy (as_made.get(Item { part: item.part, engine: target }) else continue)
+      wanting.remove_all(fit.barred)
       with_substitutes.get_or_insert(item, BitSet()).add_all(wanting)
     }
   }
@@ -222,7 +235,10 @@ fn Search.pick(self, giver: Size, offer: Size, receiver: Size, want: Size) -> Pi
   wanted = @stalls[receiver].wants[want].item
   if offered.part != wanted.part { return none }
   if offered.engine == wanted.engine { return exact }
-  Pick { ..exact, note: try (try @notes.get(offered)).get(wanted.engine) }
+
+  fit = try (try @notes.get(offered)).get(wanted.engine)
+  if fit.barred.has(receiver) { return none }
+  Pick { ..exact, note: fit.note }
 }
 
 fn Search.has_room(self, pick: Pick) -> Bool {

@@ -35,10 +35,16 @@ fn says_it_fits(note: Call, offer: Call, want: Call) -> Bool {
     and (note.part, note.engine, note.target) == (offer.part, offer.engine, want.engine)
 }
 
+fn rules_it_out(nofit: Call, offer: Call, want: Call) -> Bool {
+  (nofit.verb, nofit.garage) == ("NOFIT", want.garage)
+    and (nofit.part, nofit.engine, nofit.target) == (offer.part, offer.engine, want.engine)
+}
+
 fn Model.meets(self, offer: Call, want: Call) -> Bool {
   (offer.verb, want.verb) == ("HAVE", "NEED")
     and offer.part == want.part
     and (offer.engine == want.engine or @calls.any((_, note) => says_it_fits(note, offer, want)))
+    and not @calls.any((_, nofit) => rules_it_out(nofit, offer, want))
 }
 
 // Every ring that the posts allow, with its pairs sorted.
@@ -95,6 +101,9 @@ fn Model.post(edit self, call: Call, reply: Str) {
   expect not @owners.has(id) and not @open.has(id) and not @closed.has(id)
   @calls[id] = call
   @owners[id] = call.garage
+  @open = @open.filter((_, ring) => {
+    not ring.pairs.any(((offer, want)) => rules_it_out(call, @call(offer), @call(want)))
+  })
 }
 
 // Each of these returns the reply that the server should have given.
@@ -248,7 +257,7 @@ fn play_day(seed: Int) -> Int {
   for _ in 0..150 {
     var garage = one_of(edit rng, "a b c d e")
     seen = floor.news.latest
-    verb = one_of(edit rng, "HAVE HAVE NEED NEED FITS WITHDRAW DECLINE ACCEPT ACCEPT ACCEPT")
+    verb = one_of(edit rng, "HAVE HAVE NEED NEED FITS NOFIT WITHDRAW DECLINE ACCEPT ACCEPT ACCEPT")
     if rng.below(100) == 0 {
       // The garage is taken off the list, and is put back later. Its posts go once it's named.
       listed: List<Text> = "a b c d e".words().filter(name => name != garage).map(name => "{name}")
@@ -259,9 +268,9 @@ fn play_day(seed: Int) -> Int {
       }
 
       expect commands.clear_out(edit floor, listed, [garage]) == count
-    } else if verb is "HAVE" | "NEED" | "FITS" {
+    } else if verb is "HAVE" | "NEED" | "FITS" | "NOFIT" {
       (part, engine) = (one_of(edit rng, "pump valve"), one_of(edit rng, "lada volga chevy"))
-      target = if verb == "FITS" { one_of(edit rng, "lada volga chevy") } else { "" }
+      target = if verb is "FITS" | "NOFIT" { one_of(edit rng, "lada volga chevy") } else { "" }
       call = Call { verb, garage, part, engine, target }
       if target == engine { continue }
 

@@ -5,7 +5,7 @@ import ./posts { Id, Post, Word }
 import ./rings { Legs, Swap }
 
 // Why a post or a ring left the board.
-pub type Cause = withdrawn(post: Id) | declined(by: Word) | swapped(swap: Id)
+pub type Cause = withdrawn(post: Id) | declined(by: Word) | swapped(swap: Id) | nofit(post: Id)
 
 pub type Event =
   | posted(id: Id, post: Post)

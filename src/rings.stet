@@ -1,5 +1,5 @@
 // A ring of garages, each of which hands one part to the next.
-import ./posts { Id, Item, Word }
+import ./posts { Id, Item, Post, Word }
 
 // One hand-over. It repeats what its posts say, so that it still reads well once they're gone.
 pub data Leg {
@@ -10,6 +10,16 @@ pub data Leg {
   offer: Id,
   want: Id,
   note: Id?,  // the fit note that a substitute relies on
+}
+
+pub fn Leg.is_substitute(self) -> Bool { @item.engine != @needed_for }
+
+// Whether this post is the receiver's NOFIT for the substitute that it would get.
+pub fn Leg.is_barred_by(self, post: Post) -> Bool {
+  post.garage == @receiver
+    and post.item == @item
+    and post.kind == :nofit(@needed_for)
+    and @is_substitute()
 }
 
 pub type Legs = List<Leg> where is_circle(it)

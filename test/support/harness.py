@@ -86,7 +86,7 @@ class Watcher(Client):
                 case ["BOARD"]:
                     self.lines_by_id.clear()
                     self.fresh_starts += 1
-                case ["HAVE" | "NEED" | "FITS" | "RING", number, *_]:
+                case ["HAVE" | "NEED" | "FITS" | "NOFIT" | "RING", number, *_]:
                     assert number not in self.lines_by_id, line
                     self.lines_by_id[number] = [line]
                 case ["ACCEPTED", number, _]:
