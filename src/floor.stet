@@ -285,7 +285,8 @@ fn Floor.close(edit self, ring_id: Id, ring: Ring) -> Id {
   }
 
   id = @new_id()
-  swap = Swap { ring_id, ring }
+  want_remarks = ring.legs.map(leg => @posts.get(leg.want)?.remark else panic("the ring is open"))
+  swap = Swap { ring_id, ring, want_remarks }
   @swaps.insert(id, swap)
   @news.add(:closed(id, swap))
 

@@ -120,6 +120,18 @@ test "a ring goes when one of its posts is withdrawn" {
   expect floor.rings.size() == 0
 }
 
+test "a swap remembers each want as it was posted" {
+  var floor = Floor.new()
+  legs = floor.post_triangle()
+  want = pump_post("beto", :want, "blue taxi")
+  floor.open_ring(legs[1..] + [Leg { ..legs[0], want: floor.add_post(want) }])
+  for member in ["ana", "beto", "caro"] { _ = floor.accept(member, 8) }
+
+  swap = floor.swaps.get(9) else panic("the ring has closed")
+  expect swap.want_at(2) == want
+  expect swap.want_at(0) == Post { garage: "caro", kind: :want, item: legs[1].item }
+}
+
 // Opens and declines a ring that has these offers in place of two in `legs`, and returns its legs.
 fn Floor.decline_variant(edit self, legs: [Leg], pump: Id, valve: Id) -> List<Leg> {
   variant: List<Leg> = [Leg { ..legs[0], offer: pump }, legs[1], Leg { ..legs[2], offer: valve }]
@@ -192,7 +204,7 @@ fn rule_broken_by(accepted: [Word], change: fn(edit Floor, Ring)) -> Text? {
 }
 
 fn Ring.with_other_want(self) -> Ring {
-  Ring { ..self, legs: [Leg { ..@legs[0], want: 99 }] + @legs[1..] }
+  Ring { ..self, legs: [Leg { ..@legs[0], want: @legs[1].want }] + @legs[1..] }
 }
 
 fn Ring.with_every_yes(self) -> Ring { Ring { ..self, accepted: ["ana", "beto", "caro"] } }

@@ -1,5 +1,5 @@
 // A ring of garages, each of which hands one part to the next.
-import ./posts { Id, Item, Post, Word }
+import ./posts { Id, Item, Post, Remark, Word }
 
 // One hand-over. It repeats what its posts say, so that it still reads well once they're gone.
 pub data Leg {
@@ -38,7 +38,18 @@ fn is_circle(legs: [Leg]) -> Bool {
 pub data Ring { legs: Legs, accepted: List<Word> = [] }
 
 // A ring that has closed, as it was then.
-pub data Swap { ring_id: Id, ring: Ring }
+pub data Swap {
+  ring_id: Id,
+  ring: Ring,
+  want_remarks: List<Remark> = [],  // one for each leg, or none if it closed before these were kept
+}
+
+// Returns the want that the leg at this position used up.
+pub fn Swap.want_at(self, at: Size) -> Post {
+  leg = @ring.legs[at]
+  item = Item { part: leg.item.part, engine: leg.needed_for }
+  Post { garage: leg.receiver, kind: :want, item, remark: @want_remarks.get(at) else "" }
+}
 
 pub fn Ring.has_member(self, garage: Word) -> Bool { @legs.any(leg => leg.giver == garage) }
 
