@@ -84,7 +84,7 @@ pub fn run(edit floor: Floor, garage: Word, command: Command) -> Text {
     match command {
       :decline(ring) => floor.rings.row(ring) is none
       :accept(ring) => if awaits_only(old floor, ring, garage) { floor.rings.row(ring) is none }
-      :post(_, _, _) | :withdraw(_) => true
+      :post(_, _, _) | :withdraw(_) | :report(_, _, _) => true
     }
   }
 
@@ -167,5 +167,6 @@ fn apply(edit floor: Floor, garage: Word, command: Command) -> Text {
     } else {
       "OK open"
     }
+    :report(swap, outcome, remark) => floor.report(garage, swap, outcome, remark).reply()
   }
 }

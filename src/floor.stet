@@ -1,9 +1,10 @@
 // Everything that's on the floor. Only this module can change it.
 import server/store
 import ./news { Cause, News }
-import ./posts { Id, Item, Kind, Post, Word }
+import ./posts { Id, Item, Kind, Post, Remark, Word }
 import ./promises { closes_ring, is_member, is_real, is_sound, may_post, posts_like }
 import ./rejection { Rejection }
+import ./reports { Outcome, Report }
 import ./rings { Leg, Legs, Ring, Swap }
 
 pub data PostIndexes {
@@ -64,6 +65,7 @@ pub type Floor {
   pub readonly posts: store.Table<Id, Post, store.InMemory, PostIndexes> = store.Table(),
   pub readonly rings: store.Table<Id, Ring, store.InMemory, RingIndexes> = store.Table(),
   pub readonly swaps: store.Table<Id, Swap, store.InMemory, SwapIndexes> = store.Table(),
+  pub readonly reports: store.Table<(Id, Text), Report> = store.Table(),  // by swap and receiver
   pub readonly news: News = News(),
   declines: store.Table<Id, Decline, store.InMemory, DeclineIndexes> = store.Table(),
 }
@@ -89,6 +91,11 @@ pub fn Floor.add_post(edit self, post: Post) -> Id {
   claim if is_sound(old self) { is_sound(self) }
 
   @check_room_for(post)
+  @put_up(post)
+}
+
+// The caller has checked that there's room.
+fn Floor.put_up(edit self, post: Post) -> Id {
   id = @new_id()
   @posts.insert(id, post)
   @news.add(:posted(id, post))
@@ -324,4 +331,37 @@ fn Floor.make_room_for_decline(edit self, garage: Word) {
   })
 
   @declines.remove(earlier[spent else 0].0)
+}
+
+// ## Reporting
+
+// Records what became of the part that a swap promised this garage, and returns its current report.
+pub fn Floor.report(edit self, garage: Word, id: Id, outcome: Outcome, remark: Remark) -> Report {
+  swap = @swaps.get(id) else fail Rejection.missing
+  at = swap.ring.legs.find_where(leg => leg.receiver == garage) else fail Rejection.not_yours
+  if @reports.get((id, garage)) is some(earlier) {
+    if earlier.outcome == outcome { return earlier }
+    if not outcome.may_replace(earlier.outcome) { fail Rejection.reported }
+  }
+
+  leg = swap.ring.legs[at]
+  want = swap.want_at(at)
+  nofit = Post { garage, kind: :nofit(leg.needed_for), item: leg.item, remark }
+  needs_want = outcome is :missed | :misfit
+  needs_nofit = outcome is :misfit and leg.is_substitute()
+  if needs_want and @number_of(want) is none { @check_room_for(want) }
+  if needs_nofit and @number_of(nofit) is none { @check_room_for(nofit) }
+
+  @news.add(:reported(id, garage, outcome, remark))
+  var report = Report { outcome, remark }
+  if needs_want { report.want = @number_of(want) else @put_up(want) }
+  if needs_nofit { report.nofit = @number_of(nofit) else @put_up(nofit) }
+  @reports.put((id, garage), report)
+  report
+}
+
+// Returns the number of an identical post, if there's one on the floor.
+fn Floor.number_of(self, post: Post) -> Id? {
+  own = @posts.all_with_key(it => it.garage, post.garage).to_list()
+  (try own.first_where(((_, other)) => other == post)).0
 }

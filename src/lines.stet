@@ -1,10 +1,15 @@
 // How the things on the floor are written for a client. Each takes one line.
 import ./floor { Floor }
 import ./news { Event }
-import ./posts { Id, Post, Word }
+import ./posts { Id, Post, Remark, Word }
+import ./reports { Outcome }
 import ./rings { Leg, Ring, Swap }
 
 const swaps_per_page = 50
+
+fn with_remark(take line: Text, remark: Remark) -> Text {
+  if remark.is_empty() { line } else { "{line} : {remark}" }
+}
 
 fn post_line(id: Id, post: Post) -> Text {
   subject = "{id} {post.garage} {post.item.part} {post.item.engine}"
@@ -15,7 +20,7 @@ fn post_line(id: Id, post: Post) -> Text {
     :nofit(target) => "NOFIT {subject} {target}"
   }
 
-  if post.remark.is_empty() { line } else { "{line} : {post.remark}" }
+  with_remark(line, post.remark)
 }
 
 fn leg_text(leg: Leg) -> Text {
@@ -34,6 +39,10 @@ fn swap_line(id: Id, swap: Swap) -> Text {
   "SWAP {id} ring {swap.ring_id} {legs_text(swap.ring.legs)}"
 }
 
+fn report_line(swap: Id, garage: Word, outcome: Outcome, remark: Remark) -> Text {
+  with_remark("REPORT {swap} {garage} {outcome.name}", remark)
+}
+
 pub fn event_line(event: Event) -> Text {
   match event {
     :posted(id, post) => post_line(id, post)
@@ -44,12 +53,21 @@ pub fn event_line(event: Event) -> Text {
     :gone(id, :declined(garage)) => "GONE {id} declined {garage}"
     :gone(id, :swapped(swap)) => "GONE {id} swapped {swap}"
     :gone(id, :nofit(post)) => "GONE {id} nofit {post}"
+    :reported(swap, garage, outcome, remark) => report_line(swap, garage, outcome, remark)
   }
 }
 
 fn emit_ring<E>(id: Id, ring: Ring, emit: fn(Str) fails E) fails E {
   emit(ring_line(id, ring.legs))
   for garage in ring.accepted { emit(acceptance_line(id, garage)) }
+}
+
+fn emit_swap<E>(floor: Floor, id: Id, swap: Swap, emit: fn(Str) fails E) fails E {
+  emit(swap_line(id, swap))
+  for leg in swap.ring.legs {
+    report = floor.reports.get((id, leg.receiver)) else continue
+    emit(report_line(id, leg.receiver, report.outcome, report.remark))
+  }
 }
 
 // Passes each line of the board to `emit`. A full board is megabytes, so it's never built whole.
@@ -70,13 +88,13 @@ pub fn own_board<E>(floor: Floor, garage: Word, emit: fn(Str) fails E) fails E {
   }
 
   for row in floor.swaps.all_with_key(it => it.member, garage).reversed().limit(swaps_per_page) {
-    emit(swap_line(row.key(), row.value()))
+    emit_swap(floor, row.key(), row.value(), emit)
   }
 }
 
 // A page of everyone's swaps, newest first.
 pub fn swaps<E>(floor: Floor, before: Id, emit: fn(Str) fails E) fails E {
   for row in floor.swaps.all().before(before).reversed().limit(swaps_per_page) {
-    emit(swap_line(row.key(), row.value()))
+    emit_swap(floor, row.key(), row.value(), emit)
   }
 }

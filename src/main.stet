@@ -23,6 +23,7 @@ claim never uses Floor.add_post except [commands.run]
 claim never uses Floor.withdraw except [commands.run]
 claim never uses Floor.accept except [commands.run]
 claim never uses Floor.decline except [commands.run]
+claim never uses Floor.report except [commands.run]
 claim never uses Floor.withdraw_all_of except [commands.clear_out]
 claim never uses Floor.open_ring except [commands.run, commands.clear_out]
 

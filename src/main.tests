@@ -407,7 +407,7 @@ test "HELP names only commands that exist, and QUIT closes the connection" {
     sign_in(["ana"])
     help = send("visitor", "HELP").trim_suffix("\nOK").lines()
     verbs = help.filter_map(line => line.words().get(1))
-    expect verbs.size == 13 and verbs.last() == "QUIT"
+    expect verbs.size == 14 and verbs.last() == "QUIT"
     for verb in verbs[..verbs.size - 1] { expect rejection_of("ana", verb) != "unknown" }
 
     reply = write_bytes("visitor", "QUIT\nBOARD\n", 1s)
@@ -647,7 +647,10 @@ test "a stranger can change nothing, even on a connection that follows a garage'
     form_triangle()
     board = send("visitor", "BOARD")
     scenarios.close("ana")
-    for line in ["NEED a b", "FITS a b c", "NOFIT a b c", "WITHDRAW 1", "ACCEPT 7", "DECLINE 7"] {
+    for line in [
+      "NEED a b", "FITS a b c", "NOFIT a b c", "WITHDRAW 1", "ACCEPT 7", "DECLINE 7",
+      "REPORT 7 got",
+    ] {
       expect rejection_of("ana", line) == "login"
     }
 
@@ -1019,5 +1022,188 @@ test "when a NOFIT and a last yes come at once, the ring closes only if the yes 
 
     expect [nofit, acceptance] == ["OK 9", Rejection.missing.line().trim_end()]
       or [nofit, acceptance] == ["OK 10", "OK closed 9"]
+  })
+}
+
+// ## Reports
+
+// Closes that ring as swap 9.
+fn close_substitute_ring() {
+  form_substitute_ring()
+  accept_without_closing(["ana", "beto"], 8)
+  expect send("caro", "ACCEPT 8") == "OK closed 9"
+}
+
+fn report_piston_got() {
+  expect send("watcher", "WATCH").ends_with("* LIVE")
+  expect rejection_of("dani", "REPORT 9 got") == "not_yours"
+  expect rejection_of("caro", "REPORT 8 got") == "missing"
+  for line in ["REPORT 9", "REPORT 9 lost", "REPORT 9 got thanks"] {
+    expect rejection_of("caro", line) == "usage"
+  }
+
+  expect send("caro", "report 9 GOT: runs well") == "OK"
+  expect pushed_to("watcher") == "* REPORT 9 caro got : runs well"
+  expect send("caro", "REPORT 9 got : again") == "OK"
+  expect rejection_of("caro", "REPORT 9 missed") == "reported"
+  expect pushed_to("watcher") == ""
+}
+
+fn report_valve_missed_and_late() {
+  note = "FITS 7 dani pump lada moskvich"
+  expect send("ana", "REPORT 9 missed") == "OK need 10"
+  expect send("ana", "BOARD") == "{note}\nNEED 10 ana valve chevy : urgent\nOK"
+  expect send("ana", "WITHDRAW 10") == "OK"
+
+  power_loss()
+  start([])
+  reconnect(garage_names)
+  expect send("ana", "REPORT 9 missed") == "OK need 10"
+  expect send("ana", "BOARD") == "{note}\nOK"
+  expect rejection_of("ana", "REPORT 9 misfit") == "reported"
+  expect send("ana", "REPORT 9 got : came late") == "OK"
+  expect rejection_of("ana", "REPORT 9 missed") == "reported"
+}
+
+fn report_pump_misfit() {
+  expect send("dani", "HAVE pump lada\nNEED belt ford") == "OK 11\nOK 12"
+  expect send("caro", "HAVE belt ford\nNEED hose lada") == "OK 13\nOK 14"
+  expect send("beto", "HAVE hose lada\nNEED pump moskvich : red taxi") == "OK 15\nOK 16"
+  accept_without_closing(["dani", "caro"], 17)
+
+  expect send("late watcher", "WATCH").ends_with("* LIVE")
+  expect send("beto", "REPORT 9 misfit : flange too wide") == "OK need 18 nofit 19"
+  expect pushed_to("late watcher") == """
+    * REPORT 9 beto misfit : flange too wide
+    * NEED 18 beto pump moskvich : blue taxi
+    * NOFIT 19 beto pump lada moskvich : flange too wide
+    * GONE 17 nofit 19
+    """
+  expect rejection_of("beto", "ACCEPT 17") == "missing"
+
+  swaps = """
+    SWAP 9 ring 8 {substitute_legs}
+    REPORT 9 beto misfit : flange too wide
+    REPORT 9 caro got : runs well
+    REPORT 9 ana got : came late
+    OK
+    """
+  expect send("visitor", "SWAPS") == swaps and send("ana", "MINE") == swaps
+}
+
+fn offer_pump_after_misfit() {
+  expect send("beto", "FITS pump lada moskvich") == "OK 20"
+  expect on_board("RING") == []
+
+  expect send("ana", "HAVE hose lada\nNEED pump moskvich") == "OK 21\nOK 22"
+  [ring] = on_board("RING") else panic("there isn't one ring")
+  expect ring.starts_with(
+    "RING 23 dani gives ana pump lada for moskvich (have 11, need 22, fits 7);"
+  )
+  accept_without_closing(["caro"], 23)
+  expect send("ana", "NOFIT pump moskvich lada") == "OK 24"
+  expect send("dani", "NOFIT pump lada moskvich") == "OK 25"
+
+  expect send("beto", "WITHDRAW 19") == "OK"
+  again = ring.replace("ana", "beto").replace("have 21", "have 15")
+  expect on_board("RING") == [
+    ring,
+    again.replace("RING 23", "RING 26").replace("need 22", "need 16"),
+    again.replace("RING 23", "RING 27").replace("need 22", "need 18"),
+  ]
+  expect on_board("ACCEPTED") == ["ACCEPTED 23 caro"]
+}
+
+test "a swap is followed as one part comes, one is late and one doesn't fit" {
+  with_server(() => {
+    close_substitute_ring()
+    report_piston_got()
+    report_valve_missed_and_late()
+    report_pump_misfit()
+    offer_pump_after_misfit()
+  })
+}
+
+// Sends this post for that many different parts.
+fn post_many(garage: Str, count: Size, verb: Str, engines: Str) {
+  posts = List.filled_by(count, number => "{verb} part-{number} {engines}")
+  expect send(garage, posts.join("\n")).count("OK ") == count
+}
+
+test "a report names a want that's already up, and is refused whole if a post has no room" {
+  with_server(() => {
+    close_substitute_ring()
+    expect send("ana", "NEED valve chevy : urgent") == "OK 10"
+    post_many("ana", 49, "NEED", "lada")
+    post_many("beto", 100, "NOFIT", "lada volga")
+    post_many("caro", 50, "NEED", "lada")
+    board = send("visitor", "BOARD")
+
+    expect send("ana", "REPORT 9 misfit") == "OK need 10"
+    expect rejection_of("beto", "REPORT 9 misfit") == "quota"
+    expect rejection_of("caro", "REPORT 9 missed") == "quota"
+    expect send("caro", "REPORT 9 got") == "OK"
+    expect send("visitor", "BOARD") == board
+    expect send("visitor", "SWAPS").lines()[1..]
+      == ["REPORT 9 caro got", "REPORT 9 ana misfit", "OK"]
+    expect send("beto", "FITS hose lada volga") == "OK 210"
+  })
+}
+
+test "a misfit names a NOFIT that's already up, but only one with the same remark" {
+  with_server(() => {
+    close_substitute_ring()
+    expect send("beto", "NOFIT pump lada moskvich : too wide") == "OK 10"
+    post_many("beto", 99, "NOFIT", "lada volga")
+    expect rejection_of("beto", "REPORT 9 misfit") == "quota"
+    expect send("beto", "REPORT 9 misfit : too wide") == "OK need 110 nofit 10"
+  })
+}
+
+test "a want that comes back joins rings at once, but not for the substitute that didn't fit" {
+  with_server(() => {
+    close_substitute_ring()
+    expect send("dani", "HAVE pump lada\nHAVE pump moskvich\nNEED belt ford")
+      == "OK 10\nOK 11\nOK 12"
+    expect send("caro", "HAVE belt ford\nNEED hose lada") == "OK 13\nOK 14"
+    expect send("beto", "HAVE hose lada\nREPORT 9 misfit") == "OK 15\nOK need 16 nofit 17"
+    [ring] = on_board("RING") else panic("there isn't one ring")
+    expect ring.starts_with("RING 18 dani gives beto pump moskvich (have 11, need 16);")
+  })
+}
+
+test "when a garage reports on several connections at once, its want comes back once" {
+  with_server(() => {
+    close_substitute_ring()
+    expect send("beto again", "LOGIN {token_of("beto")}") == "OK beto"
+    requests = [("beto", "missed"), ("beto again", "missed"), ("ana", "got")]
+    replies = simulate(only: [], () => {
+      tasks.map(requests, ((name, outcome)) => send(name, "REPORT 9 {outcome}"))
+    })
+
+    expect replies == ["OK need 10", "OK need 10", "OK"]
+    expect on_board("NEED") == ["NEED 10 beto pump moskvich : blue taxi"]
+  })
+}
+
+test "whatever fails, a report and its posts are kept together or not at all" {
+  with_server(() => {
+    close_substitute_ring()
+    reply = simulate(() => send("beto", "REPORT 9 misfit"))
+    power_loss()
+    start([])
+    reconnect(["beto"])
+
+    swap = "SWAP 9 ring 8 {substitute_legs}"
+    whole = """
+      NEED 10 beto pump moskvich : blue taxi
+      NOFIT 11 beto pump lada moskvich
+      {swap}
+      REPORT 9 beto misfit
+      OK
+      """
+    kept = send("beto", "MINE")
+    expect kept == whole or (kept == "{swap}\nOK" and not reply.starts_with("OK"))
+    expect send("beto", "REPORT 9 misfit\nMINE") == "OK need 10 nofit 11\n{whole}"
   })
 }

@@ -1,7 +1,8 @@
 // The latest changes to the board, numbered from 1. They're saved along with the board itself, so a
 // watcher is never told of a change that a power cut then undoes.
 import server/store
-import ./posts { Id, Post, Word }
+import ./posts { Id, Post, Remark, Word }
+import ./reports { Outcome }
 import ./rings { Legs, Swap }
 
 // Why a post or a ring left the board.
@@ -13,6 +14,7 @@ pub type Event =
   | accepted(ring: Id, garage: Word)
   | closed(id: Id, swap: Swap)
   | gone(id: Id, cause: Cause)
+  | reported(swap: Id, garage: Word, outcome: Outcome, remark: Remark)
 
 // A watcher who falls further behind than this is sent the whole board again.
 const events_kept = 10_000

@@ -1,6 +1,7 @@
 // Parses a client's line into a request.
 import ./posts { Id, Item, Kind, Remark, Word }
 import ./rejection { Rejection }
+import ./reports { Outcome }
 
 // A request that changes the floor. It names no garage, since it's always the signed-in one's.
 pub type Command =
@@ -8,6 +9,7 @@ pub type Command =
   | withdraw(Id)
   | accept(Id)
   | decline(Id)
+  | report(swap: Id, outcome: Outcome, remark: Remark)
 
 // A request whose reply has a line for each thing that it lists.
 pub type Listing = board | mine | swaps(before: Id) | help
@@ -27,6 +29,7 @@ pub const help = """
   MINE                            your posts, rings and latest swaps
   ACCEPT RING                     say yes to a ring, which closes once all its members have
   DECLINE RING                    say no to a ring, which takes it off the board
+  REPORT SWAP OUTCOME [: REMARK]  say what became of your promised part: got, missed or misfit
   QUIT                            close the connection
   """
 
@@ -39,7 +42,7 @@ pub fn parse(line: [u8]) -> Request fails Rejection {
   }
 
   text = line.utf8() else fail Rejection.encoding
-  if parse_post(text) is some(post) { return :command(post) }
+  if parse_remarked(text) is some(command) { return :command(command) }
 
   words = text.words().list()
   verb = words.first() else fail Rejection.unknown
@@ -73,8 +76,9 @@ fn parse_id(arguments: [Str]) -> Id {
   Id.of(digits.parse_digits(10) else fail Rejection.usage) else fail Rejection.usage
 }
 
-// Returns none for any other command, in which a colon is nothing special. A token may have one.
-fn parse_post(line: Str) -> Command? {
+// Parses a post or a report. Returns none for any other command, in which a colon is nothing
+// special. A token may have one.
+fn parse_remarked(line: Str) -> Command? {
   (head, tail) = line.cut(':')
   words = head.words().list()
   verb = try words.first()
@@ -83,10 +87,17 @@ fn parse_post(line: Str) -> Command? {
     "NEED" => (Kind.want, parse_item(words[1..]))
     "FITS" => parse_substitute(words[1..], target => Kind.fit(target))
     "NOFIT" => parse_substitute(words[1..], target => Kind.nofit(target))
+    "REPORT" => return parse_report(words[1..], tail else "")
     else => return none
   }
 
   :post(kind, item, parse_remark(tail else ""))
+}
+
+fn parse_report(arguments: [Str], remark: Str) -> Command {
+  [_, typed] = arguments else fail Rejection.usage
+  outcome = Outcome.from_name(typed.lower_ascii()) else fail Rejection.usage
+  :report(parse_id(arguments[..1]), outcome, parse_remark(remark))
 }
 
 fn parse_substitute(names: [Str], kind_for: fn(Word) -> Kind) -> (Kind, Item) {

@@ -37,6 +37,25 @@ test "a remark's 200 bytes count each colon but the first" {
   expect rejection_of(post + ":".repeat(201)) == "bad_remark"
 }
 
+test "a report has just a number and an outcome before its remark" {
+  expect parse("report 9 GOT:runs  well: 8:30") == :command(:report(9, :got, "runs well: 8:30"))
+  expect parse("REPORT 9 Missed :") == :command(:report(9, :missed, ""))
+  expect parse("REPORT 9 misfit : {each("x".repeat(201), "\u{1b}[2J")}") fails :bad_remark
+
+  arguments = each(
+    "",
+    "9",
+    "got",
+    "got 9",
+    "9 lost",
+    "-9 got",
+    "9 got thanks",
+    "9 : got",
+    "{"9".repeat(20)} got",
+  )
+  expect parse("REPORT {arguments}{each("", ": thanks")}") fails :usage
+}
+
 test "a colon starts no remark in any other command" {
   expect parse("LOGIN 0123456789:bcdef") == :login("0123456789:bcdef")
   expect parse(each("ACCEPT 8 : if it's new", "WITHDRAW 1:", "BOARD :")) fails :usage
