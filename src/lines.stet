@@ -98,3 +98,20 @@ pub fn swaps<E>(floor: Floor, before: Id, emit: fn(Str) fails E) fails E {
     emit_swap(floor, row.key(), row.value(), emit)
   }
 }
+
+// The unreported legs that a garage gives or receives, from a page of the swaps that have one.
+pub fn owed<E>(floor: Floor, garage: Word, before: Id, emit: fn(Str) fails E) fails E {
+  var swaps_listed = 0
+  for row in floor.swaps.all_with_key(it => it.member, garage).before(before).reversed() {
+    id = row.key()
+    legs = row.value().ring.legs.filter(leg => {
+      (leg.giver == garage or leg.receiver == garage) and not floor.reports.has((id, leg.receiver))
+    })
+
+    if legs.is_empty() { continue }
+
+    for leg in legs { emit("OWED {id} {leg_text(leg)}") }
+    swaps_listed += 1
+    if swaps_listed == swaps_per_page { return }
+  }
+}

@@ -35,6 +35,27 @@ test "swaps are listed fifty at a time, newest first" {
   expect own == newest_first[..50]
 }
 
+fn owed_before(floor: Floor, before: Id) -> List<Id> {
+  var ids = List<Id>()
+  owed(floor, "ana", before, line => ids.push(id_in(line)))
+  ids
+}
+
+test "a page has fifty swaps however many lines they take, and OWED skips those that are settled" {
+  var floor = Floor.new()
+  newest_first = List.filled_by(54, _ => swap_pumps(edit floor)).reversed()
+  for (garage, at) in [("ana", 0), ("beto", 0), ("ana", 1), ("caro", 2), ("ana", 3), ("beto", 3)] {
+    _ = floor.report(garage, newest_first[at], :missed, "")
+  }
+
+  whole = newest_first[2..3] + newest_first[4..52]
+  expect owed_before(floor, Id.max_value()) == [newest_first[1]] + whole.flat_map(id => [id, id])
+  expect owed_before(floor, newest_first[51]) == newest_first[52..].flat_map(id => [id, id])
+
+  page = page_before(floor, Id.max_value())
+  expect page.size == 56 and page.last() == newest_first[49]
+}
+
 test "a stored post's remark is set apart, even if it reads like an engine" {
   var floor = Floor.new(), shown = List<Text>()
   item = Item { part: "water", engine: "pump" }

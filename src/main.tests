@@ -407,7 +407,7 @@ test "HELP names only commands that exist, and QUIT closes the connection" {
     sign_in(["ana"])
     help = send("visitor", "HELP").trim_suffix("\nOK").lines()
     verbs = help.filter_map(line => line.words().get(1))
-    expect verbs.size == 14 and verbs.last() == "QUIT"
+    expect verbs.size == 15 and verbs.last() == "QUIT"
     for verb in verbs[..verbs.size - 1] { expect rejection_of("ana", verb) != "unknown" }
 
     reply = write_bytes("visitor", "QUIT\nBOARD\n", 1s)
@@ -540,7 +540,8 @@ test "whatever fails, a swap that a watcher has seen is kept" {
 test "a flood of changes or listings is cut short, and other garages carry on" {
   with_server(() => {
     sign_in(["ana", "beto"])
-    (request, burst) = each(("ACCEPT 1", 300), ("BOARD", 100), ("WATCH", 100))
+    (request, burst) =
+      each(("ACCEPT 1", 300), ("REPORT 1 got", 300), ("BOARD", 100), ("WATCH", 100), ("OWED", 100))
     replies = send("ana", "{request}\n".repeat(burst + 20))
     expect replies.count("ERR too_fast") == 20
     expect send("beto", "HAVE pump lada") == "OK 1"
@@ -1034,6 +1035,16 @@ fn close_substitute_ring() {
   expect send("caro", "ACCEPT 8") == "OK closed 9"
 }
 
+test "OWED has the two legs of a swap that concern a garage" {
+  with_server(() => {
+    close_substitute_ring()
+    expect send("ana", "OWED") == "OWED 9 {pump_leg}\nOWED 9 {valve_leg}\nOK"
+    expect send("ana", "OWED 9") == "OK" and send("dani", "OWED") == "OK"
+    expect rejection_of("visitor", "OWED") == "login"
+    for line in ["OWED all", "OWED 9 10"] { expect rejection_of("ana", line) == "usage" }
+  })
+}
+
 fn report_piston_got() {
   expect send("watcher", "WATCH").ends_with("* LIVE")
   expect rejection_of("dani", "REPORT 9 got") == "not_yours"
@@ -1047,6 +1058,8 @@ fn report_piston_got() {
   expect send("caro", "REPORT 9 got : again") == "OK"
   expect rejection_of("caro", "REPORT 9 missed") == "reported"
   expect pushed_to("watcher") == ""
+  expect send("beto", "OWED") == "OWED 9 {pump_leg}\nOK"
+  expect send("caro", "OWED") == "OWED 9 {valve_leg}\nOK"
 }
 
 fn report_valve_missed_and_late() {
@@ -1146,6 +1159,7 @@ test "a report names a want that's already up, and is refused whole if a post ha
     expect send("visitor", "BOARD") == board
     expect send("visitor", "SWAPS").lines()[1..]
       == ["REPORT 9 caro got", "REPORT 9 ana misfit", "OK"]
+    expect send("beto", "OWED") == "OWED 9 {pump_leg}\nOK"
     expect send("beto", "FITS hose lada volga") == "OK 210"
   })
 }

@@ -12,7 +12,7 @@ pub type Command =
   | report(swap: Id, outcome: Outcome, remark: Remark)
 
 // A request whose reply has a line for each thing that it lists.
-pub type Listing = board | mine | swaps(before: Id) | help
+pub type Listing = board | mine | swaps(before: Id) | owed(before: Id) | help
 
 pub type Request = login(token: Text) | list(Listing) | watch | quit | command(Command)
 
@@ -29,6 +29,7 @@ pub const help = """
   MINE                            your posts, rings and latest swaps
   ACCEPT RING                     say yes to a ring, which closes once all its members have
   DECLINE RING                    say no to a ring, which takes it off the board
+  OWED [BEFORE]                   the parts that you give or receive and that have no report yet
   REPORT SWAP OUTCOME [: REMARK]  say what became of your promised part: got, missed or misfit
   QUIT                            close the connection
   """
@@ -57,8 +58,8 @@ pub fn parse(line: [u8]) -> Request fails Rejection {
     "DECLINE" => :command(:decline(parse_id(arguments)))
     "BOARD" => without_arguments(arguments, :list(:board))
     "MINE" => without_arguments(arguments, :list(:mine))
-    "SWAPS" =>
-      :list(:swaps(if arguments.is_empty() { Id.max_value() } else { parse_id(arguments) }))
+    "SWAPS" => :list(:swaps(parse_before(arguments)))
+    "OWED" => :list(:owed(parse_before(arguments)))
     "HELP" => :list(:help)
     "QUIT" => without_arguments(arguments, :quit)
     "WATCH" => without_arguments(arguments, :watch)
@@ -74,6 +75,10 @@ fn without_arguments(arguments: [Str], take request: Request) -> Request {
 fn parse_id(arguments: [Str]) -> Id {
   [digits] = arguments else fail Rejection.usage
   Id.of(digits.parse_digits(10) else fail Rejection.usage) else fail Rejection.usage
+}
+
+fn parse_before(arguments: [Str]) -> Id {
+  if arguments.is_empty() { Id.max_value() } else { parse_id(arguments) }
 }
 
 // Parses a post or a report. Returns none for any other command, in which a colon is nothing

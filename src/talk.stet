@@ -129,6 +129,7 @@ fn Session.list(self, listing: Listing, emit: fn(Str) fails listener.EndReason) 
     :board => lines.board(floor, emit)
     :mine => lines.own_board(floor, @signed_in_garage(), emit)
     :swaps(before) => lines.swaps(floor, before, emit)
+    :owed(before) => lines.owed(floor, @signed_in_garage(), before, emit)
     :help => for line in protocol.help.lines() { emit("# {line}") }
   }
 }
