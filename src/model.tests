@@ -9,17 +9,28 @@ import ./rejection { Rejection }
 
 // ## The model
 
-data Call { verb: Text, garage: Text, part: Text, engine: Text, target: Text = "" }
+// `ending` is empty, or a remark with its colon.
+data Call {
+  verb: Text,
+  garage: Text,
+  part: Text,
+  engine: Text,
+  target: Text = "",
+  ending: Text = "",
+}
 
 // A ring, by the numbers of its posts. Each hand-over is an offer and the want that it meets.
 data Proposal { pairs: List<(Int, Int)>, notes: List<Int>, legs: Text, yeses: Set<Text> = Set() }
+
+data Verdict { outcome: Text, ending: Text, reply: Text }
 
 data Model {
   calls: Map<Int, Call> = Map(),
   open: Map<Int, Proposal> = Map(),
   closed: Map<Int, (Int, Proposal)> = Map(),  // by ring, with the swap's number
-  declined: Set<List<(Int, Int)>> = Set(),    // oldest first
-  owners: Map<Int, Text> = Map(),             // of every post that there has ever been
+  declined: Set<List<(Int, Int)>> = Set(),  // oldest first
+  history: Map<Int, Call> = Map(),  // every post that there has ever been
+  verdicts: Map<Int, Verdict> = Map(),  // the current reports, by the want that the part was for
 }
 
 fn Model.call(self, id: Int) -> Call { @calls.get(id) else panic("post {id} isn't on the floor") }
@@ -27,7 +38,7 @@ fn Model.call(self, id: Int) -> Call { @calls.get(id) else panic("post {id} isn'
 fn Model.members(self, ring: Proposal) -> Set<Text> { @givers(ring.pairs) }
 
 fn Model.givers(self, pairs: [(Int, Int)]) -> Set<Text> {
-  Set.of(pairs.filter_map(((offer, _)) => @owners.get(offer)))
+  Set.of(pairs.filter_map(((offer, _)) => @history.get(offer)?.garage))
 }
 
 fn says_it_fits(note: Call, offer: Call, want: Call) -> Bool {
@@ -96,11 +107,10 @@ fn number(text: Str) -> Int {
   text.trim_chars(ascii_set(",)")).to_int() else panic("not a number")
 }
 
-fn Model.post(edit self, call: Call, reply: Str) {
-  id = number(reply.trim_prefix("OK "))
-  expect not @owners.has(id) and not @open.has(id) and not @closed.has(id)
+fn Model.post(edit self, call: Call, id: Int) {
+  expect not @history.has(id) and not @open.has(id) and not @closed.has(id)
   @calls[id] = call
-  @owners[id] = call.garage
+  @history[id] = call
   @open = @open.filter((_, ring) => {
     not ring.pairs.any(((offer, want)) => rules_it_out(call, @call(offer), @call(want)))
   })
@@ -140,6 +150,42 @@ fn Model.accept(edit self, garage: Str, id: Int, reply: Str) -> Text {
   swap = number(reply.strip_prefix("OK closed ") else return "OK closed")
   @closed[id] = (swap, ring)
   "OK closed {swap}"
+}
+
+// The server chooses the numbers of new posts too.
+fn Model.report(edit self, garage: Str, id: Int, outcome: Str, ending: Str, reply: Str) -> Text {
+  swaps = @closed.values()
+  (_, ring) = swaps.first_where(((swap, _)) => swap == id) else return "missing"
+  (offer_id, want_id) =
+    ring.pairs.first_where(((_, want)) => @history[want].garage == garage) else return "not_yours"
+  if @verdicts.get(want_id) is some(current) {
+    if current.outcome == outcome { return current.reply }
+    if current.outcome != "missed" or outcome != "got" { return "reported" }
+  }
+
+  (offer, want) = (@history[offer_id], @history[want_id])
+  var expected = "OK"
+  if outcome != "got" {
+    expected += " need {@name_or_post(want, reply.words().get(2))}"
+  }
+
+  if outcome == "misfit" and offer.engine != want.engine {
+    nofit = Call { ..offer, verb: "NOFIT", garage, target: want.engine, ending }
+    expected += " nofit {@name_or_post(nofit, reply.words().get(4))}"
+  }
+
+  @verdicts[want_id] = Verdict { outcome, ending, reply: expected }
+  expected
+}
+
+fn Model.name_or_post(edit self, call: Call, new_id: Str?) -> Int {
+  for id, other in @calls {
+    if other == call { return id }
+  }
+
+  id = number(new_id else panic("the reply names no such post"))
+  @post(call, id)
+  id
 }
 
 // ## Judging the board
@@ -214,7 +260,8 @@ fn Model.is_accounted_for(self, pairs: [(Int, Int)]) -> Bool {
 
 fn Model.board(self) -> List<Text> {
   var board = @calls.map((id, call) => {
-    "{call.verb} {id} {call.garage} {call.part} {call.engine} {call.target}".trim_end() + ""
+    "{call.verb} {id} {call.garage} {call.part} {call.engine} {call.target}".trim_end()
+      + call.ending
   })
 
   for id, ring in @open {
@@ -223,6 +270,41 @@ fn Model.board(self) -> List<Text> {
   }
 
   board
+}
+
+// ## Judging the swaps
+
+// Returns each leg as it's written, with the number of its want.
+fn Proposal.written_legs(self) -> List<(Text, Int)> {
+  @legs.split_text("; ").map(leg => {
+    ("{leg}", number((leg.cut('(').1 else "").words().list()[3]))
+  })
+}
+
+fn Model.swaps(self) -> List<Text> {
+  var listing = List<Text>()
+  for id in @closed.keys().reversed() {
+    (swap, ring) = @closed[id]
+    listing.push("SWAP {swap} ring {id} {ring.legs}")
+    for (_, want) in ring.written_legs() {
+      verdict = @verdicts.get(want) else continue
+      listing.push("REPORT {swap} {@history[want].garage} {verdict.outcome}{verdict.ending}")
+    }
+  }
+
+  listing
+}
+
+fn Model.owed(self, garage: Str) -> List<Text> {
+  var listing = List<Text>()
+  for (swap, ring) in @closed.values().reversed() {
+    for (leg, want) in ring.written_legs() {
+      is_mine = leg.starts_with("{garage} gives ") or leg.contains(" gives {garage} ")
+      if is_mine and not @verdicts.has(want) { listing.push("OWED {swap} {leg}") }
+    }
+  }
+
+  listing
 }
 
 // ## Playing
@@ -241,7 +323,7 @@ fn board_of(floor: Floor) -> List<Text> {
 // Applies one line of news to a watcher's own copy of the board.
 fn follow(edit board: List<Text>, news: Str) {
   match news.words().list() {
-    ["SWAP", ..] => {}
+    ["SWAP" | "REPORT", ..] => {}
     ["GONE", id, ..] => board.retain(line => line.words().get(1) != id)
     else => board.push(news)
   }
@@ -251,13 +333,33 @@ fn one_of(edit rng: random.Rng, words: Str) -> Text {
   rng.choice(words.words().list()) else panic("there are no words")
 }
 
-// Returns how many swaps closed.
-fn play_day(seed: Int) -> Int {
+fn some_ending(edit rng: random.Rng) -> Text {
+  if rng.below(5) == 0 { " : ask me" } else { "" }
+}
+
+// Any garage reports on any number, or more often on a swap.
+fn play_report(edit rng: random.Rng, edit floor: Floor, edit model: Model, garage: Str) {
+  var id = rng.below(floor.last_id + 2)
+  if rng.below(5) > 0 and rng.choice(model.closed.values()) is some((swap, _)) { id = swap }
+
+  (outcome, ending) = (one_of(edit rng, "got missed misfit"), some_ending(edit rng))
+  reply = reply_to(edit floor, garage, "REPORT {id} {outcome}{ending}")
+  expect reply == model.report(garage, id, outcome, ending, reply)
+
+  var owed = List<Text>()
+  lines.owed(floor, garage, Int.max_value(), line => owed.push(line))
+  expect owed == model.owed(garage)
+}
+
+fn play_day(seed: Int) -> Model {
   var rng = random.new(seed), floor = Floor.new(), model = Model {}, watched = List<Text>()
-  for _ in 0..150 {
+  for _ in 0..180 {
     var garage = one_of(edit rng, "a b c d e")
     seen = floor.news.latest
-    verb = one_of(edit rng, "HAVE HAVE NEED NEED FITS NOFIT WITHDRAW DECLINE ACCEPT ACCEPT ACCEPT")
+    verb = one_of(
+      edit rng,
+      "HAVE HAVE NEED NEED FITS NOFIT WITHDRAW DECLINE ACCEPT ACCEPT ACCEPT REPORT",
+    )
     if rng.below(100) == 0 {
       // The garage is taken off the list, and is put back later. Its posts go once it's named.
       listed: List<Text> = "a b c d e".words().filter(name => name != garage).map(name => "{name}")
@@ -268,15 +370,17 @@ fn play_day(seed: Int) -> Int {
       }
 
       expect commands.clear_out(edit floor, listed, [garage]) == count
+    } else if verb == "REPORT" {
+      play_report(edit rng, edit floor, edit model, garage)
     } else if verb is "HAVE" | "NEED" | "FITS" | "NOFIT" {
       (part, engine) = (one_of(edit rng, "pump valve"), one_of(edit rng, "lada volga chevy"))
       target = if verb is "FITS" | "NOFIT" { one_of(edit rng, "lada volga chevy") } else { "" }
-      call = Call { verb, garage, part, engine, target }
+      call = Call { verb, garage, part, engine, target, ending: some_ending(edit rng) }
       if target == engine { continue }
 
-      reply = reply_to(edit floor, garage, "{verb} {part} {engine} {target}")
+      reply = reply_to(edit floor, garage, "{verb} {part} {engine} {target}{call.ending}")
       expect (reply == "duplicate") == model.calls.values().has(call)
-      if reply != "duplicate" { model.post(call, reply) }
+      if reply != "duplicate" { model.post(call, number(reply.trim_prefix("OK "))) }
     } else {
       // Any number at all, or more often one of the first few rings and one of its members.
       var id = rng.below(floor.last_id + 2)
@@ -284,8 +388,8 @@ fn play_day(seed: Int) -> Int {
       if verb != "WITHDRAW" and rng.below(5) > 0 and ring is some(entry) {
         id = entry.key
         garage = rng.choice(model.members(entry.value).keys()) else panic("it has members")
-      } else if rng.below(2) == 0 and model.owners.get(id) is some(owner) {
-        garage = owner
+      } else if rng.below(2) == 0 and model.history.get(id) is some(call) {
+        garage = call.garage
       }
 
       reply = reply_to(edit floor, garage, "{verb} {id}")
@@ -306,9 +410,8 @@ fn play_day(seed: Int) -> Int {
 
   var swaps = List<Text>()
   lines.swaps(floor, Int.max_value(), line => swaps.push(line))
-  expected = model.closed.map((id, (swap, ring)) => "SWAP {swap} ring {id} {ring.legs}")
-  expect swaps == expected.reversed()
-  swaps.size
+  expect swaps == model.swaps()
+  model
 }
 
 test "the floor does what the model says" (seed: Int) {
@@ -316,6 +419,13 @@ test "the floor does what the model says" (seed: Int) {
   _ = play_day(seed)
 }
 
-test "the days that are played do close swaps" {
-  expect List.filled_by(10, seed => play_day(seed)).sum() >= 10
+test "the days that are played do close swaps, and get each kind of reply to a report" {
+  set_time_limit(120s)
+  days = List.filled_by(10, seed => play_day(seed))
+  expect days.sum(day => day.closed.size) >= 10
+
+  verdicts = days.flat_map(day => day.verdicts.values())
+  for size in [1, 3, 5] {
+    expect verdicts.any(verdict => verdict.reply.words().count() == size)
+  }
 }
