@@ -136,6 +136,8 @@ fn open_new_rings(edit floor: Floor) {
   claim only_opens_rings(old floor, floor)
 
   for legs in matching.new_rings(floor) {
+    invariant only_opens_rings(old floor, floor)
+
     // allow(slow-guard): this is the check on the search, and a ring has four legs at most.
     floor.open_ring(legs)
   }

@@ -2,7 +2,9 @@
 import server/store
 import ./news { Cause, News }
 import ./posts { Id, Item, Kind, Post, Remark, Word }
-import ./promises { closes_ring, is_member, is_real, is_sound, may_post, posts_like }
+import ./promises {
+  closes_ring, is_barred, is_member, is_real, is_sound, may_post, posts_like, rules_out,
+}
 import ./rejection { Rejection }
 import ./reports { Outcome, Report }
 import ./rings { Leg, Legs, Ring, Swap }
@@ -96,6 +98,8 @@ pub fn Floor.add_post(edit self, post: Post) -> Id {
 
 // The caller has checked that there's room.
 fn Floor.put_up(edit self, post: Post) -> Id {
+  claim if is_sound(old self) { is_sound(self) }
+
   id = @new_id()
   @posts.insert(id, post)
   @news.add(:posted(id, post))
@@ -104,10 +108,28 @@ fn Floor.put_up(edit self, post: Post) -> Id {
 }
 
 fn Floor.end_rings_barred_by(edit self, nofit_id: Id, nofit: Post) {
-  for ring_id in @rings.keys_in(:all) {
+  claim every id: Id {
+    @rings.row(id) == if (old self).is_ended_by(id, nofit) { none } else { (old @rings).row(id) }
+  }
+
+  ring_ids = @rings.keys_in(:all)
+  for done, ring_id in ring_ids {
+    invariant every id: Id {
+      @rings.row(id)
+        == if ring_ids[..done].has(id) and (old self).is_ended_by(id, nofit) {
+          none
+        } else {
+          (old @rings).row(id)
+        }
+    }
+
     ring = @rings.get(ring_id) else panic("it was just listed")
     if ring.legs.any(leg => leg.is_barred_by(nofit)) { @remove_ring(ring_id, :nofit(nofit_id)) }
   }
+}
+
+spec fn Floor.is_ended_by(self, ring_id: Id, nofit: Post) -> Bool {
+  @rings.row(ring_id) is some(ring) and any leg in ring.legs { rules_out(nofit, leg) }
 }
 
 fn Floor.check_room_for(self, post: Post) {
@@ -218,9 +240,11 @@ pub fn Floor.backs(self, leg: Leg) -> Bool {
 
 // Whether the receiver has a NOFIT for what this leg would give it.
 pub fn Floor.bars(self, leg: Leg) -> Bool {
+  claim result == is_barred(self, leg)
+
   if not leg.is_substitute() { return false }
   key = (leg.receiver, leg.item.part, leg.item.engine, leg.needed_for)
-  not @posts.all_with_key(it => it.nofit, key).keys().is_empty()
+  @posts.count_by(it => it.nofit, key) > 0
 }
 
 // Whether a ring with this route is on the board, or has been declined.
@@ -234,8 +258,12 @@ pub fn Floor.latest_decline_among(self, garages: [Word]) -> Id? {
 }
 
 pub fn Floor.open_ring(edit self, legs: Legs) {
-  require legs.all(leg => @backs(leg) and not @bars(leg))
+  require legs.all(leg => @backs(leg))
   claim if is_sound(old self) { is_sound(self) }
+
+  for leg in legs {
+    if @bars(leg) { panic("the search proposed a ring that a NOFIT bars") }
+  }
 
   id = @new_id()
   @rings.insert(id, Ring { legs })
@@ -362,6 +390,12 @@ pub fn Floor.report(edit self, garage: Word, id: Id, outcome: Outcome, remark: R
 
 // Returns the number of an identical post, if there's one on the floor.
 fn Floor.number_of(self, post: Post) -> Id? {
+  claim if result is some(id) {
+    @posts.row(id) == post
+  } else {
+    every id: Id { @posts.row(id) != post }
+  }
+
   own = @posts.all_with_key(it => it.garage, post.garage).to_list()
   (try own.first_where(((_, other)) => other == post)).0
 }

@@ -9,6 +9,7 @@ pub spec fn is_sound(floor: Floor) -> Bool {
     if floor.posts.row(id) is not none or floor.rings.row(id) is not none { id <= floor.last_id }
   })
     and open_rings_are_real(floor)
+    and no_open_ring_is_barred(floor)
     and swapped_posts_are_gone(floor)
     and no_part_is_promised_twice(floor)
 }
@@ -40,6 +41,27 @@ pub spec fn is_real(floor: Floor, leg: Leg) -> Bool {
     } else {
       offer.item.engine == want.item.engine
     }
+}
+
+// ## I'm not offered what I've ruled out
+
+pub spec fn no_open_ring_is_barred(floor: Floor) -> Bool {
+  every id: Id {
+    if floor.rings.row(id) is some(ring) {
+      every leg in ring.legs { not is_barred(floor, leg) }
+    }
+  }
+}
+
+pub spec fn is_barred(floor: Floor, leg: Leg) -> Bool {
+  any id: Id { floor.posts.row(id) is some(post) and rules_out(post, leg) }
+}
+
+// The post is a NOFIT, and the leg would give its garage that substitute.
+pub spec fn rules_out(post: Post, leg: Leg) -> Bool {
+  post.kind is :nofit(target)
+    and target != post.item.engine
+    and (leg.receiver == post.garage and leg.item == post.item and leg.needed_for == target)
 }
 
 // ## My part is promised once
@@ -155,12 +177,24 @@ spec fn is_swapped(before: Floor, after: Floor, post: Id) -> Bool {
 
 // ## Nobody else's business undoes my yes
 
-// Each open ring but the named one is just as it was, with its yeses, unless it has lost a post.
+// Each open ring but the named one is just as it was, with its yeses, unless it has lost a post
+// or a new NOFIT bars it.
 pub spec fn keeps_other_rings(before: Floor, after: Floor, named: Id?) -> Bool {
   every id: Id {
-    if id != named and before.rings.row(id) is some(ring) and has_posts_of(after, ring) {
+    if id != named
+        and before.rings.row(id) is some(ring)
+        and has_posts_of(after, ring)
+        and not is_newly_barred(before, after, ring) {
       after.rings.row(id) == ring
     }
+  }
+}
+
+spec fn is_newly_barred(before: Floor, after: Floor, ring: Ring) -> Bool {
+  any id: Id {
+    before.posts.row(id) is none
+      and after.posts.row(id) is some(post)
+      and any leg in ring.legs { rules_out(post, leg) }
   }
 }
 
