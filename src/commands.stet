@@ -4,9 +4,10 @@ import ./floor { Floor }
 import ./matching
 import ./posts { Id, Post, Word }
 import ./promises {
-  all_posts_are_from, awaits_only, closes_ring, forges_no_yes, is_member, is_own_swap, is_sound,
-  keeps_other_rings, keeps_posts_and_swaps, leaves_others_posts, may_post, records_yes,
-  sets_only_post,
+  all_posts_are_from, awaits_only, closes_ring, forges_no_yes, has_full_quota, is_member,
+  is_own_swap, is_promised_part, is_sound, keeps_other_rings, keeps_posts_and_swaps,
+  leaves_others_posts, may_post, posts_what_is_due, records_report, records_yes, sets_only_post,
+  sets_only_report,
 }
 import ./protocol { Command }
 
@@ -88,6 +89,27 @@ pub fn run(edit floor: Floor, garage: Word, command: Command) -> Text {
     }
   }
 
+  // Only I can report on my part, and no report is ever removed.
+  claim if command is :report(swap, outcome, remark) and succeeds {
+    is_promised_part(old floor, swap, garage)
+      and sets_only_report(old floor, floor, swap, garage)
+      and records_report(old floor, floor, swap, garage, outcome, remark)
+  } else {
+    identical(floor.reports, old floor.reports)
+  }
+
+  // Just the first report can post anything, so the want comes back at most once.
+  claim if command is :report(swap, outcome, _) and is_promised_part(old floor, swap, garage) {
+    if (old floor).reports.row((swap, garage)) is some(was) {
+      keeps_posts_and_swaps(old floor, floor)
+        and succeeds == (outcome == was.outcome or (was.outcome is :missed and outcome is :got))
+    } else if succeeds {
+      posts_what_is_due(old floor, floor, swap, garage)
+    } else {
+      outcome is not :got and has_full_quota(old floor, garage)
+    }
+  }
+
   reply = apply(edit floor, garage, command)
   open_new_rings(edit floor)
   reply
@@ -111,7 +133,7 @@ pub fn clear_out(edit floor: Floor, listed: [Text], former: [Text]) -> Int {
     }
   }
 
-  claim identical(floor.swaps, old floor.swaps)
+  claim identical(floor.swaps, old floor.swaps) and identical(floor.reports, old floor.reports)
   claim keeps_other_rings(old floor, floor, none) and forges_no_yes(old floor, floor, none)
 
   check_all_posts_are_from(floor, listed + former)
@@ -144,13 +166,16 @@ fn open_new_rings(edit floor: Floor) {
 }
 
 spec fn only_opens_rings(before: Floor, after: Floor) -> Bool {
-  keeps_posts_and_swaps(before, after) and after.last_id >= before.last_id and every id: Id {
-    after.rings.row(id) == before.rings.row(id)
-      or (id > before.last_id
-        and before.rings.row(id) is none
-        and after.rings.row(id) is some(ring)
-        and ring.accepted.is_empty())
-  }
+  keeps_posts_and_swaps(before, after)
+    and identical(after.reports, before.reports)
+    and after.last_id >= before.last_id
+    and every id: Id {
+      after.rings.row(id) == before.rings.row(id)
+        or (id > before.last_id
+          and before.rings.row(id) is none
+          and after.rings.row(id) is some(ring)
+          and ring.accepted.is_empty())
+    }
 }
 
 fn apply(edit floor: Floor, garage: Word, command: Command) -> Text {

@@ -3,7 +3,8 @@ import server/store
 import ./news { Cause, News }
 import ./posts { Id, Item, Kind, Post, Remark, Word }
 import ./promises {
-  closes_ring, is_barred, is_member, is_real, is_sound, may_post, posts_like, rules_out,
+  closes_ring, has_full_quota, is_barred, is_member, is_promised_part, is_real, is_sound,
+  keeps_other_rings, may_post, posts_like, posts_what_is_due, rules_out,
 }
 import ./rejection { Rejection }
 import ./reports { Outcome, Report }
@@ -90,6 +91,7 @@ table quota(kind: Kind) -> Int {
 }
 
 pub fn Floor.add_post(edit self, post: Post) -> Id {
+  claim keeps_other_rings(old self, self, none)
   claim if is_sound(old self) { is_sound(self) }
 
   @check_room_for(post)
@@ -155,6 +157,7 @@ fn Floor.check_room_for(self, post: Post) {
 }
 
 pub fn Floor.withdraw(edit self, garage: Word, id: Id) {
+  claim keeps_other_rings(old self, self, none)
   claim if is_sound(old self) { is_sound(self) }
 
   post = @posts.get(id) else fail Rejection.missing
@@ -293,6 +296,7 @@ pub fn Floor.accept(edit self, garage: Word, id: Id) -> Id? {
   }
 
   claim if is_sound(old self) { is_sound(self) }
+  claim keeps_other_rings(old self, self, id)
 
   var ring = @rings.get(id) else return @earlier_swap(garage, id)
   if not ring.has_member(garage) { fail Rejection.not_yours }
@@ -365,6 +369,16 @@ fn Floor.make_room_for_decline(edit self, garage: Word) {
 
 // Records what became of the part that a swap promised this garage, and returns its current report.
 pub fn Floor.report(edit self, garage: Word, id: Id, outcome: Outcome, remark: Remark) -> Report {
+  claim if is_sound(old self) { is_sound(self) }
+  claim keeps_other_rings(old self, self, none)
+  claim if is_promised_part(old self, id, garage) and (old @reports).row((id, garage)) is none {
+    if succeeds {
+      posts_what_is_due(old self, self, id, garage)
+    } else {
+      outcome is not :got and has_full_quota(old self, garage)
+    }
+  }
+
   swap = @swaps.get(id) else fail Rejection.missing
   at = swap.ring.legs.find_where(leg => leg.receiver == garage) else fail Rejection.not_yours
   if @reports.get((id, garage)) is some(earlier) {

@@ -1,7 +1,8 @@
 // The terms in which the claims state the rules of NOTES.md. None of this runs.
 import ./floor { Floor }
-import ./posts { Id, Post, Word }
-import ./rings { Leg, Ring }
+import ./posts { Id, Post, Remark, Word }
+import ./reports { Outcome }
+import ./rings { Leg, Ring, Swap }
 
 // What's true of the floor after every change.
 pub spec fn is_sound(floor: Floor) -> Bool {
@@ -231,6 +232,17 @@ pub spec fn may_post(floor: Floor, post: Post) -> Bool {
     and posts_like(floor, post).size < if post.kind is :fit(_) | :nofit(_) { 100 } else { 50 }
 }
 
+// The garage has as many wants as it may, or as many NOFITs.
+pub spec fn has_full_quota(floor: Floor, garage: Word) -> Bool {
+  any post: Post {
+    post.garage == garage and match post.kind {
+      :want => posts_like(floor, post).size >= 50
+      :nofit(_) => posts_like(floor, post).size >= 100
+      :offer | :fit(_) => false
+    }
+  }
+}
+
 pub spec fn posts_like(floor: Floor, post: Post) -> [(Id, Post)] {
   floor.posts.entries().filter(((_, other)) => {
     other.garage == post.garage
@@ -252,12 +264,16 @@ pub spec fn keeps_posts_and_swaps(before: Floor, after: Floor) -> Bool {
 }
 
 // The ring has become this one new swap, which has used up its offers and wants and no other post.
+// It has kept the wants' remarks.
 pub spec fn closes_ring(before: Floor, after: Floor, ring_id: Id, swap_id: Id) -> Bool {
   before.rings.row(ring_id) is some(ring)
     and after.swaps.row(swap_id) is some(swap)
     and swap_id > before.last_id
     and swap.ring_id == ring_id
     and swap.ring.legs == ring.legs
+    and (every at, leg in ring.legs {
+      swap.want_remarks.get(at) == before.posts.row(leg.want)?.remark
+    })
     and (every id: Id { id == swap_id or after.swaps.row(id) == before.swaps.row(id) })
     and every id: Id {
       after.posts.row(id)
@@ -266,5 +282,73 @@ pub spec fn closes_ring(before: Floor, after: Floor, ring_id: Id, swap_id: Id) -
         } else {
           before.posts.row(id)
         }
+    }
+}
+
+// ## Nobody reports for me
+
+pub spec fn is_promised_part(floor: Floor, swap_id: Id, garage: Word) -> Bool {
+  floor.swaps.row(swap_id) is some(swap) and any leg in swap.ring.legs { leg.receiver == garage }
+}
+
+// Every swap, every earlier post and every report but this garage's on this swap is as it was.
+pub spec fn sets_only_report(before: Floor, after: Floor, swap_id: Id, garage: Word) -> Bool {
+  after.reports.differs_only_at(before.reports, (swap_id, garage))
+    and identical(after.swaps, before.swaps)
+    and every id: Id {
+      before.posts.row(id) is none or after.posts.row(id) == before.posts.row(id)
+    }
+}
+
+// ## My want comes back once
+
+// The garage's report names just the posts that its outcome calls for, and no other post is new.
+pub spec fn posts_what_is_due(before: Floor, after: Floor, swap_id: Id, garage: Word) -> Bool {
+  before.swaps.row(swap_id) is some(swap)
+    and after.reports.row((swap_id, garage)) is some(report)
+    and (any at, leg in swap.ring.legs {
+      leg.receiver == garage
+        and (report.want is not none) == (report.outcome is not :got)
+        and (report.nofit is not none)
+          == (report.outcome is :misfit and leg.item.engine != leg.needed_for)
+        and (if report.want is some(id) {
+          after.posts.row(id) is some(post) and is_want_at(post, swap, at)
+        })
+        and if report.nofit is some(id) {
+          after.posts.row(id) is some(post)
+            and rules_out(post, leg)
+            and post.remark == report.remark
+        }
+    })
+    and every id: Id {
+      id == report.want or id == report.nofit or after.posts.row(id) == before.posts.row(id)
+    }
+}
+
+spec fn is_want_at(post: Post, swap: Swap, at: Int) -> Bool {
+  swap.ring.legs.get(at) is some(leg)
+    and (post.kind is :want and post.garage == leg.receiver)
+    and (post.item.part == leg.item.part and post.item.engine == leg.needed_for)
+    and if swap.want_remarks.get(at) is some(remark) {
+      post.remark == remark
+    } else {
+      post.remark == ""
+    }
+}
+
+// The garage's report is the one that it had, if that had this outcome, and is otherwise this one.
+pub spec fn records_report(
+  before: Floor,
+  after: Floor,
+  swap_id: Id,
+  garage: Word,
+  outcome: Outcome,
+  remark: Remark,
+) -> Bool {
+  after.reports.row((swap_id, garage)) is some(now)
+    and if before.reports.row((swap_id, garage)) is some(was) and was.outcome == outcome {
+      now == was
+    } else {
+      now.outcome == outcome and now.remark == remark
     }
 }

@@ -42,6 +42,11 @@ pub fn parse(line: [u8]) -> Request fails Rejection {
       and head.word_list().size == if kind is :fit(_) | :nofit(_) { 4 } else { 3 }
   }
 
+  claim if succeeds and result is :command(:report(_, _, remark)) {
+    (head, tail) = line.cut(':')
+    remark.bytes == (tail else []).word_list().join(" ") and head.word_list().size == 3
+  }
+
   text = line.utf8() else fail Rejection.encoding
   if parse_remarked(text) is some(command) { return :command(command) }
 
