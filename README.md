@@ -1,5 +1,5 @@
 # Spare Parts Swap Floor
-A TCP server where mechanics call out the parts that they have and need. It finds rings of three or four garages in which each gives one part and gets one, and shows them on a board that anyone can watch. A ring closes into a swap when all its members accept it, and the rings that competed with it disappear.
+A TCP server where mechanics call out the parts that they have and need. It finds rings of three or four garages in which each gives one part and gets one, and shows them on a board that anyone can watch. A ring closes into a swap when all its members accept it, and the rings that competed with it disappear. Each member then reports whether its part came and fits.
 
 ## Running it
 Build it with `stet build`. List the garages, each with a secret token to hand to its mechanic, and start it:
@@ -9,11 +9,11 @@ for name in ana beto caro; do echo "$name 0 $(openssl rand -hex 16)"; done > gar
 tmp/main --listen 0.0.0.0:7000 --garages garages.txt
 ```
 
-The floor is saved in `data`, or the folder given by `--data`.
+The floor is saved in `data`, or the folder given by `--data`. Data from before there were reports still opens. Copy the folder before you upgrade if you may want to go back, since the older server refuses what this one saves.
 
 **A token needs at least 16 bytes.** A shorter one gets `ERR bad_token`, just as a wrong one does, even if it's listed. The server still starts, and warns of it unless it's listed by its `sha256:` hash, which hides its length. Tokens travel unencrypted, so keep the server on a network that you trust.
 
-To change the list, edit it and restart. If a garage has posts and isn't listed, the server names it and exits with code 2, and the floor is unchanged. Correct the list, or if the garage has really left, add `--remove NAME[,NAME…]`. **That removes its posts for good,** with the rings that rely on them. Its closed swaps stay.
+To change the list, edit it and restart. If a garage has posts and isn't listed, the server names it and exits with code 2, and the floor is unchanged. Correct the list, or if the garage has really left, add `--remove NAME[,NAME…]`. **That removes its posts for good,** with the rings that rely on them. Its closed swaps and its reports stay.
 
 The start is also refused, with nothing removed, if `--remove` leaves out an unlisted garage that has posts, or names one that's still listed. It may name an unlisted one with no posts, so the same command works again after a power cut.
 
@@ -69,42 +69,64 @@ A request is one line of UTF-8. Its reply ends with a line that begins `OK`, or 
 
 | Request | Does | Reply |
 |-|-|-|
-| `BOARD` | Lists every post and open ring | `HAVE`, `NEED`, `FITS`, `RING` and `ACCEPTED` lines, then `OK` |
+| `BOARD` | Lists every post and open ring | `HAVE`, `NEED`, `FITS`, `NOFIT`, `RING` and `ACCEPTED` lines, then `OK` |
 | `WATCH` | Pushes the board, and then each change | `OK watching` |
-| `SWAPS [BEFORE]` | Lists the latest 50 swaps, or the 50 before that number | `SWAP` lines, then `OK` |
+| `SWAPS [BEFORE]` | Lists the latest 50 swaps, or the 50 before that number | `SWAP` lines, each followed by its `REPORT` lines, then `OK` |
 | `HELP`, `QUIT` | List the commands, and close the connection | `#` lines, then `OK`; `BYE` |
 | `LOGIN TOKEN` | Signs in, which the rest need | `OK GARAGE` |
 | `HAVE PART ENGINE [: REMARK]` | Offers one part, made for that engine | `OK NUMBER` |
 | `NEED PART ENGINE [: REMARK]` | Asks for one part, for that engine | `OK NUMBER` |
 | `FITS PART FROM TO [: REMARK]` | Records that the part made for FROM also fits TO | `OK NUMBER` |
+| `NOFIT PART FROM TO [: REMARK]` | Says never to offer you the part made for FROM as a substitute for TO | `OK NUMBER` |
 | `WITHDRAW POST` | Takes back your post, and ends the rings that rely on it | `OK` |
 | `MINE` | Lists your posts, your rings and your latest 50 swaps | The same lines, then `OK` |
 | `ACCEPT RING` | Says yes, and is safe to repeat | `OK open`, or `OK closed SWAP` |
 | `DECLINE RING` | Ends an open ring, even after your yes | `OK` |
+| `OWED [BEFORE]` | Lists the legs that you give or receive and that have no report, from the latest 50 swaps that have one, or the 50 before that number | `OWED SWAP LEG` lines, newest swap first, then `OK` |
+| `REPORT SWAP OUTCOME [: REMARK]` | Says what became of the part that you were promised | See [After a swap](#after-a-swap) |
 
-**A part or an engine is one word, and a remark follows a colon,** as in `HAVE water-pump lada : call at 8:30`. The first colon starts the remark, with or without spaces around it, and a colon with nothing after it means no remark. Before it come exactly two names, or three for FITS. Fewer get `ERR usage`, and more get `ERR extra_words`. BOARD, MINE and WATCH write ` : ` before a remark.
+**A part or an engine is one word, and a remark follows a colon,** as in `HAVE water-pump lada : call at 8:30`. The first colon starts the remark, with or without spaces around it, and a colon with nothing after it means no remark. Before it come exactly two names, or three for FITS and NOFIT. Fewer get `ERR usage`, and more get `ERR extra_words`. BOARD, MINE and WATCH write ` : ` before a remark.
 
 `HAVE water pump`, with no engine, can't be told from a good line. It offers a `water` for the engine `pump`, and would match `NEED water pump`. A saved post keeps the part and engine that it was first read as, so if the board shows one like `water pump : lada`, withdraw it and post it again.
 
-Pushed lines begin with `* `, and never come in the middle of a reply. `* BOARD` means to start from an empty board, and is sent again to a watcher who falls too far behind. `* LIVE` ends that copy. `* GONE NUMBER` removes a post or a ring, and gives the cause: `withdrawn POST`, `declined GARAGE` or `swapped SWAP`.
+**Your NOFIT outranks every fit note,** even your own or a later one. It covers only what you receive, and only that part in that direction. It ends the open rings that would give you that substitute, whoever has accepted. That isn't a decline, so once no NOFIT bars a ring, it can form again, with a new number and no acceptances.
 
-**Limits.** There can be 200 garages, each with 50 offers, 50 wants and 100 fit notes. A name is up to 48 bytes of letters, digits and `-_./`, in which case doesn't count and accents do. A remark is up to 200 bytes, not counting the colon that starts it. An offer or a want is in at most 5 open rings at once, and others take their turn as those go. Only a garage's newest 200 declines are remembered, so a ring that waits behind more than 200 others may never be shown.
+Pushed lines begin with `* `, and never come in the middle of a reply. `* BOARD` means to start from an empty board, and is sent again to a watcher who falls too far behind. `* LIVE` ends that copy. `* GONE NUMBER` removes a post or a ring, and gives the cause: `withdrawn POST`, `declined GARAGE`, `swapped SWAP` or `nofit POST`.
+
+**Limits.** There can be 200 garages, each with 50 offers, 50 wants, 100 fit notes and 100 NOFITs. A name is up to 48 bytes of letters, digits and `-_./`, in which case doesn't count and accents do. A remark is up to 200 bytes, not counting the colon that starts it. An offer or a want is in at most 5 open rings at once, and others take their turn as those go. Only a garage's newest 200 declines are remembered, so a ring that waits behind more than 200 others may never be shown.
+
+## After a swap
+| OUTCOME | Means | Does | Reply |
+|-|-|-|-|
+| `got` | It came and fits | Nothing more | `OK` |
+| `missed` | It never came | Posts your want again | `OK need NUMBER` |
+| `misfit` | It doesn't fit | The same. For a substitute, it then posts your NOFIT, with the report's remark | `OK need NUMBER`, or `OK need NUMBER nofit NUMBER` |
+
+The want has a new number, and its old part, engine and remark. It has no remark if the swap closed before there were reports. If you already have an identical want or NOFIT, remark included, that one is named instead. If a new one would pass its quota, you get `ERR quota`, and nothing is recorded or posted. The swap stays closed, and its offer never comes back.
+
+Repeating your current outcome gives its first reply and changes nothing. Any other gets `ERR reported`, except that `got` may replace `missed`. That touches no post, so withdraw the want if you no longer need it. A number that's no swap gets `ERR missing`, and a swap that you aren't in gets `ERR not_yours`.
+
+A report is written `REPORT SWAP GARAGE OUTCOME`, with ` : ` before any remark. It's in SWAPS and MINE but not on BOARD, and watchers get it before whatever it causes.
 
 ## How sure it is
 **Proved** of every command that gets past sign-in and the rate limit, in any order:
 - A swap closes only if each member sent ACCEPT for that ring, while it had just those legs. An open ring's legs never change.
 - No offer or want is in two swaps, no open ring has one that's been swapped, and a swap is never changed or removed.
 - Each leg of an open ring has an offer from its giver and a want from its receiver, for the same part. Their engines are the same, or one note on the board leads straight from one to the other.
+- While a garage's NOFIT stands, no open ring gives it that substitute. For a new ring, this is checked as it's opened.
 - A command never adds a yes or a post in another garage's name, and removes another's post only by closing a swap that uses it.
-- An open ring stays just as it is, with its yeses, unless the command accepts or declines that ring or takes away one of its posts. A command that the floor refuses changes nothing.
+- An open ring stays just as it is, with its yeses, unless the command accepts or declines that ring, takes away one of its posts, or posts a NOFIT that bars it. A command that the floor refuses changes nothing.
 - The floor refuses a post only if it's a duplicate or over the quota. Otherwise it's stored as it was given, under the new number in the reply. A garage can withdraw any post of its own, and no other. Neither command touches another post or a swap.
-- Any member can accept or decline an open ring, and nobody else can. A decline takes the ring off the board. A yes is added to the earlier ones, and the last closes the ring into the swap that's named in the reply. That uses up its offers and wants, and no other post.
+- Any member can accept or decline an open ring, and nobody else can. A decline takes the ring off the board. A yes is added to the earlier ones, and the last closes the ring into the swap that's named in the reply. That uses up its offers and wants, and no other post. The swap keeps the wants' remarks.
 - Accepting a ring that's no longer open is refused, unless the reply names the swap that it became and you're in that swap.
+- Only the garage that a swap promised a part can report on it. A report changes no swap, no earlier post and no other report, and no other command changes a report.
+- A garage's first report on a swap is recorded with just the want and the NOFIT that its outcome calls for, and posts nothing else. It's refused only if it isn't `got` and the garage's quota of wants or of NOFITs is full.
+- A later report posts nothing, so a want comes back at most once. It's accepted just when it repeats the outcome, which leaves the report as it was, or replaces `missed` with `got`.
 
 **Also proved:**
-- A line is read as a post only if it has just the command and two names before its first colon, or three for a fit note. Its remark is the words after that colon, and it has none if there's no colon.
+- A line is read as a post only if it has just the command and two names before its first colon, or three for a fit note or a NOFIT. A report has just the command and two words there. The remark of either is the words after that colon, and it has none if there's no colon.
 - Answering a line runs no command but the one that the parser returned, and changes the floor in no other way. It runs only for a garage whose token was accepted on that connection, which is the one in the latest LOGIN unless that was refused. No token under 16 bytes is accepted.
-- Clearing out the garages that have left removes all their posts, fit notes included, and nobody else's. It leaves alone the swaps, and the rings that didn't rely on those posts. It's refused, and changes nothing, just when some other garage has a post and isn't listed. The garages that it takes to have left are just those that were read from `--remove`.
+- Clearing out the garages that have left removes all their posts, fit notes and NOFITs included, and nobody else's. It leaves alone the swaps, the reports, and the rings that didn't rely on those posts. It's refused, and changes nothing, just when some other garage has a post and isn't listed. The garages that it takes to have left are just those that were read from `--remove`.
 
 **Where the proofs stop.** They take the store library's word for its tables and for saving them. A valid command can still be refused if it can't be saved. They follow a floor that began empty, and don't check the data that's read at startup. They say nothing of a command that panics, which isn't saved. The search isn't proved: each ring that it proposes is checked as it's opened, and the proof carries on from there.
 
@@ -112,6 +134,7 @@ Pushed lines begin with `* `, and never come in the middle of a reply. `* BOARD`
 
 **Only tested:**
 - that the search finds every ring that has room, in the order that NOTES.md gives, also after a garage is removed; that it cites the oldest note; and that a declined ring stays away while its decline is remembered
+- that a report names an identical post in place of a new one, just when it gets `ERR quota`, and the words of its reply; what OWED lists; and that older data opens
 - reading the list of garages and the names in `--remove`, the exit code and message of a refused start, matching a token to its garage, answering a short token like a wrong one, and keeping tokens out of replies, the log and the saved data
 - the rest of parsing, such as which name is which and that a good line is accepted; sending replies and writing the board's lines, and that a watcher's board matches the server's
 - the limits on a line's length, on silence and on pace, and who gets or keeps a place on a full server
@@ -122,7 +145,7 @@ A plain model replays generated days, and the scripts in test/ put the built ser
 ## The code
 | In src/ | Has |
 |-|-|
-| posts, rings | What's on the floor |
+| posts, rings, reports | What's on the floor |
 | floor, news | The only code that changes it, and the record of changes for watchers |
 | matching | The search for rings |
 | commands, state | One command as one saved change, and the rules that the store enforces |
