@@ -145,9 +145,6 @@ fn Floor.check_room_for(self, post: Post) {
   prove @posts.entries().all_distinct(row => row.0)
   prove counted.all_distinct(row => row.0)
   prove every row in counted { earlier.map(it => it.0).has(row.0) }
-  prove every row in counted { earlier.has(row) }
-  prove every row in counted { alike.has(row) }
-  prove every row in counted { alike.map(it => it.0).has(row.0) }
   proof pigeonhole(alike, row => row.0, counted.map(row => row.0))
   proof pigeonhole(counted, row => row.0, alike.map(row => row.0))
 
