@@ -33,7 +33,9 @@ data Model {
   verdicts: Map<Int, Verdict> = Map(),  // the current reports, by the want that the part was for
 }
 
-fn Model.call(self, id: Int) -> Call { @calls.get(id) else panic("post {id} isn't on the floor") }
+fn Model.call(self, id: Int) -> read Call {
+  @calls.get(id) else panic("post {id} isn't on the floor")
+}
 
 fn Model.members(self, ring: Proposal) -> Set<Text> { @givers(ring.pairs) }
 
@@ -47,13 +49,13 @@ fn says_it_fits(note: Call, offer: Call, want: Call) -> Bool {
 }
 
 fn rules_it_out(nofit: Call, offer: Call, want: Call) -> Bool {
-  (nofit.verb, nofit.garage) == ("NOFIT", want.garage)
+  nofit.verb == "NOFIT"
+    and nofit.garage == want.garage
     and (nofit.part, nofit.engine, nofit.target) == (offer.part, offer.engine, want.engine)
 }
 
 fn Model.meets(self, offer: Call, want: Call) -> Bool {
-  (offer.verb, want.verb) == ("HAVE", "NEED")
-    and offer.part == want.part
+  offer.part == want.part
     and (offer.engine == want.engine or @calls.any((_, note) => says_it_fits(note, offer, want)))
     and not @calls.any((_, nofit) => rules_it_out(nofit, offer, want))
 }
@@ -61,8 +63,9 @@ fn Model.meets(self, offer: Call, want: Call) -> Bool {
 // Every ring that the posts allow, with its pairs sorted.
 fn Model.possible_rings(self) -> Set<List<(Int, Int)>> {
   var pairs = List<(Int, Int)>(), found = Set<List<(Int, Int)>>()
-  for offer_id, offer in @calls {
-    for want_id, want in @calls {
+  wants = @calls.filter((_, call) => call.verb == "NEED")
+  for offer_id, offer in @calls.filter((_, call) => call.verb == "HAVE") {
+    for want_id, want in wants {
       if @meets(offer, want) { pairs.push((offer_id, want_id)) }
     }
   }
@@ -84,8 +87,16 @@ fn Model.grow(self, chain: [(Int, Int)], pairs: [(Int, Int)], edit found: Set<Li
   }
 }
 
-fn Model.rings_with(self, post: Int) -> Int {
-  @open.count((_, ring) => ring.pairs.any(((offer, want)) => post == offer or post == want))
+// How many open rings each offer and want is in.
+fn Model.ring_counts(self) -> Map<Int, Int> {
+  var counts = Map<Int, Int>()
+  for _, ring in @open {
+    for (offer, want) in ring.pairs {
+      for post in [offer, want] { counts.increment(post) }
+    }
+  }
+
+  counts
 }
 
 fn Model.remove_post(edit self, post: Int) {
@@ -227,35 +238,37 @@ fn Model.judge(edit self, board: [Text]) {
 
   // A new ring mustn't be the reason that one whose turn comes earlier has no room.
   expect opened.all(((_, ring)) => possible.has(ring.pairs))
-  by_turn = possible.keys().group_by(pairs => @turn(pairs))
+  decliners = @declined.keys().map(pairs => @givers(pairs))
+  by_turn = possible.keys().group_by(pairs => @turn(pairs, decliners))
   for turn in by_turn.keys().sorted() {
     for (id, ring) in opened {
-      if @turn(ring.pairs) != turn { continue }
+      if @turn(ring.pairs, decliners) != turn { continue }
 
       expect not @declined.has(ring.pairs)
       expect not @open.any((_, other) => other.pairs == ring.pairs)
       @open[id] = ring
     }
 
-    for pairs in by_turn[turn] { expect @is_accounted_for(pairs) }
+    counts = @ring_counts()
+    for pairs in by_turn[turn] { expect @is_accounted_for(pairs, counts) }
   }
 
   expect board.sorted() == @board().sorted()
-  expect @calls.all((id, _) => @rings_with(id) <= 5)
+  expect @ring_counts().all((_, count) => count <= 5)
 }
 
 // Garages among whom no ring has been declined come first, in threes and then fours. The others
 // follow in the order of their latest declines.
-fn Model.turn(self, pairs: [(Int, Int)]) -> (Int, Int) {
+fn Model.turn(self, pairs: [(Int, Int)], decliners: [Set<Text>]) -> (Int, Int) {
   garages = @givers(pairs)
-  (@declined.keys().find_last_where(other => @givers(other) == garages) else -1, pairs.size)
+  (decliners.find_last_where(others => others == garages) else -1, pairs.size)
 }
 
 // Whether this ring is open, has been declined, or has a post with no room.
-fn Model.is_accounted_for(self, pairs: [(Int, Int)]) -> Bool {
+fn Model.is_accounted_for(self, pairs: [(Int, Int)], counts: Map<Int, Int>) -> Bool {
   @declined.has(pairs)
+    or pairs.any(((offer, want)) => counts.get(offer) == 5 or counts.get(want) == 5)
     or @open.any((_, ring) => ring.pairs == pairs)
-    or pairs.any(((offer, want)) => @rings_with(offer) == 5 or @rings_with(want) == 5)
 }
 
 fn Model.board(self) -> List<Text> {
@@ -400,12 +413,13 @@ fn play_day(seed: Int) -> Model {
       }
     }
 
-    model.judge(board_of(floor))
+    board = board_of(floor)
+    model.judge(board)
     for event in floor.news.after(seen)?.values() else [] {
       follow(edit watched, lines.event_line(event))
     }
 
-    expect watched.sorted() == board_of(floor).sorted()
+    expect watched.sorted() == board.sorted()
   }
 
   var swaps = List<Text>()
