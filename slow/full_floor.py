@@ -1,7 +1,7 @@
 #!/usr/bin/env python3
 """Fills every quota with the longest names and remarks, and times each command and kind of start.
 
-It takes about five minutes. Run it in an empty folder, with PROGRAM and PORT set.
+It takes about half an hour. Run it in an empty folder, with PROGRAM and PORT set.
 """
 import os
 import pathlib
@@ -56,9 +56,10 @@ with Server(GARAGES) as process:
             client.send(f"HAVE {PUMP} {LADA} : {remark(count)}")
             client.send(f"NEED {PUMP} {VOLGA} : {remark(count)}")
             for target in (f"a{count}", f"b{count}"):
-                client.send(f"FITS {garage} {LADA} {word(target)} : {remark(count)}")
+                for verb in ("NOFIT", "FITS"):
+                    client.send(f"{verb} {garage} {LADA} {word(target)} : {remark(count)}")
         for client in clients.values():
-            assert all(client.read().startswith("OK") for _ in range(4))
+            assert all(client.read().startswith("OK") for _ in range(6))
 
     first = clients[GARAGES[0]]
     assert first.ask(f"HAVE {PUMP} {LADA}").startswith("ERR quota")
@@ -68,7 +69,7 @@ with Server(GARAGES) as process:
     board = timed("BOARD", lambda: first.listing("BOARD"))
     rings = rings_in(board)
     print(f"{len(rings)} rings, on a board of {sum(map(len, board)) >> 20} MB")
-    assert len(board) - len(rings) == 40_000 and len(rings) > 16_000
+    assert len(board) - len(rings) == 60_000 and len(rings) > 16_000
     assert timed("WATCH", lambda: Watcher().follow_until("LIVE")) == sorted(board)
     timed("MINE", lambda: first.listing("MINE"))
 
@@ -76,7 +77,18 @@ with Server(GARAGES) as process:
     confirmed(clients[members[0]], f"DECLINE {ring}")
     ring, members = rings[-1]
     assert [confirmed(clients[member], f"ACCEPT {ring}") for member in members][-1] != "open"
-    assert len(timed("SWAPS", lambda: first.listing("SWAPS"))) == 1
+    [swap] = [line.split()[1] for line in timed("SWAPS", lambda: first.listing("SWAPS"))]
+    assert len(timed("OWED", lambda: clients[members[0]].listing("OWED"))) == 2
+
+    # Each of these ends every ring of its garage, once there's room for a NOFIT.
+    for garage, line in zip(members, [f"REPORT {swap} misfit", f"NOFIT {PUMP} {LADA} {VOLGA}"]):
+        client = clients[garage]
+        assert client.ask(line).startswith("ERR quota")
+        spare = next(post for post in client.listing("MINE") if post.startswith("NOFIT"))
+        confirmed(client, f"WITHDRAW {spare.split()[1]}")
+        assert rings_in(client.listing("MINE"))
+        confirmed(client, f"{line} : {remark(0)}")
+        assert not rings_in(client.listing("MINE"))
 
     board = first.listing("BOARD")
     status = pathlib.Path(f"/proc/{process.pid}/status").read_text()
