@@ -1,7 +1,8 @@
 # Notes
 
 ## Open questions about the spec
-- Is a NOFIT with another remark "identical" to the one that a `misfit` would post? For now it isn't, just as for `ERR duplicate`. So the report posts a second one, and the substitute stays barred until both are withdrawn.
+- Should an edit that changes a post's names end its open rings? The EDIT ticket says that they keep their numbers and their yeses, but such a ring would either change under those yeses or promise what the posts no longer say, against rules 1, 3 and 4. So for now it ends, as does one that an edited NOFIT now bars (rule 11). An edit of just the remark keeps every ring.
+- Is a ring still the one that was declined, once its posts' names are edited? For now it is, if it sends the same offers to the same wants, by number. To be offered it again, withdraw one of those and post it afresh.
 
 Those that the owner has settled are marked below.
 
@@ -10,7 +11,7 @@ Those that the owner has settled are marked below.
 2. **My part is promised once.** No part is in two closed swaps. When a ring closes, every ring that competed with it disappears.
 3. **I'm never offered a guess.** A part is made for my engine, or one note says that it fits my engine. A fit is never inferred through another substitute, or read backward.
 4. **I give one and I get one.** A ring has three or four different garages, and each gives one part that it has and receives one that it needs.
-5. **Nobody speaks for me.** Only I can post, withdraw, accept or decline in my garage's name.
+5. **Nobody speaks for me.** Only I can post, edit, withdraw, accept or decline in my garage's name.
 6. **What I was told stays true.** Whatever the server has confirmed or shown survives a power cut.
 7. **We all see the same board.** A watcher who follows the news has exactly the board that the server has.
 8. **My engine is never read as a remark.** Only what I type after a colon is ever taken for a remark.
@@ -19,11 +20,13 @@ Those that the owner has settled are marked below.
 11. **I'm not offered what I've ruled out.** While my NOFIT stands, no open ring gives me that substitute.
 12. **Nobody reports for me.** Only I can report on the part that I was promised, and my report never adds, changes or removes another garage's post.
 13. **My want comes back once.** One swap brings my want back at most once, however often I report.
+14. **An edit touches one post.** It never adds or removes a post, and never changes another post or a closed swap.
 
 ## Other rules
 Settled by the owner:
 - Two garages are never offered a ring.
 - One offer is one part. The server can't tell that two offers are the same piece of metal, so it only refuses a post that's identical to one that the garage has on the board.
+- Posts are identical only if their remarks are too, also for a `misfit`'s NOFIT.
 - Garages come from the list, and anyone may watch.
 - Any garage's fit note counts for everyone, even the giver's. A later note doesn't undo a decline.
 - A decline sends any further ring among just the same garages to the back of the line.
@@ -35,11 +38,11 @@ Settled by the owner:
 The rest:
 - A garage may accept several rings that compete for its part. The first to close wins.
 - When there isn't room for every ring, new rings of three come before new rings of four, unless a decline has sent them to the back of the line. An open ring is never pushed out.
-- A ring cites the oldest note for its substitute. If that's withdrawn and another says the same, the ring comes back with a new number and no acceptances.
+- A new ring cites the oldest note for its substitute, going by number, however lately it was edited. If that's withdrawn or its names are edited, and another says the same, the ring comes back with a new number and no acceptances.
 - A remark is trimmed, and each run of spaces or tabs in it becomes one space, before its bytes are counted.
 - A swap uses up its offers and wants, but not its fit notes.
-- A want comes back with its remark if its ring closed after REPORT was added, even if the ring opened before.
-- Withdrawing a NOFIT doesn't undo a decline.
+- A want comes back as it read when its swap closed. It has its remark if its ring closed after REPORT was added, even if the ring opened before.
+- Withdrawing a NOFIT doesn't undo a decline, and nor does any edit.
 - A report isn't a post. It stays when its garage is removed, and so do the legs that the garage never reported on, in the others' OWED.
 - Posts, rings and swaps share one count, in which some numbers are skipped.
 - A garage may make 300 changes at once and then 5 a second, and an address may ask for 100 listings at once and then 5 a second. Past that, the reply is `ERR too_fast`.
