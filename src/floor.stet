@@ -172,13 +172,26 @@ pub fn Floor.withdraw_all_of(edit self, garages: [Text]) -> Int {
 }
 
 // Removes these posts, and every ring that relies on one of them. They were used up by `swap`, or
-// else withdrawn. This reads every open ring, so give it all the posts at once.
+// else withdrawn.
 fn Floor.remove_posts(edit self, ids: [Id], swap: Id?) {
   claim @last_id == old @last_id and identical(@swaps, old @swaps)
   claim every id: Id {
     @posts.row(id) == if ids.has(id) { none } else { (old @posts).row(id) }
   }
 
+  claim every id: Id {
+    @rings.row(id) == if (old self).needs_any(id, ids) { none } else { (old @rings).row(id) }
+  }
+
+  @end_rings_relying_on(ids, post => cause_for(post, swap))
+  for post in ids {
+    @posts.remove(post)
+    @news.add(:gone(post, cause_for(post, swap)))
+  }
+}
+
+// This reads every open ring, so give it all the posts at once.
+fn Floor.end_rings_relying_on(edit self, ids: [Id], cause: fn(Id) -> Cause) {
   claim every id: Id {
     @rings.row(id) == if (old self).needs_any(id, ids) { none } else { (old @rings).row(id) }
   }
@@ -196,12 +209,7 @@ fn Floor.remove_posts(edit self, ids: [Id], swap: Id?) {
     }
 
     ring = @rings.get(ring_id) else panic("it was just listed")
-    if ring.first_post_in(leaving) is some(post) { @remove_ring(ring_id, cause_for(post, swap)) }
-  }
-
-  for post in ids {
-    @posts.remove(post)
-    @news.add(:gone(post, cause_for(post, swap)))
+    if ring.first_post_in(leaving) is some(post) { @remove_ring(ring_id, cause(post)) }
   }
 }
 

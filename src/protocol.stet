@@ -92,16 +92,24 @@ fn parse_remarked(line: Str) -> Command? {
   (head, tail) = line.cut(':')
   words = head.words().list()
   verb = try words.first()
-  (kind, item) = match verb.upper_ascii() {
-    "HAVE" => (Kind.offer, parse_item(words[1..]))
-    "NEED" => (Kind.want, parse_item(words[1..]))
-    "FITS" => parse_substitute(words[1..], target => Kind.fit(target))
-    "NOFIT" => parse_substitute(words[1..], target => Kind.nofit(target))
-    "REPORT" => return parse_report(words[1..], tail else "")
-    else => return none
+  match verb.upper_ascii() {
+    "REPORT" => parse_report(words[1..], tail else "")
+    else => {
+      (kind, item) = try parse_subject(verb, words[1..])
+      :post(kind, item, parse_remark(tail else ""))
+    }
   }
+}
 
-  :post(kind, item, parse_remark(tail else ""))
+// Parses what a post says before its remark. Returns none if the verb isn't a post's.
+fn parse_subject(verb: Str, names: [Str]) -> (Kind, Item)? {
+  match verb.upper_ascii() {
+    "HAVE" => (Kind.offer, parse_item(names))
+    "NEED" => (Kind.want, parse_item(names))
+    "FITS" => parse_substitute(names, target => Kind.fit(target))
+    "NOFIT" => parse_substitute(names, target => Kind.nofit(target))
+    else => none
+  }
 }
 
 fn parse_report(arguments: [Str], remark: Str) -> Command {
