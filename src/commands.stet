@@ -85,7 +85,7 @@ pub fn run(edit floor: Floor, garage: Word, command: Command) -> Text {
     match command {
       :decline(ring) => floor.rings.row(ring) is none
       :accept(ring) => if awaits_only(old floor, ring, garage) { floor.rings.row(ring) is none }
-      :post(_, _, _) | :withdraw(_) | :report(_, _, _) => true
+      :post(_, _, _) | :correct(_, _, _, _) | :withdraw(_) | :report(_, _, _) => true
     }
   }
 
@@ -181,6 +181,10 @@ spec fn only_opens_rings(before: Floor, after: Floor) -> Bool {
 fn apply(edit floor: Floor, garage: Word, command: Command) -> Text {
   match command {
     :post(kind, item, remark) => "OK {floor.add_post(Post { garage, kind, item, remark })}"
+    :correct(id, kind, item, remark) => {
+      floor.correct(id, Post { garage, kind, item, remark })
+      "OK"
+    }
     :withdraw(id) => {
       floor.withdraw(garage, id)
       "OK"

@@ -153,6 +153,23 @@ fn Floor.check_room_for(self, post: Post) {
   if alike.size >= quota(post.kind) { fail Rejection.quota }
 }
 
+// Replaces a post with its garage's correction of it.
+pub fn Floor.correct(edit self, id: Id, post: Post) {
+  was = @posts.get(id) else fail Rejection.missing
+  if was.garage != post.garage { fail Rejection.not_yours }
+  if not was.kind.is_like(post.kind) { fail Rejection.wrong_kind }
+  if was == post { return }
+  if @number_of(post) is not none { fail Rejection.duplicate }
+
+  @posts.put(id, post)
+  @news.add(:edited(id, post))
+  if was.item == post.item and was.kind == post.kind { return }
+
+  // A ring repeats its posts' names, and can't be changed under its yeses.
+  @end_rings_relying_on([id], edited => Cause.edited(edited))
+  if post.kind is :nofit(_) { @end_rings_barred_by(id, post) }
+}
+
 pub fn Floor.withdraw(edit self, garage: Word, id: Id) {
   claim keeps_other_rings(old self, self, none)
   claim if is_sound(old self) { is_sound(self) }

@@ -46,6 +46,7 @@ fn report_line(swap: Id, garage: Word, outcome: Outcome, remark: Remark) -> Text
 pub fn event_line(event: Event) -> Text {
   match event {
     :posted(id, post) => post_line(id, post)
+    :edited(id, post) => "EDITED {post_line(id, post)}"
     :opened(id, legs) => ring_line(id, legs)
     :accepted(ring, garage) => acceptance_line(ring, garage)
     :closed(id, swap) => swap_line(id, swap)
@@ -53,6 +54,7 @@ pub fn event_line(event: Event) -> Text {
     :gone(id, :declined(garage)) => "GONE {id} declined {garage}"
     :gone(id, :swapped(swap)) => "GONE {id} swapped {swap}"
     :gone(id, :nofit(post)) => "GONE {id} nofit {post}"
+    :gone(id, :edited(post)) => "GONE {id} edited {post}"
     :reported(swap, garage, outcome, remark) => report_line(swap, garage, outcome, remark)
   }
 }

@@ -407,7 +407,7 @@ test "HELP names only commands that exist, and QUIT closes the connection" {
     sign_in(["ana"])
     help = send("visitor", "HELP").trim_suffix("\nOK").lines()
     verbs = help.filter_map(line => line.words().get(1))
-    expect verbs.size == 15 and verbs.last() == "QUIT"
+    expect verbs.size == 16 and verbs.last() == "QUIT"
     for verb in verbs[..verbs.size - 1] { expect rejection_of("ana", verb) != "unknown" }
 
     reply = write_bytes("visitor", "QUIT\nBOARD\n", 1s)
@@ -540,8 +540,14 @@ test "whatever fails, a swap that a watcher has seen is kept" {
 test "a flood of changes or listings is cut short, and other garages carry on" {
   with_server(() => {
     sign_in(["ana", "beto"])
-    (request, burst) =
-      each(("ACCEPT 1", 300), ("REPORT 1 got", 300), ("BOARD", 100), ("WATCH", 100), ("OWED", 100))
+    (request, burst) = each(
+      ("ACCEPT 1", 300),
+      ("REPORT 1 got", 300),
+      ("EDIT 1 HAVE a b", 300),
+      ("BOARD", 100),
+      ("WATCH", 100),
+      ("OWED", 100),
+    )
     replies = send("ana", "{request}\n".repeat(burst + 20))
     expect replies.count("ERR too_fast") == 20
     expect send("beto", "HAVE pump lada") == "OK 1"
@@ -625,7 +631,7 @@ test "after a second LOGIN, a connection acts only as the garage that it was tol
     form_triangle()
     expect send("ana", "LOGIN {token_of("dani")}") == "OK dani"
     expect send("ana", "MINE") == "OK"
-    for line in ["ACCEPT 7", "DECLINE 7", "WITHDRAW 1"] {
+    for line in ["ACCEPT 7", "DECLINE 7", "WITHDRAW 1", "EDIT 1 HAVE a b"] {
       expect rejection_of("ana", line) == "not_yours"
     }
 
@@ -650,7 +656,7 @@ test "a stranger can change nothing, even on a connection that follows a garage'
     scenarios.close("ana")
     for line in [
       "NEED a b", "FITS a b c", "NOFIT a b c", "WITHDRAW 1", "ACCEPT 7", "DECLINE 7",
-      "REPORT 7 got",
+      "REPORT 7 got", "EDIT 1 HAVE a b",
     ] {
       expect rejection_of("ana", line) == "login"
     }
@@ -1219,5 +1225,173 @@ test "whatever fails, a report and its posts are kept together or not at all" {
     kept = send("beto", "MINE")
     expect kept == whole or (kept == "{swap}\nOK" and not reply.starts_with("OK"))
     expect send("beto", "REPORT 9 misfit\nMINE") == "OK need 10 nofit 11\n{whole}"
+  })
+}
+
+// ## Edits
+
+fn correct_mistyped_engine() {
+  sign_in(garage_names)
+  expect send("ana", "HAVE pump lada\nNEED valve chevy : urgent") == "OK 1\nOK 2"
+  expect send("beto", "HAVE piston volga\nNEED pump moskvitch : blue taxi") == "OK 3\nOK 4"
+  expect send("caro", "HAVE valve chevy\nNEED piston volga") == "OK 5\nOK 6"
+  expect send("dani", "FITS pump lada moskvich") == "OK 7"
+  expect on_board("RING") == []
+
+  expect send("watcher", "WATCH").ends_with("* LIVE")
+  expect send("beto", "EDIT 4 NEED pump moskvich : blue taxi") == "OK"
+  expect pushed_to("watcher") == """
+    * EDITED NEED 4 beto pump moskvich : blue taxi
+    * RING 8 {substitute_legs}
+    """
+}
+
+fn correct_remarks() {
+  accept_without_closing(["ana", "caro"], 8)
+  expect pushed_to("watcher") == "* ACCEPTED 8 ana\n* ACCEPTED 8 caro"
+  for news in ["* EDITED NEED 4 beto pump moskvich : red taxi", ""] {
+    expect send("beto", "edit 4 need PUMP Moskvich: red taxi") == "OK"
+    expect pushed_to("watcher") == news
+  }
+
+  expect send("ana", "EDIT 2 NEED valve chevy") == "OK"
+  expect send("dani", "EDIT 7 FITS pump lada moskvich : file the flange") == "OK"
+  power_loss()
+  start([])
+  reconnect(garage_names)
+  expect send("ana", "BOARD") == """
+    HAVE 1 ana pump lada
+    NEED 2 ana valve chevy
+    HAVE 3 beto piston volga
+    NEED 4 beto pump moskvich : red taxi
+    HAVE 5 caro valve chevy
+    NEED 6 caro piston volga
+    FITS 7 dani pump lada moskvich : file the flange
+    RING 8 {substitute_legs}
+    ACCEPTED 8 ana
+    ACCEPTED 8 caro
+    OK
+    """
+}
+
+fn refuse_bad_edits() {
+  board = send("ana", "BOARD")
+  for (arguments, reason) in [
+    ("8 HAVE pump lada", "missing"),
+    ("99 HAVE pump lada", "missing"),
+    ("4 HAVE pump moskvich", "not_yours"),
+    ("1 NEED valve chevy", "wrong_kind"),
+    ("1", "usage"),
+    ("1 pump lada", "usage"),
+    ("1 HAVE pump", "usage"),
+    ("1 ACCEPT 8", "usage"),
+    ("1 REPORT 9 got", "usage"),
+    ("99 HAVE water pump lada", "extra_words"),
+    ("99 FITS pump lada LADA", "same_engine"),
+  ] {
+    expect rejection_of("ana", "EDIT {arguments}") == reason
+  }
+
+  expect rejection_of("dani", "EDIT 7 NOFIT pump lada moskvich") == "wrong_kind"
+  expect rejection_of("stranger", "EDIT 1 HAVE pump lada") == "login"
+  expect send("ana", "BOARD") == board
+}
+
+fn bring_back_corrected_want() {
+  expect send("beto", "ACCEPT 8") == "OK closed 9"
+  expect rejection_of("beto", "EDIT 4 NEED pump moskvich") == "missing"
+  expect send("beto", "REPORT 9 missed") == "OK need 10"
+  expect send("beto", "BOARD").lines().has("NEED 10 beto pump moskvich : red taxi")
+}
+
+fn correct_with_full_quota() {
+  expect send("caro", "HAVE belt ford\nHAVE hose lada") == "OK 11\nOK 12"
+  post_many("caro", 48, "HAVE", "lada")
+  expect rejection_of("caro", "HAVE belt ford : spare") == "quota"
+  expect rejection_of("caro", "EDIT 12 HAVE belt ford") == "duplicate"
+  expect send("caro", "EDIT 12 HAVE belt ford : spare") == "OK"
+
+  mine = send("caro", "MINE")
+  offers = mine.lines().filter(line => line.starts_with("HAVE "))
+  expect offers.size == 50 and offers[1] == "HAVE 12 caro belt ford : spare"
+}
+
+test "posts are corrected in place, before a swap and after it" {
+  with_server(() => {
+    correct_mistyped_engine()
+    correct_remarks()
+    refuse_bad_edits()
+    bring_back_corrected_want()
+    correct_with_full_quota()
+  })
+}
+
+test "an edited NOFIT no longer bars what it did, and no edit undoes a decline" {
+  with_server(() => {
+    sign_in(garage_names)
+    expect send("beto", "NOFIT pump lada moskvich") == "OK 1"
+    expect send("ana", "HAVE pump lada\nNEED valve chevy : urgent") == "OK 2\nOK 3"
+    expect send("beto", "HAVE piston volga\nNEED pump moskvich : blue taxi") == "OK 4\nOK 5"
+    expect send("caro", "HAVE valve chevy\nNEED piston volga") == "OK 6\nOK 7"
+    expect send("dani", "FITS pump lada moskvich") == "OK 8"
+    expect on_board("RING") == []
+
+    expect send("beto", "EDIT 1 NOFIT pump volga moskvich") == "OK"
+    expect on_board("RING").size == 1 and send("caro", "DECLINE 9") == "OK"
+    for post in ["pump lada : like new", "hose lada", "pump moskvich", "pump lada"] {
+      expect send("ana", "EDIT 2 HAVE {post}") == "OK"
+      expect on_board("RING") == []
+    }
+  })
+}
+
+test "new names end a post's rings, and changing them back doesn't bring back the yeses" {
+  with_server(() => {
+    form_substitute_ring()
+    accept_without_closing(["ana", "beto"], 8)
+    expect send("watcher", "WATCH").ends_with("* LIVE")
+    (garage, id, verb, was, now) = each(
+      ("ana", 1, "HAVE", "pump lada", "hose lada"),
+      ("ana", 1, "HAVE", "pump lada", "pump volga"),
+      ("beto", 4, "NEED", "pump moskvich", "pump chevy"),
+      ("dani", 7, "FITS", "pump lada moskvich", "pump lada chevy"),
+      ("dani", 7, "FITS", "pump lada moskvich", "pump moskvich lada"),
+    )
+
+    expect send(garage, "EDIT {id} {verb} {now}") == "OK"
+    expect pushed_to("watcher") == "* EDITED {verb} {id} {garage} {now}\n* GONE 8 edited {id}"
+    expect rejection_of("caro", "ACCEPT 8") == "missing"
+
+    expect send(garage, "EDIT {id} {verb} {was}") == "OK"
+    expect on_board("RING") == ["RING 9 {substitute_legs}"] and on_board("ACCEPTED") == []
+  })
+}
+
+test "a ring that's still possible under the new names is offered afresh" {
+  with_server(() => {
+    form_substitute_ring()
+    accept_without_closing(["beto", "caro"], 8)
+    expect send("watcher", "WATCH").ends_with("* LIVE")
+    expect send("ana", "EDIT 1 HAVE pump moskvich") == "OK"
+    expect pushed_to("watcher") == """
+      * EDITED HAVE 1 ana pump moskvich
+      * GONE 8 edited 1
+      * RING 9 ana gives beto pump moskvich (have 1, need 4); {piston_leg}; {valve_leg}
+      """
+    accept_without_closing(["ana"], 9)
+  })
+}
+
+test "an edited NOFIT ends just the rings that it now bars" {
+  with_server(() => {
+    form_substitute_ring()
+    expect send("ana", "HAVE pump moskvich") == "OK 9"
+    expect send("beto", "NOFIT pump lada moskvitch") == "OK 11"
+    for ring in [8, 10] { accept_without_closing(["beto"], ring) }
+
+    expect send("watcher", "WATCH").ends_with("* LIVE")
+    expect send("beto", "EDIT 11 NOFIT pump lada moskvich") == "OK"
+    expect pushed_to("watcher") == "* EDITED NOFIT 11 beto pump lada moskvich\n* GONE 8 nofit 11"
+    expect on_board("ACCEPTED") == ["ACCEPTED 10 beto"]
   })
 }

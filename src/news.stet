@@ -6,7 +6,12 @@ import ./reports { Outcome }
 import ./rings { Legs, Swap }
 
 // Why a post or a ring left the board.
-pub type Cause = withdrawn(post: Id) | declined(by: Word) | swapped(swap: Id) | nofit(post: Id)
+pub type Cause =
+  | withdrawn(post: Id)
+  | declined(by: Word)
+  | swapped(swap: Id)
+  | nofit(post: Id)
+  | edited(post: Id)
 
 pub type Event =
   | posted(id: Id, post: Post)
@@ -15,6 +20,7 @@ pub type Event =
   | closed(id: Id, swap: Swap)
   | gone(id: Id, cause: Cause)
   | reported(swap: Id, garage: Word, outcome: Outcome, remark: Remark)
+  | edited(id: Id, post: Post)
 
 // A watcher who falls further behind than this is sent the whole board again.
 const events_kept = 10_000

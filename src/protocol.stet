@@ -6,6 +6,7 @@ import ./reports { Outcome }
 // A request that changes the floor. It names no garage, since it's always the signed-in one's.
 pub type Command =
   | post(kind: Kind, item: Item, remark: Remark)
+  | correct(post: Id, kind: Kind, item: Item, remark: Remark)  // EDIT
   | withdraw(Id)
   | accept(Id)
   | decline(Id)
@@ -25,6 +26,7 @@ pub const help = """
   NEED PART ENGINE [: REMARK]     ask for one part, for that engine: NEED water-pump lada
   FITS PART FROM TO [: REMARK]    record that the part made for FROM also fits TO
   NOFIT PART FROM TO [: REMARK]   never be offered the part made for FROM as a substitute for TO
+  EDIT POST LINE                  correct one of your posts: EDIT 4 NEED pump lada : red taxi
   WITHDRAW POST                   take back one of your posts
   MINE                            your posts, rings and latest swaps
   ACCEPT RING                     say yes to a ring, which closes once all its members have
@@ -86,13 +88,14 @@ fn parse_before(arguments: [Str]) -> Id {
   if arguments.is_empty() { Id.max_value() } else { parse_id(arguments) }
 }
 
-// Parses a post or a report. Returns none for any other command, in which a colon is nothing
-// special. A token may have one.
+// Parses a post, an edit or a report. Returns none for any other command, in which a colon is
+// nothing special. A token may have one.
 fn parse_remarked(line: Str) -> Command? {
   (head, tail) = line.cut(':')
   words = head.words().list()
   verb = try words.first()
   match verb.upper_ascii() {
+    "EDIT" => parse_edit(words[1..], tail else "")
     "REPORT" => parse_report(words[1..], tail else "")
     else => {
       (kind, item) = try parse_subject(verb, words[1..])
@@ -110,6 +113,13 @@ fn parse_subject(verb: Str, names: [Str]) -> (Kind, Item)? {
     "NOFIT" => parse_substitute(names, target => Kind.nofit(target))
     else => none
   }
+}
+
+fn parse_edit(arguments: [Str], remark: Str) -> Command {
+  [_, verb, ..] = arguments else fail Rejection.usage
+  id = parse_id(arguments[..1])
+  (kind, item) = parse_subject(verb, arguments[2..]) else fail Rejection.usage
+  :correct(id, kind, item, parse_remark(remark))
 }
 
 fn parse_report(arguments: [Str], remark: Str) -> Command {

@@ -4,7 +4,7 @@ fn rejection_of(line: Str) -> Text? {
   none
 }
 
-test "a post has just its names before the first colon, and just its remark after it" {
+test "a post or an edit has just its names before the first colon, and just its remark after it" {
   (verb, kind, needed) = each(
     ("HAVE", Kind.offer, 2),
     ("need", Kind.want, 2),
@@ -25,9 +25,12 @@ test "a post has just its names before the first colon, and just its remark afte
 
   line = "{verb}{names}{ending}"
   if count == needed {
-    expect parse(line) == :command(:post(kind, Item { part: "pump", engine: "lada" }, remark))
+    item = Item { part: "pump", engine: "lada" }
+    expect parse(line) == :command(:post(kind, item, remark))
+    expect parse("Edit 4 {line}") == :command(:correct(4, kind, item, remark))
   } else {
     expect rejection_of(line) == if count < needed { "usage" } else { "extra_words" }
+    expect rejection_of("Edit 4 {line}") == rejection_of(line)
   }
 }
 
@@ -35,6 +38,27 @@ test "a remark's 200 bytes count each colon but the first" {
   post = "HAVE pump lada{each(":", " : ")}"
   expect rejection_of(post + ":".repeat(200)) is none
   expect rejection_of(post + ":".repeat(201)) == "bad_remark"
+}
+
+test "an edit takes a number and then a post, which is refused as a new one is" {
+  expect parse("EDIT 4 HAVE pump; lada") fails :bad_name
+  expect parse("EDIT 4 NOFIT pump lada LADA") fails :same_engine
+  expect parse("EDIT 4 HAVE pump lada : {each("x".repeat(201), "\u{1b}[2J")}") fails :bad_remark
+
+  arguments = each(
+    "",
+    "4",
+    "4 : HAVE pump lada",
+    "HAVE pump lada",
+    "-4 HAVE pump lada",
+    "4 5 HAVE pump lada",
+    "4 HAEV pump lada",
+    "4 EDIT 4 HAVE pump lada",
+    "4 REPORT 9 got",
+    "4 BOARD",
+    "{"9".repeat(20)} HAVE pump lada",
+  )
+  expect parse("EDIT {arguments}{each("", ": used", ": \u{1b}[2J")}") fails :usage
 }
 
 test "a report has just a number and an outcome before its remark" {

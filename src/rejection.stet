@@ -13,6 +13,7 @@ pub table Rejection | advice: Str {
   quota             | "you have too many posts of that kind, so withdraw one first"
   missing           | "there's no such thing on the board"
   not_yours         | "that's another garage's business"
+  wrong_kind        | "an edit can't change a post's kind, so withdraw it and post again"
   reported          | "you've reported on that part already, and only got can replace missed"
   too_fast          | "that was too many requests, so wait a second"
   later             | "nothing was done, so try again later"
