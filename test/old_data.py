@@ -29,4 +29,7 @@ for folder, ending in [("closed", ""), ("open", " : urgent")]:
             "FITS 7 dani pump lada moskvich",
             f"NEED 10 ana valve chevy{ending}",
         ]
+        dani = Client("dani")
+        assert dani.ask("EDIT 7 FITS pump lada volga") == "OK"
+        assert dani.listing("MINE") == ["FITS 7 dani pump lada volga"]
     shutil.rmtree("data")
