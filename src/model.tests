@@ -29,7 +29,7 @@ data Model {
   open: Map<Int, Proposal> = Map(),
   closed: Map<Int, (Int, Proposal)> = Map(),  // by ring, with the swap's number
   declined: Set<List<(Int, Int)>> = Set(),  // oldest first
-  history: Map<Int, Call> = Map(),  // every post that there has ever been
+  history: Map<Int, Call> = Map(),  // every post that there has ever been, as it last read
   verdicts: Map<Int, Verdict> = Map(),  // the current reports, by the want that the part was for
 }
 
@@ -101,6 +101,10 @@ fn Model.ring_counts(self) -> Map<Int, Int> {
 
 fn Model.remove_post(edit self, post: Int) {
   _ = @calls.swap_remove(post)
+  @end_rings_of(post)
+}
+
+fn Model.end_rings_of(edit self, post: Int) {
   @open.retain((_, ring) => {
     not ring.notes.has(post) and ring.pairs.all(((offer, want)) => post != offer and post != want)
   })
@@ -120,6 +124,10 @@ fn number(text: Str) -> Int {
 
 fn Model.post(edit self, call: Call, id: Int) {
   expect not @history.has(id) and not @open.has(id) and not @closed.has(id)
+  @write(call, id)
+}
+
+fn Model.write(edit self, call: Call, id: Int) {
   @calls[id] = call
   @history[id] = call
   @open = @open.filter((_, ring) => {
@@ -131,6 +139,17 @@ fn Model.post(edit self, call: Call, id: Int) {
 fn Model.withdraw(edit self, garage: Str, id: Int) -> Text {
   if (@calls.get(id) else return "missing").garage != garage { return "not_yours" }
   @remove_post(id)
+  "OK"
+}
+
+fn Model.correct(edit self, call: Call, id: Int) -> Text {
+  was = @calls.get(id) else return "missing"
+  if was.garage != call.garage { return "not_yours" }
+  if was.verb != call.verb { return "wrong_kind" }
+  if @calls.any((other_id, other) => other_id != id and other == call) { return "duplicate" }
+
+  if Call { ..was, ending: call.ending } != call { @end_rings_of(id) }
+  @write(call, id)
   "OK"
 }
 
@@ -338,6 +357,11 @@ fn follow(edit board: List<Text>, news: Str) {
   match news.words().list() {
     ["SWAP" | "REPORT", ..] => {}
     ["GONE", id, ..] => board.retain(line => line.words().get(1) != id)
+    ["EDITED", verb, id, ..] => {
+      at = board.find_where(line => line.starts_with("{verb} {id} ")) else panic("it isn't up")
+      expect board[at] != news.trim_prefix("EDITED ")
+      board[at] = news.trim_prefix("EDITED ")
+    }
     else => board.push(news)
   }
 }
@@ -348,6 +372,32 @@ fn one_of(edit rng: random.Rng, words: Str) -> Text {
 
 fn some_ending(edit rng: random.Rng) -> Text {
   if rng.below(5) == 0 { " : ask me" } else { "" }
+}
+
+// Returns none in place of a note that names one engine twice.
+fn some_call(edit rng: random.Rng, verb: Str, garage: Str) -> Call? {
+  (part, engine) = (one_of(edit rng, "pump valve"), one_of(edit rng, "lada volga chevy"))
+  target = if verb is "FITS" | "NOFIT" { one_of(edit rng, "lada volga chevy") } else { "" }
+  call = Call { verb, garage, part, engine, target, ending: some_ending(edit rng) }
+  if target == engine { none } else { call }
+}
+
+fn Call.typed(self) -> Text { "{@verb} {@part} {@engine} {@target}{@ending}" }
+
+// Any garage edits any number, or more often one of its posts, and at times just the remark.
+fn play_edit(edit rng: random.Rng, edit floor: Floor, edit model: Model, garage: Str) {
+  var id = rng.below(floor.last_id + 2)
+  var call = some_call(edit rng, one_of(edit rng, "HAVE NEED FITS NOFIT"), garage) else return
+  if rng.below(5) > 0 and rng.choice(model.calls.entry_list()) is some(entry) {
+    id = entry.key
+    call = if rng.below(3) == 0 {
+      Call { ..entry.value, ending: " : {one_of(edit rng, "new used")}" }
+    } else {
+      some_call(edit rng, entry.value.verb, entry.value.garage) else return
+    }
+  }
+
+  expect reply_to(edit floor, call.garage, "EDIT {id} {call.typed()}") == model.correct(call, id)
 }
 
 // Any garage reports on any number, or more often on a swap.
@@ -366,12 +416,12 @@ fn play_report(edit rng: random.Rng, edit floor: Floor, edit model: Model, garag
 
 fn play_day(seed: Int) -> Model {
   var rng = random.new(seed), floor = Floor.new(), model = Model {}, watched = List<Text>()
-  for _ in 0..180 {
+  for _ in 0..195 {
     var garage = one_of(edit rng, "a b c d e")
     seen = floor.news.latest
     verb = one_of(
       edit rng,
-      "HAVE HAVE NEED NEED FITS NOFIT WITHDRAW DECLINE ACCEPT ACCEPT ACCEPT REPORT",
+      "HAVE HAVE NEED NEED FITS NOFIT WITHDRAW DECLINE ACCEPT ACCEPT ACCEPT REPORT EDIT",
     )
     if rng.below(100) == 0 {
       // The garage is taken off the list, and is put back later. Its posts go once it's named.
@@ -385,13 +435,11 @@ fn play_day(seed: Int) -> Model {
       expect commands.clear_out(edit floor, listed, [garage]) == count
     } else if verb == "REPORT" {
       play_report(edit rng, edit floor, edit model, garage)
+    } else if verb == "EDIT" {
+      play_edit(edit rng, edit floor, edit model, garage)
     } else if verb is "HAVE" | "NEED" | "FITS" | "NOFIT" {
-      (part, engine) = (one_of(edit rng, "pump valve"), one_of(edit rng, "lada volga chevy"))
-      target = if verb is "FITS" | "NOFIT" { one_of(edit rng, "lada volga chevy") } else { "" }
-      call = Call { verb, garage, part, engine, target, ending: some_ending(edit rng) }
-      if target == engine { continue }
-
-      reply = reply_to(edit floor, garage, "{verb} {part} {engine} {target}{call.ending}")
+      call = some_call(edit rng, verb, garage) else continue
+      reply = reply_to(edit floor, garage, call.typed())
       expect (reply == "duplicate") == model.calls.values().has(call)
       if reply != "duplicate" { model.post(call, number(reply.trim_prefix("OK "))) }
     } else {
