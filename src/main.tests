@@ -326,6 +326,7 @@ test "whatever fails, a command is kept if it was confirmed, and left undone if 
     (line, after) = each(
       ("FITS pump lada volga", before.replace(ring, "FITS 8 ana pump lada volga\n{ring}")),
       ("WITHDRAW 1", before.replace(ring, "").replace("HAVE 1 ana pump lada\n", "")),
+      ("EDIT 1 HAVE hose lada", before.replace(ring, "").replace("1 ana pump", "1 ana hose")),
       ("ACCEPT 7", before.replace(ring, "{ring}ACCEPTED 7 ana\n")),
       ("DECLINE 7", before.replace(ring, "")),
     )
@@ -1393,5 +1394,49 @@ test "an edited NOFIT ends just the rings that it now bars" {
     expect send("beto", "EDIT 11 NOFIT pump lada moskvich") == "OK"
     expect pushed_to("watcher") == "* EDITED NOFIT 11 beto pump lada moskvich\n* GONE 8 nofit 11"
     expect on_board("ACCEPTED") == ["ACCEPTED 10 beto"]
+  })
+}
+
+test "when new names and a last yes come at once, nobody is promised a part that isn't on offer" {
+  with_server(() => {
+    form_triangle()
+    accept_without_closing(["ana", "beto"], 7)
+    (correction, acceptance) = simulate(only: [], () => {
+      tasks.all(() => send("ana", "EDIT 1 HAVE hose lada"), () => send("caro", "ACCEPT 7"))
+    })
+
+    missing = Rejection.missing.line().trim_end()
+    expect [correction, acceptance] == ["OK", missing]
+      or [correction, acceptance] == [missing, "OK closed 8"]
+  })
+}
+
+test "when a new remark and a last yes come at once, the want comes back as the swap found it" {
+  with_server(() => {
+    form_triangle()
+    accept_without_closing(["ana", "beto"], 7)
+    (correction, acceptance) = simulate(only: [], () => {
+      tasks.all(() => send("beto", "EDIT 4 NEED pump lada : soon"), () => send("caro", "ACCEPT 7"))
+    })
+
+    expect acceptance == "OK closed 8" and send("beto", "REPORT 8 missed") == "OK need 9"
+    expect [correction, on_board("NEED")[0]] == ["OK", "NEED 9 beto pump lada : soon"]
+      or [correction, on_board("NEED")[0]]
+        == [Rejection.missing.line().trim_end(), "NEED 9 beto pump lada"]
+  })
+}
+
+test "when two posts are edited at once to say the same, just one does" {
+  with_server(() => {
+    sign_in(["ana"])
+    expect send("ana again", "LOGIN {token_of("ana")}") == "OK ana"
+    expect send("ana", "HAVE pump lada\nHAVE hose lada") == "OK 1\nOK 2"
+    replies = simulate(only: [], () => {
+      tasks.map([("ana", 1), ("ana again", 2)], ((name, id)) => {
+        send(name, "EDIT {id} HAVE belt ford")
+      })
+    })
+
+    expect replies.sorted() == [Rejection.duplicate.line().trim_end(), "OK"]
   })
 }

@@ -14,10 +14,16 @@ def trade(garage):
     """Returns the rings that this garage accepted, and the swaps that it was told had closed."""
     rng = random.Random(garage)
     client, watcher = Client(garage), Watcher()
-    accepted, closed = set(), set()
+    accepted, closed, offers = set(), set(), []
     for turn in range(20):
         remark = f"turn {turn} of {garage}"
-        assert client.ask(f"HAVE part{rng.randrange(5)} lada : {remark}").startswith("OK")
+        status, offer = client.ask(f"HAVE part{rng.randrange(5)} lada : {remark}").split()
+        assert status == "OK"
+        offers.append(offer)
+
+        # The offer may have been swapped by now.
+        reply = client.ask(f"EDIT {rng.choice(offers)} HAVE part{rng.randrange(5)} lada : {remark}?")
+        assert reply == "OK" or reply.startswith("ERR missing"), reply
         assert client.ask(f"NEED part{rng.randrange(5)} lada : {remark}!").startswith("OK")
 
         board = watcher.follow_until(f"{remark}!")

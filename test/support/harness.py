@@ -89,6 +89,9 @@ class Watcher(Client):
                 case ["HAVE" | "NEED" | "FITS" | "NOFIT" | "RING", number, *_]:
                     assert number not in self.lines_by_id, line
                     self.lines_by_id[number] = [line]
+                case ["EDITED", _, number, *_]:
+                    [_] = self.lines_by_id[number]
+                    self.lines_by_id[number] = [line.removeprefix("EDITED ")]
                 case ["ACCEPTED", number, _]:
                     self.lines_by_id[number].append(line)
                 case ["GONE", number, *_]:
