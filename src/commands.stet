@@ -6,8 +6,8 @@ import ./posts { Id, Post, Word }
 import ./promises {
   all_posts_are_from, awaits_only, closes_ring, forges_no_yes, has_full_quota, is_member,
   is_own_swap, is_promised_part, is_sound, keeps_other_rings, keeps_posts_and_swaps,
-  leaves_others_posts, may_post, posts_what_is_due, records_report, records_yes, sets_only_post,
-  sets_only_report,
+  leaves_others_posts, may_correct, may_post, posts_what_is_due, records_report, records_yes,
+  sets_only_post, sets_only_report,
 }
 import ./protocol { Command }
 
@@ -19,7 +19,12 @@ pub fn run(edit floor: Floor, garage: Word, command: Command) -> Text {
     if command is :accept(ring) { (garage, ring) } else { none },
   )
   claim if is_sound(old floor) { is_sound(floor) }
-  claim leaves_others_posts(old floor, floor, garage)
+  claim leaves_others_posts(
+    old floor,
+    floor,
+    garage,
+    if command is :correct(id, _, _, _) { id } else { none },
+  )
   claim keeps_other_rings(
     old floor,
     floor,
@@ -37,6 +42,22 @@ pub fn run(edit floor: Floor, garage: Word, command: Command) -> Text {
       id > old floor.last_id
         and result == "OK {id}"
         and sets_only_post(old floor, floor, id, Post { garage, kind, item, remark })
+    }
+  }
+
+  claim if command is :correct(id, kind, item, remark) {
+    succeeds == may_correct(old floor, id, Post { garage, kind, item, remark })
+      and if succeeds {
+        result == "OK" and sets_only_post(old floor, floor, id, Post { garage, kind, item, remark })
+      }
+  }
+
+  // Correcting a remark costs nobody a ring or a yes.
+  claim if command is :correct(id, kind, item, _)
+      and (old floor).posts.row(id) is some(was)
+      and (was.kind == kind and was.item == item) {
+    every ring: Id {
+      (old floor).rings.row(ring) is none or floor.rings.row(ring) == (old floor).rings.row(ring)
     }
   }
 

@@ -4,7 +4,7 @@ import ./news { Cause, News }
 import ./posts { Id, Item, Kind, Post, Remark, Word }
 import ./promises {
   closes_ring, has_full_quota, is_barred, is_member, is_promised_part, is_real, is_sound,
-  keeps_other_rings, may_post, posts_like, posts_what_is_due, rules_out,
+  keeps_other_rings, may_correct, may_post, posts_like, posts_what_is_due, rules_out,
 }
 import ./rejection { Rejection }
 import ./reports { Outcome, Report }
@@ -155,6 +155,11 @@ fn Floor.check_room_for(self, post: Post) {
 
 // Replaces a post with its garage's correction of it.
 pub fn Floor.correct(edit self, id: Id, post: Post) {
+  claim succeeds == may_correct(old self, id, post)
+  claim keeps_other_rings(old self, self, none)
+  claim if is_sound(old self) { is_sound(self) }
+  claim @last_id == old @last_id and identical(@declines, old @declines)
+
   was = @posts.get(id) else fail Rejection.missing
   if was.garage != post.garage { fail Rejection.not_yours }
   if not was.kind.is_like(post.kind) { fail Rejection.wrong_kind }

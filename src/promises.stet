@@ -1,6 +1,6 @@
 // The terms in which the claims state the rules of NOTES.md. None of this runs.
 import ./floor { Floor }
-import ./posts { Id, Post, Remark, Word }
+import ./posts { Id, Kind, Post, Remark, Word }
 import ./reports { Outcome }
 import ./rings { Leg, Ring, Swap }
 
@@ -156,13 +156,15 @@ pub spec fn is_own_swap(floor: Floor, swap_id: Id, ring_id: Id, garage: Word) ->
 
 // ## Nobody speaks for me
 
-// No post is made or altered in another garage's name, and only a new swap takes one away.
-pub spec fn leaves_others_posts(before: Floor, after: Floor, garage: Word) -> Bool {
+// No post is made or altered in another garage's name, and only a new swap takes one away. Of the
+// garage's own, only `edited` may be altered.
+pub spec fn leaves_others_posts(before: Floor, after: Floor, garage: Word, edited: Id?) -> Bool {
   every id: Id {
     match (before.posts.row(id), after.posts.row(id)) {
       (none, none) => true
       (none, some(post)) => post.garage == garage
-      (some(was), some(now)) => now == was
+      (some(was), some(now)) =>
+        now == was or (id == edited and was.garage == garage and now.garage == garage)
       (some(was), none) => was.garage == garage or is_swapped(before, after, id)
     }
   }
@@ -178,13 +180,13 @@ spec fn is_swapped(before: Floor, after: Floor, post: Id) -> Bool {
 
 // ## Nobody else's business undoes my yes
 
-// Each open ring but the named one is just as it was, with its yeses, unless it has lost a post
-// or a new NOFIT bars it.
+// Each open ring but the named one is just as it was, with its yeses, unless it has lost a post,
+// one of its posts has new names, or a NOFIT that's new or has new names bars it.
 pub spec fn keeps_other_rings(before: Floor, after: Floor, named: Id?) -> Bool {
   every id: Id {
     if id != named
         and before.rings.row(id) is some(ring)
-        and has_posts_of(after, ring)
+        and keeps_posts_of(before, after, ring)
         and not is_newly_barred(before, after, ring) {
       after.rings.row(id) == ring
     }
@@ -193,18 +195,29 @@ pub spec fn keeps_other_rings(before: Floor, after: Floor, named: Id?) -> Bool {
 
 spec fn is_newly_barred(before: Floor, after: Floor, ring: Ring) -> Bool {
   any id: Id {
-    before.posts.row(id) is none
+    (before.posts.row(id) is none or is_renamed(before, after, id))
       and after.posts.row(id) is some(post)
       and any leg in ring.legs { rules_out(post, leg) }
   }
 }
 
-spec fn has_posts_of(floor: Floor, ring: Ring) -> Bool {
+spec fn keeps_posts_of(before: Floor, after: Floor, ring: Ring) -> Bool {
   every leg in ring.legs {
-    floor.posts.row(leg.offer) is not none
-      and floor.posts.row(leg.want) is not none
-      and if leg.note is some(id) { floor.posts.row(id) is not none }
+    keeps_post(before, after, leg.offer)
+      and keeps_post(before, after, leg.want)
+      and if leg.note is some(id) { keeps_post(before, after, id) }
   }
+}
+
+spec fn keeps_post(before: Floor, after: Floor, id: Id) -> Bool {
+  after.posts.row(id) is not none and not is_renamed(before, after, id)
+}
+
+// The post names another part or engine than it did. Its remark doesn't count.
+spec fn is_renamed(before: Floor, after: Floor, id: Id) -> Bool {
+  before.posts.row(id) is some(was)
+    and after.posts.row(id) is some(now)
+    and (now.item != was.item or now.kind != was.kind)
 }
 
 // The ring is still open, and has its earlier yeses and this garage's.
@@ -232,6 +245,19 @@ pub spec fn may_post(floor: Floor, post: Post) -> Bool {
     and posts_like(floor, post).size < if post.kind is :fit(_) | :nofit(_) { 100 } else { 50 }
 }
 
+// That number has a post of the same garage and kind. Either it says just this already, or none
+// does.
+pub spec fn may_correct(floor: Floor, id: Id, post: Post) -> Bool {
+  floor.posts.row(id) is some(was)
+    and was.garage == post.garage
+    and is_same_kind(was.kind, post.kind)
+    and (was == post or every other: Id { floor.posts.row(other) != post })
+}
+
+spec fn is_same_kind(one: Kind, other: Kind) -> Bool {
+  one == other or (one is :fit(_) and other is :fit(_)) or (one is :nofit(_) and other is :nofit(_))
+}
+
 // The garage has as many wants as it may, or as many NOFITs.
 pub spec fn has_full_quota(floor: Floor, garage: Word) -> Bool {
   any post: Post {
@@ -245,10 +271,7 @@ pub spec fn has_full_quota(floor: Floor, garage: Word) -> Bool {
 
 pub spec fn posts_like(floor: Floor, post: Post) -> [(Id, Post)] {
   floor.posts.entries().filter(((_, other)) => {
-    other.garage == post.garage
-      and (other.kind == post.kind
-        or (other.kind is :fit(_) and post.kind is :fit(_))
-        or (other.kind is :nofit(_) and post.kind is :nofit(_)))
+    other.garage == post.garage and is_same_kind(other.kind, post.kind)
   })
 }
 

@@ -44,6 +44,12 @@ pub fn parse(line: [u8]) -> Request fails Rejection {
       and head.word_list().size == if kind is :fit(_) | :nofit(_) { 4 } else { 3 }
   }
 
+  claim if succeeds and result is :command(:correct(_, kind, _, remark)) {
+    (head, tail) = line.cut(':')
+    remark.bytes == (tail else []).word_list().join(" ")
+      and head.word_list().size == if kind is :fit(_) | :nofit(_) { 6 } else { 5 }
+  }
+
   claim if succeeds and result is :command(:report(_, _, remark)) {
     (head, tail) = line.cut(':')
     remark.bytes == (tail else []).word_list().join(" ") and head.word_list().size == 3
