@@ -132,6 +132,14 @@ pub fn run(edit floor: Floor, garage: Word, command: Command) -> Text {
   }
 
   reply = apply(edit floor, garage, command)
+
+  // A ring that has closed has an old number, which no new ring can take.
+  prove if is_sound(old floor)
+      and command is :accept(ring)
+      and awaits_only(old floor, ring, garage) {
+    floor.rings.row(ring) is none and ring <= floor.last_id
+  }
+
   open_new_rings(edit floor)
   reply
 }
