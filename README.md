@@ -9,7 +9,7 @@ for name in ana beto caro; do echo "$name 0 $(openssl rand -hex 16)"; done > gar
 tmp/main --listen 0.0.0.0:7000 --garages garages.txt
 ```
 
-The floor is saved in `data`, or the folder given by `--data`. Data from before there were reports still opens. Copy the folder before you upgrade if you may want to go back, since the older server refuses what this one saves.
+The floor is saved in `data`, or the folder given by `--data`. Data from before there were reports or edits still opens. Copy the folder before you upgrade if you may want to go back, since the older server refuses what this one saves.
 
 **A token needs at least 16 bytes.** A shorter one gets `ERR bad_token`, just as a wrong one does, even if it's listed. The server still starts, and warns of it unless it's listed by its `sha256:` hash, which hides its length. Tokens travel unencrypted, so keep the server on a network that you trust.
 
@@ -78,6 +78,7 @@ A request is one line of UTF-8. Its reply ends with a line that begins `OK`, or 
 | `NEED PART ENGINE [: REMARK]` | Asks for one part, for that engine | `OK NUMBER` |
 | `FITS PART FROM TO [: REMARK]` | Records that the part made for FROM also fits TO | `OK NUMBER` |
 | `NOFIT PART FROM TO [: REMARK]` | Says never to offer you the part made for FROM as a substitute for TO | `OK NUMBER` |
+| `EDIT POST LINE` | Corrects your post. LINE is the post as you'd now type it | `OK`. See [Correcting a post](#correcting-a-post) |
 | `WITHDRAW POST` | Takes back your post, and ends the rings that rely on it | `OK` |
 | `MINE` | Lists your posts, your rings and your latest 50 swaps | The same lines, then `OK` |
 | `ACCEPT RING` | Says yes, and is safe to repeat | `OK open`, or `OK closed SWAP` |
@@ -87,13 +88,22 @@ A request is one line of UTF-8. Its reply ends with a line that begins `OK`, or 
 
 **A part or an engine is one word, and a remark follows a colon,** as in `HAVE water-pump lada : call at 8:30`. The first colon starts the remark, with or without spaces around it, and a colon with nothing after it means no remark. Before it come exactly two names, or three for FITS and NOFIT. Fewer get `ERR usage`, and more get `ERR extra_words`. BOARD, MINE and WATCH write ` : ` before a remark.
 
-`HAVE water pump`, with no engine, can't be told from a good line. It offers a `water` for the engine `pump`, and would match `NEED water pump`. A saved post keeps the part and engine that it was first read as, so if the board shows one like `water pump : lada`, withdraw it and post it again.
+`HAVE water pump`, with no engine, can't be told from a good line. It offers a `water` for the engine `pump`, and would match `NEED water pump`. A saved post keeps the part and engine that it was first read as, so if the board shows one like `water pump : lada`, correct it with EDIT.
 
 **Your NOFIT outranks every fit note,** even your own or a later one. It covers only what you receive, and only that part in that direction. It ends the open rings that would give you that substitute, whoever has accepted. That isn't a decline, so once no NOFIT bars a ring, it can form again, with a new number and no acceptances.
 
-Pushed lines begin with `* `, and never come in the middle of a reply. `* BOARD` means to start from an empty board, and is sent again to a watcher who falls too far behind. `* LIVE` ends that copy. `* GONE NUMBER` removes a post or a ring, and gives the cause: `withdrawn POST`, `declined GARAGE`, `swapped SWAP` or `nofit POST`.
+Pushed lines begin with `* `, and never come in the middle of a reply. `* BOARD` means to start from an empty board, and is sent again to a watcher who falls too far behind. `* LIVE` ends that copy. `* EDITED` is followed by a post's new line, which replaces the one with that number. `* GONE NUMBER` removes a post or a ring, and gives the cause: `withdrawn POST`, `declined GARAGE`, `swapped SWAP`, `nofit POST` or `edited POST`.
 
 **Limits.** There can be 200 garages, each with 50 offers, 50 wants, 100 fit notes and 100 NOFITs. A name is up to 48 bytes of letters, digits and `-_./`, in which case doesn't count and accents do. A remark is up to 200 bytes, not counting the colon that starts it. An offer or a want is in at most 5 open rings at once, and others take their turn as those go. Only a garage's newest 200 declines are remembered, so a ring that waits behind more than 200 others may never be shown.
+
+## Correcting a post
+`EDIT 4 NEED pump moskvich : red taxi` replaces the names and the remark of post 4, so a LINE with no remark removes the remark. The post keeps its number, and it works even when your quota is full. Rings that the correction makes possible open as usual, but one that was declined stays declined.
+
+**A new remark keeps the post's open rings and their yeses. New names end them,** since those yeses were given to the old names. A ring that's still possible forms again, with a new number and no acceptances. A NOFIT with new names ends the rings that it now bars.
+
+LINE is a HAVE, NEED, FITS or NOFIT, which is read and refused as a new post is, and anything else gets `ERR usage`. Then, in this order, a number that's no post on the board gets `ERR missing`, another garage's post `ERR not_yours`, a LINE of another kind than the post `ERR wrong_kind`, and one identical to another of your posts `ERR duplicate`.
+
+Watchers get `* EDITED` before whatever the edit causes. An edit that leaves the post as it was gets `OK`, and pushes nothing.
 
 ## After a swap
 | OUTCOME | Means | Does | Reply |
@@ -102,7 +112,7 @@ Pushed lines begin with `* `, and never come in the middle of a reply. `* BOARD`
 | `missed` | It never came | Posts your want again | `OK need NUMBER` |
 | `misfit` | It doesn't fit | The same. For a substitute, it then posts your NOFIT, with the report's remark | `OK need NUMBER`, or `OK need NUMBER nofit NUMBER` |
 
-The want has a new number, and its old part, engine and remark. It has no remark if the swap closed before there were reports. If you already have an identical want or NOFIT, remark included, that one is named instead. If a new one would pass its quota, you get `ERR quota`, and nothing is recorded or posted. The swap stays closed, and its offer never comes back.
+The want has a new number, and the part, engine and remark that it had when the swap closed. It has no remark if the swap closed before there were reports. If you already have an identical want or NOFIT, remark included, that one is named instead. If a new one would pass its quota, you get `ERR quota`, and nothing is recorded or posted. The swap stays closed, and its offer never comes back.
 
 Repeating your current outcome gives its first reply and changes nothing. Any other gets `ERR reported`, except that `got` may replace `missed`. That touches no post, so withdraw the want if you no longer need it. A number that's no swap gets `ERR missing`, and a swap that you aren't in gets `ERR not_yours`.
 
@@ -114,9 +124,10 @@ A report is written `REPORT SWAP GARAGE OUTCOME`, with ` : ` before any remark. 
 - No offer or want is in two swaps, no open ring has one that's been swapped, and a swap is never changed or removed.
 - Each leg of an open ring has an offer from its giver and a want from its receiver, for the same part. Their engines are the same, or one note on the board leads straight from one to the other.
 - While a garage's NOFIT stands, no open ring gives it that substitute. For a new ring, this is checked as it's opened.
-- A command never adds a yes or a post in another garage's name, and removes another's post only by closing a swap that uses it.
-- An open ring stays just as it is, with its yeses, unless the command accepts or declines that ring, takes away one of its posts, or posts a NOFIT that bars it. A command that the floor refuses changes nothing.
+- A command never adds a yes or a post in another garage's name, never alters another's post, and removes one only by closing a swap that uses it.
+- An open ring stays just as it is, with its yeses, unless the command accepts or declines that ring, takes away one of its posts or gives one new names, or bars it with a NOFIT that's new or has new names. A command that the floor refuses changes nothing.
 - The floor refuses a post only if it's a duplicate or over the quota. Otherwise it's stored as it was given, under the new number in the reply. A garage can withdraw any post of its own, and no other. Neither command touches another post or a swap.
+- An edit is accepted just when the post is on the board, is that garage's and of that kind, and wouldn't become identical to another. It's stored as it was given, under the same number. It adds and removes no post, and changes no other post and no swap. If it keeps the names, every open ring keeps its number and its yeses.
 - Any member can accept or decline an open ring, and nobody else can. A decline takes the ring off the board. A yes is added to the earlier ones, and the last closes the ring into the swap that's named in the reply. That uses up its offers and wants, and no other post. The swap keeps the wants' remarks.
 - Accepting a ring that's no longer open is refused, unless the reply names the swap that it became and you're in that swap.
 - Only the garage that a swap promised a part can report on it. A report changes no swap, no earlier post and no other report, and no other command changes a report.
@@ -124,7 +135,7 @@ A report is written `REPORT SWAP GARAGE OUTCOME`, with ` : ` before any remark. 
 - A later report posts nothing, so a want comes back at most once. It's accepted just when it repeats the outcome, which leaves the report as it was, or replaces `missed` with `got`.
 
 **Also proved:**
-- A line is read as a post only if it has just the command and two names before its first colon, or three for a fit note or a NOFIT. A report has just the command and two words there. The remark of either is the words after that colon, and it has none if there's no colon.
+- A line is read as a post only if it has just the command and two names before its first colon, or three for a fit note or a NOFIT. An edit has just two more words there, and a report has just the command and two words. The remark of each is the words after that colon, and it has none if there's no colon.
 - Answering a line runs no command but the one that the parser returned, and changes the floor in no other way. It runs only for a garage whose token was accepted on that connection, which is the one in the latest LOGIN unless that was refused. No token under 16 bytes is accepted.
 - Clearing out the garages that have left removes all their posts, fit notes and NOFITs included, and nobody else's. It leaves alone the swaps, the reports, and the rings that didn't rely on those posts. It's refused, and changes nothing, just when some other garage has a post and isn't listed. The garages that it takes to have left are just those that were read from `--remove`.
 
@@ -133,7 +144,8 @@ A report is written `REPORT SWAP GARAGE OUTCOME`, with ` : ` before any remark. 
 **Checked as it runs:** a ring has three or four different garages in a circle. The store also checks each change against the rules in src/state.stet, and refuses one that breaks them.
 
 **Only tested:**
-- that the search finds every ring that has room, in the order that NOTES.md gives, also after a garage is removed; that it cites the oldest note; and that a declined ring stays away while its decline is remembered
+- that the search finds every ring that has room, in the order that NOTES.md gives, also after a garage is removed; that it cites the oldest note; and that a declined ring stays away while its decline is remembered, also after an edit
+- which reason a refused edit gets, and what an edit pushes to watchers
 - that a report names an identical post in place of a new one, just when it gets `ERR quota`, and the words of its reply; what OWED lists; and that older data opens
 - reading the list of garages and the names in `--remove`, the exit code and message of a refused start, matching a token to its garage, answering a short token like a wrong one, and keeping tokens out of replies, the log and the saved data
 - the rest of parsing, such as which name is which and that a good line is accepted; sending replies and writing the board's lines, and that a watcher's board matches the server's
