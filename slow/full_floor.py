@@ -73,6 +73,16 @@ with Server(GARAGES) as process:
     assert timed("WATCH", lambda: Watcher().follow_until("LIVE")) == sorted(board)
     timed("MINE", lambda: first.listing("MINE"))
 
+    # A new remark keeps every ring. New names for the note end them all, and the old bring them back.
+    fits = f"EDIT {note} FITS {PUMP} {LADA}"
+    confirmed(first, f"{fits} {VOLGA} : {remark(1)}")
+    assert rings_in(first.listing("BOARD")) == rings
+    confirmed(first, f"{fits} {word('chevy')} : {remark(1)}")
+    assert not rings_in(first.listing("BOARD"))
+    confirmed(first, f"{fits} {VOLGA} : {remark(0)}")
+    rings = rings_in(first.listing("BOARD"))
+    assert len(rings) > 16_000
+
     ring, members = rings[0]
     confirmed(clients[members[0]], f"DECLINE {ring}")
     ring, members = rings[-1]
@@ -89,6 +99,13 @@ with Server(GARAGES) as process:
         assert rings_in(client.listing("MINE"))
         confirmed(client, f"{line} : {remark(0)}")
         assert not rings_in(client.listing("MINE"))
+
+    # So does a NOFIT that's edited to say the same.
+    client = clients[members[2]]
+    spare = next(post for post in client.listing("MINE") if post.startswith("NOFIT"))
+    assert rings_in(client.listing("MINE"))
+    confirmed(client, f"EDIT {spare.split()[1]} NOFIT {PUMP} {LADA} {VOLGA} : {remark(0)}")
+    assert not rings_in(client.listing("MINE"))
 
     board = first.listing("BOARD")
     status = pathlib.Path(f"/proc/{process.pid}/status").read_text()
