@@ -119,36 +119,55 @@ Repeating your current outcome gives its first reply and changes nothing. Any ot
 A report is written `REPORT SWAP GARAGE OUTCOME`, with ` : ` before any remark. It's in SWAPS and MINE but not on BOARD, and watchers get it before whatever it causes.
 
 ## How sure it is
-**Proved** of every command that gets past sign-in and the rate limit, in any order:
-- A swap closes only if each member sent ACCEPT for that ring, while it had just those legs. An open ring's legs never change.
-- No offer or want is in two swaps, no open ring has one that's been swapped, and a swap is never changed or removed.
+### Proved
+These hold for every command that gets past sign-in and the rate limit, in any order. A command that the floor refuses changes nothing.
+
+**Rings and swaps**
+- A swap closes only if each member has accepted that very ring. Its legs, which say who gives which part to whom, never change. **A yes doesn't cover remarks,** which can be edited until the ring closes.
+- No offer or want is in two swaps, and no open ring has one that's been swapped. This goes by the post's number, so a part that's posted twice counts as two. A swap is never changed or removed.
 - Each leg of an open ring has an offer from its giver and a want from its receiver, for the same part. Their engines are the same, or one note on the board leads straight from one to the other.
-- While a garage's NOFIT stands, no open ring gives it that substitute. For a new ring, this is checked as it's opened.
-- A command never adds a yes or a post in another garage's name, never alters another's post, and removes one only by closing a swap that uses it.
-- An open ring stays just as it is, with its yeses, unless the command accepts or declines that ring, takes away one of its posts or gives one new names, or bars it with a NOFIT that's new or has new names. A command that the floor refuses changes nothing.
-- The floor refuses a post only if it's a duplicate or over the quota. Otherwise it's stored as it was given, under the new number in the reply. A garage can withdraw any post of its own, and no other. Neither command touches another post or a swap.
-- An edit is accepted just when the post is on the board, is that garage's and of that kind, and wouldn't become identical to another. It's stored as it was given, under the same number. It adds and removes no post, and changes no other post and no swap. If it keeps the names, every open ring keeps its number and its yeses.
-- Any member can accept or decline an open ring, and nobody else can. A decline takes the ring off the board. A yes is added to the earlier ones, and the last closes the ring into the swap that's named in the reply. That uses up its offers and wants, and no other post. The swap keeps the wants' remarks.
-- Accepting a ring that's no longer open is refused, unless the reply names the swap that it became and you're in that swap.
-- Only the garage that a swap promised a part can report on it. A report changes no swap, no earlier post and no other report, and no other command changes a report.
-- A garage's first report on a swap is recorded with just the want and the NOFIT that its outcome calls for, and posts nothing else. It's refused only if it isn't `got` and the garage's quota of wants or of NOFITs is full.
-- A later report posts nothing, so a want comes back at most once. It's accepted just when it repeats the outcome, which leaves the report as it was, or replaces `missed` with `got`.
+- While your NOFIT stands, no open ring gives you that substitute.
+- Any member can accept or decline an open ring, and nobody else can. Nobody can say yes for you. A decline takes the ring off the board.
+- A yes is added to the earlier ones, and the last closes the ring into the swap that's named in the reply. That uses up its offers and wants, and no other post. The swap keeps the wants' remarks.
+- A yes to a ring that's no longer open is refused, unless the ring became a swap that you're in. Then the reply can only name that swap.
+- An open ring stays just as it is, with its yeses, unless a member accepts or declines it, one of its posts goes or gets new names, or a NOFIT bars it.
 
-**Also proved:**
-- A line is read as a post only if it has just the command and two names before its first colon, or three for a fit note or a NOFIT. An edit has just two more words there, and a report has just the command and two words. The remark of each is the words after that colon, and it has none if there's no colon.
-- Answering a line runs no command but the one that the parser returned, and changes the floor in no other way. It runs only for a garage whose token was accepted on that connection, which is the one in the latest LOGIN unless that was refused. No token under 16 bytes is accepted.
-- Clearing out the garages that have left removes all their posts, fit notes and NOFITs included, and nobody else's. It leaves alone the swaps, the reports, and the rings that didn't rely on those posts. It's refused, and changes nothing, just when some other garage has a post and isn't listed. The garages that it takes to have left are just those that were read from `--remove`.
+**Posts**
+- Nobody else can post in your name or alter your post. Their command removes it only by closing a swap that uses it.
+- A well-formed post is refused only if it's a duplicate or over the quota. Otherwise it's stored as you gave it, under the new number in the reply.
+- You can withdraw any post of your own, and no other.
+- An edit is accepted just when the post is on the board, is yours, stays the same kind, and wouldn't become a duplicate. It's stored as you gave it, under the same number. If it keeps the names, every open ring keeps its number and its yeses.
+- Posting, editing or withdrawing touches no other post, and no swap.
 
-**Where the proofs stop.** They take the store library's word for its tables and for saving them. A valid command can still be refused if it can't be saved. They follow a floor that began empty, and don't check the data that's read at startup. They say nothing of a command that panics, which isn't saved. The search isn't proved: each ring that it proposes is checked as it's opened, and the proof carries on from there.
+**Reports**
+- Only you can report on the part that you were promised. Your report changes no swap, no earlier post and no other report, and no other command changes a report.
+- Your first report on a swap is recorded with the want and the NOFIT that its outcome calls for, and posts nothing else. A first `got` is never refused, and the others only if your quota of wants or of NOFITs is full.
+- A later report posts nothing, so your want comes back at most once. It's accepted just when it repeats the outcome, which leaves the report as it was, or replaces `missed` with `got`.
 
+**Lines and signing in**
+- A post, an edit or a report is read only if it has just the right number of words before its first colon. Its remark is the words after that colon, so with no colon there's no remark.
+- A line changes the floor only by the one command that it was read as.
+- A command runs only for a garage whose token was accepted on that connection. That's the one in the latest LOGIN, unless that was refused. No token under 16 bytes is accepted.
+
+**Starting up**
+- A start clears out only the garages that were read from `--remove`. It removes all their posts, fit notes and NOFITs included, and nobody else's. Swaps, reports and the rings that didn't rely on those posts stay as they were.
+- The clearing out is refused, and changes nothing, just when a garage has a post and is neither listed nor in `--remove`.
+
+### Where the proofs stop
+- **What you type and see.** The proofs are about a command once it's been read, and about the floor as it's stored. That `ACCEPT 8` is read as a yes to ring 8, that your token names your garage, and that the board shows what's stored are only tested.
+- **Finding rings.** The search isn't proved. Each ring that it proposes is checked against the posts and the NOFITs as it's opened, and the proofs carry on from there.
+- **Saving.** They take the store library's word for its tables and for saving them, and a valid command can still be refused if it can't be saved. They follow a floor that began empty, and don't check the data that's read at startup.
+- **Panics.** They say nothing of a command that panics, which isn't saved.
+
+### Checked or tested
 **Checked as it runs:** a ring has three or four different garages in a circle. The store also checks each change against the rules in src/state.stet, and refuses one that breaks them.
 
 **Only tested:**
 - that the search finds every ring that has room, in the order that NOTES.md gives, also after a garage is removed; that it cites the oldest note; and that a declined ring stays away while its decline is remembered, also after an edit
 - which reason a refused edit gets, and what an edit pushes to watchers
 - that a report names an identical post in place of a new one, just when it gets `ERR quota`, and the words of its reply; what OWED lists; and that older data opens
-- reading the list of garages and the names in `--remove`, the exit code and message of a refused start, matching a token to its garage, answering a short token like a wrong one, and keeping tokens out of replies, the log and the saved data
-- the rest of parsing, such as which name is which and that a good line is accepted; sending replies and writing the board's lines, and that a watcher's board matches the server's
+- reading the list of garages and the names in `--remove`, refusing to remove a garage that's still listed, the exit code and message of a refused start, matching a token to its garage, answering a short token like a wrong one, and keeping tokens out of replies, the log and the saved data
+- the rest of parsing, such as which command, number and names a line gives, and that a good line is accepted; sending replies and writing the board's lines, and that a watcher's board matches the server's
 - the limits on a line's length, on silence and on pace, and who gets or keeps a place on a full server
 - that what was confirmed or shown survives crashes, power cuts and a full disk
 
