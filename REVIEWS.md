@@ -19,3 +19,24 @@ I saw each of these. None breaks a written rule of SPEC.md, README.md or NOTES.m
 6. **A journal that's cut short after a kill loses confirmed changes.** With data/state.1 cut in half, as by a bad copy, the server started without the last 29 confirmed edits. It logged only that 51 bytes were incomplete. After a clean stop, it refused the same cut with code 4. This is the store library's way, so stop the server before you copy its folder.
 
 These gaps are already known to the owner, and are still there: `HAVE water pump` matches `NEED water pump` with no engine named, an offer that's sent again after its swap is a new part, and a garage that kept declining saw only 205 of its 225 possible rings in 290 declines.
+
+## 2027-01-08, of df0d77d (the same code, where the review above didn't look)
+**No bug found.** I tried these on the built server:
+- Floors of 65, 129 and 200 garages with scattered posts. 750 boards from random days, and six after `--remove`, had each ring with room that a brute-force search found, and no false or declined one.
+- Data written by the three earlier servers (before the colon, before reports and before EDIT), after a stop and after a kill. Each upgraded whole. Each older server refused the data with code 4 once it had an edit, and left it unharmed.
+- 20 garages trading at once before 30 watchers, also cut off by SIGTERM, SIGINT and SIGHUP. No swap that was confirmed or shown was lost, and no part was swapped twice.
+- A watcher typing a byte at a time among pushes, half-closed connections, and invisible or look-alike characters.
+- Writes that fail at the last yes and at the start, by a limit on file size. Changes got `ERR later`, and worked again once it was lifted.
+- A stranger's floods from up to 500 connections, on a board of 32,000 lines, which held an edit for about 0.2 s at most. Accented names and remarks made a change up to twice as slow.
+- Filling the floor with the longest posts under `STET_MEMORY` of 32M, 64M and 128M, and starting a copy of it every 1,200 posts. All 60,000 fit in 128M.
+
+### For the owner to decide
+I saw each of these, and none is in the list above. Worst first. "Ring 8" and "swap 9" are those in README.md's example.
+
+1. **A floor that outgrows its memory can't be shrunk by its garages.** With `STET_MEMORY=64M`, at 46,237 of the longest posts and 12,842 rings, every ACCEPT, DECLINE and WITHDRAW that I sent had its connection reset, with no reply. It stayed so after a restart. BOARD still worked, nothing was lost, the log named the cause, and a start with 128M cured it. I count it as a gap because it takes so large a floor on so little memory. Should README.md say how much memory the limits need?
+2. **A "no" that comes too late reads as if the ring had gone.** Ana has accepted ring 8, and it closes while she's away. Her `DECLINE 8` and `WITHDRAW 1` get `ERR missing there's no such thing on the board`, just as a repeat of a decline that worked does. She may think that she's free and sell the pump, unless she looks at MINE or OWED. Should the reply name the swap, as a late ACCEPT's does?
+3. **An edit can put a giver's note ahead of a warning.** Ana posts `FITS belt ford chevy` (1), and Dani `FITS pump lada moskvich : only after 1976, with an adapter` (2). Ana sends `EDIT 1 FITS pump lada moskvich : bolts straight on`. The new ring for her pump cites note 1, and nothing in Beto's MINE points to Dani's. NOTES.md says that the lowest number is cited. Should a note with new names count as new?
+4. **A closed swap can cite a note that now says something else.** After swap 9, the note's garage sends `EDIT 7 FITS belt ford chevy`. OWED still says `pump lada for moskvich (have 1, need 4, fits 7)`, but note 7 is about a belt, and its `file the flange` can't be read anywhere, though Beto has yet to fit the pump. Should a swap keep its notes' words?
+5. **Two parts that never came bring back one want.** Beto is promised a pump in swaps 9 and 17, with the same remark on both wants. `REPORT 9 missed` and `REPORT 17 missed` both get `OK need 18`, so he's asking for one pump where he needs two, and both leave OWED. The ticket on reports asks for this.
+6. **A mistyped second LOGIN leaves the first garage signed in.** On Ana's connection, `LOGIN beto TOKEN` gets `ERR usage`. The next `ACCEPT 8` counts as Ana's yes, and gets `OK closed 9`, which doesn't name her. That matters on a shared computer. Should any refused LOGIN sign the connection out, as a wrong token does?
+7. **Strangers who stop reading can use up a small server's memory, if rings are changing by the thousand.** With 128M and 6,500 rings on one note, its garage changed the note's engine back and forth, and a new watcher stalled before each round. In round 27, the edit's connection was reset with no reply. Small changes still worked, and it cleared in about a minute. With no stalled watchers, or with small edits, 80 rounds passed.
