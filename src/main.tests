@@ -1440,3 +1440,71 @@ test "when two posts are edited at once to say the same, just one does" {
     expect replies.sorted() == [Rejection.duplicate.line().trim_end(), "OK"]
   })
 }
+
+// ## A yes covers the remarks of a ring's offers and notes
+
+// Forms ring 8 with a pump that's like new, and has beto and caro accept it.
+fn accept_good_pump() {
+  sign_in(garage_names)
+  expect send("ana", "HAVE pump lada : like new\nNEED valve chevy") == "OK 1\nOK 2"
+  expect send("beto", "HAVE piston volga\nNEED pump moskvich") == "OK 3\nOK 4"
+  expect send("caro", "HAVE valve chevy\nNEED piston volga") == "OK 5\nOK 6"
+  expect send("dani", "FITS pump lada moskvich") == "OK 7"
+  accept_without_closing(["beto", "caro"], 8)
+}
+
+test "a new remark on an offer ends its ring, which forms again with no yeses" {
+  with_server(() => {
+    accept_good_pump()
+    expect send("watcher", "WATCH").ends_with("* LIVE")
+    ending = each(" : cracked", "")
+    expect send("ana", "EDIT 1 HAVE pump lada{ending}") == "OK"
+    expect pushed_to("watcher") == """
+      * EDITED HAVE 1 ana pump lada{ending}
+      * GONE 8 edited 1
+      * RING 9 {substitute_legs}
+      """
+
+    expect rejection_of("ana", "ACCEPT 8") == "missing"
+    accept_without_closing(["ana"], 9)
+    expect pushed_to("watcher") == "* ACCEPTED 9 ana"
+    expect send("ana", "EDIT 1 HAVE pump lada{ending}") == "OK"
+    expect pushed_to("watcher") == ""
+  })
+}
+
+test "a new remark on the note that a ring cites ends it, but one on a want or another note doesn't" {
+  with_server(() => {
+    accept_good_pump()
+    expect send("beto", "EDIT 4 NEED pump moskvich : red taxi") == "OK"
+    expect send("dani", "FITS pump lada moskvich : with an adapter") == "OK 9"
+    expect send("dani", "EDIT 9 FITS pump lada moskvich : or without") == "OK"
+    expect on_board("ACCEPTED") == ["ACCEPTED 8 beto", "ACCEPTED 8 caro"]
+
+    expect send("watcher", "WATCH").ends_with("* LIVE")
+    expect send("dani", "EDIT 7 FITS pump lada moskvich : does NOT fit") == "OK"
+    expect pushed_to("watcher") == """
+      * EDITED FITS 7 dani pump lada moskvich : does NOT fit
+      * GONE 8 edited 7
+      * RING 10 {substitute_legs}
+      """
+    expect on_board("ACCEPTED") == []
+  })
+}
+
+test "when an offer's new remark and a last yes come at once, just one of them takes effect" {
+  with_server(() => {
+    accept_good_pump()
+    expect send("ana again", "LOGIN {token_of("ana")}") == "OK ana"
+    (correction, acceptance) = simulate(only: [], () => {
+      tasks.all(
+        () => send("ana", "EDIT 1 HAVE pump lada : cracked"),
+        () => send("ana again", "ACCEPT 8"),
+      )
+    })
+
+    missing = Rejection.missing.line().trim_end()
+    expect [correction, acceptance] == ["OK", missing]
+      or [correction, acceptance] == [missing, "OK closed 9"]
+  })
+}
