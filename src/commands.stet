@@ -6,8 +6,8 @@ import ./posts { Id, Post, Word }
 import ./promises {
   all_posts_are_from, awaits_only, closes_ring, forges_no_yes, has_full_quota, is_member,
   is_own_swap, is_promised_part, is_sound, keeps_other_rings, keeps_posts_and_swaps,
-  leaves_others_posts, may_correct, may_post, posts_what_is_due, records_report, records_yes,
-  sets_only_post, sets_only_report,
+  keeps_terms_of_open_rings, leaves_others_posts, may_correct, may_post, posts_what_is_due,
+  records_report, records_yes, sets_only_post, sets_only_report,
 }
 import ./protocol { Command }
 
@@ -19,6 +19,7 @@ pub fn run(edit floor: Floor, garage: Word, command: Command) -> Text {
     if command is :accept(ring) { (garage, ring) } else { none },
   )
   claim if is_sound(old floor) { is_sound(floor) }
+  claim if is_sound(old floor) { keeps_terms_of_open_rings(old floor, floor) }
   claim leaves_others_posts(
     old floor,
     floor,
@@ -164,6 +165,7 @@ pub fn clear_out(edit floor: Floor, listed: [Text], former: [Text]) -> Int {
 
   claim identical(floor.swaps, old floor.swaps) and identical(floor.reports, old floor.reports)
   claim keeps_other_rings(old floor, floor, none) and forges_no_yes(old floor, floor, none)
+  claim if is_sound(old floor) { keeps_terms_of_open_rings(old floor, floor) }
 
   check_all_posts_are_from(floor, listed + former)
   count = floor.withdraw_all_of(former)

@@ -4,7 +4,8 @@ import ./news { Cause, News }
 import ./posts { Id, Item, Kind, Post, Remark, Word }
 import ./promises {
   closes_ring, has_full_quota, is_barred, is_member, is_promised_part, is_real, is_sound,
-  keeps_other_rings, may_correct, may_post, posts_like, posts_what_is_due, rules_out,
+  keeps_other_rings, keeps_terms_of_open_rings, may_correct, may_post, posts_like,
+  posts_what_is_due, rules_out,
 }
 import ./rejection { Rejection }
 import ./reports { Outcome, Report }
@@ -156,6 +157,7 @@ fn Floor.check_room_for(self, post: Post) {
 // Replaces a post with its garage's correction of it.
 pub fn Floor.correct(edit self, id: Id, post: Post) {
   claim succeeds == may_correct(old self, id, post)
+  claim if is_sound(old self) { keeps_terms_of_open_rings(old self, self) }
   claim keeps_other_rings(old self, self, none)
   claim if is_sound(old self) { is_sound(self) }
   claim @last_id == old @last_id and identical(@declines, old @declines)

@@ -148,7 +148,8 @@ fn Model.correct(edit self, call: Call, id: Int) -> Text {
   if was.verb != call.verb { return "wrong_kind" }
   if @calls.any((other_id, other) => other_id != id and other == call) { return "duplicate" }
 
-  if Call { ..was, ending: call.ending } != call { @end_rings_of(id) }
+  is_just_a_remark = Call { ..was, ending: call.ending } == call
+  if was != call and (call.verb is "HAVE" | "FITS" or not is_just_a_remark) { @end_rings_of(id) }
   @write(call, id)
   "OK"
 }

@@ -136,6 +136,20 @@ spec fn stands_behind(
     and (ring.accepted.has(garage) or new_yes == (garage, ring_id))
 }
 
+// While a ring stays open, its offers and fit notes say just what they did, remarks included.
+pub spec fn keeps_terms_of_open_rings(before: Floor, after: Floor) -> Bool {
+  every id: Id {
+    if before.rings.row(id) is some(ring) and after.rings.row(id) is not none {
+      every leg in ring.legs { keeps_terms(before, after, leg) }
+    }
+  }
+}
+
+spec fn keeps_terms(before: Floor, after: Floor, leg: Leg) -> Bool {
+  after.posts.row(leg.offer) == before.posts.row(leg.offer)
+    and if leg.note is some(id) { after.posts.row(id) == before.posts.row(id) }
+}
+
 pub spec fn is_member(floor: Floor, ring_id: Id, garage: Word) -> Bool {
   floor.rings.row(ring_id) is some(ring) and any leg in ring.legs { leg.giver == garage }
 }

@@ -2,7 +2,7 @@
 import server/saved_state
 import server/store
 import ./floor { Floor }
-import ./promises { is_sound }
+import ./promises { is_sound, keeps_terms_of_open_rings }
 
 pub data State { floor: Floor = Floor.new() }
 pub State is store.Tables
@@ -29,6 +29,7 @@ fn check_rings(before: Floor, after: Floor, edit tx: saved_state.Tx) {
   tx.guard_rule("a ring's legs never change", is_fixed)
   if not tx.skips_proof {
     proved require if is_sound(before) { is_fixed }
+    proved require if is_sound(before) { keeps_terms_of_open_rings(before, after) }
   }
 
   starts_afresh = after.rings.all_changes(before.rings, (id, old_ring, new_ring) => {
