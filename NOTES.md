@@ -1,7 +1,7 @@
 # Notes
 
 ## Open questions about the spec
-- Should an edit that changes a post's names end its open rings? The EDIT ticket says that they keep their numbers and their yeses, but such a ring would either change under those yeses or promise what the posts no longer say, against rules 1, 3 and 4. So for now it ends, as does one that an edited NOFIT now bars (rule 11). An edit of just the remark keeps every ring.
+- What of a ring that was already open at the upgrade, if an older server let its offer's or note's remark be edited? Nothing saved says reliably which rings those are, and the ticket says "from now on". So for now such a ring keeps its yeses, and rule 15 counts only the edits made since the upgrade.
 - Is a ring still the one that was declined, once its posts' names are edited? For now it is, if it sends the same offers to the same wants, by number. To be offered it again, withdraw one of those and post it afresh.
 
 Those that the owner has settled are marked below.
@@ -21,6 +21,7 @@ Those that the owner has settled are marked below.
 12. **Nobody reports for me.** Only I can report on the part that I was promised, and my report never adds, changes or removes another garage's post.
 13. **My want comes back once.** One swap brings my want back at most once, however often I report.
 14. **An edit touches one post.** It never adds or removes a post, and never changes another post or a closed swap.
+15. **I get what I said yes to.** No swap closes if one of its offers or fit notes has changed since its ring opened, even by a remark.
 
 ## Other rules
 Settled by the owner:
@@ -38,7 +39,7 @@ Settled by the owner:
 The rest:
 - A garage may accept several rings that compete for its part. The first to close wins.
 - When there isn't room for every ring, new rings of three come before new rings of four, unless a decline has sent them to the back of the line. An open ring is never pushed out.
-- A new ring cites the oldest note for its substitute, going by number, however lately it was edited. If that's withdrawn or its names are edited, and another says the same, the ring comes back with a new number and no acceptances.
+- A new ring cites the oldest note for its substitute, going by number, however lately it was edited. If that's withdrawn or edited, and a note for that fit is still up, the ring comes back with a new number and no acceptances.
 - A remark is trimmed, and each run of spaces or tabs in it becomes one space, before its bytes are counted.
 - A swap uses up its offers and wants, but not its fit notes.
 - A want comes back as it read when its swap closed. It has its remark if its ring closed after REPORT was added, even if the ring opened before.

@@ -99,7 +99,7 @@ Pushed lines begin with `* `, and never come in the middle of a reply. `* BOARD`
 ## Correcting a post
 `EDIT 4 NEED pump moskvich : red taxi` replaces the names and the remark of post 4, so a LINE with no remark removes the remark. The post keeps its number, and it works even when your quota is full. Rings that the correction makes possible open as usual, but one that was declined stays declined.
 
-**A new remark keeps the post's open rings and their yeses. New names end them,** since those yeses were given to the old names. A ring that's still possible forms again, with a new number and no acceptances. A NOFIT with new names ends the rings that it now bars.
+**Any change to an offer or a fit note ends the open rings that rely on it,** even one to its remark, since their yeses were given to what it said before. So do new names on a want. A ring that's still possible forms again, with a new number and no acceptances. A NOFIT with new names ends the rings that it now bars. A new remark on a want or a NOFIT keeps every ring and yes.
 
 LINE is a HAVE, NEED, FITS or NOFIT, which is read and refused as a new post is, and anything else gets `ERR usage`. Then, in this order, a number that's no post on the board gets `ERR missing`, another garage's post `ERR not_yours`, a LINE of another kind than the post `ERR wrong_kind`, and one identical to another of your posts `ERR duplicate`.
 
@@ -123,20 +123,21 @@ A report is written `REPORT SWAP GARAGE OUTCOME`, with ` : ` before any remark. 
 These hold for every command that gets past sign-in and the rate limit, in any order. A command that the floor refuses changes nothing.
 
 **Rings and swaps**
-- A swap closes only if each member has accepted that very ring. Its legs, which say who gives which part to whom, never change. **A yes doesn't cover remarks,** which can be edited until the ring closes.
+- A swap closes only if each member has accepted that very ring. Its legs, which say who gives which part to whom, never change.
+- While a ring is open, its offers and fit notes stay just as they are, remarks included. A want's remark can still change.
 - No offer or want is in two swaps, and no open ring has one that's been swapped. This goes by the post's number, so a part that's posted twice counts as two. A swap is never changed or removed.
 - Each leg of an open ring has an offer from its giver and a want from its receiver, for the same part. Their engines are the same, or one note on the board leads straight from one to the other.
 - While your NOFIT stands, no open ring gives you that substitute.
 - Any member can accept or decline an open ring, and nobody else can. Nobody can say yes for you. A decline takes the ring off the board.
 - A yes is added to the earlier ones, and the last closes the ring into the swap that's named in the reply. That uses up its offers and wants, and no other post. The swap keeps the wants' remarks.
 - A yes to a ring that's no longer open is refused, unless the ring became a swap that you're in. Then the reply can only name that swap.
-- An open ring stays just as it is, with its yeses, unless a member accepts or declines it, one of its posts goes or gets new names, or a NOFIT bars it.
+- An open ring stays just as it is, with its yeses, unless a member accepts or declines it, one of its posts goes or gets new names, one of its offers or fit notes gets a new remark, or a NOFIT bars it.
 
 **Posts**
 - Nobody else can post in your name or alter your post. Their command removes it only by closing a swap that uses it.
 - A well-formed post is refused only if it's a duplicate or over the quota. Otherwise it's stored as you gave it, under the new number in the reply.
 - You can withdraw any post of your own, and no other.
-- An edit is accepted just when the post is on the board, is yours, stays the same kind, and wouldn't become a duplicate. It's stored as you gave it, under the same number. If it keeps the names, every open ring keeps its number and its yeses.
+- An edit is accepted just when the post is on the board, is yours, stays the same kind, and wouldn't become a duplicate. It's stored as you gave it, under the same number. If it changes nothing, or just the remark of a want or a NOFIT, every open ring keeps its number and its yeses.
 - Posting, editing or withdrawing touches no other post, and no swap.
 
 **Reports**

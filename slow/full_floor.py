@@ -73,10 +73,17 @@ with Server(GARAGES) as process:
     assert timed("WATCH", lambda: Watcher().follow_until("LIVE")) == sorted(board)
     timed("MINE", lambda: first.listing("MINE"))
 
-    # A new remark keeps every ring. New names for the note end them all, and the old bring them back.
+    # A new remark on a want keeps every ring, and one on the note has them all form again.
+    want = next(post for post in first.listing("MINE") if post.startswith("NEED")).split()[1]
+    confirmed(first, f"EDIT {want} NEED {PUMP} {VOLGA} : {remark(50)}")
+    assert rings_in(first.listing("BOARD")) == rings
     fits = f"EDIT {note} FITS {PUMP} {LADA}"
     confirmed(first, f"{fits} {VOLGA} : {remark(1)}")
-    assert rings_in(first.listing("BOARD")) == rings
+    afresh = rings_in(first.listing("BOARD"))
+    assert [members for _, members in afresh] == [members for _, members in rings]
+    assert int(afresh[0][0]) > int(rings[-1][0])
+
+    # New names for the note end them all, and the old bring them back.
     confirmed(first, f"{fits} {word('chevy')} : {remark(1)}")
     assert not rings_in(first.listing("BOARD"))
     confirmed(first, f"{fits} {VOLGA} : {remark(0)}")

@@ -53,10 +53,11 @@ pub fn run(edit floor: Floor, garage: Word, command: Command) -> Text {
       }
   }
 
-  // Correcting a remark costs nobody a ring or a yes.
-  claim if command is :correct(id, kind, item, _)
+  // A new remark on a want or a NOFIT costs nobody a ring or a yes, and nor does a repeated edit.
+  claim if command is :correct(id, kind, item, remark)
       and (old floor).posts.row(id) is some(was)
-      and (was.kind == kind and was.item == item) {
+      and (was.kind == kind and was.item == item)
+      and (kind is :want | :nofit(_) or was.remark == remark) {
     every ring: Id {
       (old floor).rings.row(ring) is none or floor.rings.row(ring) == (old floor).rings.row(ring)
     }

@@ -170,9 +170,10 @@ pub fn Floor.correct(edit self, id: Id, post: Post) {
 
   @posts.put(id, post)
   @news.add(:edited(id, post))
-  if was.item == post.item and was.kind == post.kind { return }
+  keeps_names = was.item == post.item and was.kind == post.kind
+  if keeps_names and post.kind is :want | :nofit(_) { return }
 
-  // A ring repeats its posts' names, and can't be changed under its yeses.
+  // A yes is given to a ring's names, and to all that its offers and fit notes say.
   @end_rings_relying_on([id], edited => Cause.edited(edited))
   if post.kind is :nofit(_) { @end_rings_barred_by(id, post) }
 }

@@ -1237,6 +1237,7 @@ fn correct_mistyped_engine() {
   expect send("beto", "HAVE piston volga\nNEED pump moskvitch : blue taxi") == "OK 3\nOK 4"
   expect send("caro", "HAVE valve chevy\nNEED piston volga") == "OK 5\nOK 6"
   expect send("dani", "FITS pump lada moskvich") == "OK 7"
+  expect send("dani", "EDIT 7 FITS pump lada moskvich : file the flange") == "OK"
   expect on_board("RING") == []
 
   expect send("watcher", "WATCH").ends_with("* LIVE")
@@ -1256,7 +1257,6 @@ fn correct_remarks() {
   }
 
   expect send("ana", "EDIT 2 NEED valve chevy") == "OK"
-  expect send("dani", "EDIT 7 FITS pump lada moskvich : file the flange") == "OK"
   power_loss()
   start([])
   reconnect(garage_names)

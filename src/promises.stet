@@ -195,7 +195,8 @@ spec fn is_swapped(before: Floor, after: Floor, post: Id) -> Bool {
 // ## Nobody else's business undoes my yes
 
 // Each open ring but the named one is just as it was, with its yeses, unless it has lost a post,
-// one of its posts has new names, or a NOFIT that's new or has new names bars it.
+// one of its offers or notes has changed, one of its wants has new names, or a NOFIT that's new or
+// has new names bars it.
 pub spec fn keeps_other_rings(before: Floor, after: Floor, named: Id?) -> Bool {
   every id: Id {
     if id != named
@@ -219,7 +220,8 @@ spec fn keeps_posts_of(before: Floor, after: Floor, ring: Ring) -> Bool {
   every leg in ring.legs {
     keeps_post(before, after, leg.offer)
       and keeps_post(before, after, leg.want)
-      and if leg.note is some(id) { keeps_post(before, after, id) }
+      and (if leg.note is some(id) { keeps_post(before, after, id) })
+      and keeps_terms(before, after, leg)
   }
 }
 
