@@ -650,6 +650,27 @@ test "a wrong token closes even a connection that has signed in" {
   })
 }
 
+test "a mistyped LOGIN closes a connection that has signed in, so the next yes isn't its garage's" {
+  with_server(() => {
+    accept_good_pump()
+    expect rejection_of("ana", "LOGN") == "unknown"
+    expect send("ana", "MINE").starts_with("HAVE 1 ana ")
+
+    named = "LOGIN beto {token_of("beto")}"
+    (line, reason) = each(
+      (concat([named]), Rejection.usage),
+      (concat(["login"]), Rejection.usage),
+      (concat(["LOGIN contrase", [0xf1], "a-de-beto-2027"]), Rejection.encoding),
+    )
+    reply = write_bytes("ana", concat([line, "\nACCEPT 8\n"]), 1s)
+    expect reply.bytes().utf8() == reason.line() and reply.is_closed()
+    expect on_board("ACCEPTED") == ["ACCEPTED 8 beto", "ACCEPTED 8 caro"]
+
+    expect rejection_of("newcomer", named) == "usage"
+    expect send("newcomer", "LOGIN {token_of("beto")}") == "OK beto"
+  })
+}
+
 test "a stranger can change nothing, even on a connection that follows a garage's" {
   with_server(() => {
     form_triangle()
