@@ -671,6 +671,20 @@ test "a mistyped LOGIN closes a connection that has signed in, so the next yes i
   })
 }
 
+test "a refused line ends a garage's connection just when its first word is LOGIN" {
+  with_server(() => {
+    sign_in(["ana"])
+    if each(false, true) { expect send("ana", "WATCH").ends_with("* LIVE") }
+    verb = each("LOGIN", "login", " \tLogIn", "LOGN", "LOGINS", "LOGIN:", "SUDO LOGIN")
+    rest: [u8] = each("", "\r", "\tbeto {token_of("beto")}", " : x", " wrong", [' ', 0xff])
+    reply = write_bytes("ana", concat([verb, rest, "\nHAVE pump lada\n"]), 1s)
+
+    is_login = verb is "LOGIN" | "login" | " \tLogIn"
+    expect reply.bytes().starts_with("ERR ") and reply.is_closed() == is_login
+    expect on_board("HAVE") == if is_login { [] } else { ["HAVE 1 ana pump lada"] }
+  })
+}
+
 test "a stranger can change nothing, even on a connection that follows a garage's" {
   with_server(() => {
     form_triangle()

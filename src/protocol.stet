@@ -80,6 +80,11 @@ pub fn parse(line: [u8]) -> Request fails Rejection {
   }
 }
 
+// Whether the line's first word is LOGIN. The rest may be anything, and needn't be UTF-8.
+pub fn is_login_attempt(line: [u8]) -> Bool {
+  line.words().first() is some(verb) and verb.equals_no_case_ascii("LOGIN")
+}
+
 fn without_arguments(arguments: [Str], take request: Request) -> Request {
   if not arguments.is_empty() { fail Rejection.usage }
   request

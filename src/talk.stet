@@ -37,12 +37,16 @@ data Session {
 
 pub fn handle_connection(edit connection: listener.Connection, garages: Garages) {
   // A command runs only for a garage whose token, of 16 bytes or more, was given on this
-  // connection. That's the one in the latest LOGIN, unless that was refused.
+  // connection. That's the one in the latest LOGIN.
   claim before save(garage, _) { is_signed_in_as(garage) }
+
+  // Once a garage has signed in, no line is carried out after a LOGIN that's refused.
+  claim before Session.respond { not has_refused_second_login() }
 
   var session = Session {}
   while not session.has_quit {
     invariant if session.garage is some(garage) { is_signed_in_as(garage) }
+    invariant not has_refused_second_login()
 
     line = session.next_line(edit connection)
     if line.trim().is_empty() { continue }
@@ -57,6 +61,12 @@ pub fn handle_connection(edit connection: listener.Connection, garages: Garages)
 spec fn is_signed_in_as(garage: Word) -> Bool {
   (any Garages.identify(token: given) returned named { named == garage and given.size >= 16 })
     and if last Garages.identify returned named { named == garage }
+}
+
+spec fn has_refused_second_login() -> Bool {
+  any Session.respond(session, _, _, line) failed _ {
+    session.garage is not none and protocol.is_login_attempt(line)
+  }
 }
 
 // Waits for the client's next line, and keeps a watcher up to date in the meantime.
