@@ -22,6 +22,7 @@ Those that the owner has settled are marked below.
 13. **My want comes back once.** One swap brings my want back at most once, however often I report.
 14. **An edit touches one post.** It never adds or removes a post, and never changes another post or a closed swap.
 15. **I get what I said yes to.** No swap closes if one of its offers or fit notes has changed since its ring opened, even by a remark.
+16. **My yes is never somebody else's.** After a refused LOGIN, that connection never again acts for the garage that was signed in.
 
 ## Other rules
 Settled by the owner:

@@ -86,6 +86,8 @@ A request is one line of UTF-8. Its reply ends with a line that begins `OK`, or 
 | `OWED [BEFORE]` | Lists the legs that you give or receive and that have no report, from the latest 50 swaps that have one, or the 50 before that number | `OWED SWAP LEG` lines, newest swap first, then `OK` |
 | `REPORT SWAP OUTCOME [: REMARK]` | Says what became of the part that you were promised | See [After a swap](#after-a-swap) |
 
+**Once you've signed in, a refused LOGIN closes the connection,** whatever its error, and nothing sent after it is carried out. That goes for any line whose first word is LOGIN. **Other typos, such as `LOGN` or `LOGIN:`, leave you signed in,** so at a shared computer, wait for `OK` and your garage's name before you go on.
+
 **A part or an engine is one word, and a remark follows a colon,** as in `HAVE water-pump lada : call at 8:30`. The first colon starts the remark, with or without spaces around it, and a colon with nothing after it means no remark. Before it come exactly two names, or three for FITS and NOFIT. Fewer get `ERR usage`, and more get `ERR extra_words`. BOARD, MINE and WATCH write ` : ` before a remark.
 
 `HAVE water pump`, with no engine, can't be told from a good line. It offers a `water` for the engine `pump`, and would match `NEED water pump`. A saved post keeps the part and engine that it was first read as, so if the board shows one like `water pump : lada`, correct it with EDIT.
@@ -148,7 +150,8 @@ These hold for every command that gets past sign-in and the rate limit, in any o
 **Lines and signing in**
 - A post, an edit or a report is read only if it has just the right number of words before its first colon. Its remark is the words after that colon, so with no colon there's no remark.
 - A line changes the floor only by the one command that it was read as.
-- A command runs only for a garage whose token was accepted on that connection. That's the one in the latest LOGIN, unless that was refused. No token under 16 bytes is accepted.
+- A command runs only for a garage whose token was accepted on that connection. That's the one in the latest LOGIN that was accepted. No token under 16 bytes is accepted.
+- Once a garage has signed in, no line is carried out after a LOGIN that's refused. Telling that a line's first word is LOGIN is only tested.
 
 **Starting up**
 - A start clears out only the garages that were read from `--remove`. It removes all their posts, fit notes and NOFITs included, and nobody else's. Swaps, reports and the rings that didn't rely on those posts stay as they were.

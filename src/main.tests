@@ -708,6 +708,7 @@ test "a token isn't echoed, logged or saved, even if it's mistyped" {
     sign_in(["ana"])
     expect send("ana", "HAVE pump lada : rebuilt-in-march") == "OK 1"
     for line in ["LOGN {token}", "LOGIN ana {token}", "ACCEPT {token}", "LOGIN {token}x"] {
+      reconnect(["ana"])
       reply = send("ana", line)
       expect Rejection.all.any(reason => reason.line() == "{reply}\n")
     }

@@ -53,7 +53,7 @@ pub fn handle_connection(edit connection: listener.Connection, garages: Garages)
 
     session.respond(edit connection, garages, line) catch Rejection(reason) {
       connection.send(reason.line())
-      if session.is_ended_by(reason) { return }
+      if session.is_ended_by(line, reason) { return }
     }
   }
 }
@@ -87,8 +87,13 @@ fn Session.next_line(edit self, edit connection: listener.Connection) -> List<u8
 }
 
 // A stranger who sends nonsense may be speaking another protocol, but a mechanic has made a typo.
-fn Session.is_ended_by(self, reason: Rejection) -> Bool {
-  reason is :bad_token or (@garage is none and reason is :unknown | :encoding)
+// The exception is a LOGIN, which may mean that someone else has taken the keyboard.
+fn Session.is_ended_by(self, line: [u8], reason: Rejection) -> Bool {
+  if @garage is none {
+    reason is :bad_token | :unknown | :encoding
+  } else {
+    protocol.is_login_attempt(line)
+  }
 }
 
 fn Session.respond(edit self, edit connection: listener.Connection, garages: Garages, line: [u8]) {
