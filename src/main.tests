@@ -1544,3 +1544,54 @@ test "when an offer's new remark and a last yes come at once, just one of them t
       or [correction, acceptance] == [missing, "OK closed 9"]
   })
 }
+
+// ## Backing out too late
+
+test "a garage that backs out too late is told of its swap, and nobody else is" {
+  with_server(() => {
+    accept_good_pump()
+    expect send("ana", "ACCEPT 8") == "OK closed 9"
+    power_loss()
+    start([])
+    reconnect(["ana", "dani"])
+
+    for line in [
+      "DECLINE 8",
+      "WITHDRAW 1",
+      "WITHDRAW 2",
+      "EDIT 1 HAVE pump volga",
+      "EDIT 2 HAVE pump volga",
+    ] {
+      expect send("ana", line).starts_with("ERR swapped 9 ")
+    }
+
+    for line in [
+      "WITHDRAW 3",
+      "WITHDRAW 4",
+      "WITHDRAW 5",
+      "WITHDRAW 8",
+      "DECLINE 1",
+      "DECLINE 9",
+      "EDIT 4 NEED pump volga",
+    ] {
+      expect rejection_of("ana", line) == "missing"
+    }
+
+    expect rejection_of("dani", "DECLINE 8") == "missing"
+    expect rejection_of("ana", "EDIT 1 HAVE pump") == "usage"
+    expect send("dani", "WITHDRAW 7") == "OK"
+    expect rejection_of("dani", "WITHDRAW 7") == "missing"
+  })
+}
+
+test "a refusal doesn't tell of a swap that's still on its way to the disk" {
+  with_server(() => {
+    accept_good_pump()
+    set_disk_fault(:slow(5s))
+    expect write_bytes("ana", "ACCEPT 8\n", 1s).bytes().is_empty()
+    expect write_bytes("beto", "{each("DECLINE 8", "WITHDRAW 3")}\n", 1s).bytes().is_empty()
+
+    scenarios.wait(10s)
+    expect pushed_to("ana") == "OK closed 9" and pushed_to("beto").starts_with("ERR swapped 9 ")
+  })
+}

@@ -18,6 +18,8 @@ for folder, ending in [("closed", ""), ("open", " : urgent")]:
     with Server(GARAGES):
         assert Client("caro").ask("ACCEPT 8") == "OK closed 9"
         ana = Client("ana")
+        for line in ["DECLINE 8", "WITHDRAW 1", "EDIT 2 NEED valve volga"]:
+            assert ana.ask(line).startswith("ERR swapped 9 ")
         assert ana.listing("OWED") == [
             "OWED 9 ana gives beto pump lada for moskvich (have 1, need 4, fits 7)",
             "OWED 9 caro gives ana valve chevy (have 5, need 2)",
