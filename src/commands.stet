@@ -4,12 +4,13 @@ import ./floor { Floor }
 import ./matching
 import ./posts { Id, Post, Word }
 import ./promises {
-  all_posts_are_from, awaits_only, closes_ring, forges_no_yes, has_full_quota, is_member,
+  all_posts_are_from, awaits_only, backs_out_of, closes_ring, forges_no_yes, has_full_quota, is_member,
   is_own_swap, is_promised_part, is_sound, keeps_other_rings, keeps_posts_and_swaps,
   keeps_terms_of_open_rings, leaves_others_posts, may_correct, may_post, posts_what_is_due,
   records_report, records_yes, sets_only_post, sets_only_report,
 }
 import ./protocol { Command }
+import ./rejection { Rejection }
 
 // Returns the reply.
 pub fn run(edit floor: Floor, garage: Word, command: Command) -> Text {
@@ -110,6 +111,11 @@ pub fn run(edit floor: Floor, garage: Word, command: Command) -> Text {
       :accept(ring) => if awaits_only(old floor, ring, garage) { floor.rings.row(ring) is none }
       :post(_, _, _) | :correct(_, _, _, _) | :withdraw(_) | :report(_, _, _) => true
     }
+  }
+
+  // I'm never told that there's no such thing, if a swap of mine has taken it.
+  claim if fails Rejection.missing {
+    every swap: Id { not backs_out_of(old floor, swap, garage, command) }
   }
 
   // Only I can report on my part, and no report is ever removed.

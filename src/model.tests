@@ -137,13 +137,22 @@ fn Model.write(edit self, call: Call, id: Int) {
 
 // Each of these returns the reply that the server should have given.
 fn Model.withdraw(edit self, garage: Str, id: Int) -> Text {
-  if (@calls.get(id) else return "missing").garage != garage { return "not_yours" }
+  if (@calls.get(id) else return @why_gone(garage, id)).garage != garage { return "not_yours" }
   @remove_post(id)
   "OK"
 }
 
+fn Model.why_gone(self, garage: Str, post: Int) -> Text {
+  if @history.get(post)?.garage != garage { return "missing" }
+  for _, (swap, ring) in @closed {
+    if ring.pairs.any(((offer, want)) => post == offer or post == want) { return "swapped {swap}" }
+  }
+
+  "missing"
+}
+
 fn Model.correct(edit self, call: Call, id: Int) -> Text {
-  was = @calls.get(id) else return "missing"
+  was = @calls.get(id) else return @why_gone(call.garage, id)
   if was.garage != call.garage { return "not_yours" }
   if was.verb != call.verb { return "wrong_kind" }
   if @calls.any((other_id, other) => other_id != id and other == call) { return "duplicate" }
@@ -155,6 +164,10 @@ fn Model.correct(edit self, call: Call, id: Int) -> Text {
 }
 
 fn Model.decline(edit self, garage: Str, id: Int) -> Text {
+  if @closed.get(id) is some((swap, ring)) and @members(ring).has(garage) {
+    return "swapped {swap}"
+  }
+
   ring = @open.get(id) else return "missing"
   if not @members(ring).has(garage) { return "not_yours" }
   @declined.add(ring.pairs)
@@ -344,7 +357,9 @@ fn Model.owed(self, garage: Str) -> List<Text> {
 
 fn reply_to(edit floor: Floor, garage: Str, line: Str) -> Text {
   :command(command) = protocol.parse(line) else panic("that changes nothing")
-  commands.run(edit floor, garage, command) catch Rejection(reason) { reason.name }
+  commands.run(edit floor, garage, command) catch Rejection(reason) {
+    reason.line().trim_prefix("ERR ").trim_suffix(" {reason.advice}\n")
+  }
 }
 
 fn board_of(floor: Floor) -> List<Text> {
@@ -385,9 +400,19 @@ fn some_call(edit rng: random.Rng, verb: Str, garage: Str) -> Call? {
 
 fn Call.typed(self) -> Text { "{@verb} {@part} {@engine} {@target}{@ending}" }
 
+// Returns the number of a swap, or of its ring or one of its posts.
+fn some_swapped_number(edit rng: random.Rng, model: Model) -> Int? {
+  ring_id = try rng.choice(model.closed.keys())
+  (swap, ring) = model.closed[ring_id]
+  (offer, want) = try rng.choice(ring.pairs)
+  rng.choice([swap, ring_id, ring_id, offer, want] + ring.notes)
+}
+
 // Any garage edits any number, or more often one of its posts, and at times just the remark.
 fn play_edit(edit rng: random.Rng, edit floor: Floor, edit model: Model, garage: Str) {
   var id = rng.below(floor.last_id + 2)
+  if rng.below(2) == 0 and some_swapped_number(edit rng, model) is some(swapped) { id = swapped }
+
   var call = some_call(edit rng, one_of(edit rng, "HAVE NEED FITS NOFIT"), garage) else return
   if rng.below(5) > 0 and rng.choice(model.calls.entry_list()) is some(entry) {
     id = entry.key
@@ -450,6 +475,8 @@ fn play_day(seed: Int) -> Model {
       if verb != "WITHDRAW" and rng.below(5) > 0 and ring is some(entry) {
         id = entry.key
         garage = rng.choice(model.members(entry.value).keys()) else panic("it has members")
+      } else if rng.below(4) == 0 and some_swapped_number(edit rng, model) is some(swapped) {
+        id = swapped
       } else if rng.below(2) == 0 and model.history.get(id) is some(call) {
         garage = call.garage
       }

@@ -1,6 +1,7 @@
 // The terms in which the claims state the rules of NOTES.md. None of this runs.
 import ./floor { Floor }
 import ./posts { Id, Kind, Post, Remark, Word }
+import ./protocol { Command }
 import ./reports { Outcome }
 import ./rings { Leg, Ring, Swap }
 
@@ -166,6 +167,24 @@ pub spec fn is_own_swap(floor: Floor, swap_id: Id, ring_id: Id, garage: Word) ->
   floor.swaps.row(swap_id) is some(swap)
     and swap.ring_id == ring_id
     and any leg in swap.ring.legs { leg.giver == garage }
+}
+
+// ## I'm told when it's too late
+
+// The command would take back or alter something of the garage's that went into this swap.
+pub spec fn backs_out_of(floor: Floor, swap_id: Id, garage: Word, command: Command) -> Bool {
+  match command {
+    :decline(ring) => is_own_swap(floor, swap_id, ring, garage)
+    :withdraw(post) | :correct(post, _, _, _) => used_own_post(floor, swap_id, post, garage)
+    :post(_, _, _) | :accept(_) | :report(_, _, _) => false
+  }
+}
+
+// Whether this swap used up that post, as the garage's offer or want.
+pub spec fn used_own_post(floor: Floor, swap_id: Id, post: Id, garage: Word) -> Bool {
+  floor.swaps.row(swap_id) is some(swap) and any leg in swap.ring.legs {
+    (leg.offer == post and leg.giver == garage) or (leg.want == post and leg.receiver == garage)
+  }
 }
 
 // ## Nobody speaks for me
