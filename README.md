@@ -88,6 +88,8 @@ A request is one line of UTF-8. Its reply ends with a line that begins `OK`, or 
 
 **Once you've signed in, a refused LOGIN closes the connection,** whatever its error, and nothing sent after it is carried out. That goes for any line whose first word is LOGIN. **Other typos, such as `LOGN` or `LOGIN:`, leave you signed in,** so at a shared computer, wait for `OK` and your garage's name before you go on.
 
+**Once a swap has closed, it's too late to back out.** A DECLINE of a ring that became a swap you're in gets `ERR swapped SWAP`, and so does a WITHDRAW or an EDIT of your own offer or want that a swap used up. Anything else that's off the board gets `ERR missing`, including a rival ring that the swap ended.
+
 **A part or an engine is one word, and a remark follows a colon,** as in `HAVE water-pump lada : call at 8:30`. The first colon starts the remark, with or without spaces around it, and a colon with nothing after it means no remark. Before it come exactly two names, or three for FITS and NOFIT. Fewer get `ERR usage`, and more get `ERR extra_words`. BOARD, MINE and WATCH write ` : ` before a remark.
 
 `HAVE water pump`, with no engine, can't be told from a good line. It offers a `water` for the engine `pump`, and would match `NEED water pump`. A saved post keeps the part and engine that it was first read as, so if the board shows one like `water pump : lada`, correct it with EDIT.
@@ -103,7 +105,7 @@ Pushed lines begin with `* `, and never come in the middle of a reply. `* BOARD`
 
 **Any change to an offer or a fit note ends the open rings that rely on it,** even one to its remark, since their yeses were given to what it said before. So do new names on a want. A ring that's still possible forms again, with a new number and no acceptances. A NOFIT with new names ends the rings that it now bars. A new remark on a want or a NOFIT keeps every ring and yes.
 
-LINE is a HAVE, NEED, FITS or NOFIT, which is read and refused as a new post is, and anything else gets `ERR usage`. Then, in this order, a number that's no post on the board gets `ERR missing`, another garage's post `ERR not_yours`, a LINE of another kind than the post `ERR wrong_kind`, and one identical to another of your posts `ERR duplicate`.
+LINE is a HAVE, NEED, FITS or NOFIT, which is read and refused as a new post is, and anything else gets `ERR usage`. Then, in this order, a number that's no post on the board gets `ERR swapped` or `ERR missing`, another garage's post `ERR not_yours`, a LINE of another kind than the post `ERR wrong_kind`, and one identical to another of your posts `ERR duplicate`.
 
 Watchers get `* EDITED` before whatever the edit causes. An edit that leaves the post as it was gets `OK`, and pushes nothing.
 
@@ -133,6 +135,7 @@ These hold for every command that gets past sign-in and the rate limit, in any o
 - Any member can accept or decline an open ring, and nobody else can. Nobody can say yes for you. A decline takes the ring off the board.
 - A yes is added to the earlier ones, and the last closes the ring into the swap that's named in the reply. That uses up its offers and wants, and no other post. The swap keeps the wants' remarks.
 - A yes to a ring that's no longer open is refused, unless the ring became a swap that you're in. Then the reply can only name that swap.
+- If you decline a ring that became your swap, or withdraw or edit a post of yours that a swap used up, you never get `ERR missing`. `ERR swapped` only ever names such a swap.
 - An open ring stays just as it is, with its yeses, unless a member accepts or declines it, one of its posts goes or gets new names, one of its offers or fit notes gets a new remark, or a NOFIT bars it.
 
 **Posts**
@@ -168,7 +171,7 @@ These hold for every command that gets past sign-in and the rate limit, in any o
 
 **Only tested:**
 - that the search finds every ring that has room, in the order that NOTES.md gives, also after a garage is removed; that it cites the oldest note; and that a declined ring stays away while its decline is remembered, also after an edit
-- which reason a refused edit gets, and what an edit pushes to watchers
+- the rest of which reason a refused command gets, and what an edit pushes to watchers
 - that a report names an identical post in place of a new one, just when it gets `ERR quota`, and the words of its reply; what OWED lists; and that older data opens
 - reading the list of garages and the names in `--remove`, refusing to remove a garage that's still listed, the exit code and message of a refused start, matching a token to its garage, answering a short token like a wrong one, and keeping tokens out of replies, the log and the saved data
 - the rest of parsing, such as which command, number and names a line gives, and that a good line is accepted; sending replies and writing the board's lines, and that a watcher's board matches the server's

@@ -4,8 +4,8 @@ import ./floor { Floor }
 import ./matching
 import ./posts { Id, Post, Word }
 import ./promises {
-  all_posts_are_from, awaits_only, backs_out_of, closes_ring, forges_no_yes, has_full_quota, is_member,
-  is_own_swap, is_promised_part, is_sound, keeps_other_rings, keeps_posts_and_swaps,
+  all_posts_are_from, awaits_only, backs_out_of, closes_ring, forges_no_yes, has_full_quota,
+  is_member, is_own_swap, is_promised_part, is_sound, keeps_other_rings, keeps_posts_and_swaps,
   keeps_terms_of_open_rings, leaves_others_posts, may_correct, may_post, posts_what_is_due,
   records_report, records_yes, sets_only_post, sets_only_report,
 }
@@ -117,6 +117,8 @@ pub fn run(edit floor: Floor, garage: Word, command: Command) -> Text {
   claim if fails Rejection.missing {
     every swap: Id { not backs_out_of(old floor, swap, garage, command) }
   }
+
+  claim if fails Rejection.swapped(swap) { backs_out_of(old floor, swap, garage, command) }
 
   // Only I can report on my part, and no report is ever removed.
   claim if command is :report(swap, outcome, remark) and succeeds {

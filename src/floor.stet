@@ -31,17 +31,24 @@ pub RingIndexes is store.Indexes<Id, Ring> {
   fn add_keys(edit self, _id: Id, ring: Ring) { @route.add_unique(rings.route_of(ring.legs)) }
 }
 
-pub data SwapIndexes { ring: store.Index<Id>, offer: store.Index<Id>, member: store.Index<Text> }
+pub data SwapIndexes { ring: store.Index<Id>, post: store.Index<Id>, member: store.Index<Text> }
 
 pub SwapIndexes is store.Indexes<Id, Swap> {
   fn add_keys(edit self, _id: Id, swap: Swap) {
     claim every id: Id { @ring.has(id) == ((old @ring).has(id) or id == swap.ring_id) }
+    claim every id: Id {
+      @post.has(id)
+        == ((old @post).has(id) or any leg in swap.ring.legs { leg.offer == id or leg.want == id })
+    }
 
     @ring.add_unique(swap.ring_id)
     for leg in swap.ring.legs { @member.add(leg.giver) }
 
-    // Nothing looks this up. It makes the store refuse a second swap of the same part.
-    for leg in swap.ring.legs { @offer.add_unique(leg.offer) }
+    // This also makes the store refuse a second swap of the same part.
+    for leg in swap.ring.legs {
+      @post.add_unique(leg.offer)
+      @post.add_unique(leg.want)
+    }
   }
 }
 
@@ -162,7 +169,7 @@ pub fn Floor.correct(edit self, id: Id, post: Post) {
   claim if is_sound(old self) { is_sound(self) }
   claim @last_id == old @last_id and identical(@declines, old @declines)
 
-  was = @posts.get(id) else fail Rejection.missing
+  was = @posts.get(id) else fail @why_post_is_gone(post.garage, id)
   if was.garage != post.garage { fail Rejection.not_yours }
   if not was.kind.is_like(post.kind) { fail Rejection.wrong_kind }
   if was == post { return }
@@ -182,9 +189,19 @@ pub fn Floor.withdraw(edit self, garage: Word, id: Id) {
   claim keeps_other_rings(old self, self, none)
   claim if is_sound(old self) { is_sound(self) }
 
-  post = @posts.get(id) else fail Rejection.missing
+  post = @posts.get(id) else fail @why_post_is_gone(garage, id)
   if post.garage != garage { fail Rejection.not_yours }
   @remove_posts([id], none)
+}
+
+// A garage that's told only that its post is missing could take a promised part to be free.
+fn Floor.why_post_is_gone(self, garage: Word, post: Id) -> Rejection {
+  (id, swap) = @swaps.find(it => it.post, post) else return :missing
+  is_own = swap.ring.legs.any(leg => {
+    (leg.offer == post and leg.giver == garage) or (leg.want == post and leg.receiver == garage)
+  })
+
+  if is_own { :swapped(id) } else { :missing }
 }
 
 // Withdraws every post of these garages. Returns how many there were.
@@ -375,12 +392,17 @@ pub fn Floor.decline(edit self, garage: Word, id: Id) {
   claim if succeeds { @rings.row(id) is none }
   claim if is_sound(old self) { is_sound(self) }
 
-  ring = @rings.get(id) else fail Rejection.missing
+  ring = @rings.get(id) else fail @why_ring_is_gone(garage, id)
   if not ring.has_member(garage) { fail Rejection.not_yours }
 
   @remove_ring(id, :declined(garage))
   @make_room_for_decline(garage)
   @declines.insert(@new_id(), Decline { garage, legs: ring.legs })
+}
+
+fn Floor.why_ring_is_gone(self, garage: Word, ring_id: Id) -> Rejection {
+  (id, swap) = @swaps.find(it => it.ring, ring_id) else return :missing
+  if swap.ring.has_member(garage) { :swapped(id) } else { :missing }
 }
 
 // Forgets a decline whose ring can never form again, if there's one, and otherwise the oldest.

@@ -31,6 +31,8 @@ fn rejection_of(connection: Str, line: Str) -> Text {
   word
 }
 
+fn told_of_swap(swap: Int) -> Text { Rejection.swapped(swap).line().trim_end() }
+
 // Signs each garage in, on a connection with its own name.
 fn sign_in(names: [Str]) {
   for name in names { expect send(name, "LOGIN {token_of(name)}") == "OK {name}" }
@@ -204,8 +206,11 @@ test "a ring closes with its last member's yes, and its rivals and its posts go"
 
     expect send("caro", "ACCEPT 7") == "OK closed 11"
     expect send("visitor", "BOARD") == "HAVE 8 dani valve chevy\nNEED 9 dani piston volga\nOK"
-    expect rejection_of("dani", "ACCEPT 10") == "missing"
-    expect rejection_of("ana", "WITHDRAW 1") == "missing"
+    for verb in ["ACCEPT", "DECLINE"] {
+      for name in ["ana", "dani"] { expect rejection_of(name, "{verb} 10") == "missing" }
+    }
+
+    expect send("ana", "WITHDRAW 1") == told_of_swap(11)
 
     expect send("ana", "ACCEPT 7") == "OK closed 11"
     expect rejection_of("dani", "ACCEPT 7") == "not_yours"
@@ -266,7 +271,7 @@ test "a ring is either declined or closed, and never both" {
 
     missing = Rejection.missing.line().trim_end()
     expect [refusal, acceptance] == ["OK", missing]
-      or [refusal, acceptance] == [missing, "OK closed 8"]
+      or [refusal, acceptance] == [told_of_swap(8), "OK closed 8"]
   })
 }
 
@@ -301,7 +306,7 @@ test "a part is either withdrawn or swapped, and never both" {
 
     missing = Rejection.missing.line().trim_end()
     expect [withdrawal, acceptance] == ["OK", missing]
-      or [withdrawal, acceptance] == [missing, "OK closed 8"]
+      or [withdrawal, acceptance] == [told_of_swap(8), "OK closed 8"]
   })
 }
 
@@ -707,10 +712,14 @@ test "a token isn't echoed, logged or saved, even if it's mistyped" {
     token = token_of("ana")
     sign_in(["ana"])
     expect send("ana", "HAVE pump lada : rebuilt-in-march") == "OK 1"
-    for line in ["LOGN {token}", "LOGIN ana {token}", "ACCEPT {token}", "LOGIN {token}x"] {
+    for (line, reason) in [
+      ("LOGN {token}", Rejection.unknown),
+      ("LOGIN ana {token}", Rejection.usage),
+      ("ACCEPT {token}", Rejection.usage),
+      ("LOGIN {token}x", Rejection.bad_token),
+    ] {
       reconnect(["ana"])
-      reply = send("ana", line)
-      expect Rejection.all.any(reason => reason.line() == "{reply}\n")
+      expect send("ana", line) == reason.line().trim_end()
     }
 
     expect since.places_reached(token) == [] and not since.output().contains(token)
@@ -1336,7 +1345,7 @@ fn refuse_bad_edits() {
 
 fn bring_back_corrected_want() {
   expect send("beto", "ACCEPT 8") == "OK closed 9"
-  expect rejection_of("beto", "EDIT 4 NEED pump moskvich") == "missing"
+  expect send("beto", "EDIT 4 NEED pump moskvich") == told_of_swap(9)
   expect send("beto", "REPORT 9 missed") == "OK need 10"
   expect send("beto", "BOARD").lines().has("NEED 10 beto pump moskvich : red taxi")
 }
@@ -1443,7 +1452,7 @@ test "when new names and a last yes come at once, nobody is promised a part that
 
     missing = Rejection.missing.line().trim_end()
     expect [correction, acceptance] == ["OK", missing]
-      or [correction, acceptance] == [missing, "OK closed 8"]
+      or [correction, acceptance] == [told_of_swap(8), "OK closed 8"]
   })
 }
 
@@ -1457,8 +1466,7 @@ test "when a new remark and a last yes come at once, the want comes back as the 
 
     expect acceptance == "OK closed 8" and send("beto", "REPORT 8 missed") == "OK need 9"
     expect [correction, on_board("NEED")[0]] == ["OK", "NEED 9 beto pump lada : soon"]
-      or [correction, on_board("NEED")[0]]
-        == [Rejection.missing.line().trim_end(), "NEED 9 beto pump lada"]
+      or [correction, on_board("NEED")[0]] == [told_of_swap(8), "NEED 9 beto pump lada"]
   })
 }
 
@@ -1541,7 +1549,7 @@ test "when an offer's new remark and a last yes come at once, just one of them t
 
     missing = Rejection.missing.line().trim_end()
     expect [correction, acceptance] == ["OK", missing]
-      or [correction, acceptance] == [missing, "OK closed 9"]
+      or [correction, acceptance] == [told_of_swap(9), "OK closed 9"]
   })
 }
 
@@ -1593,5 +1601,18 @@ test "a refusal doesn't tell of a swap that's still on its way to the disk" {
 
     scenarios.wait(10s)
     expect pushed_to("ana") == "OK closed 9" and pushed_to("beto").starts_with("ERR swapped 9 ")
+  })
+}
+
+test "whatever fails, a swap that a refusal has told of is kept" {
+  with_server(() => {
+    accept_good_pump()
+    (_, refusal) = simulate(() => {
+      tasks.all(() => send("ana", "ACCEPT 8"), () => send("beto", "DECLINE 8"))
+    })
+
+    power_loss()
+    start([])
+    if refusal.starts_with("ERR swapped") { expect send("visitor", "SWAPS").starts_with("SWAP 9 ") }
   })
 }

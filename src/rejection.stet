@@ -1,4 +1,6 @@
-// Why a request was turned down. The client gets "ERR", the case's name and its advice.
+// Why a request was turned down. The client gets "ERR", the case's name, any number and its advice.
+import ./posts { Id }
+
 pub table Rejection | advice: Str {
   unknown           | "there's no such command; HELP lists them"
   usage             | "that command takes other arguments; HELP lists them"
@@ -12,6 +14,7 @@ pub table Rejection | advice: Str {
   duplicate         | "you've posted that already; if you have a second one, give it a remark"
   quota             | "you have too many posts of that kind, so withdraw one first"
   missing           | "there's no such thing on the board"
+  swapped(swap: Id) | "it's too late, as that swap has closed; OWED lists the parts still due"
   not_yours         | "that's another garage's business"
   wrong_kind        | "an edit can't change a post's kind, so withdraw it and post again"
   reported          | "you've reported on that part already, and only got can replace missed"
@@ -20,4 +23,7 @@ pub table Rejection | advice: Str {
   unsure            | "that may or may not have been saved, so look before you repeat it"
 }
 
-pub fn Rejection.line(self) -> Text { "ERR {@name} {@advice}\n" }
+pub fn Rejection.line(self) -> Text {
+  number = if self is :swapped(swap) { " {swap}" } else { "" }
+  "ERR {@name}{number} {@advice}\n"
+}

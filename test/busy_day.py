@@ -23,7 +23,7 @@ def trade(garage):
 
         # The offer may have been swapped by now.
         reply = client.ask(f"EDIT {rng.choice(offers)} HAVE part{rng.randrange(5)} lada : {remark}?")
-        assert reply == "OK" or reply.startswith("ERR missing"), reply
+        assert reply == "OK" or reply.startswith("ERR swapped"), reply
         assert client.ask(f"NEED part{rng.randrange(5)} lada : {remark}!").startswith("OK")
 
         board = watcher.follow_until(f"{remark}!")
