@@ -1616,3 +1616,32 @@ test "whatever fails, a swap that a refusal has told of is kept" {
     if refusal.starts_with("ERR swapped") { expect send("visitor", "SWAPS").starts_with("SWAP 9 ") }
   })
 }
+
+// ## A decline covers the names that its ring had
+
+test "new names make a ring that nobody has declined, and the old names bring the decline back" {
+  with_server(() => {
+    accept_good_pump()
+    expect send("beto", "DECLINE 8") == "OK"
+    expect send("ana", "EDIT 1 HAVE pump moskvich") == "OK"
+    expect on_board("RING")
+      == ["RING 10 ana gives beto pump moskvich (have 1, need 4); {piston_leg}; {valve_leg}"]
+
+    expect send("ana", "EDIT 1 HAVE pump lada") == "OK"
+    expect on_board("RING") == []
+    expect send("dani", "WITHDRAW 7\nFITS pump lada moskvich") == "OK\nOK 11"
+    expect on_board("RING") == []
+
+    expect send("beto", "EDIT 4 NEED pump lada") == "OK"
+    expect on_board("RING") == ["RING 12 {triangle}"]
+    expect send("caro", "DECLINE 12") == "OK"
+
+    power_loss()
+    start([])
+    reconnect(["beto"])
+    for want in ["pump moskvich", "pump lada : today"] {
+      expect send("beto", "EDIT 4 NEED {want}") == "OK"
+      expect not send("beto", "BOARD").contains("RING")
+    }
+  })
+}
