@@ -115,3 +115,25 @@ test "a mechanic who keeps declining is soon offered each set of partners" (
 
   expect unseen.keys() == []
 }
+
+test "a ring stays declined just while each of its offers and wants has the names that it had" {
+  var floor = floor_with("ab bc ca")
+  (giver, receiver, offer) = each(("a", "b", 1), ("b", "c", 3), ("c", "a", 5))
+  part = "{giver}{receiver}"
+  for fitted in [part, "hose"] {
+    call_out(edit floor, "e", :fit("volga"), fitted, "lada")
+    call_out(edit floor, "e", :fit("lada"), fitted, "volga")
+  }
+
+  for legs in new_rings(floor) { floor.open_ring(legs) }
+  decline_oldest_ring(edit floor, each("a", "b"))
+
+  changed = (each(part, "hose"), each("lada", "volga"), each("lada", "volga"))
+  for names in [changed, (part, "lada", "lada")] {
+    offered = Item { part: names.0, engine: names.1 }
+    wanted = Item { part: names.0, engine: names.2 }
+    _ = commands.run(edit floor, giver, :correct(offer, :offer, offered, "edited"))
+    _ = commands.run(edit floor, receiver, :correct(offer + 1, :want, wanted, "edited"))
+    expect has_ring(floor, "a") == (names != (part, "lada", "lada"))
+  }
+}

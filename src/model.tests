@@ -22,13 +22,16 @@ data Call {
 // A ring, by the numbers of its posts. Each hand-over is an offer and the want that it meets.
 data Proposal { pairs: List<(Int, Int)>, notes: List<Int>, legs: Text, yeses: Set<Text> = Set() }
 
+// A ring that was declined, with the names that each of its offers and wants had then.
+data Refusal { pairs: List<(Int, Int)>, names: List<Text> }
+
 data Verdict { outcome: Text, ending: Text, reply: Text }
 
 data Model {
   calls: Map<Int, Call> = Map(),
   open: Map<Int, Proposal> = Map(),
   closed: Map<Int, (Int, Proposal)> = Map(),  // by ring, with the swap's number
-  declined: Set<List<(Int, Int)>> = Set(),  // oldest first
+  declined: List<Refusal> = [],  // oldest first
   history: Map<Int, Call> = Map(),  // every post that there has ever been, as it last read
   verdicts: Map<Int, Verdict> = Map(),  // the current reports, by the want that the part was for
 }
@@ -41,6 +44,15 @@ fn Model.members(self, ring: Proposal) -> Set<Text> { @givers(ring.pairs) }
 
 fn Model.givers(self, pairs: [(Int, Int)]) -> Set<Text> {
   Set.of(pairs.filter_map(((offer, _)) => @history.get(offer)?.garage))
+}
+
+fn Model.names(self, pairs: [(Int, Int)]) -> List<Text> {
+  posts = pairs.flat_map(((offer, want)) => [offer, want])
+  posts.map(post => "{@call(post).part} {@call(post).engine}")
+}
+
+fn Model.is_declined(self, pairs: [(Int, Int)]) -> Bool {
+  @declined.any(refusal => refusal.pairs == pairs and refusal.names == @names(pairs))
 }
 
 fn says_it_fits(note: Call, offer: Call, want: Call) -> Bool {
@@ -170,7 +182,7 @@ fn Model.decline(edit self, garage: Str, id: Int) -> Text {
 
   ring = @open.get(id) else return "missing"
   if not @members(ring).has(garage) { return "not_yours" }
-  @declined.add(ring.pairs)
+  @declined.push(Refusal { pairs: ring.pairs, names: @names(ring.pairs) })
   _ = @open.swap_remove(id)
   "OK"
 }
@@ -271,13 +283,13 @@ fn Model.judge(edit self, board: [Text]) {
 
   // A new ring mustn't be the reason that one whose turn comes earlier has no room.
   expect opened.all(((_, ring)) => possible.has(ring.pairs))
-  decliners = @declined.keys().map(pairs => @givers(pairs))
+  decliners = @declined.map(refusal => @givers(refusal.pairs))
   by_turn = possible.keys().group_by(pairs => @turn(pairs, decliners))
   for turn in by_turn.keys().sorted() {
     for (id, ring) in opened {
       if @turn(ring.pairs, decliners) != turn { continue }
 
-      expect not @declined.has(ring.pairs)
+      expect not @is_declined(ring.pairs)
       expect not @open.any((_, other) => other.pairs == ring.pairs)
       @open[id] = ring
     }
@@ -299,7 +311,7 @@ fn Model.turn(self, pairs: [(Int, Int)], decliners: [Set<Text>]) -> (Int, Int) {
 
 // Whether this ring is open, has been declined, or has a post with no room.
 fn Model.is_accounted_for(self, pairs: [(Int, Int)], counts: Map<Int, Int>) -> Bool {
-  @declined.has(pairs)
+  @is_declined(pairs)
     or pairs.any(((offer, want)) => counts.get(offer) == 5 or counts.get(want) == 5)
     or @open.any((_, ring) => ring.pairs == pairs)
 }
@@ -408,13 +420,24 @@ fn some_swapped_number(edit rng: random.Rng, model: Model) -> Int? {
   rng.choice([swap, ring_id, ring_id, offer, want] + ring.notes)
 }
 
-// Any garage edits any number, or more often one of its posts, and at times just the remark.
+// Returns an offer or a want from the ring that was declined last, if it's still up.
+fn some_declined_post(edit rng: random.Rng, model: Model) -> Int? {
+  (offer, want) = try rng.choice((try model.declined.last()).pairs)
+  post = try rng.choice([offer, want])
+  if model.calls.has(post) { post } else { none }
+}
+
+// Any garage edits any number, or more often one of its posts. At times it changes just the remark,
+// or just the engine of a post in a declined ring.
 fn play_edit(edit rng: random.Rng, edit floor: Floor, edit model: Model, garage: Str) {
   var id = rng.below(floor.last_id + 2)
   if rng.below(2) == 0 and some_swapped_number(edit rng, model) is some(swapped) { id = swapped }
 
   var call = some_call(edit rng, one_of(edit rng, "HAVE NEED FITS NOFIT"), garage) else return
-  if rng.below(5) > 0 and rng.choice(model.calls.entry_list()) is some(entry) {
+  if rng.below(3) == 0 and some_declined_post(edit rng, model) is some(post) {
+    id = post
+    call = Call { ..model.call(post), engine: call.engine }
+  } else if rng.below(5) > 0 and rng.choice(model.calls.entry_list()) is some(entry) {
     id = entry.key
     call = if rng.below(3) == 0 {
       Call { ..entry.value, ending: " : {one_of(edit rng, "new used")}" }
