@@ -2,7 +2,6 @@
 
 ## Open questions about the spec
 - What of a ring that was already open at the upgrade, if an older server let its offer's or note's remark be edited? Nothing saved says reliably which rings those are, and the ticket says "from now on". So for now such a ring keeps its yeses, and rule 15 counts only the edits made since the upgrade.
-- Is a ring still the one that was declined, once its posts' names are edited? For now it is, if it sends the same offers to the same wants, by number. To be offered it again, withdraw one of those and post it afresh.
 
 Those that the owner has settled are marked below.
 
@@ -31,7 +30,7 @@ Settled by the owner:
 - Posts are identical only if their remarks are too, also for a `misfit`'s NOFIT.
 - Garages come from the list, and anyone may watch.
 - Any garage's fit note counts for everyone, even the giver's. A later note doesn't undo a decline.
-- A decline sends any further ring among just the same garages to the back of the line.
+- A decline sends any further ring among just the same garages to the back of the line, even one with new names.
 - Nothing expires, even if a garage never answers. A closed swap is never undone.
 - After a second LOGIN, a connection acts only for the garage that was named last.
 - Anyone has 5 minutes to finish a line that they've begun.
@@ -41,10 +40,10 @@ The rest:
 - A garage may accept several rings that compete for its part. The first to close wins.
 - When there isn't room for every ring, new rings of three come before new rings of four, unless a decline has sent them to the back of the line. An open ring is never pushed out.
 - A new ring cites the oldest note for its substitute, going by number, however lately it was edited. If that's withdrawn or edited, and a note for that fit is still up, the ring comes back with a new number and no acceptances.
+- A decline still counts toward those 200 while its posts have other names, since they may be changed back.
 - A remark is trimmed, and each run of spaces or tabs in it becomes one space, before its bytes are counted.
 - A swap uses up its offers and wants, but not its fit notes.
 - A want comes back as it read when its swap closed. It has its remark if its ring closed after REPORT was added, even if the ring opened before.
-- Withdrawing a NOFIT doesn't undo a decline, and nor does any edit.
 - A report isn't a post. It stays when its garage is removed, and so do the legs that the garage never reported on, in the others' OWED.
 - Posts, rings and swaps share one count, in which some numbers are skipped.
 - A garage may make 300 changes at once and then 5 a second, and an address may ask for 100 listings at once and then 5 a second. Past that, the reply is `ERR too_fast`.

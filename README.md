@@ -101,7 +101,9 @@ Pushed lines begin with `* `, and never come in the middle of a reply. `* BOARD`
 **Limits.** There can be 200 garages, each with 50 offers, 50 wants, 100 fit notes and 100 NOFITs. A name is up to 48 bytes of letters, digits and `-_./`, in which case doesn't count and accents do. A remark is up to 200 bytes, not counting the colon that starts it. An offer or a want is in at most 5 open rings at once, and others take their turn as those go. Only a garage's newest 200 declines are remembered, so a ring that waits behind more than 200 others may never be shown.
 
 ## Correcting a post
-`EDIT 4 NEED pump moskvich : red taxi` replaces the names and the remark of post 4, so a LINE with no remark removes the remark. The post keeps its number, and it works even when your quota is full. Rings that the correction makes possible open as usual, but one that was declined stays declined.
+`EDIT 4 NEED pump moskvich : red taxi` replaces the names and the remark of post 4, so a LINE with no remark removes the remark. The post keeps its number, and it works even when your quota is full. Rings that the correction makes possible open as usual.
+
+**A declined ring stays declined while it has the same names.** It's the same ring if it sends the same offers to the same wants, by number, and each of those has the names that it had then. So new names make a new ring. A new remark, a changed fit note or NOFIT, or names that are changed and changed back undo no decline.
 
 **Any change to an offer or a fit note ends the open rings that rely on it,** even one to its remark, since their yeses were given to what it said before. So do new names on a want. A ring that's still possible forms again, with a new number and no acceptances. A NOFIT with new names ends the rings that it now bars. A new remark on a want or a NOFIT keeps every ring and yes.
 
@@ -170,7 +172,7 @@ These hold for every command that gets past sign-in and the rate limit, in any o
 **Checked as it runs:** a ring has three or four different garages in a circle. The store also checks each change against the rules in src/state.stet, and refuses one that breaks them.
 
 **Only tested:**
-- that the search finds every ring that has room, in the order that NOTES.md gives, also after a garage is removed; that it cites the oldest note; and that a declined ring stays away while its decline is remembered, also after an edit
+- that the search finds every ring that has room, in the order that NOTES.md gives, also after a garage is removed; that it cites the oldest note; and that a declined ring stays away while its decline is remembered and its names are the same, and hides no other ring
 - the rest of which reason a refused command gets, and what an edit pushes to watchers
 - that a report names an identical post in place of a new one, just when it gets `ERR quota`, and the words of its reply; what OWED lists; and that older data opens
 - reading the list of garages and the names in `--remove`, refusing to remove a garage that's still listed, the exit code and message of a refused start, matching a token to its garage, answering a short token like a wrong one, and keeping tokens out of replies, the log and the saved data

@@ -57,14 +57,14 @@ data Decline { garage: Word, legs: Legs }
 
 data DeclineIndexes {
   garage: store.Index<Text>,
-  route: store.Index<Text>,
+  named_route: store.Index<Text>,
   party: store.Index<Text>,
 }
 
 DeclineIndexes is store.Indexes<Id, Decline> {
   fn add_keys(edit self, _id: Id, decline: Decline) {
     @garage.add(decline.garage)
-    @route.add(rings.route_of(decline.legs))
+    @named_route.add(rings.named_route_of(decline.legs))
     @party.add(rings.party_of(decline.legs.map(leg => leg.giver)))
   }
 }
@@ -297,9 +297,10 @@ pub fn Floor.bars(self, leg: Leg) -> Bool {
   @posts.count_by(it => it.nofit, key) > 0
 }
 
-// Whether a ring with this route is on the board, or has been declined.
-pub fn Floor.knows_route(self, route: Str) -> Bool {
-  @rings.count_by(it => it.route, route) > 0 or @declines.count_by(it => it.route, route) > 0
+// Whether this ring is on the board, or has been declined under the names that it has now.
+pub fn Floor.knows_ring(self, legs: [Leg]) -> Bool {
+  @declines.count_by(it => it.named_route, rings.named_route_of(legs)) > 0
+    or @rings.count_by(it => it.route, rings.route_of(legs)) > 0
 }
 
 // Returns the number of the latest decline of a ring among just these garages.

@@ -150,22 +150,20 @@ test "past its quota, a garage's spent declines are forgotten first, and then it
     floor.add_post(Post { garage: "caro", kind: :offer, item: legs[2].item, remark: "number {i}" })
   })
 
-  var routes = List<Text>()
+  var declined = List<List<Leg>>()
   for valve in valves[..10] {
-    for pump in pumps {
-      routes.push(rings.route_of(floor.decline_variant(legs, pump, valve)))
-    }
+    for pump in pumps { declined.push(floor.decline_variant(legs, pump, valve)) }
   }
 
-  expect routes.size == 200 and routes.all(route => floor.knows_route(route))
+  expect declined.size == 200 and declined.all(ring => floor.knows_ring(ring))
 
   _ = floor.decline_variant(legs, pumps[0], valves[10])
-  expect routes.filter(route => not floor.knows_route(route)) == [routes[0]]
+  expect declined.filter(ring => not floor.knows_ring(ring)) == [declined[0]]
 
   floor.withdraw("caro", valves[9])
   _ = floor.decline_variant(legs, pumps[1], valves[10])
-  expect routes.filter(route => not floor.knows_route(route)) == [routes[0], routes[180]]
-  expect floor.knows_route(rings.route_of(legs))  // Beto's is older still, but isn't Ana's to lose.
+  expect declined.filter(ring => not floor.knows_ring(ring)) == [declined[0], declined[180]]
+  expect floor.knows_ring(legs)  // Beto's is older still, but isn't Ana's to lose.
 }
 
 test "each garage has its own quota of declines, and a withdrawn want spends one" {
@@ -174,18 +172,18 @@ test "each garage has its own quota of declines, and a withdrawn want spends one
   floor.open_ring(legs)
   floor.decline("beto", floor.last_id)
 
-  var routes: List<Text> = [rings.route_of(legs)]
+  var declined: List<List<Leg>> = [legs]
   for count in 0..201 {
     want = floor.add_post(pump_post("beto", :want, "number {count}"))
     variant = [Leg { ..legs[0], want }] + legs[1..]
-    routes.push(rings.route_of(variant))
+    declined.push(variant)
     floor.open_ring(variant)
     floor.decline("ana", floor.last_id)
     if count > 0 { floor.withdraw("beto", want) }
   }
 
   // Beto's decline is the oldest of all, and the next is the only one of Ana's that isn't spent.
-  expect routes.filter(route => not floor.knows_route(route)) == [routes[2]]
+  expect declined.filter(ring => not floor.knows_ring(ring)) == [declined[2]]
 }
 
 // ## The rules in state.stet

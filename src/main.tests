@@ -1372,7 +1372,7 @@ test "posts are corrected in place, before a swap and after it" {
   })
 }
 
-test "an edited NOFIT no longer bars what it did, and no edit undoes a decline" {
+test "an edited NOFIT no longer bars what it did, and names that are changed back undo no decline" {
   with_server(() => {
     sign_in(garage_names)
     expect send("beto", "NOFIT pump lada moskvich") == "OK 1"
@@ -1386,7 +1386,7 @@ test "an edited NOFIT no longer bars what it did, and no edit undoes a decline" 
     expect on_board("RING").size == 1 and send("caro", "DECLINE 9") == "OK"
     for post in ["pump lada : like new", "hose lada", "pump moskvich", "pump lada"] {
       expect send("ana", "EDIT 2 HAVE {post}") == "OK"
-      expect on_board("RING") == []
+      expect on_board("RING").size == if post == "pump moskvich" { 1 } else { 0 }
     }
   })
 }

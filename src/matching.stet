@@ -248,7 +248,7 @@ fn Search.has_room(self, pick: Pick) -> Bool {
 
 fn Search.propose(edit self, floor: Floor, picks: [Pick]) {
   legs = picks.map(pick => @leg_for(pick))
-  if floor.knows_route(rings.route_of(legs)) { return }
+  if floor.knows_ring(legs) { return }
 
   @found.push(legs)
   for pick in picks {

@@ -534,7 +534,7 @@ test "the floor does what the model says" (seed: Int) {
 
 test "the days that are played do close swaps, and get each kind of reply to a report" {
   set_time_limit(120s)
-  days = List.filled_by(10, seed => play_day(seed))
+  days = List.filled_by(14, seed => play_day(seed))
   expect days.sum(day => day.closed.size) >= 10
 
   verdicts = days.flat_map(day => day.verdicts.values())

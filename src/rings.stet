@@ -75,5 +75,14 @@ pub fn route_of(legs: [Leg]) -> Text {
   legs.sorted_by(leg => leg.offer).map(leg => "{leg.offer}>{leg.want}").join(" ")
 }
 
+// Two rings have the same named route exactly when they have the same route, and each offer and
+// want has the same names in both.
+pub fn named_route_of(legs: [Leg]) -> Text {
+  legs
+    .map(leg => "{leg.offer}>{leg.want} {leg.item.part} {leg.item.engine} {leg.needed_for}")
+    .sorted()
+    .join(" ")
+}
+
 // Two rings have the same party exactly when they have the same members, in whatever order.
 pub fn party_of(garages: [Word]) -> Text { garages.sorted().join(" ") }
