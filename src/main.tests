@@ -1645,3 +1645,69 @@ test "new names make a ring that nobody has declined, and the old names bring th
     }
   })
 }
+
+// ## A late part that doesn't fit
+
+test "a misfit replaces a missed, and posts its NOFIT but no second want" {
+  with_server(() => {
+    close_substitute_ring()
+    expect send("beto", "REPORT 9 missed : no sign of it") == "OK need 10"
+    expect send("watcher", "WATCH").ends_with("* LIVE")
+    first_news = "* REPORT 9 beto misfit : too wide\n* NOFIT 11 beto pump lada moskvich : too wide"
+    for news in [first_news, ""] {
+      expect send("beto", "REPORT 9 misfit : too wide") == "OK need 10 nofit 11"
+      expect pushed_to("watcher") == news
+    }
+
+    for outcome in ["missed", "got"] {
+      expect rejection_of("beto", "REPORT 9 {outcome}") == "reported"
+    }
+
+    expect send("caro", "REPORT 9 missed : nothing yet\nWITHDRAW 12") == "OK need 12\nOK"
+    board = send("visitor", "BOARD")
+    expect send("caro", "REPORT 9 misfit") == "OK need 12"
+    expect send("visitor", "BOARD") == board
+    expect send("visitor", "SWAPS").lines()[1..]
+      == ["REPORT 9 beto misfit : too wide", "REPORT 9 caro misfit", "OK"]
+  })
+}
+
+test "a late misfit needs room for its NOFIT, and none for a want" {
+  with_server(() => {
+    close_substitute_ring()
+    expect send("beto", "REPORT 9 missed") == "OK need 10"
+    post_many("beto", 100, "NOFIT", "lada volga")
+    mine = send("beto", "MINE")
+    expect rejection_of("beto", "REPORT 9 misfit") == "quota"
+    expect send("beto", "MINE") == mine
+    expect send("visitor", "SWAPS").lines().has("REPORT 9 beto missed")
+
+    expect send("beto", "WITHDRAW 10\nWITHDRAW 11") == "OK\nOK"
+    post_many("beto", 50, "NEED", "lada")
+    expect send("beto", "REPORT 9 misfit") == "OK need 10 nofit 161"
+  })
+}
+
+test "a late misfit names a NOFIT that's already up, even if the quota is full" {
+  with_server(() => {
+    close_substitute_ring()
+    expect send("beto", "REPORT 9 missed\nNOFIT pump lada moskvich : too wide")
+      == "OK need 10\nOK 11"
+    post_many("beto", 99, "NOFIT", "lada volga")
+    expect send("beto", "REPORT 9 misfit : too wide") == "OK need 10 nofit 11"
+  })
+}
+
+test "when a missed and a misfit come at once, the misfit stands and the want comes back once" {
+  with_server(() => {
+    close_substitute_ring()
+    expect send("beto again", "LOGIN {token_of("beto")}") == "OK beto"
+    (missed, misfit) = simulate(only: [], () => {
+      tasks.all(() => send("beto", "REPORT 9 missed"), () => send("beto again", "REPORT 9 misfit"))
+    })
+
+    expect missed == "OK need 10" or missed == Rejection.reported.line().trim_end()
+    expect misfit == "OK need 10 nofit 11"
+    expect on_board("NEED") == ["NEED 10 beto pump moskvich : blue taxi"]
+  })
+}
