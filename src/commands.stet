@@ -4,9 +4,9 @@ import ./floor { Floor }
 import ./matching
 import ./posts { Id, Post, Word }
 import ./promises {
-  all_posts_are_from, awaits_only, backs_out_of, closes_ring, forges_no_yes, has_full_quota,
+  all_posts_are_from, awaits_only, backs_out_of, closes_ring, forges_no_yes, has_full_nofit_quota, has_full_quota,
   is_member, is_own_swap, is_promised_part, is_sound, keeps_other_rings, keeps_posts_and_swaps,
-  keeps_terms_of_open_rings, leaves_others_posts, may_correct, may_post, posts_what_is_due,
+  keeps_terms_of_open_rings, leaves_others_posts, may_correct, may_post, posts_no_want, posts_only_due_nofit, posts_what_is_due,
   records_report, records_yes, sets_only_post, sets_only_report,
 }
 import ./protocol { Command }
@@ -129,11 +129,24 @@ pub fn run(edit floor: Floor, garage: Word, command: Command) -> Text {
     identical(floor.reports, old floor.reports)
   }
 
-  // Just the first report can post anything, so the want comes back at most once.
+  // Just the first report can post a want, so it comes back at most once.
+  claim if command is :report(swap, _, _) and (old floor).reports.row((swap, garage)) is not none {
+    posts_no_want(old floor, floor)
+  }
+
+  // Once a missed part turns up, I can say whether it fits. No other report can be replaced.
   claim if command is :report(swap, outcome, _) and is_promised_part(old floor, swap, garage) {
     if (old floor).reports.row((swap, garage)) is some(was) {
-      keeps_posts_and_swaps(old floor, floor)
-        and succeeds == (outcome == was.outcome or (was.outcome is :missed and outcome is :got))
+      if was.outcome is :missed and outcome is :misfit {
+        if succeeds {
+          posts_only_due_nofit(old floor, floor, swap, garage)
+        } else {
+          has_full_nofit_quota(old floor, garage)
+        }
+      } else {
+        keeps_posts_and_swaps(old floor, floor)
+          and succeeds == (outcome == was.outcome or was.outcome is :missed)
+      }
     } else if succeeds {
       posts_what_is_due(old floor, floor, swap, garage)
     } else {

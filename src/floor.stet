@@ -3,9 +3,9 @@ import server/store
 import ./news { Cause, News }
 import ./posts { Id, Item, Kind, Post, Remark, Word }
 import ./promises {
-  closes_ring, has_full_quota, is_barred, is_member, is_promised_part, is_real, is_sound,
+  closes_ring, has_full_nofit_quota, has_full_quota, is_barred, is_member, is_promised_part, is_real, is_sound,
   keeps_other_rings, keeps_terms_of_open_rings, may_correct, may_post, posts_like,
-  posts_what_is_due, rules_out,
+  posts_only_due_nofit, posts_what_is_due, rules_out,
 }
 import ./rejection { Rejection }
 import ./reports { Outcome, Report }
@@ -429,6 +429,16 @@ pub fn Floor.report(edit self, garage: Word, id: Id, outcome: Outcome, remark: R
       posts_what_is_due(old self, self, id, garage)
     } else {
       outcome is not :got and has_full_quota(old self, garage)
+    }
+  }
+
+  claim if is_promised_part(old self, id, garage)
+      and (old @reports).row((id, garage)) is some(was)
+      and (was.outcome is :missed and outcome is :misfit) {
+    if succeeds {
+      posts_only_due_nofit(old self, self, id, garage)
+    } else {
+      has_full_nofit_quota(old self, garage)
     }
   }
 

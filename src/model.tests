@@ -214,15 +214,16 @@ fn Model.report(edit self, garage: Str, id: Int, outcome: Str, ending: Str, repl
   (_, ring) = swaps.first_where(((swap, _)) => swap == id) else return "missing"
   (offer_id, want_id) =
     ring.pairs.first_where(((_, want)) => @history[want].garage == garage) else return "not_yours"
-  if @verdicts.get(want_id) is some(current) {
+  earlier = @verdicts.get(want_id)
+  if earlier is some(current) {
     if current.outcome == outcome { return current.reply }
-    if current.outcome != "missed" or outcome != "got" { return "reported" }
+    if current.outcome != "missed" { return "reported" }
   }
 
   (offer, want) = (@history[offer_id], @history[want_id])
   var expected = "OK"
   if outcome != "got" {
-    expected += " need {@name_or_post(want, reply.words().get(2))}"
+    expected = earlier?.reply else "OK need {@name_or_post(want, reply.words().get(2))}"
   }
 
   if outcome == "misfit" and offer.engine != want.engine {

@@ -2,7 +2,7 @@
 import ./floor { Floor }
 import ./posts { Id, Kind, Post, Remark, Word }
 import ./protocol { Command }
-import ./reports { Outcome }
+import ./reports { Outcome, Report }
 import ./rings { Leg, Ring, Swap }
 
 // What's true of the floor after every change.
@@ -304,6 +304,12 @@ pub spec fn has_full_quota(floor: Floor, garage: Word) -> Bool {
   }
 }
 
+pub spec fn has_full_nofit_quota(floor: Floor, garage: Word) -> Bool {
+  any post: Post {
+    post.garage == garage and post.kind is :nofit(_) and posts_like(floor, post).size >= 100
+  }
+}
+
 pub spec fn posts_like(floor: Floor, post: Post) -> [(Id, Post)] {
   floor.posts.entries().filter(((_, other)) => {
     other.garage == post.garage and is_same_kind(other.kind, post.kind)
@@ -367,20 +373,38 @@ pub spec fn posts_what_is_due(before: Floor, after: Floor, swap_id: Id, garage: 
     and (any at, leg in swap.ring.legs {
       leg.receiver == garage
         and (report.want is not none) == (report.outcome is not :got)
-        and (report.nofit is not none)
-          == (report.outcome is :misfit and leg.item.engine != leg.needed_for)
         and (if report.want is some(id) {
           after.posts.row(id) is some(post) and is_want_at(post, swap, at)
         })
-        and if report.nofit is some(id) {
-          after.posts.row(id) is some(post)
-            and rules_out(post, leg)
-            and post.remark == report.remark
-        }
+        and names_due_nofit(after, report, leg)
     })
     and every id: Id {
       id == report.want or id == report.nofit or after.posts.row(id) == before.posts.row(id)
     }
+}
+
+// The garage's report names the want that its earlier one did, and no post but its NOFIT is new.
+pub spec fn posts_only_due_nofit(before: Floor, after: Floor, swap_id: Id, garage: Word) -> Bool {
+  before.swaps.row(swap_id) is some(swap)
+    and before.reports.row((swap_id, garage)) is some(earlier)
+    and after.reports.row((swap_id, garage)) is some(report)
+    and report.want == earlier.want
+    and (any leg in swap.ring.legs { leg.receiver == garage and names_due_nofit(after, report, leg) })
+    and every id: Id { id == report.nofit or after.posts.row(id) == before.posts.row(id) }
+}
+
+// The report names a NOFIT just if it's a misfit of a substitute, and that has the report's remark.
+spec fn names_due_nofit(floor: Floor, report: Report, leg: Leg) -> Bool {
+  (report.nofit is not none) == (report.outcome is :misfit and leg.item.engine != leg.needed_for)
+    and if report.nofit is some(id) {
+      floor.posts.row(id) is some(post) and rules_out(post, leg) and post.remark == report.remark
+    }
+}
+
+pub spec fn posts_no_want(before: Floor, after: Floor) -> Bool {
+  every id: Id {
+    if after.posts.row(id) is some(post) and post.kind is :want { before.posts.row(id) == post }
+  }
 }
 
 spec fn is_want_at(post: Post, swap: Swap, at: Int) -> Bool {
