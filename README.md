@@ -120,7 +120,9 @@ Watchers get `* EDITED` before whatever the edit causes. An edit that leaves the
 
 The want has a new number, and the part, engine and remark that it had when the swap closed. It has no remark if the swap closed before there were reports. If you already have an identical want or NOFIT, remark included, that one is named instead. If a new one would pass its quota, you get `ERR quota`, and nothing is recorded or posted. The swap stays closed, and its offer never comes back.
 
-Repeating your current outcome gives its first reply and changes nothing. Any other gets `ERR reported`, except that `got` may replace `missed`. That touches no post, so withdraw the want if you no longer need it. A number that's no swap gets `ERR missing`, and a swap that you aren't in gets `ERR not_yours`.
+Repeating your current outcome gives its first reply and changes nothing. Any other gets `ERR reported`, except that `got` or `misfit` may replace `missed`, remark and all. A late `got` touches no post, so withdraw the want if you no longer need it. A late `misfit` posts or names your NOFIT as a first one does, but never posts a want. Its reply has the number that `missed` gave, even if that want has gone.
+
+A number that's no swap gets `ERR missing`, and a swap that you aren't in gets `ERR not_yours`.
 
 A report is written `REPORT SWAP GARAGE OUTCOME`, with ` : ` before any remark. It's in SWAPS and MINE but not on BOARD, and watchers get it before whatever it causes.
 
@@ -150,7 +152,9 @@ These hold for every command that gets past sign-in and the rate limit, in any o
 **Reports**
 - Only you can report on the part that you were promised. Your report changes no swap, no earlier post and no other report, and no other command changes a report.
 - Your first report on a swap is recorded with the want and the NOFIT that its outcome calls for, and posts nothing else. A first `got` is never refused, and the others only if your quota of wants or of NOFITs is full.
-- A later report posts nothing, so your want comes back at most once. It's accepted just when it repeats the outcome, which leaves the report as it was, or replaces `missed` with `got`.
+- A later report never posts a want, so your want comes back at most once.
+- A `misfit` that replaces `missed` keeps the want's number, is recorded with the NOFIT that it calls for, and posts nothing else. It's refused only if your quota of NOFITs is full.
+- Any other later report posts nothing. It's accepted just when it repeats the outcome, which leaves the report as it was, or replaces `missed` with `got`.
 
 **Lines and signing in**
 - A post, an edit or a report is read only if it has just the right number of words before its first colon. Its remark is the words after that colon, so with no colon there's no remark.

@@ -4,10 +4,11 @@ import ./floor { Floor }
 import ./matching
 import ./posts { Id, Post, Word }
 import ./promises {
-  all_posts_are_from, awaits_only, backs_out_of, closes_ring, forges_no_yes, has_full_nofit_quota, has_full_quota,
-  is_member, is_own_swap, is_promised_part, is_sound, keeps_other_rings, keeps_posts_and_swaps,
-  keeps_terms_of_open_rings, leaves_others_posts, may_correct, may_post, posts_no_want, posts_only_due_nofit, posts_what_is_due,
-  records_report, records_yes, sets_only_post, sets_only_report,
+  all_posts_are_from, awaits_only, backs_out_of, closes_ring, forges_no_yes, has_full_nofit_quota,
+  has_full_quota, is_member, is_own_swap, is_promised_part, is_sound, keeps_other_rings,
+  keeps_posts_and_swaps, keeps_terms_of_open_rings, leaves_others_posts, may_correct, may_post,
+  posts_no_want, posts_only_due_nofit, posts_what_is_due, records_report, records_yes,
+  sets_only_post, sets_only_report,
 }
 import ./protocol { Command }
 import ./rejection { Rejection }

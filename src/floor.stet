@@ -3,9 +3,9 @@ import server/store
 import ./news { Cause, News }
 import ./posts { Id, Item, Kind, Post, Remark, Word }
 import ./promises {
-  closes_ring, has_full_nofit_quota, has_full_quota, is_barred, is_member, is_promised_part, is_real, is_sound,
-  keeps_other_rings, keeps_terms_of_open_rings, may_correct, may_post, posts_like,
-  posts_only_due_nofit, posts_what_is_due, rules_out,
+  closes_ring, has_full_nofit_quota, has_full_quota, is_barred, is_member, is_promised_part,
+  is_real, is_sound, keeps_other_rings, keeps_terms_of_open_rings, may_correct, may_post,
+  posts_like, posts_only_due_nofit, posts_what_is_due, rules_out,
 }
 import ./rejection { Rejection }
 import ./reports { Outcome, Report }
@@ -444,21 +444,23 @@ pub fn Floor.report(edit self, garage: Word, id: Id, outcome: Outcome, remark: R
 
   swap = @swaps.get(id) else fail Rejection.missing
   at = swap.ring.legs.find_where(leg => leg.receiver == garage) else fail Rejection.not_yours
-  if @reports.get((id, garage)) is some(earlier) {
-    if earlier.outcome == outcome { return earlier }
-    if not outcome.may_replace(earlier.outcome) { fail Rejection.reported }
+  earlier = @reports.get((id, garage))
+  if earlier is some(current) {
+    if current.outcome == outcome { return current }
+    if not outcome.may_replace(current.outcome) { fail Rejection.reported }
   }
 
   leg = swap.ring.legs[at]
   want = swap.want_at(at)
   nofit = Post { garage, kind: :nofit(leg.needed_for), item: leg.item, remark }
-  needs_want = outcome is :missed | :misfit
+  needs_want = earlier is none and outcome is :missed | :misfit
   needs_nofit = outcome is :misfit and leg.is_substitute()
   if needs_want and @number_of(want) is none { @check_room_for(want) }
   if needs_nofit and @number_of(nofit) is none { @check_room_for(nofit) }
 
   @news.add(:reported(id, garage, outcome, remark))
   var report = Report { outcome, remark }
+  if outcome is :misfit { report.want = earlier?.want }
   if needs_want { report.want = @number_of(want) else @put_up(want) }
   if needs_nofit { report.nofit = @number_of(nofit) else @put_up(nofit) }
   @reports.put((id, garage), report)

@@ -1125,9 +1125,9 @@ fn report_valve_missed_and_late() {
   reconnect(garage_names)
   expect send("ana", "REPORT 9 missed") == "OK need 10"
   expect send("ana", "BOARD") == "{note}\nOK"
-  expect rejection_of("ana", "REPORT 9 misfit") == "reported"
   expect send("ana", "REPORT 9 got : came late") == "OK"
   expect rejection_of("ana", "REPORT 9 missed") == "reported"
+  expect rejection_of("ana", "REPORT 9 misfit") == "reported"
 }
 
 fn report_pump_misfit() {

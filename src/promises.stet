@@ -389,8 +389,12 @@ pub spec fn posts_only_due_nofit(before: Floor, after: Floor, swap_id: Id, garag
     and before.reports.row((swap_id, garage)) is some(earlier)
     and after.reports.row((swap_id, garage)) is some(report)
     and report.want == earlier.want
-    and (any leg in swap.ring.legs { leg.receiver == garage and names_due_nofit(after, report, leg) })
-    and every id: Id { id == report.nofit or after.posts.row(id) == before.posts.row(id) }
+    and (any leg in swap.ring.legs {
+      leg.receiver == garage and names_due_nofit(after, report, leg)
+    })
+    and every id: Id {
+      id == report.nofit or after.posts.row(id) == before.posts.row(id)
+    }
 }
 
 // The report names a NOFIT just if it's a misfit of a substitute, and that has the report's remark.

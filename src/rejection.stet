@@ -17,7 +17,7 @@ pub table Rejection | advice: Str {
   swapped(swap: Id) | "it's too late, as that swap has closed; OWED lists the parts still due"
   not_yours         | "that's another garage's business"
   wrong_kind        | "an edit can't change a post's kind, so withdraw it and post again"
-  reported          | "you've reported on that part already, and only got can replace missed"
+  reported          | "you've reported on that part already, and only missed can be replaced"
   too_fast          | "that was too many requests, so wait a second"
   later             | "nothing was done, so try again later"
   unsure            | "that may or may not have been saved, so look before you repeat it"

@@ -6,8 +6,10 @@ pub type Outcome =
   | missed  // It never came.
   | misfit  // It doesn't fit.
 
-// Parts come late. Nothing may replace `got` in turn, or the want could come back twice.
-pub fn Outcome.may_replace(self, earlier: Outcome) -> Bool { self is :got and earlier is :missed }
+// A part may come late, and then it either fits or doesn't.
+pub fn Outcome.may_replace(self, earlier: Outcome) -> Bool {
+  self is :got | :misfit and earlier is :missed
+}
 
 pub data Report {
   outcome: Outcome,
