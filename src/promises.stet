@@ -239,13 +239,14 @@ spec fn keeps_posts_of(before: Floor, after: Floor, ring: Ring) -> Bool {
   every leg in ring.legs {
     keeps_post(before, after, leg.offer)
       and keeps_post(before, after, leg.want)
-      and (if leg.note is some(id) { keeps_post(before, after, id) })
-      and keeps_terms(before, after, leg)
+      and if leg.note is some(id) { keeps_post(before, after, id) }
   }
 }
 
 spec fn keeps_post(before: Floor, after: Floor, id: Id) -> Bool {
-  after.posts.row(id) is not none and not is_renamed(before, after, id)
+  after.posts.row(id) is some(now)
+    and not is_renamed(before, after, id)
+    and if now.kind is :offer | :fit(_) { before.posts.row(id) == now }
 }
 
 // The post names another part or engine than it did. Its remark doesn't count.
