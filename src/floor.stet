@@ -100,6 +100,7 @@ table quota(kind: Kind) -> Int {
 
 pub fn Floor.add_post(edit self, post: Post) -> Id {
   claim keeps_other_rings(old self, self, none)
+  claim if is_sound(old self) { keeps_terms_of_open_rings(old self, self) }
   claim if is_sound(old self) { is_sound(self) }
 
   @check_room_for(post)
@@ -187,6 +188,7 @@ pub fn Floor.correct(edit self, id: Id, post: Post) {
 
 pub fn Floor.withdraw(edit self, garage: Word, id: Id) {
   claim keeps_other_rings(old self, self, none)
+  claim if is_sound(old self) { keeps_terms_of_open_rings(old self, self) }
   claim if is_sound(old self) { is_sound(self) }
 
   post = @posts.get(id) else fail @why_post_is_gone(garage, id)
@@ -345,6 +347,7 @@ pub fn Floor.accept(edit self, garage: Word, id: Id) -> Id? {
 
   claim if is_sound(old self) { is_sound(self) }
   claim keeps_other_rings(old self, self, id)
+  claim if is_sound(old self) { keeps_terms_of_open_rings(old self, self) }
 
   var ring = @rings.get(id) else return @earlier_swap(garage, id)
   if not ring.has_member(garage) { fail Rejection.not_yours }
@@ -424,6 +427,7 @@ fn Floor.make_room_for_decline(edit self, garage: Word) {
 pub fn Floor.report(edit self, garage: Word, id: Id, outcome: Outcome, remark: Remark) -> Report {
   claim if is_sound(old self) { is_sound(self) }
   claim keeps_other_rings(old self, self, none)
+  claim if is_sound(old self) { keeps_terms_of_open_rings(old self, self) }
   claim if is_promised_part(old self, id, garage) and (old @reports).row((id, garage)) is none {
     if succeeds {
       posts_what_is_due(old self, self, id, garage)
