@@ -9,7 +9,7 @@ for name in ana beto caro; do echo "$name 0 $(openssl rand -hex 16)"; done > gar
 tmp/main --listen 0.0.0.0:7000 --garages garages.txt
 ```
 
-The floor is saved in `data`, or the folder given by `--data`. Data from before there were reports or edits still opens. Copy the folder before you upgrade if you may want to go back, since the older server refuses what this one saves.
+The floor is saved in `data`, or the folder given by `--data`. Data from before there were reports or edits still opens. Copy the folder before you upgrade if you may want to go back, since an older server may refuse what this one saves. Older servers kept a ring open when its offer or fit note got a new remark, and such a ring keeps its yeses through the upgrade, so ask the garages to reread the rings that they've accepted.
 
 **A token needs at least 16 bytes.** A shorter one gets `ERR bad_token`, just as a wrong one does, even if it's listed. The server still starts, and warns of it unless it's listed by its `sha256:` hash, which hides its length. Tokens travel unencrypted, so keep the server on a network that you trust.
 
