@@ -5,6 +5,7 @@ It takes about half an hour. Run it in an empty folder, with PROGRAM and PORT se
 """
 import os
 import pathlib
+import re
 import subprocess
 import sys
 import time
@@ -113,6 +114,15 @@ with Server(GARAGES) as process:
     assert rings_in(client.listing("MINE"))
     confirmed(client, f"EDIT {spare.split()[1]} NOFIT {PUMP} {LADA} {VOLGA} : {remark(0)}")
     assert not rings_in(client.listing("MINE"))
+
+    # That garage's part comes late and doesn't fit, and it's too late to back out of the swap.
+    need = confirmed(client, f"REPORT {swap} missed")
+    late = confirmed(client, f"REPORT {swap} misfit : {remark(0)}")
+    assert late == f"{need} nofit {spare.split()[1]}"
+    offer = re.search(rf"{members[2]} gives [^;]*\(have (\d+)", client.listing("SWAPS")[0])[1]
+    for line in [f"DECLINE {ring}", f"WITHDRAW {offer}", f"EDIT {offer} HAVE {PUMP} {LADA}"]:
+        reply = timed(f"late {line.split()[0]}", lambda: client.ask(line))
+        assert reply.startswith(f"ERR swapped {swap} "), reply
 
     board = first.listing("BOARD")
     status = pathlib.Path(f"/proc/{process.pid}/status").read_text()
