@@ -19,6 +19,8 @@ fn with_server(scenario: fn()) {
   scenarios.run(main, settings: flags, files: [("garages.txt", files)], scenario)
 }
 
+// ## Talking
+
 // Sends a line on the named connection, which stays open, and returns what arrives.
 fn send(connection: Str, line: Str) -> Text {
   write_bytes(connection, "{line}\n", 10s).bytes().utf8_lossy().trim_end()
@@ -31,17 +33,74 @@ fn rejection_of(connection: Str, line: Str) -> Text {
   word
 }
 
-fn told_of_swap(swap: Int) -> Text { Rejection.swapped(swap).line().trim_end() }
+// Returns the whole reply that a refused request gets.
+fn refusal(reason: Rejection) -> Text { reason.line().trim_end() }
+
+// Returns the board's lines that begin with this word.
+fn on_board(word: Str) -> List<Text> {
+  send("visitor", "BOARD").lines().filter(line => line.starts_with("{word} ")).map(line => "{line}")
+}
+
+fn start_watching(connection: Str) { expect send(connection, "WATCH").ends_with("* LIVE") }
+
+// Returns what has been pushed to this connection since it was last read.
+fn pushed_to(connection: Str) -> Text {
+  write_bytes(connection, "", 1s).bytes().utf8_lossy().trim_end()
+}
+
+fn accept_without_closing(names: [Str], ring: Int) {
+  for name in names { expect send(name, "ACCEPT {ring}") == "OK open" }
+}
+
+// Sends this post for that many different parts.
+fn post_many(garage: Str, count: Size, verb: Str, engines: Str) {
+  posts = List.filled_by(count, number => "{verb} part-{number} {engines}")
+  expect send(garage, posts.join("\n")).count("OK ") == count
+}
+
+// ## Signing in and restarting
 
 // Signs each garage in, on a connection with its own name.
 fn sign_in(names: [Str]) {
   for name in names { expect send(name, "LOGIN {token_of(name)}") == "OK {name}" }
 }
 
+// Gives a garage a second connection, with a name such as "ana again".
+fn sign_in_again(name: Str) {
+  expect send("{name} again", "LOGIN {token_of(name)}") == "OK {name}"
+}
+
 fn reconnect(names: [Str]) {
   for name in names { scenarios.close(name) }
   sign_in(names)
 }
+
+// Every connection is lost, and these garages sign in again.
+fn restart_after_power_cut(returning: [Str] = garage_names) {
+  power_loss()
+  start([])
+  reconnect(returning)
+}
+
+// ## Races
+// A test that calls one of these runs many times, with the requests taken in different orders.
+
+// Each request is a connection and a line. Returns their replies.
+fn send_at_once(requests: [(Str, Str)]) -> List<Text> {
+  simulate(only: [], () => tasks.map(requests, ((connection, line)) => send(connection, line)))
+}
+
+// Races a request that ends a ring against the ring's last yes, which is a connection and the
+// ring's number. Either the yes finds the ring gone, or the request is told of the swap.
+fn expect_just_one_wins(request: (Str, Str), last_yes: (Str, Int)) {
+  (connection, ring) = last_yes
+  replies = send_at_once([request, (connection, "ACCEPT {ring}")])
+  swap = ring + 1
+  expect replies == ["OK", refusal(:missing)]
+    or replies == [refusal(:swapped(swap)), "OK closed {swap}"]
+}
+
+// ## The tests
 
 test "only a garage that has signed in can post" {
   with_server(() => {
@@ -117,7 +176,7 @@ fn form_water_pump_ring() {
 
 test "a remark is typed after a colon, and is shown after one" {
   with_server(() => {
-    expect send("watcher", "WATCH").ends_with("* LIVE")
+    start_watching("watcher")
     form_water_pump_ring()
     note = "FITS 7 beto water-pump lada chevy : file the flange"
     expect pushed_to("watcher").contains("\n* {note}\n* RING 8 ")
@@ -136,11 +195,6 @@ fn form_triangle() {
 const triangle = "ana gives beto pump lada (have 1, need 4); "
   + "beto gives caro piston volga (have 3, need 6); "
   + "caro gives ana valve chevy (have 5, need 2)"
-
-// Returns the board's lines that begin with this word.
-fn on_board(word: Str) -> List<Text> {
-  send("visitor", "BOARD").lines().filter(line => line.starts_with("{word} ")).map(line => "{line}")
-}
 
 test "a ring appears with its last post, and goes when one is withdrawn" {
   with_server(() => {
@@ -192,10 +246,6 @@ fn form_rival() {
   expect on_board("RING").size == 2
 }
 
-fn accept_without_closing(names: [Str], ring: Int) {
-  for name in names { expect send(name, "ACCEPT {ring}") == "OK open" }
-}
-
 test "a ring closes with its last member's yes, and its rivals and its posts go" {
   with_server(() => {
     form_triangle()
@@ -210,7 +260,7 @@ test "a ring closes with its last member's yes, and its rivals and its posts go"
       for name in ["ana", "dani"] { expect rejection_of(name, "{verb} 10") == "missing" }
     }
 
-    expect send("ana", "WITHDRAW 1") == told_of_swap(11)
+    expect send("ana", "WITHDRAW 1") == refusal(:swapped(11))
 
     expect send("ana", "ACCEPT 7") == "OK closed 11"
     expect rejection_of("dani", "ACCEPT 7") == "not_yours"
@@ -239,9 +289,7 @@ test "a member can decline even after accepting, and that ring never comes back"
     expect send("ana", "DECLINE 7") == "OK"
     expect rejection_of("caro", "ACCEPT 7") == "missing"
 
-    power_loss()
-    start([])
-    reconnect(["dani"])
+    restart_after_power_cut()
     expect send("dani", "DECLINE 10") == "OK"
     expect not send("dani", "BOARD").contains("RING")
   })
@@ -265,13 +313,7 @@ test "a ring is either declined or closed, and never both" {
   with_server(() => {
     form_triangle()
     accept_without_closing(["ana", "beto"], 7)
-    (refusal, acceptance) = simulate(only: [], () => {
-      tasks.all(() => send("ana", "DECLINE 7"), () => send("caro", "ACCEPT 7"))
-    })
-
-    missing = Rejection.missing.line().trim_end()
-    expect [refusal, acceptance] == ["OK", missing]
-      or [refusal, acceptance] == [told_of_swap(8), "OK closed 8"]
+    expect_just_one_wins(("ana", "DECLINE 7"), last_yes: ("caro", 7))
   })
 }
 
@@ -281,9 +323,8 @@ test "when two rivals get their last yes at once, just one closes" {
     form_rival()
     for ring in [7, 10] { accept_without_closing(["ana", "beto"], ring) }
 
-    last_words = [("caro", "ACCEPT 7"), ("dani", "ACCEPT 10")]
-    replies = simulate(only: [], () => tasks.map(last_words, ((name, line)) => send(name, line)))
-    expect replies.sorted() == [Rejection.missing.line().trim_end(), "OK closed 11"]
+    replies = send_at_once([("caro", "ACCEPT 7"), ("dani", "ACCEPT 10")])
+    expect replies.sorted() == [refusal(:missing), "OK closed 11"]
     expect on_board("HAVE").size == 1
   })
 }
@@ -291,7 +332,7 @@ test "when two rivals get their last yes at once, just one closes" {
 test "when all the members accept at once, just one is told that it closed" {
   with_server(() => {
     form_triangle()
-    replies = simulate(only: [], () => tasks.map(garage_names[..3], name => send(name, "ACCEPT 7")))
+    replies = send_at_once([("ana", "ACCEPT 7"), ("beto", "ACCEPT 7"), ("caro", "ACCEPT 7")])
     expect replies.sorted() == ["OK closed 8", "OK open", "OK open"]
   })
 }
@@ -300,13 +341,7 @@ test "a part is either withdrawn or swapped, and never both" {
   with_server(() => {
     form_triangle()
     accept_without_closing(["ana", "beto"], 7)
-    (withdrawal, acceptance) = simulate(only: [], () => {
-      tasks.all(() => send("ana", "WITHDRAW 1"), () => send("caro", "ACCEPT 7"))
-    })
-
-    missing = Rejection.missing.line().trim_end()
-    expect [withdrawal, acceptance] == ["OK", missing]
-      or [withdrawal, acceptance] == [told_of_swap(8), "OK closed 8"]
+    expect_just_one_wins(("ana", "WITHDRAW 1"), last_yes: ("caro", 7))
   })
 }
 
@@ -338,8 +373,7 @@ test "whatever fails, a command is kept if it was confirmed, and left undone if 
 
     reply = simulate(() => send("ana", line))
     shown = send("visitor", "BOARD")
-    power_loss()
-    start([])
+    restart_after_power_cut()
 
     kept = send("late visitor", "BOARD")
     expect kept == before or kept == after
@@ -351,7 +385,7 @@ test "whatever fails, a command is kept if it was confirmed, and left undone if 
 test "a change isn't confirmed or shown while it's on its way to the disk" {
   with_server(() => {
     sign_in(["ana"])
-    expect send("watcher", "WATCH").ends_with("* LIVE")
+    start_watching("watcher")
     set_disk_fault(:slow(5s))
     expect write_bytes("ana", "HAVE pump lada\n", 1s).bytes().is_empty()
     expect send("visitor", "BOARD") == "OK"
@@ -421,11 +455,6 @@ test "HELP names only commands that exist, and QUIT closes the connection" {
   })
 }
 
-// Returns what has been pushed to this connection since it was last read.
-fn pushed_to(connection: Str) -> Text {
-  write_bytes(connection, "", 1s).bytes().utf8_lossy().trim_end()
-}
-
 test "a watcher gets the board, and then sees a swap close and its rival go" {
   with_server(() => {
     form_triangle()
@@ -457,7 +486,7 @@ test "a watcher who arrives as others post hears of each post just once" {
   with_server(() => {
     sign_in(["ana", "beto"])
     requests = [("ana", "HAVE pump lada"), ("watcher", "WATCH"), ("beto", "NEED pump lada")]
-    replies = simulate(only: [], () => tasks.map(requests, ((name, line)) => send(name, line)))
+    replies = send_at_once(requests)
 
     heard = "{replies[1]}\n{pushed_to("watcher")}".replace("\n* LIVE", "").trim_end() + ""
     board = send("visitor", "BOARD").trim_suffix("\nOK").replace("\n", "\n* ")
@@ -488,7 +517,7 @@ test "a garage can trade as it watches, and each reply comes before its news" {
   with_server(() => {
     form_triangle()
     form_rival()
-    expect send("ana", "WATCH").ends_with("* LIVE")
+    start_watching("ana")
     expect send("ana", "DECLINE 7\nWITHDRAW 1") == """
       OK
       * GONE 7 declined ana
@@ -536,7 +565,7 @@ test "whatever fails, a swap that a watcher has seen is kept" {
   with_server(() => {
     form_triangle()
     accept_without_closing(["ana", "beto"], 7)
-    expect send("watcher", "WATCH").ends_with("* LIVE")
+    start_watching("watcher")
     _ = simulate(() => send("caro", "ACCEPT 7"))
 
     if pushed_to("watcher").contains("SWAP") { expect send("visitor", "BOARD") == "OK" }
@@ -571,7 +600,7 @@ fn count_allowed(connection: Str, line: Str, times: Size) -> Int {
 test "after a flood, five a second get through, however many connections send them" {
   with_server(() => {
     sign_in(["ana"])
-    expect send("ana again", "LOGIN {token_of("ana")}") == "OK ana"
+    sign_in_again("ana")
     (flood, burst, request) = each(("ACCEPT 1", 300, "WITHDRAW 1"), ("WATCH", 100, "SWAPS"))
     expect count_allowed("ana", flood, burst) == burst
 
@@ -679,7 +708,7 @@ test "a mistyped LOGIN closes a connection that has signed in, so the next yes i
 test "a refused line ends a garage's connection just when its first word is LOGIN" {
   with_server(() => {
     sign_in(["ana"])
-    if each(false, true) { expect send("ana", "WATCH").ends_with("* LIVE") }
+    if each(false, true) { start_watching("ana") }
     verb = each("LOGIN", "login", " \tLogIn", "LOGN", "LOGINS", "LOGIN:", "SUDO LOGIN")
     rest: [u8] = each("", "\r", "\tbeto {token_of("beto")}", " : x", " wrong", [' ', 0xff])
     reply = write_bytes("ana", concat([verb, rest, "\nHAVE pump lada\n"]), 1s)
@@ -719,7 +748,7 @@ test "a token isn't echoed, logged or saved, even if it's mistyped" {
       ("LOGIN {token}x", Rejection.bad_token),
     ] {
       reconnect(["ana"])
-      expect send("ana", line) == reason.line().trim_end()
+      expect send("ana", line) == refusal(reason)
     }
 
     expect since.places_reached(token) == [] and not since.output().contains(token)
@@ -755,7 +784,7 @@ test "the longest names and remark fit in one post" {
 test "a line may have 1,024 bytes, and a longer one closes the connection" {
   with_server(() => {
     sign_in(["ana"])
-    if each(false, true) { expect send("ana", "WATCH").ends_with("* LIVE") }
+    if each(false, true) { start_watching("ana") }
     line_end = each("", "\r")
     expect send("ana", "HAVE pump lada".pad_end(1024) + line_end).lines()[0] == "OK 1"
 
@@ -769,9 +798,7 @@ test "a number isn't given out again after a power cut" {
   with_server(() => {
     sign_in(["ana"])
     expect send("ana", "HAVE pump lada") == "OK 1"
-    power_loss()
-    start([])
-    reconnect(["ana"])
+    restart_after_power_cut(["ana"])
     expect send("ana", "HAVE piston lada") == "OK 2"
   })
 }
@@ -779,7 +806,7 @@ test "a number isn't given out again after a power cut" {
 test "a shutdown doesn't wait for an idle client" {
   with_server(() => {
     sign_in(["ana"])
-    expect send("watcher", "WATCH").ends_with("* LIVE")
+    start_watching("watcher")
     since = checkpoint()
     send_sigterm()
     expect since.exit_codes() == [0]
@@ -1029,15 +1056,13 @@ test "a NOFIT ends a ring whoever has accepted, and it starts afresh once the la
   with_server(() => {
     form_substitute_ring()
     accept_without_closing(["ana", "beto"], 8)
-    expect send("watcher", "WATCH").ends_with("* LIVE")
+    start_watching("watcher")
     expect send("beto", "NOFIT pump lada moskvich") == "OK 9"
     expect pushed_to("watcher") == "* NOFIT 9 beto pump lada moskvich\n* GONE 8 nofit 9"
     expect rejection_of("caro", "ACCEPT 8") == "missing"
 
     expect send("beto", "NOFIT pump lada moskvich : really\nWITHDRAW 9") == "OK 10\nOK"
-    power_loss()
-    start([])
-    reconnect(["beto"])
+    restart_after_power_cut()
     expect send("beto", "FITS pump lada moskvich") == "OK 11"
     expect on_board("RING") == []
 
@@ -1054,7 +1079,7 @@ test "after a NOFIT, other rings keep their yeses, and one that was waiting take
     }
 
     accept_without_closing(["beto"], 10)
-    expect send("watcher", "WATCH").ends_with("* LIVE")
+    start_watching("watcher")
     expect send("beto", "NOFIT pump lada moskvich") == "OK 18"
     expect pushed_to("watcher") == """
       * NOFIT 18 beto pump lada moskvich
@@ -1069,12 +1094,8 @@ test "when a NOFIT and a last yes come at once, the ring closes only if the yes 
   with_server(() => {
     form_substitute_ring()
     accept_without_closing(["ana", "beto"], 8)
-    (nofit, acceptance) = simulate(only: [], () => {
-      tasks.all(() => send("beto", "NOFIT pump lada moskvich"), () => send("caro", "ACCEPT 8"))
-    })
-
-    expect [nofit, acceptance] == ["OK 9", Rejection.missing.line().trim_end()]
-      or [nofit, acceptance] == ["OK 10", "OK closed 9"]
+    replies = send_at_once([("beto", "NOFIT pump lada moskvich"), ("caro", "ACCEPT 8")])
+    expect replies == ["OK 9", refusal(:missing)] or replies == ["OK 10", "OK closed 9"]
   })
 }
 
@@ -1098,7 +1119,7 @@ test "OWED has the two legs of a swap that concern a garage" {
 }
 
 fn report_piston_got() {
-  expect send("watcher", "WATCH").ends_with("* LIVE")
+  start_watching("watcher")
   expect rejection_of("dani", "REPORT 9 got") == "not_yours"
   expect rejection_of("caro", "REPORT 8 got") == "missing"
   for line in ["REPORT 9", "REPORT 9 lost", "REPORT 9 got thanks"] {
@@ -1120,9 +1141,7 @@ fn report_valve_missed_and_late() {
   expect send("ana", "BOARD") == "{note}\nNEED 10 ana valve chevy : urgent\nOK"
   expect send("ana", "WITHDRAW 10") == "OK"
 
-  power_loss()
-  start([])
-  reconnect(garage_names)
+  restart_after_power_cut()
   expect send("ana", "REPORT 9 missed") == "OK need 10"
   expect send("ana", "BOARD") == "{note}\nOK"
   expect send("ana", "REPORT 9 got : came late") == "OK"
@@ -1136,7 +1155,7 @@ fn report_pump_misfit() {
   expect send("beto", "HAVE hose lada\nNEED pump moskvich : red taxi") == "OK 15\nOK 16"
   accept_without_closing(["dani", "caro"], 17)
 
-  expect send("late watcher", "WATCH").ends_with("* LIVE")
+  start_watching("late watcher")
   expect send("beto", "REPORT 9 misfit : flange too wide") == "OK need 18 nofit 19"
   expect pushed_to("late watcher") == """
     * REPORT 9 beto misfit : flange too wide
@@ -1189,12 +1208,6 @@ test "a swap is followed as one part comes, one is late and one doesn't fit" {
   })
 }
 
-// Sends this post for that many different parts.
-fn post_many(garage: Str, count: Size, verb: Str, engines: Str) {
-  posts = List.filled_by(count, number => "{verb} part-{number} {engines}")
-  expect send(garage, posts.join("\n")).count("OK ") == count
-}
-
 test "a report names a want that's already up, and is refused whole if a post has no room" {
   with_server(() => {
     close_substitute_ring()
@@ -1241,11 +1254,12 @@ test "a want that comes back joins rings at once, but not for the substitute tha
 test "when a garage reports on several connections at once, its want comes back once" {
   with_server(() => {
     close_substitute_ring()
-    expect send("beto again", "LOGIN {token_of("beto")}") == "OK beto"
-    requests = [("beto", "missed"), ("beto again", "missed"), ("ana", "got")]
-    replies = simulate(only: [], () => {
-      tasks.map(requests, ((name, outcome)) => send(name, "REPORT 9 {outcome}"))
-    })
+    sign_in_again("beto")
+    replies = send_at_once([
+      ("beto", "REPORT 9 missed"),
+      ("beto again", "REPORT 9 missed"),
+      ("ana", "REPORT 9 got"),
+    ])
 
     expect replies == ["OK need 10", "OK need 10", "OK"]
     expect on_board("NEED") == ["NEED 10 beto pump moskvich : blue taxi"]
@@ -1256,9 +1270,7 @@ test "whatever fails, a report and its posts are kept together or not at all" {
   with_server(() => {
     close_substitute_ring()
     reply = simulate(() => send("beto", "REPORT 9 misfit"))
-    power_loss()
-    start([])
-    reconnect(["beto"])
+    restart_after_power_cut()
 
     swap = "SWAP 9 ring 8 {substitute_legs}"
     whole = """
@@ -1285,7 +1297,7 @@ fn correct_mistyped_engine() {
   expect send("dani", "EDIT 7 FITS pump lada moskvich : file the flange") == "OK"
   expect on_board("RING") == []
 
-  expect send("watcher", "WATCH").ends_with("* LIVE")
+  start_watching("watcher")
   expect send("beto", "EDIT 4 NEED pump moskvich : blue taxi") == "OK"
   expect pushed_to("watcher") == """
     * EDITED NEED 4 beto pump moskvich : blue taxi
@@ -1302,9 +1314,7 @@ fn correct_remarks() {
   }
 
   expect send("ana", "EDIT 2 NEED valve chevy") == "OK"
-  power_loss()
-  start([])
-  reconnect(garage_names)
+  restart_after_power_cut()
   expect send("ana", "BOARD") == """
     HAVE 1 ana pump lada
     NEED 2 ana valve chevy
@@ -1345,7 +1355,7 @@ fn refuse_bad_edits() {
 
 fn bring_back_corrected_want() {
   expect send("beto", "ACCEPT 8") == "OK closed 9"
-  expect send("beto", "EDIT 4 NEED pump moskvich") == told_of_swap(9)
+  expect send("beto", "EDIT 4 NEED pump moskvich") == refusal(:swapped(9))
   expect send("beto", "REPORT 9 missed") == "OK need 10"
   expect send("beto", "BOARD").lines().has("NEED 10 beto pump moskvich : red taxi")
 }
@@ -1395,7 +1405,7 @@ test "new names end a post's rings, and changing them back doesn't bring back th
   with_server(() => {
     form_substitute_ring()
     accept_without_closing(["ana", "beto"], 8)
-    expect send("watcher", "WATCH").ends_with("* LIVE")
+    start_watching("watcher")
     (garage, id, verb, was, now) = each(
       ("ana", 1, "HAVE", "pump lada", "hose lada"),
       ("ana", 1, "HAVE", "pump lada", "pump volga"),
@@ -1417,7 +1427,7 @@ test "a ring that's still possible under the new names is offered afresh" {
   with_server(() => {
     form_substitute_ring()
     accept_without_closing(["beto", "caro"], 8)
-    expect send("watcher", "WATCH").ends_with("* LIVE")
+    start_watching("watcher")
     expect send("ana", "EDIT 1 HAVE pump moskvich") == "OK"
     expect pushed_to("watcher") == """
       * EDITED HAVE 1 ana pump moskvich
@@ -1435,7 +1445,7 @@ test "an edited NOFIT ends just the rings that it now bars" {
     expect send("beto", "NOFIT pump lada moskvitch") == "OK 11"
     for ring in [8, 10] { accept_without_closing(["beto"], ring) }
 
-    expect send("watcher", "WATCH").ends_with("* LIVE")
+    start_watching("watcher")
     expect send("beto", "EDIT 11 NOFIT pump lada moskvich") == "OK"
     expect pushed_to("watcher") == "* EDITED NOFIT 11 beto pump lada moskvich\n* GONE 8 nofit 11"
     expect on_board("ACCEPTED") == ["ACCEPTED 10 beto"]
@@ -1446,13 +1456,7 @@ test "when new names and a last yes come at once, nobody is promised a part that
   with_server(() => {
     form_triangle()
     accept_without_closing(["ana", "beto"], 7)
-    (correction, acceptance) = simulate(only: [], () => {
-      tasks.all(() => send("ana", "EDIT 1 HAVE hose lada"), () => send("caro", "ACCEPT 7"))
-    })
-
-    missing = Rejection.missing.line().trim_end()
-    expect [correction, acceptance] == ["OK", missing]
-      or [correction, acceptance] == [told_of_swap(8), "OK closed 8"]
+    expect_just_one_wins(("ana", "EDIT 1 HAVE hose lada"), last_yes: ("caro", 7))
   })
 }
 
@@ -1460,28 +1464,23 @@ test "when a new remark and a last yes come at once, the want comes back as the 
   with_server(() => {
     form_triangle()
     accept_without_closing(["ana", "beto"], 7)
-    (correction, acceptance) = simulate(only: [], () => {
-      tasks.all(() => send("beto", "EDIT 4 NEED pump lada : soon"), () => send("caro", "ACCEPT 7"))
-    })
+    replies = send_at_once([("beto", "EDIT 4 NEED pump lada : soon"), ("caro", "ACCEPT 7")])
+    expect replies[1] == "OK closed 8" and send("beto", "REPORT 8 missed") == "OK need 9"
 
-    expect acceptance == "OK closed 8" and send("beto", "REPORT 8 missed") == "OK need 9"
-    expect [correction, on_board("NEED")[0]] == ["OK", "NEED 9 beto pump lada : soon"]
-      or [correction, on_board("NEED")[0]] == [told_of_swap(8), "NEED 9 beto pump lada"]
+    want = on_board("NEED")[0]
+    expect [replies[0], want] == ["OK", "NEED 9 beto pump lada : soon"]
+      or [replies[0], want] == [refusal(:swapped(8)), "NEED 9 beto pump lada"]
   })
 }
 
 test "when two posts are edited at once to say the same, just one does" {
   with_server(() => {
     sign_in(["ana"])
-    expect send("ana again", "LOGIN {token_of("ana")}") == "OK ana"
+    sign_in_again("ana")
     expect send("ana", "HAVE pump lada\nHAVE hose lada") == "OK 1\nOK 2"
-    replies = simulate(only: [], () => {
-      tasks.map([("ana", 1), ("ana again", 2)], ((name, id)) => {
-        send(name, "EDIT {id} HAVE belt ford")
-      })
-    })
-
-    expect replies.sorted() == [Rejection.duplicate.line().trim_end(), "OK"]
+    replies =
+      send_at_once([("ana", "EDIT 1 HAVE belt ford"), ("ana again", "EDIT 2 HAVE belt ford")])
+    expect replies.sorted() == [refusal(:duplicate), "OK"]
   })
 }
 
@@ -1500,7 +1499,7 @@ fn accept_good_pump() {
 test "a new remark on an offer ends its ring, which forms again with no yeses" {
   with_server(() => {
     accept_good_pump()
-    expect send("watcher", "WATCH").ends_with("* LIVE")
+    start_watching("watcher")
     ending = each(" : cracked", "")
     expect send("ana", "EDIT 1 HAVE pump lada{ending}") == "OK"
     expect pushed_to("watcher") == """
@@ -1525,7 +1524,7 @@ test "a new remark on the note that a ring cites ends it, but one on a want or a
     expect send("dani", "EDIT 9 FITS pump lada moskvich : or without") == "OK"
     expect on_board("ACCEPTED") == ["ACCEPTED 8 beto", "ACCEPTED 8 caro"]
 
-    expect send("watcher", "WATCH").ends_with("* LIVE")
+    start_watching("watcher")
     expect send("dani", "EDIT 7 FITS pump lada moskvich : does NOT fit") == "OK"
     expect pushed_to("watcher") == """
       * EDITED FITS 7 dani pump lada moskvich : does NOT fit
@@ -1539,17 +1538,8 @@ test "a new remark on the note that a ring cites ends it, but one on a want or a
 test "when an offer's new remark and a last yes come at once, just one of them takes effect" {
   with_server(() => {
     accept_good_pump()
-    expect send("ana again", "LOGIN {token_of("ana")}") == "OK ana"
-    (correction, acceptance) = simulate(only: [], () => {
-      tasks.all(
-        () => send("ana", "EDIT 1 HAVE pump lada : cracked"),
-        () => send("ana again", "ACCEPT 8"),
-      )
-    })
-
-    missing = Rejection.missing.line().trim_end()
-    expect [correction, acceptance] == ["OK", missing]
-      or [correction, acceptance] == [told_of_swap(9), "OK closed 9"]
+    sign_in_again("ana")
+    expect_just_one_wins(("ana", "EDIT 1 HAVE pump lada : cracked"), last_yes: ("ana again", 8))
   })
 }
 
@@ -1559,9 +1549,7 @@ test "a garage that backs out too late is told of its swap, and nobody else is" 
   with_server(() => {
     accept_good_pump()
     expect send("ana", "ACCEPT 8") == "OK closed 9"
-    power_loss()
-    start([])
-    reconnect(["ana", "dani"])
+    restart_after_power_cut()
 
     for line in [
       "DECLINE 8",
@@ -1607,13 +1595,12 @@ test "a refusal doesn't tell of a swap that's still on its way to the disk" {
 test "whatever fails, a swap that a refusal has told of is kept" {
   with_server(() => {
     accept_good_pump()
-    (_, refusal) = simulate(() => {
+    (_, reply) = simulate(() => {
       tasks.all(() => send("ana", "ACCEPT 8"), () => send("beto", "DECLINE 8"))
     })
 
-    power_loss()
-    start([])
-    if refusal.starts_with("ERR swapped") { expect send("visitor", "SWAPS").starts_with("SWAP 9 ") }
+    restart_after_power_cut()
+    if reply.starts_with("ERR swapped") { expect send("visitor", "SWAPS").starts_with("SWAP 9 ") }
   })
 }
 
@@ -1636,9 +1623,7 @@ test "new names make a ring that nobody has declined, and the old names bring th
     expect on_board("RING") == ["RING 12 {triangle}"]
     expect send("caro", "DECLINE 12") == "OK"
 
-    power_loss()
-    start([])
-    reconnect(["beto"])
+    restart_after_power_cut()
     for want in ["pump moskvich", "pump lada : today"] {
       expect send("beto", "EDIT 4 NEED {want}") == "OK"
       expect not send("beto", "BOARD").contains("RING")
@@ -1652,7 +1637,7 @@ test "a misfit replaces a missed, and posts its NOFIT but no second want" {
   with_server(() => {
     close_substitute_ring()
     expect send("beto", "REPORT 9 missed : no sign of it") == "OK need 10"
-    expect send("watcher", "WATCH").ends_with("* LIVE")
+    start_watching("watcher")
     first_news = "* REPORT 9 beto misfit : too wide\n* NOFIT 11 beto pump lada moskvich : too wide"
     for news in [first_news, ""] {
       expect send("beto", "REPORT 9 misfit : too wide") == "OK need 10 nofit 11"
@@ -1701,13 +1686,10 @@ test "a late misfit names a NOFIT that's already up, even if the quota is full" 
 test "when a missed and a misfit come at once, the misfit stands and the want comes back once" {
   with_server(() => {
     close_substitute_ring()
-    expect send("beto again", "LOGIN {token_of("beto")}") == "OK beto"
-    (missed, misfit) = simulate(only: [], () => {
-      tasks.all(() => send("beto", "REPORT 9 missed"), () => send("beto again", "REPORT 9 misfit"))
-    })
-
-    expect missed == "OK need 10" or missed == Rejection.reported.line().trim_end()
-    expect misfit == "OK need 10 nofit 11"
+    sign_in_again("beto")
+    replies = send_at_once([("beto", "REPORT 9 missed"), ("beto again", "REPORT 9 misfit")])
+    expect replies[0] == "OK need 10" or replies[0] == refusal(:reported)
+    expect replies[1] == "OK need 10 nofit 11"
     expect on_board("NEED") == ["NEED 10 beto pump moskvich : blue taxi"]
   })
 }
