@@ -100,6 +100,80 @@ fn expect_just_one_wins(request: (Str, Str), last_yes: (Str, Int)) {
     or replies == [refusal(:swapped(swap)), "OK closed {swap}"]
 }
 
+// ## The floors that scenes begin with
+// In each, ana gives beto a pump, beto gives caro a piston, and caro gives ana a valve.
+
+// What follows the verb in the posts that differ from one test to another.
+data Wording {
+  pump_offer: Text = "pump lada",     // ana's, and usually post 1
+  valve_want: Text = "valve chevy",   // ana's, and usually post 2
+  pump_want: Text = "pump moskvich",  // beto's, and usually post 4
+}
+
+const good_pump = Wording { pump_offer: "pump lada : like new" }
+
+const remarked_wants = Wording {
+  valve_want: "valve chevy : urgent",
+  pump_want: "pump moskvich : blue taxi",
+}
+
+const pump_leg = "ana gives beto pump lada for moskvich (have 1, need 4, fits 7)"
+const piston_leg = "beto gives caro piston volga (have 3, need 6)"
+const valve_leg = "caro gives ana valve chevy (have 5, need 2)"
+const substitute_legs = "{pump_leg}; {piston_leg}; {valve_leg}"
+const triangle = "ana gives beto pump lada (have 1, need 4); {piston_leg}; {valve_leg}"
+
+// Makes six posts, which are numbered from `first`.
+fn post_offers_and_wants(wording: Wording = Wording {}, first: Int = 1) {
+  for at, (garage, line) in [
+    ("ana", "HAVE {wording.pump_offer}"),
+    ("ana", "NEED {wording.valve_want}"),
+    ("beto", "HAVE piston volga"),
+    ("beto", "NEED {wording.pump_want}"),
+    ("caro", "HAVE valve chevy"),
+    ("caro", "NEED piston volga"),
+  ] {
+    expect send(garage, line) == "OK {first + at}"
+  }
+}
+
+// Makes those six, and then dani's note that a Lada's pump fits a Moskvich.
+fn post_with_note(wording: Wording, first: Int = 1) {
+  post_offers_and_wants(wording, first)
+  expect send("dani", "FITS pump lada moskvich") == "OK {first + 6}"
+}
+
+// Makes posts 1 to 6, which form ring 7 with no substitute.
+fn form_triangle() {
+  sign_in(garage_names)
+  post_offers_and_wants(Wording { pump_want: "pump lada" })
+}
+
+// Adds ring 10 to the triangle. In it, dani and not caro stands between beto and ana.
+fn form_rival() {
+  expect send("dani", "HAVE valve chevy\nNEED piston volga") == "OK 8\nOK 9"
+  expect on_board("RING").size == 2
+}
+
+// Makes posts 1 to 7, which form ring 8. In it, beto gets a substitute.
+fn form_substitute_ring(wording: Wording = Wording {}) {
+  sign_in(garage_names)
+  post_with_note(wording)
+}
+
+// Forms ring 8 with a pump that's like new, and has beto and caro accept it.
+fn accept_good_pump() {
+  form_substitute_ring(good_pump)
+  accept_without_closing(["beto", "caro"], 8)
+}
+
+// Forms ring 8, and closes it as swap 9.
+fn close_substitute_ring(wording: Wording = Wording {}) {
+  form_substitute_ring(wording)
+  accept_without_closing(["ana", "beto"], 8)
+  expect send("caro", "ACCEPT 8") == "OK closed 9"
+}
+
 // ## The tests
 
 test "only a garage that has signed in can post" {
@@ -154,47 +228,36 @@ test "a post with too many names or too few is refused, and the mechanic can try
   })
 }
 
-// Makes posts 1 to 7, of which beto has three. They form ring 8, which ana accepts.
-fn form_water_pump_ring() {
-  sign_in(["ana", "beto", "caro"])
-  expect send("ana", "HAVE water-pump lada: call at 8:30") == "OK 1"
-  expect rejection_of("ana", "HAVE water-pump lada :call at 8:30") == "duplicate"
-  expect send("beto", "NEED water-pump chevy :") == "OK 2"
-  expect send("visitor", "BOARD") == """
-    HAVE 1 ana water-pump lada : call at 8:30
-    NEED 2 beto water-pump chevy
-    OK
-    """
-
-  expect send("beto", "HAVE piston volga") == "OK 3"
-  expect send("caro", "NEED piston volga\nHAVE valve chevy") == "OK 4\nOK 5"
-  expect send("ana", "NEED valve chevy") == "OK 6"
-  expect on_board("RING") == []
-  expect send("beto", "FITS water-pump lada chevy:file the flange") == "OK 7"
-  accept_without_closing(["ana"], 8)
+test "a remark is typed after a colon, with or without spaces, and is shown after one" {
+  with_server(() => {
+    sign_in(["ana", "beto"])
+    expect send("ana", "HAVE water-pump lada: call at 8:30") == "OK 1"
+    expect rejection_of("ana", "HAVE water-pump lada :call at 8:30") == "duplicate"
+    expect send("beto", "NEED water-pump chevy :") == "OK 2"
+    expect send("visitor", "BOARD") == """
+      HAVE 1 ana water-pump lada : call at 8:30
+      NEED 2 beto water-pump chevy
+      OK
+      """
+  })
 }
 
-test "a remark is typed after a colon, and is shown after one" {
+test "a note's remark is no part of its engine, and is pushed and listed after a colon" {
   with_server(() => {
     start_watching("watcher")
-    form_water_pump_ring()
+    sign_in(garage_names)
+    post_offers_and_wants(Wording {
+      pump_offer: "water-pump lada: call at 8:30",
+      pump_want: "water-pump chevy :",
+    })
+
+    expect on_board("RING") == []
+    expect send("beto", "FITS water-pump lada chevy:file the flange") == "OK 7"
     note = "FITS 7 beto water-pump lada chevy : file the flange"
     expect pushed_to("watcher").contains("\n* {note}\n* RING 8 ")
     expect send("beto", "MINE").lines().has(note)
   })
 }
-
-// Makes posts 1 to 6, which form ring 7.
-fn form_triangle() {
-  sign_in(garage_names)
-  expect send("ana", "HAVE pump lada\nNEED valve chevy") == "OK 1\nOK 2"
-  expect send("beto", "HAVE piston volga\nNEED pump lada") == "OK 3\nOK 4"
-  expect send("caro", "HAVE valve chevy\nNEED piston volga") == "OK 5\nOK 6"
-}
-
-const triangle = "ana gives beto pump lada (have 1, need 4); "
-  + "beto gives caro piston volga (have 3, need 6); "
-  + "caro gives ana valve chevy (have 5, need 2)"
 
 test "a ring appears with its last post, and goes when one is withdrawn" {
   with_server(() => {
@@ -238,12 +301,6 @@ test "a ring cites the oldest note, and starts afresh on the next if that's with
     expect on_board("RING") == ["RING 13 {legs.replace("fits 8", "fits 9")}"]
     expect on_board("ACCEPTED") == []
   })
-}
-
-// Adds ring 10, in which dani and not caro stands between beto and ana.
-fn form_rival() {
-  expect send("dani", "HAVE valve chevy\nNEED piston volga") == "OK 8\nOK 9"
-  expect on_board("RING").size == 2
 }
 
 test "a ring closes with its last member's yes, and its rivals and its posts go" {
@@ -835,9 +892,17 @@ test "each data folder has a floor of its own" {
   })
 }
 
+// Makes posts 1 to 7, of which beto has three. They form ring 8, which ana accepts.
+fn form_ring_on_betos_note() {
+  sign_in(garage_names)
+  post_offers_and_wants(good_pump)
+  expect send("beto", "FITS pump lada moskvich : file the flange") == "OK 7"
+  accept_without_closing(["ana"], 8)
+}
+
 test "a typo in the list stops the start, and costs nobody a post, a ring or a yes" {
   with_server(() => {
-    form_water_pump_ring()
+    form_ring_on_betos_note()
     board = send("visitor", "BOARD")
     expect board.contains("\nRING 8 ") and board.ends_with("\nACCEPTED 8 ana\nOK")
 
@@ -850,7 +915,7 @@ test "a typo in the list stops the start, and costs nobody a post, a ring or a y
 
 test "--remove does nothing unless it covers every unlisted garage, and no listed one" {
   with_server(() => {
-    form_water_pump_ring()
+    form_ring_on_betos_note()
     board = send("visitor", "BOARD")
 
     since = restart_with(["ana"], remove: "beto")
@@ -867,18 +932,18 @@ test "--remove does nothing unless it covers every unlisted garage, and no liste
 
 test "once a garage is removed, the server starts with or without --remove" {
   with_server(() => {
-    form_water_pump_ring()
+    form_ring_on_betos_note()
     for remove in ["beto,dani", "beto,dani", ""] {
       _ = restart_with(["ana", "caro"], remove)
-      scenarios.close("visitor")
       expect send("visitor", "BOARD") == """
-        HAVE 1 ana water-pump lada : call at 8:30
-        NEED 4 caro piston volga
+        HAVE 1 ana pump lada : like new
+        NEED 2 ana valve chevy
         HAVE 5 caro valve chevy
-        NEED 6 ana valve chevy
+        NEED 6 caro piston volga
         OK
         """
 
+      scenarios.close("visitor")
       power_loss()
     }
   })
@@ -1038,23 +1103,9 @@ test "a NOFIT counts as a post when the server starts without its garage" {
   })
 }
 
-// Makes posts 1 to 7, which form ring 8. In it, beto gets a substitute.
-fn form_substitute_ring() {
-  sign_in(garage_names)
-  expect send("ana", "HAVE pump lada\nNEED valve chevy : urgent") == "OK 1\nOK 2"
-  expect send("beto", "HAVE piston volga\nNEED pump moskvich : blue taxi") == "OK 3\nOK 4"
-  expect send("caro", "HAVE valve chevy\nNEED piston volga") == "OK 5\nOK 6"
-  expect send("dani", "FITS pump lada moskvich") == "OK 7"
-}
-
-const pump_leg = "ana gives beto pump lada for moskvich (have 1, need 4, fits 7)"
-const piston_leg = "beto gives caro piston volga (have 3, need 6)"
-const valve_leg = "caro gives ana valve chevy (have 5, need 2)"
-const substitute_legs = "{pump_leg}; {piston_leg}; {valve_leg}"
-
 test "a NOFIT ends a ring whoever has accepted, and it starts afresh once the last is withdrawn" {
   with_server(() => {
-    form_substitute_ring()
+    form_substitute_ring(remarked_wants)
     accept_without_closing(["ana", "beto"], 8)
     start_watching("watcher")
     expect send("beto", "NOFIT pump lada moskvich") == "OK 9"
@@ -1073,7 +1124,7 @@ test "a NOFIT ends a ring whoever has accepted, and it starts afresh once the la
 
 test "after a NOFIT, other rings keep their yeses, and one that was waiting takes the place" {
   with_server(() => {
-    form_substitute_ring()
+    form_substitute_ring(remarked_wants)
     for count in 1..=5 {
       expect send("ana", "HAVE pump moskvich : spare {count}") == "OK {7 + 2 * count}"
     }
@@ -1092,7 +1143,7 @@ test "after a NOFIT, other rings keep their yeses, and one that was waiting take
 
 test "when a NOFIT and a last yes come at once, the ring closes only if the yes was first" {
   with_server(() => {
-    form_substitute_ring()
+    form_substitute_ring(remarked_wants)
     accept_without_closing(["ana", "beto"], 8)
     replies = send_at_once([("beto", "NOFIT pump lada moskvich"), ("caro", "ACCEPT 8")])
     expect replies == ["OK 9", refusal(:missing)] or replies == ["OK 10", "OK closed 9"]
@@ -1101,16 +1152,9 @@ test "when a NOFIT and a last yes come at once, the ring closes only if the yes 
 
 // ## Reports
 
-// Closes that ring as swap 9.
-fn close_substitute_ring() {
-  form_substitute_ring()
-  accept_without_closing(["ana", "beto"], 8)
-  expect send("caro", "ACCEPT 8") == "OK closed 9"
-}
-
 test "OWED has the two legs of a swap that concern a garage" {
   with_server(() => {
-    close_substitute_ring()
+    close_substitute_ring(remarked_wants)
     expect send("ana", "OWED") == "OWED 9 {pump_leg}\nOWED 9 {valve_leg}\nOK"
     expect send("ana", "OWED 9") == "OK" and send("dani", "OWED") == "OK"
     expect rejection_of("visitor", "OWED") == "login"
@@ -1200,7 +1244,7 @@ fn offer_pump_after_misfit() {
 
 test "a swap is followed as one part comes, one is late and one doesn't fit" {
   with_server(() => {
-    close_substitute_ring()
+    close_substitute_ring(remarked_wants)
     report_piston_got()
     report_valve_missed_and_late()
     report_pump_misfit()
@@ -1210,7 +1254,7 @@ test "a swap is followed as one part comes, one is late and one doesn't fit" {
 
 test "a report names a want that's already up, and is refused whole if a post has no room" {
   with_server(() => {
-    close_substitute_ring()
+    close_substitute_ring(remarked_wants)
     expect send("ana", "NEED valve chevy : urgent") == "OK 10"
     post_many("ana", 49, "NEED", "lada")
     post_many("beto", 100, "NOFIT", "lada volga")
@@ -1231,7 +1275,7 @@ test "a report names a want that's already up, and is refused whole if a post ha
 
 test "a misfit names a NOFIT that's already up, but only one with the same remark" {
   with_server(() => {
-    close_substitute_ring()
+    close_substitute_ring(remarked_wants)
     expect send("beto", "NOFIT pump lada moskvich : too wide") == "OK 10"
     post_many("beto", 99, "NOFIT", "lada volga")
     expect rejection_of("beto", "REPORT 9 misfit") == "quota"
@@ -1241,7 +1285,7 @@ test "a misfit names a NOFIT that's already up, but only one with the same remar
 
 test "a want that comes back joins rings at once, but not for the substitute that didn't fit" {
   with_server(() => {
-    close_substitute_ring()
+    close_substitute_ring(remarked_wants)
     expect send("dani", "HAVE pump lada\nHAVE pump moskvich\nNEED belt ford")
       == "OK 10\nOK 11\nOK 12"
     expect send("caro", "HAVE belt ford\nNEED hose lada") == "OK 13\nOK 14"
@@ -1253,7 +1297,7 @@ test "a want that comes back joins rings at once, but not for the substitute tha
 
 test "when a garage reports on several connections at once, its want comes back once" {
   with_server(() => {
-    close_substitute_ring()
+    close_substitute_ring(remarked_wants)
     sign_in_again("beto")
     replies = send_at_once([
       ("beto", "REPORT 9 missed"),
@@ -1268,7 +1312,7 @@ test "when a garage reports on several connections at once, its want comes back 
 
 test "whatever fails, a report and its posts are kept together or not at all" {
   with_server(() => {
-    close_substitute_ring()
+    close_substitute_ring(remarked_wants)
     reply = simulate(() => send("beto", "REPORT 9 misfit"))
     restart_after_power_cut()
 
@@ -1290,10 +1334,7 @@ test "whatever fails, a report and its posts are kept together or not at all" {
 
 fn correct_mistyped_engine() {
   sign_in(garage_names)
-  expect send("ana", "HAVE pump lada\nNEED valve chevy : urgent") == "OK 1\nOK 2"
-  expect send("beto", "HAVE piston volga\nNEED pump moskvitch : blue taxi") == "OK 3\nOK 4"
-  expect send("caro", "HAVE valve chevy\nNEED piston volga") == "OK 5\nOK 6"
-  expect send("dani", "FITS pump lada moskvich") == "OK 7"
+  post_with_note(Wording { ..remarked_wants, pump_want: "pump moskvitch : blue taxi" })
   expect send("dani", "EDIT 7 FITS pump lada moskvich : file the flange") == "OK"
   expect on_board("RING") == []
 
@@ -1386,10 +1427,7 @@ test "an edited NOFIT no longer bars what it did, and names that are changed bac
   with_server(() => {
     sign_in(garage_names)
     expect send("beto", "NOFIT pump lada moskvich") == "OK 1"
-    expect send("ana", "HAVE pump lada\nNEED valve chevy : urgent") == "OK 2\nOK 3"
-    expect send("beto", "HAVE piston volga\nNEED pump moskvich : blue taxi") == "OK 4\nOK 5"
-    expect send("caro", "HAVE valve chevy\nNEED piston volga") == "OK 6\nOK 7"
-    expect send("dani", "FITS pump lada moskvich") == "OK 8"
+    post_with_note(remarked_wants, first: 2)
     expect on_board("RING") == []
 
     expect send("beto", "EDIT 1 NOFIT pump volga moskvich") == "OK"
@@ -1403,7 +1441,7 @@ test "an edited NOFIT no longer bars what it did, and names that are changed bac
 
 test "new names end a post's rings, and changing them back doesn't bring back the yeses" {
   with_server(() => {
-    form_substitute_ring()
+    form_substitute_ring(remarked_wants)
     accept_without_closing(["ana", "beto"], 8)
     start_watching("watcher")
     (garage, id, verb, was, now) = each(
@@ -1425,7 +1463,7 @@ test "new names end a post's rings, and changing them back doesn't bring back th
 
 test "a ring that's still possible under the new names is offered afresh" {
   with_server(() => {
-    form_substitute_ring()
+    form_substitute_ring(remarked_wants)
     accept_without_closing(["beto", "caro"], 8)
     start_watching("watcher")
     expect send("ana", "EDIT 1 HAVE pump moskvich") == "OK"
@@ -1440,7 +1478,7 @@ test "a ring that's still possible under the new names is offered afresh" {
 
 test "an edited NOFIT ends just the rings that it now bars" {
   with_server(() => {
-    form_substitute_ring()
+    form_substitute_ring(remarked_wants)
     expect send("ana", "HAVE pump moskvich") == "OK 9"
     expect send("beto", "NOFIT pump lada moskvitch") == "OK 11"
     for ring in [8, 10] { accept_without_closing(["beto"], ring) }
@@ -1485,16 +1523,6 @@ test "when two posts are edited at once to say the same, just one does" {
 }
 
 // ## A yes covers the remarks of a ring's offers and notes
-
-// Forms ring 8 with a pump that's like new, and has beto and caro accept it.
-fn accept_good_pump() {
-  sign_in(garage_names)
-  expect send("ana", "HAVE pump lada : like new\nNEED valve chevy") == "OK 1\nOK 2"
-  expect send("beto", "HAVE piston volga\nNEED pump moskvich") == "OK 3\nOK 4"
-  expect send("caro", "HAVE valve chevy\nNEED piston volga") == "OK 5\nOK 6"
-  expect send("dani", "FITS pump lada moskvich") == "OK 7"
-  accept_without_closing(["beto", "caro"], 8)
-}
 
 test "a new remark on an offer ends its ring, which forms again with no yeses" {
   with_server(() => {
@@ -1635,7 +1663,7 @@ test "new names make a ring that nobody has declined, and the old names bring th
 
 test "a misfit replaces a missed, and posts its NOFIT but no second want" {
   with_server(() => {
-    close_substitute_ring()
+    close_substitute_ring(remarked_wants)
     expect send("beto", "REPORT 9 missed : no sign of it") == "OK need 10"
     start_watching("watcher")
     first_news = "* REPORT 9 beto misfit : too wide\n* NOFIT 11 beto pump lada moskvich : too wide"
@@ -1659,7 +1687,7 @@ test "a misfit replaces a missed, and posts its NOFIT but no second want" {
 
 test "a late misfit needs room for its NOFIT, and none for a want" {
   with_server(() => {
-    close_substitute_ring()
+    close_substitute_ring(remarked_wants)
     expect send("beto", "REPORT 9 missed") == "OK need 10"
     post_many("beto", 100, "NOFIT", "lada volga")
     mine = send("beto", "MINE")
@@ -1675,7 +1703,7 @@ test "a late misfit needs room for its NOFIT, and none for a want" {
 
 test "a late misfit names a NOFIT that's already up, even if the quota is full" {
   with_server(() => {
-    close_substitute_ring()
+    close_substitute_ring(remarked_wants)
     expect send("beto", "REPORT 9 missed\nNOFIT pump lada moskvich : too wide")
       == "OK need 10\nOK 11"
     post_many("beto", 99, "NOFIT", "lada volga")
@@ -1685,7 +1713,7 @@ test "a late misfit names a NOFIT that's already up, even if the quota is full" 
 
 test "when a missed and a misfit come at once, the misfit stands and the want comes back once" {
   with_server(() => {
-    close_substitute_ring()
+    close_substitute_ring(remarked_wants)
     sign_in_again("beto")
     replies = send_at_once([("beto", "REPORT 9 missed"), ("beto again", "REPORT 9 misfit")])
     expect replies[0] == "OK need 10" or replies[0] == refusal(:reported)
