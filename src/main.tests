@@ -38,7 +38,11 @@ fn refusal(reason: Rejection) -> Text { reason.line().trim_end() }
 
 // Returns the board's lines that begin with this word.
 fn on_board(word: Str) -> List<Text> {
-  send("visitor", "BOARD").lines().filter(line => line.starts_with("{word} ")).map(line => "{line}")
+  board = send("visitor", "BOARD")
+
+  // A connection that a restart has cut would look like an empty board.
+  expect board.ends_with("OK")
+  board.lines().filter(line => line.starts_with("{word} ")).map(line => "{line}")
 }
 
 fn start_watching(connection: Str) { expect send(connection, "WATCH").ends_with("* LIVE") }
@@ -1162,93 +1166,121 @@ test "OWED has the two legs of a swap that concern a garage" {
   })
 }
 
-fn report_piston_got() {
-  start_watching("watcher")
-  expect rejection_of("dani", "REPORT 9 got") == "not_yours"
-  expect rejection_of("caro", "REPORT 8 got") == "missing"
-  for line in ["REPORT 9", "REPORT 9 lost", "REPORT 9 got thanks"] {
-    expect rejection_of("caro", line) == "usage"
-  }
-
-  expect send("caro", "report 9 GOT: runs well") == "OK"
-  expect pushed_to("watcher") == "* REPORT 9 caro got : runs well"
-  expect send("caro", "REPORT 9 got : again") == "OK"
-  expect rejection_of("caro", "REPORT 9 missed") == "reported"
-  expect pushed_to("watcher") == ""
-  expect send("beto", "OWED") == "OWED 9 {pump_leg}\nOK"
-  expect send("caro", "OWED") == "OWED 9 {valve_leg}\nOK"
-}
-
-fn report_valve_missed_and_late() {
-  note = "FITS 7 dani pump lada moskvich"
-  expect send("ana", "REPORT 9 missed") == "OK need 10"
-  expect send("ana", "BOARD") == "{note}\nNEED 10 ana valve chevy : urgent\nOK"
-  expect send("ana", "WITHDRAW 10") == "OK"
-
-  restart_after_power_cut()
-  expect send("ana", "REPORT 9 missed") == "OK need 10"
-  expect send("ana", "BOARD") == "{note}\nOK"
-  expect send("ana", "REPORT 9 got : came late") == "OK"
-  expect rejection_of("ana", "REPORT 9 missed") == "reported"
-  expect rejection_of("ana", "REPORT 9 misfit") == "reported"
-}
-
-fn report_pump_misfit() {
-  expect send("dani", "HAVE pump lada\nNEED belt ford") == "OK 11\nOK 12"
-  expect send("caro", "HAVE belt ford\nNEED hose lada") == "OK 13\nOK 14"
-  expect send("beto", "HAVE hose lada\nNEED pump moskvich : red taxi") == "OK 15\nOK 16"
-  accept_without_closing(["dani", "caro"], 17)
-
-  start_watching("late watcher")
-  expect send("beto", "REPORT 9 misfit : flange too wide") == "OK need 18 nofit 19"
-  expect pushed_to("late watcher") == """
-    * REPORT 9 beto misfit : flange too wide
-    * NEED 18 beto pump moskvich : blue taxi
-    * NOFIT 19 beto pump lada moskvich : flange too wide
-    * GONE 17 nofit 19
-    """
-  expect rejection_of("beto", "ACCEPT 17") == "missing"
-
-  swaps = """
-    SWAP 9 ring 8 {substitute_legs}
-    REPORT 9 beto misfit : flange too wide
-    REPORT 9 caro got : runs well
-    REPORT 9 ana got : came late
-    OK
-    """
-  expect send("visitor", "SWAPS") == swaps and send("ana", "MINE") == swaps
-}
-
-fn offer_pump_after_misfit() {
-  expect send("beto", "FITS pump lada moskvich") == "OK 20"
-  expect on_board("RING") == []
-
-  expect send("ana", "HAVE hose lada\nNEED pump moskvich") == "OK 21\nOK 22"
-  [ring] = on_board("RING") else panic("there isn't one ring")
-  expect ring.starts_with(
-    "RING 23 dani gives ana pump lada for moskvich (have 11, need 22, fits 7);"
-  )
-  accept_without_closing(["caro"], 23)
-  expect send("ana", "NOFIT pump moskvich lada") == "OK 24"
-  expect send("dani", "NOFIT pump lada moskvich") == "OK 25"
-
-  expect send("beto", "WITHDRAW 19") == "OK"
-  again = ring.replace("ana", "beto").replace("have 21", "have 15")
-  expect on_board("RING") == [
-    ring,
-    again.replace("RING 23", "RING 26").replace("need 22", "need 16"),
-    again.replace("RING 23", "RING 27").replace("need 22", "need 18"),
-  ]
-  expect on_board("ACCEPTED") == ["ACCEPTED 23 caro"]
-}
-
-test "a swap is followed as one part comes, one is late and one doesn't fit" {
+test "a report needs a swap that the garage is in, and one outcome" {
   with_server(() => {
     close_substitute_ring(remarked_wants)
-    report_piston_got()
-    report_valve_missed_and_late()
-    report_pump_misfit()
-    offer_pump_after_misfit()
+    start_watching("watcher")
+    expect rejection_of("dani", "REPORT 9 got") == "not_yours"
+    expect rejection_of("caro", "REPORT 8 got") == "missing"
+    for line in ["REPORT 9", "REPORT 9 lost", "REPORT 9 got thanks"] {
+      expect rejection_of("caro", line) == "usage"
+    }
+
+    expect pushed_to("watcher") == ""
+  })
+}
+
+test "a part that came is reported once, and is no longer owed" {
+  with_server(() => {
+    close_substitute_ring(remarked_wants)
+    start_watching("watcher")
+    expect send("caro", "report 9 GOT: runs well") == "OK"
+    expect pushed_to("watcher") == "* REPORT 9 caro got : runs well"
+
+    expect send("caro", "REPORT 9 got : again") == "OK"
+    expect rejection_of("caro", "REPORT 9 missed") == "reported"
+    expect pushed_to("watcher") == ""
+    expect send("beto", "OWED") == "OWED 9 {pump_leg}\nOK"
+    expect send("caro", "OWED") == "OWED 9 {valve_leg}\nOK"
+  })
+}
+
+test "a missed part brings its want back once, and may still come late" {
+  with_server(() => {
+    close_substitute_ring(remarked_wants)
+    note = "FITS 7 dani pump lada moskvich"
+    expect send("ana", "REPORT 9 missed") == "OK need 10"
+    expect send("ana", "BOARD") == "{note}\nNEED 10 ana valve chevy : urgent\nOK"
+    expect send("ana", "WITHDRAW 10") == "OK"
+
+    restart_after_power_cut()
+    expect send("ana", "REPORT 9 missed") == "OK need 10"
+    expect send("ana", "BOARD") == "{note}\nOK"
+    expect send("ana", "REPORT 9 got : came late") == "OK"
+    expect rejection_of("ana", "REPORT 9 missed") == "reported"
+    expect rejection_of("ana", "REPORT 9 misfit") == "reported"
+  })
+}
+
+test "SWAPS and MINE follow a swap with each member's current report" {
+  with_server(() => {
+    close_substitute_ring(remarked_wants)
+    expect send("caro", "REPORT 9 got : runs well\nREPORT 9 got : again") == "OK\nOK"
+    expect send("ana", "REPORT 9 missed\nWITHDRAW 10") == "OK need 10\nOK"
+    restart_after_power_cut()
+    expect send("ana", "REPORT 9 got : came late") == "OK"
+    expect send("beto", "REPORT 9 misfit : flange too wide") == "OK need 11 nofit 12"
+
+    swaps = """
+      SWAP 9 ring 8 {substitute_legs}
+      REPORT 9 beto misfit : flange too wide
+      REPORT 9 caro got : runs well
+      REPORT 9 ana got : came late
+      OK
+      """
+    expect send("visitor", "SWAPS") == swaps and send("ana", "MINE") == swaps
+  })
+}
+
+// Closes swap 9, and makes posts 10 to 15. They form ring 16, in which dani would give beto the
+// same substitute, and dani and caro accept it.
+fn offer_beto_another_substitute() {
+  close_substitute_ring(remarked_wants)
+  expect send("dani", "HAVE pump lada\nNEED belt ford") == "OK 10\nOK 11"
+  expect send("caro", "HAVE belt ford\nNEED hose lada") == "OK 12\nOK 13"
+  expect send("beto", "HAVE hose lada\nNEED pump moskvich : red taxi") == "OK 14\nOK 15"
+  accept_without_closing(["dani", "caro"], 16)
+}
+
+test "a misfit brings its want back, and posts a NOFIT that ends a ring for that substitute" {
+  with_server(() => {
+    offer_beto_another_substitute()
+    start_watching("watcher")
+    expect send("beto", "REPORT 9 misfit : flange too wide") == "OK need 17 nofit 18"
+    expect pushed_to("watcher") == """
+      * REPORT 9 beto misfit : flange too wide
+      * NEED 17 beto pump moskvich : blue taxi
+      * NOFIT 18 beto pump lada moskvich : flange too wide
+      * GONE 16 nofit 18
+      """
+    expect rejection_of("beto", "ACCEPT 16") == "missing"
+  })
+}
+
+test "a misfit's NOFIT keeps that substitute from just its own garage, until it's withdrawn" {
+  with_server(() => {
+    offer_beto_another_substitute()
+    expect send("beto", "REPORT 9 misfit : flange too wide") == "OK need 17 nofit 18"
+    expect send("beto", "FITS pump lada moskvich") == "OK 19"
+    expect on_board("RING") == []
+
+    expect send("ana", "HAVE hose lada\nNEED pump moskvich") == "OK 20\nOK 21"
+    [ring] = on_board("RING") else panic("there isn't one ring")
+    expect ring.starts_with(
+      "RING 22 dani gives ana pump lada for moskvich (have 10, need 21, fits 7);"
+    )
+    accept_without_closing(["caro"], 22)
+    expect send("ana", "NOFIT pump moskvich lada") == "OK 23"
+    expect send("dani", "NOFIT pump lada moskvich") == "OK 24"
+
+    expect send("beto", "WITHDRAW 18") == "OK"
+    again = ring.replace("ana", "beto").replace("have 20", "have 14")
+    expect on_board("RING") == [
+      ring,
+      again.replace("RING 22", "RING 25").replace("need 21", "need 15"),
+      again.replace("RING 22", "RING 26").replace("need 21", "need 17"),
+    ]
+    expect on_board("ACCEPTED") == ["ACCEPTED 22 caro"]
   })
 }
 
@@ -1332,94 +1364,110 @@ test "whatever fails, a report and its posts are kept together or not at all" {
 
 // ## Edits
 
-fn correct_mistyped_engine() {
-  sign_in(garage_names)
-  post_with_note(Wording { ..remarked_wants, pump_want: "pump moskvitch : blue taxi" })
-  expect send("dani", "EDIT 7 FITS pump lada moskvich : file the flange") == "OK"
-  expect on_board("RING") == []
-
-  start_watching("watcher")
-  expect send("beto", "EDIT 4 NEED pump moskvich : blue taxi") == "OK"
-  expect pushed_to("watcher") == """
-    * EDITED NEED 4 beto pump moskvich : blue taxi
-    * RING 8 {substitute_legs}
-    """
-}
-
-fn correct_remarks() {
-  accept_without_closing(["ana", "caro"], 8)
-  expect pushed_to("watcher") == "* ACCEPTED 8 ana\n* ACCEPTED 8 caro"
-  for news in ["* EDITED NEED 4 beto pump moskvich : red taxi", ""] {
-    expect send("beto", "edit 4 need PUMP Moskvich: red taxi") == "OK"
-    expect pushed_to("watcher") == news
-  }
-
-  expect send("ana", "EDIT 2 NEED valve chevy") == "OK"
-  restart_after_power_cut()
-  expect send("ana", "BOARD") == """
-    HAVE 1 ana pump lada
-    NEED 2 ana valve chevy
-    HAVE 3 beto piston volga
-    NEED 4 beto pump moskvich : red taxi
-    HAVE 5 caro valve chevy
-    NEED 6 caro piston volga
-    FITS 7 dani pump lada moskvich : file the flange
-    RING 8 {substitute_legs}
-    ACCEPTED 8 ana
-    ACCEPTED 8 caro
-    OK
-    """
-}
-
-fn refuse_bad_edits() {
-  board = send("ana", "BOARD")
-  for (arguments, reason) in [
-    ("8 HAVE pump lada", "missing"),
-    ("99 HAVE pump lada", "missing"),
-    ("4 HAVE pump moskvich", "not_yours"),
-    ("1 NEED valve chevy", "wrong_kind"),
-    ("1", "usage"),
-    ("1 pump lada", "usage"),
-    ("1 HAVE pump", "usage"),
-    ("1 ACCEPT 8", "usage"),
-    ("1 REPORT 9 got", "usage"),
-    ("99 HAVE water pump lada", "extra_words"),
-    ("99 FITS pump lada LADA", "same_engine"),
-  ] {
-    expect rejection_of("ana", "EDIT {arguments}") == reason
-  }
-
-  expect rejection_of("dani", "EDIT 7 NOFIT pump lada moskvich") == "wrong_kind"
-  expect rejection_of("stranger", "EDIT 1 HAVE pump lada") == "login"
-  expect send("ana", "BOARD") == board
-}
-
-fn bring_back_corrected_want() {
-  expect send("beto", "ACCEPT 8") == "OK closed 9"
-  expect send("beto", "EDIT 4 NEED pump moskvich") == refusal(:swapped(9))
-  expect send("beto", "REPORT 9 missed") == "OK need 10"
-  expect send("beto", "BOARD").lines().has("NEED 10 beto pump moskvich : red taxi")
-}
-
-fn correct_with_full_quota() {
-  expect send("caro", "HAVE belt ford\nHAVE hose lada") == "OK 11\nOK 12"
-  post_many("caro", 48, "HAVE", "lada")
-  expect rejection_of("caro", "HAVE belt ford : spare") == "quota"
-  expect rejection_of("caro", "EDIT 12 HAVE belt ford") == "duplicate"
-  expect send("caro", "EDIT 12 HAVE belt ford : spare") == "OK"
-
-  mine = send("caro", "MINE")
-  offers = mine.lines().filter(line => line.starts_with("HAVE "))
-  expect offers.size == 50 and offers[1] == "HAVE 12 caro belt ford : spare"
-}
-
-test "posts are corrected in place, before a swap and after it" {
+test "an edit to a mistyped engine opens the ring that it makes possible, and is kept" {
   with_server(() => {
-    correct_mistyped_engine()
-    correct_remarks()
-    refuse_bad_edits()
-    bring_back_corrected_want()
-    correct_with_full_quota()
+    sign_in(garage_names)
+    post_with_note(Wording { ..remarked_wants, pump_want: "pump moskvitch : blue taxi" })
+    expect send("dani", "EDIT 7 FITS pump lada moskvich : file the flange") == "OK"
+    expect on_board("RING") == []
+
+    start_watching("watcher")
+    expect send("beto", "EDIT 4 NEED pump moskvich : blue taxi") == "OK"
+    expect pushed_to("watcher") == """
+      * EDITED NEED 4 beto pump moskvich : blue taxi
+      * RING 8 {substitute_legs}
+      """
+
+    scenarios.close("visitor")
+    restart_after_power_cut()
+    expect on_board("NEED").has("NEED 4 beto pump moskvich : blue taxi")
+    expect on_board("FITS") == ["FITS 7 dani pump lada moskvich : file the flange"]
+    expect on_board("RING") == ["RING 8 {substitute_legs}"]
+  })
+}
+
+test "a want's remark is replaced or removed in place, and its ring keeps its yeses" {
+  with_server(() => {
+    form_substitute_ring(remarked_wants)
+    start_watching("watcher")
+    accept_without_closing(["ana", "caro"], 8)
+    expect pushed_to("watcher") == "* ACCEPTED 8 ana\n* ACCEPTED 8 caro"
+    for news in ["* EDITED NEED 4 beto pump moskvich : red taxi", ""] {
+      expect send("beto", "edit 4 need PUMP Moskvich: red taxi") == "OK"
+      expect pushed_to("watcher") == news
+    }
+
+    expect send("ana", "EDIT 2 NEED valve chevy") == "OK"
+    restart_after_power_cut()
+    expect send("ana", "BOARD") == """
+      HAVE 1 ana pump lada
+      NEED 2 ana valve chevy
+      HAVE 3 beto piston volga
+      NEED 4 beto pump moskvich : red taxi
+      HAVE 5 caro valve chevy
+      NEED 6 caro piston volga
+      FITS 7 dani pump lada moskvich
+      RING 8 {substitute_legs}
+      ACCEPTED 8 ana
+      ACCEPTED 8 caro
+      OK
+      """
+  })
+}
+
+test "a bad edit is refused with its reason, and changes nothing" {
+  with_server(() => {
+    form_substitute_ring(remarked_wants)
+    accept_without_closing(["ana", "caro"], 8)
+    board = send("ana", "BOARD")
+    for (arguments, reason) in [
+      ("8 HAVE pump lada", "missing"),
+      ("99 HAVE pump lada", "missing"),
+      ("4 HAVE pump moskvich", "not_yours"),
+      ("1 NEED valve chevy", "wrong_kind"),
+      ("1", "usage"),
+      ("1 pump lada", "usage"),
+      ("1 HAVE pump", "usage"),
+      ("1 ACCEPT 8", "usage"),
+      ("1 REPORT 9 got", "usage"),
+      ("99 HAVE water pump lada", "extra_words"),
+      ("99 FITS pump lada LADA", "same_engine"),
+    ] {
+      expect rejection_of("ana", "EDIT {arguments}") == reason
+    }
+
+    expect rejection_of("dani", "EDIT 7 NOFIT pump lada moskvich") == "wrong_kind"
+    expect rejection_of("stranger", "EDIT 1 HAVE pump lada") == "login"
+    expect send("ana", "BOARD") == board
+  })
+}
+
+test "a want that was edited before its swap comes back as it then read" {
+  with_server(() => {
+    form_substitute_ring(remarked_wants)
+    accept_without_closing(["ana", "caro"], 8)
+    expect send("beto", "EDIT 4 NEED pump moskvich : red taxi") == "OK"
+    restart_after_power_cut()
+
+    expect send("beto", "ACCEPT 8") == "OK closed 9"
+    expect send("beto", "EDIT 4 NEED pump moskvich") == refusal(:swapped(9))
+    expect send("beto", "REPORT 9 missed") == "OK need 10"
+    expect on_board("NEED") == ["NEED 10 beto pump moskvich : red taxi"]
+  })
+}
+
+test "an edit works when the quota is full, but can't make a duplicate" {
+  with_server(() => {
+    close_substitute_ring()  // Caro's offer in this swap no longer counts.
+    expect send("caro", "HAVE belt ford\nHAVE hose lada") == "OK 10\nOK 11"
+    post_many("caro", 48, "HAVE", "lada")
+    expect rejection_of("caro", "HAVE belt ford : spare") == "quota"
+    expect rejection_of("caro", "EDIT 11 HAVE belt ford") == "duplicate"
+    expect send("caro", "EDIT 11 HAVE belt ford : spare") == "OK"
+
+    mine = send("caro", "MINE")
+    offers = mine.lines().filter(line => line.starts_with("HAVE "))
+    expect offers.size == 50 and offers[1] == "HAVE 11 caro belt ford : spare"
   })
 }
 
