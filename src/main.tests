@@ -4,17 +4,24 @@ import sha256
 import tasks
 import server/scenarios { checkpoint, power_loss, send_sigterm, set_disk_fault, start, write_bytes }
 import ./rejection { Rejection }
+import ./scenes/floors {
+  Wording, accept_good_pump, close_substitute_ring, form_rival, form_substitute_ring, form_triangle,
+  good_pump, piston_leg, post_offers_and_wants, post_with_note, pump_leg, remarked_wants,
+  substitute_legs, triangle, valve_leg,
+}
 
 with scenarios
 
-const garage_names = ["ana", "beto", "caro", "dani", "eli"]
-const flags = ["--listen", "127.0.0.1:8090", "--garages", "garages.txt"]
+pub const garage_names = ["ana", "beto", "caro", "dani", "eli"]
+pub const flags = ["--listen", "127.0.0.1:8090", "--garages", "garages.txt"]
 
-fn token_of(garage: Str) -> Text { "the-secret-token-of-{garage}" }
+pub fn token_of(garage: Str) -> Text { "the-secret-token-of-{garage}" }
 
-fn garage_list(names: [Str]) -> Text { names.map(name => "{name} 0 {token_of(name)}\n").join("") }
+pub fn garage_list(names: [Str]) -> Text {
+  names.map(name => "{name} 0 {token_of(name)}\n").join("")
+}
 
-fn with_server(scenario: fn()) {
+pub fn with_server(scenario: fn()) {
   files = garage_list(garage_names)
   scenarios.run(main, settings: flags, files: [("garages.txt", files)], scenario)
 }
@@ -22,22 +29,22 @@ fn with_server(scenario: fn()) {
 // ## Talking
 
 // Sends a line on the named connection, which stays open, and returns what arrives.
-fn send(connection: Str, line: Str) -> Text {
+pub fn send(connection: Str, line: Str) -> Text {
   write_bytes(connection, "{line}\n", 10s).bytes().utf8_lossy().trim_end()
 }
 
 // Returns the word that follows ERR.
-fn rejection_of(connection: Str, line: Str) -> Text {
+pub fn rejection_of(connection: Str, line: Str) -> Text {
   reply = send(connection, line)
   ["ERR", word, ..] = reply.words().list() else return "not rejected: {reply}"
   word
 }
 
 // Returns the whole reply that a refused request gets.
-fn refusal(reason: Rejection) -> Text { reason.line().trim_end() }
+pub fn refusal(reason: Rejection) -> Text { reason.line().trim_end() }
 
 // Returns the board's lines that begin with this word.
-fn on_board(word: Str) -> List<Text> {
+pub fn on_board(word: Str) -> List<Text> {
   board = send("visitor", "BOARD")
 
   // A connection that a restart has cut would look like an empty board.
@@ -45,19 +52,19 @@ fn on_board(word: Str) -> List<Text> {
   board.lines().filter(line => line.starts_with("{word} ")).map(line => "{line}")
 }
 
-fn start_watching(connection: Str) { expect send(connection, "WATCH").ends_with("* LIVE") }
+pub fn start_watching(connection: Str) { expect send(connection, "WATCH").ends_with("* LIVE") }
 
 // Returns what has been pushed to this connection since it was last read.
-fn pushed_to(connection: Str) -> Text {
+pub fn pushed_to(connection: Str) -> Text {
   write_bytes(connection, "", 1s).bytes().utf8_lossy().trim_end()
 }
 
-fn accept_without_closing(names: [Str], ring: Int) {
+pub fn accept_without_closing(names: [Str], ring: Int) {
   for name in names { expect send(name, "ACCEPT {ring}") == "OK open" }
 }
 
 // Sends this post for that many different parts.
-fn post_many(garage: Str, count: Size, verb: Str, engines: Str) {
+pub fn post_many(garage: Str, count: Size, verb: Str, engines: Str) {
   posts = List.filled_by(count, number => "{verb} part-{number} {engines}")
   expect send(garage, posts.join("\n")).count("OK ") == count
 }
@@ -65,22 +72,22 @@ fn post_many(garage: Str, count: Size, verb: Str, engines: Str) {
 // ## Signing in and restarting
 
 // Signs each garage in, on a connection with its own name.
-fn sign_in(names: [Str]) {
+pub fn sign_in(names: [Str]) {
   for name in names { expect send(name, "LOGIN {token_of(name)}") == "OK {name}" }
 }
 
 // Gives a garage a second connection, with a name such as "ana again".
-fn sign_in_again(name: Str) {
+pub fn sign_in_again(name: Str) {
   expect send("{name} again", "LOGIN {token_of(name)}") == "OK {name}"
 }
 
-fn reconnect(names: [Str]) {
+pub fn reconnect(names: [Str]) {
   for name in names { scenarios.close(name) }
   sign_in(names)
 }
 
 // Every connection is lost, and these garages sign in again.
-fn restart_after_power_cut(returning: [Str] = garage_names) {
+pub fn restart_after_power_cut(returning: [Str] = garage_names) {
   power_loss()
   start([])
   reconnect(returning)
@@ -90,92 +97,18 @@ fn restart_after_power_cut(returning: [Str] = garage_names) {
 // A test that calls one of these runs many times, with the requests taken in different orders.
 
 // Each request is a connection and a line. Returns their replies.
-fn send_at_once(requests: [(Str, Str)]) -> List<Text> {
+pub fn send_at_once(requests: [(Str, Str)]) -> List<Text> {
   simulate(only: [], () => tasks.map(requests, ((connection, line)) => send(connection, line)))
 }
 
 // Races a request that ends a ring against the ring's last yes, which is a connection and the
 // ring's number. Either the yes finds the ring gone, or the request is told of the swap.
-fn expect_just_one_wins(request: (Str, Str), last_yes: (Str, Int)) {
+pub fn expect_just_one_wins(request: (Str, Str), last_yes: (Str, Int)) {
   (connection, ring) = last_yes
   replies = send_at_once([request, (connection, "ACCEPT {ring}")])
   swap = ring + 1
   expect replies == ["OK", refusal(:missing)]
     or replies == [refusal(:swapped(swap)), "OK closed {swap}"]
-}
-
-// ## The floors that scenes begin with
-// In each, ana gives beto a pump, beto gives caro a piston, and caro gives ana a valve.
-
-// What follows the verb in the posts that differ from one test to another.
-data Wording {
-  pump_offer: Text = "pump lada",     // ana's, and usually post 1
-  valve_want: Text = "valve chevy",   // ana's, and usually post 2
-  pump_want: Text = "pump moskvich",  // beto's, and usually post 4
-}
-
-const good_pump = Wording { pump_offer: "pump lada : like new" }
-
-const remarked_wants = Wording {
-  valve_want: "valve chevy : urgent",
-  pump_want: "pump moskvich : blue taxi",
-}
-
-const pump_leg = "ana gives beto pump lada for moskvich (have 1, need 4, fits 7)"
-const piston_leg = "beto gives caro piston volga (have 3, need 6)"
-const valve_leg = "caro gives ana valve chevy (have 5, need 2)"
-const substitute_legs = "{pump_leg}; {piston_leg}; {valve_leg}"
-const triangle = "ana gives beto pump lada (have 1, need 4); {piston_leg}; {valve_leg}"
-
-// Makes six posts, which are numbered from `first`.
-fn post_offers_and_wants(wording: Wording = Wording {}, first: Int = 1) {
-  for at, (garage, line) in [
-    ("ana", "HAVE {wording.pump_offer}"),
-    ("ana", "NEED {wording.valve_want}"),
-    ("beto", "HAVE piston volga"),
-    ("beto", "NEED {wording.pump_want}"),
-    ("caro", "HAVE valve chevy"),
-    ("caro", "NEED piston volga"),
-  ] {
-    expect send(garage, line) == "OK {first + at}"
-  }
-}
-
-// Makes those six, and then dani's note that a Lada's pump fits a Moskvich.
-fn post_with_note(wording: Wording, first: Int = 1) {
-  post_offers_and_wants(wording, first)
-  expect send("dani", "FITS pump lada moskvich") == "OK {first + 6}"
-}
-
-// Makes posts 1 to 6, which form ring 7 with no substitute.
-fn form_triangle() {
-  sign_in(garage_names)
-  post_offers_and_wants(Wording { pump_want: "pump lada" })
-}
-
-// Adds ring 10 to the triangle. In it, dani and not caro stands between beto and ana.
-fn form_rival() {
-  expect send("dani", "HAVE valve chevy\nNEED piston volga") == "OK 8\nOK 9"
-  expect on_board("RING").size == 2
-}
-
-// Makes posts 1 to 7, which form ring 8. In it, beto gets a substitute.
-fn form_substitute_ring(wording: Wording = Wording {}) {
-  sign_in(garage_names)
-  post_with_note(wording)
-}
-
-// Forms ring 8 with a pump that's like new, and has beto and caro accept it.
-fn accept_good_pump() {
-  form_substitute_ring(good_pump)
-  accept_without_closing(["beto", "caro"], 8)
-}
-
-// Forms ring 8, and closes it as swap 9.
-fn close_substitute_ring(wording: Wording = Wording {}) {
-  form_substitute_ring(wording)
-  accept_without_closing(["ana", "beto"], 8)
-  expect send("caro", "ACCEPT 8") == "OK closed 9"
 }
 
 // ## The tests
@@ -185,224 +118,6 @@ test "only a garage that has signed in can post" {
     expect rejection_of("ana", "HAVE pump lada") == "login"
     sign_in(["ana"])
     expect send("ana", "HAVE pump lada") == "OK 1"
-  })
-}
-
-test "anyone can read the board, which has each post until its garage withdraws it" {
-  with_server(() => {
-    sign_in(["ana", "beto"])
-    expect send("ana", "HAVE Cigüeñal lada : a bit worn") == "OK 1"
-    expect send("beto", "NEED pump volga") == "OK 2"
-    expect send("beto", "FITS pump lada volga : file the flange") == "OK 3"
-    expect send("visitor", "BOARD") == """
-      HAVE 1 ana cigüeñal lada : a bit worn
-      NEED 2 beto pump volga
-      FITS 3 beto pump lada volga : file the flange
-      OK
-      """
-
-    expect rejection_of("visitor", "WITHDRAW 2") == "login"
-    expect rejection_of("ana", "WITHDRAW 2") == "not_yours"
-    expect send("beto", "WITHDRAW 2\nWITHDRAW 3") == "OK\nOK"
-    expect rejection_of("beto", "WITHDRAW 2") == "missing"
-    expect send("visitor", "BOARD") == "HAVE 1 ana cigüeñal lada : a bit worn\nOK"
-  })
-}
-
-test "an offer that's sent twice is still one part" {
-  with_server(() => {
-    sign_in(["ana"])
-    expect send("ana", "HAVE pump lada") == "OK 1"
-    expect rejection_of("ana", "have PUMP lada") == "duplicate"
-    expect send("ana", "HAVE pump lada : the second one") == "OK 2"
-  })
-}
-
-test "a post with too many names or too few is refused, and the mechanic can try again" {
-  with_server(() => {
-    sign_in(["ana"])
-    expect rejection_of("ana", "HAVE water pump lada") == "extra_words"
-    expect rejection_of("ana", "NEED water pump chevy") == "extra_words"
-    expect rejection_of("ana", "FITS water pump lada chevy") == "extra_words"
-    expect rejection_of("ana", "HAVE pump lada nearly new!") == "extra_words"
-    expect rejection_of("ana", "HAVE water pump lada : used") == "extra_words"
-    expect rejection_of("ana", "HAVE pump : lada") == "usage"
-    expect rejection_of("ana", "FITS pump lada : chevy") == "usage"
-    expect send("ana", "BOARD") == "OK"
-  })
-}
-
-test "a remark is typed after a colon, with or without spaces, and is shown after one" {
-  with_server(() => {
-    sign_in(["ana", "beto"])
-    expect send("ana", "HAVE water-pump lada: call at 8:30") == "OK 1"
-    expect rejection_of("ana", "HAVE water-pump lada :call at 8:30") == "duplicate"
-    expect send("beto", "NEED water-pump chevy :") == "OK 2"
-    expect send("visitor", "BOARD") == """
-      HAVE 1 ana water-pump lada : call at 8:30
-      NEED 2 beto water-pump chevy
-      OK
-      """
-  })
-}
-
-test "a note's remark is no part of its engine, and is pushed and listed after a colon" {
-  with_server(() => {
-    start_watching("watcher")
-    sign_in(garage_names)
-    post_offers_and_wants(Wording {
-      pump_offer: "water-pump lada: call at 8:30",
-      pump_want: "water-pump chevy :",
-    })
-
-    expect on_board("RING") == []
-    expect send("beto", "FITS water-pump lada chevy:file the flange") == "OK 7"
-    note = "FITS 7 beto water-pump lada chevy : file the flange"
-    expect pushed_to("watcher").contains("\n* {note}\n* RING 8 ")
-    expect send("beto", "MINE").lines().has(note)
-  })
-}
-
-test "a ring appears with its last post, and goes when one is withdrawn" {
-  with_server(() => {
-    form_triangle()
-    expect on_board("RING") == ["RING 7 {triangle}"]
-    expect send("beto", "WITHDRAW 4") == "OK"
-    expect on_board("RING") == []
-  })
-}
-
-test "a ring with a substitute names its note, and lasts only as long as the note does" {
-  with_server(() => {
-    form_triangle()
-    expect send("beto", "WITHDRAW 4\nNEED pump moskvich") == "OK\nOK 8"
-    expect on_board("RING") == []
-
-    expect send("eli", "FITS pump lada moskvich") == "OK 9"
-    [ring] = on_board("RING") else panic("there isn't one ring")
-    expect ring.starts_with(
-      "RING 10 ana gives beto pump lada for moskvich (have 1, need 8, fits 9);"
-    )
-
-    expect send("eli", "WITHDRAW 9") == "OK"
-    expect on_board("RING") == []
-  })
-}
-
-test "a ring cites the oldest note, and starts afresh on the next if that's withdrawn" {
-  with_server(() => {
-    form_triangle()
-    for number, name in ["eli", "ana", "dani"] {
-      expect send(name, "FITS pump lada moskvich") == "OK {8 + number}"
-    }
-
-    expect send("beto", "WITHDRAW 4\nNEED pump moskvich") == "OK\nOK 11"
-    legs = triangle.replace("(have 1, need 4)", "for moskvich (have 1, need 11, fits 8)")
-    expect on_board("RING") == ["RING 12 {legs}"]
-    accept_without_closing(["ana", "beto"], 12)
-
-    expect send("eli", "WITHDRAW 8") == "OK"
-    expect on_board("RING") == ["RING 13 {legs.replace("fits 8", "fits 9")}"]
-    expect on_board("ACCEPTED") == []
-  })
-}
-
-test "a ring closes with its last member's yes, and its rivals and its posts go" {
-  with_server(() => {
-    form_triangle()
-    form_rival()
-    accept_without_closing(["ana", "ana", "ana", "beto"], 7)
-    expect rejection_of("dani", "ACCEPT 7") == "not_yours"
-    expect on_board("ACCEPTED") == ["ACCEPTED 7 ana", "ACCEPTED 7 beto"]
-
-    expect send("caro", "ACCEPT 7") == "OK closed 11"
-    expect send("visitor", "BOARD") == "HAVE 8 dani valve chevy\nNEED 9 dani piston volga\nOK"
-    for verb in ["ACCEPT", "DECLINE"] {
-      for name in ["ana", "dani"] { expect rejection_of(name, "{verb} 10") == "missing" }
-    }
-
-    expect send("ana", "WITHDRAW 1") == refusal(:swapped(11))
-
-    expect send("ana", "ACCEPT 7") == "OK closed 11"
-    expect rejection_of("dani", "ACCEPT 7") == "not_yours"
-  })
-}
-
-test "a yes to one ring doesn't count for a rival, or for the same parts posted again" {
-  with_server(() => {
-    form_triangle()
-    form_rival()
-    accept_without_closing(["ana", "beto"], 7)
-    accept_without_closing(["dani"], 10)
-
-    expect send("caro", "WITHDRAW 5\nHAVE valve chevy : cracked") == "OK\nOK 11"
-    expect rejection_of("caro", "ACCEPT 7") == "missing"
-    accept_without_closing(["caro"], 12)
-  })
-}
-
-test "a member can decline even after accepting, and that ring never comes back" {
-  with_server(() => {
-    form_triangle()
-    form_rival()
-    accept_without_closing(["ana", "beto"], 7)
-    expect rejection_of("dani", "DECLINE 7") == "not_yours"
-    expect send("ana", "DECLINE 7") == "OK"
-    expect rejection_of("caro", "ACCEPT 7") == "missing"
-
-    restart_after_power_cut()
-    expect send("dani", "DECLINE 10") == "OK"
-    expect not send("dani", "BOARD").contains("RING")
-  })
-}
-
-test "a ring that had no room appears once another is declined" {
-  with_server(() => {
-    form_triangle()
-    for count in 1..=5 {
-      expect send("caro", "HAVE valve chevy : spare {count}").starts_with("OK")
-    }
-
-    expect on_board("RING").size == 5 and not on_board("RING").any(ring => ring.contains("have 16"))
-
-    expect send("beto", "DECLINE 7") == "OK"
-    expect on_board("RING").size == 5 and on_board("RING").any(ring => ring.contains("have 16"))
-  })
-}
-
-test "a ring is either declined or closed, and never both" {
-  with_server(() => {
-    form_triangle()
-    accept_without_closing(["ana", "beto"], 7)
-    expect_just_one_wins(("ana", "DECLINE 7"), last_yes: ("caro", 7))
-  })
-}
-
-test "when two rivals get their last yes at once, just one closes" {
-  with_server(() => {
-    form_triangle()
-    form_rival()
-    for ring in [7, 10] { accept_without_closing(["ana", "beto"], ring) }
-
-    replies = send_at_once([("caro", "ACCEPT 7"), ("dani", "ACCEPT 10")])
-    expect replies.sorted() == [refusal(:missing), "OK closed 11"]
-    expect on_board("HAVE").size == 1
-  })
-}
-
-test "when all the members accept at once, just one is told that it closed" {
-  with_server(() => {
-    form_triangle()
-    replies = send_at_once([("ana", "ACCEPT 7"), ("beto", "ACCEPT 7"), ("caro", "ACCEPT 7")])
-    expect replies.sorted() == ["OK closed 8", "OK open", "OK open"]
-  })
-}
-
-test "a part is either withdrawn or swapped, and never both" {
-  with_server(() => {
-    form_triangle()
-    accept_without_closing(["ana", "beto"], 7)
-    expect_just_one_wins(("ana", "WITHDRAW 1"), last_yes: ("caro", 7))
   })
 }
 
@@ -476,116 +191,6 @@ test "a change whose sync fails isn't reported as done or as undone" {
     sign_in(["ana"])
     set_disk_fault(:error)
     expect rejection_of("ana", "HAVE pump lada") == "unsure"
-  })
-}
-
-test "a garage that was away finds its own posts, rings and swaps" {
-  with_server(() => {
-    form_triangle()
-    form_rival()
-    accept_without_closing(["ana", "beto"], 7)
-    expect rejection_of("visitor", "MINE") == "login"
-    expect send("eli", "MINE") == "OK"
-    expect send("caro", "MINE") == """
-      HAVE 5 caro valve chevy
-      NEED 6 caro piston volga
-      RING 7 {triangle}
-      ACCEPTED 7 ana
-      ACCEPTED 7 beto
-      OK
-      """
-
-    expect send("caro", "ACCEPT 7") == "OK closed 11"
-    expect send("ana", "MINE") == "SWAP 11 ring 7 {triangle}\nOK"
-    expect send("dani", "MINE") == "HAVE 8 dani valve chevy\nNEED 9 dani piston volga\nOK"
-    expect send("visitor", "SWAPS") == "SWAP 11 ring 7 {triangle}\nOK"
-    expect send("visitor", "SWAPS 11") == "OK"
-  })
-}
-
-test "HELP names only commands that exist, and QUIT closes the connection" {
-  with_server(() => {
-    sign_in(["ana"])
-    help = send("visitor", "HELP").trim_suffix("\nOK").lines()
-    verbs = help.filter_map(line => line.words().get(1))
-    expect verbs.size == 16 and verbs.last() == "QUIT"
-    for verb in verbs[..verbs.size - 1] { expect rejection_of("ana", verb) != "unknown" }
-
-    reply = write_bytes("visitor", "QUIT\nBOARD\n", 1s)
-    expect reply.bytes().utf8() == "BYE\n" and reply.is_closed()
-  })
-}
-
-test "a watcher gets the board, and then sees a swap close and its rival go" {
-  with_server(() => {
-    form_triangle()
-    accept_without_closing(["ana"], 7)
-    board = send("visitor", "BOARD").trim_suffix("\nOK").replace("\n", "\n* ")
-    expect send("watcher", "WATCH") == "OK watching\n* BOARD\n* {board}\n* LIVE"
-
-    form_rival()
-    expect pushed_to("watcher") == """
-      * HAVE 8 dani valve chevy
-      * NEED 9 dani piston volga
-      * {on_board("RING")[1]}
-      """
-
-    accept_without_closing(["ana", "beto"], 7)
-    expect send("caro", "ACCEPT 7") == "OK closed 11"
-    expect pushed_to("watcher") == """
-      * ACCEPTED 7 beto
-      * ACCEPTED 7 caro
-      * SWAP 11 ring 7 {triangle}
-      * GONE 7 swapped 11
-      * GONE 10 swapped 11
-      {[1, 3, 5, 4, 6, 2].map(post => "* GONE {post} swapped 11").join("\n")}
-      """
-  })
-}
-
-test "a watcher who arrives as others post hears of each post just once" {
-  with_server(() => {
-    sign_in(["ana", "beto"])
-    requests = [("ana", "HAVE pump lada"), ("watcher", "WATCH"), ("beto", "NEED pump lada")]
-    replies = send_at_once(requests)
-
-    heard = "{replies[1]}\n{pushed_to("watcher")}".replace("\n* LIVE", "").trim_end() + ""
-    board = send("visitor", "BOARD").trim_suffix("\nOK").replace("\n", "\n* ")
-    expect heard == "OK watching\n* BOARD\n* {board}"
-  })
-}
-
-test "a second WATCH starts afresh, and the news still comes once" {
-  with_server(() => {
-    sign_in(["ana"])
-    expect send("ana", "WATCH\nHAVE pump lada\nWATCH\nNEED valve chevy") == """
-      OK watching
-      * BOARD
-      * LIVE
-      OK 1
-      * HAVE 1 ana pump lada
-      OK watching
-      * BOARD
-      * HAVE 1 ana pump lada
-      * LIVE
-      OK 2
-      * NEED 2 ana valve chevy
-      """
-  })
-}
-
-test "a garage can trade as it watches, and each reply comes before its news" {
-  with_server(() => {
-    form_triangle()
-    form_rival()
-    start_watching("ana")
-    expect send("ana", "DECLINE 7\nWITHDRAW 1") == """
-      OK
-      * GONE 7 declined ana
-      OK
-      * GONE 10 withdrawn 1
-      * GONE 1 withdrawn 1
-      """
   })
 }
 
@@ -830,15 +435,6 @@ test "a mechanic's typo or blank line doesn't close the connection" {
 test "a stranger who gets a command's arguments wrong can try again" {
   with_server(() => {
     expect send("ana", "LOGIN\nLOGIN {token_of("ana")}") == "{Rejection.usage.line()}OK ana"
-  })
-}
-
-test "the longest names and remark fit in one post" {
-  with_server(() => {
-    sign_in(["ana"])
-    post = "{"p".repeat(48)} {"ñ".repeat(24)} {"t".repeat(48)} : {"é".repeat(100)}"
-    expect send("ana", "FITS {post}") == "OK 1"
-    expect on_board("FITS") == ["FITS 1 ana {post}"]
   })
 }
 
@@ -1471,22 +1067,6 @@ test "an edit works when the quota is full, but can't make a duplicate" {
   })
 }
 
-test "an edited NOFIT no longer bars what it did, and names that are changed back undo no decline" {
-  with_server(() => {
-    sign_in(garage_names)
-    expect send("beto", "NOFIT pump lada moskvich") == "OK 1"
-    post_with_note(remarked_wants, first: 2)
-    expect on_board("RING") == []
-
-    expect send("beto", "EDIT 1 NOFIT pump volga moskvich") == "OK"
-    expect on_board("RING").size == 1 and send("caro", "DECLINE 9") == "OK"
-    for post in ["pump lada : like new", "hose lada", "pump moskvich", "pump lada"] {
-      expect send("ana", "EDIT 2 HAVE {post}") == "OK"
-      expect on_board("RING").size == if post == "pump moskvich" { 1 } else { 0 }
-    }
-  })
-}
-
 test "new names end a post's rings, and changing them back doesn't bring back the yeses" {
   with_server(() => {
     form_substitute_ring(remarked_wants)
@@ -1616,94 +1196,6 @@ test "when an offer's new remark and a last yes come at once, just one of them t
     accept_good_pump()
     sign_in_again("ana")
     expect_just_one_wins(("ana", "EDIT 1 HAVE pump lada : cracked"), last_yes: ("ana again", 8))
-  })
-}
-
-// ## Backing out too late
-
-test "a garage that backs out too late is told of its swap, and nobody else is" {
-  with_server(() => {
-    accept_good_pump()
-    expect send("ana", "ACCEPT 8") == "OK closed 9"
-    restart_after_power_cut()
-
-    for line in [
-      "DECLINE 8",
-      "WITHDRAW 1",
-      "WITHDRAW 2",
-      "EDIT 1 HAVE pump volga",
-      "EDIT 2 HAVE pump volga",
-    ] {
-      expect send("ana", line).starts_with("ERR swapped 9 ")
-    }
-
-    for line in [
-      "WITHDRAW 3",
-      "WITHDRAW 4",
-      "WITHDRAW 5",
-      "WITHDRAW 8",
-      "DECLINE 1",
-      "DECLINE 9",
-      "EDIT 4 NEED pump volga",
-    ] {
-      expect rejection_of("ana", line) == "missing"
-    }
-
-    expect rejection_of("dani", "DECLINE 8") == "missing"
-    expect rejection_of("ana", "EDIT 1 HAVE pump") == "usage"
-    expect send("dani", "WITHDRAW 7") == "OK"
-    expect rejection_of("dani", "WITHDRAW 7") == "missing"
-  })
-}
-
-test "a refusal doesn't tell of a swap that's still on its way to the disk" {
-  with_server(() => {
-    accept_good_pump()
-    set_disk_fault(:slow(5s))
-    expect write_bytes("ana", "ACCEPT 8\n", 1s).bytes().is_empty()
-    expect write_bytes("beto", "{each("DECLINE 8", "WITHDRAW 3")}\n", 1s).bytes().is_empty()
-
-    scenarios.wait(10s)
-    expect pushed_to("ana") == "OK closed 9" and pushed_to("beto").starts_with("ERR swapped 9 ")
-  })
-}
-
-test "whatever fails, a swap that a refusal has told of is kept" {
-  with_server(() => {
-    accept_good_pump()
-    (_, reply) = simulate(() => {
-      tasks.all(() => send("ana", "ACCEPT 8"), () => send("beto", "DECLINE 8"))
-    })
-
-    restart_after_power_cut()
-    if reply.starts_with("ERR swapped") { expect send("visitor", "SWAPS").starts_with("SWAP 9 ") }
-  })
-}
-
-// ## A decline covers the names that its ring had
-
-test "new names make a ring that nobody has declined, and the old names bring the decline back" {
-  with_server(() => {
-    accept_good_pump()
-    expect send("beto", "DECLINE 8") == "OK"
-    expect send("ana", "EDIT 1 HAVE pump moskvich") == "OK"
-    expect on_board("RING")
-      == ["RING 10 ana gives beto pump moskvich (have 1, need 4); {piston_leg}; {valve_leg}"]
-
-    expect send("ana", "EDIT 1 HAVE pump lada") == "OK"
-    expect on_board("RING") == []
-    expect send("dani", "WITHDRAW 7\nFITS pump lada moskvich") == "OK\nOK 11"
-    expect on_board("RING") == []
-
-    expect send("beto", "EDIT 4 NEED pump lada") == "OK"
-    expect on_board("RING") == ["RING 12 {triangle}"]
-    expect send("caro", "DECLINE 12") == "OK"
-
-    restart_after_power_cut()
-    for want in ["pump moskvich", "pump lada : today"] {
-      expect send("beto", "EDIT 4 NEED {want}") == "OK"
-      expect not send("beto", "BOARD").contains("RING")
-    }
   })
 }
 
