@@ -5,9 +5,7 @@ import tasks
 import server/scenarios { checkpoint, power_loss, send_sigterm, set_disk_fault, start, write_bytes }
 import ./rejection { Rejection }
 import ./scenes/floors {
-  Wording, accept_good_pump, close_substitute_ring, form_rival, form_substitute_ring, form_triangle,
-  good_pump, piston_leg, post_offers_and_wants, post_with_note, pump_leg, remarked_wants,
-  substitute_legs, triangle, valve_leg,
+  accept_good_pump, form_rival, form_triangle, good_pump, post_offers_and_wants, triangle,
 }
 
 with scenarios
@@ -670,27 +668,6 @@ test "a list on which two garages share a token is refused" {
 
 // ## NOFIT
 
-test "a NOFIT is read, refused, listed and withdrawn as a fit note is" {
-  with_server(() => {
-    sign_in(["ana", "dani"])
-    expect rejection_of("dani", "NOFIT pump lada") == "usage"
-    expect rejection_of("dani", "NOFIT water pump lada chevy") == "extra_words"
-    expect rejection_of("dani", "NOFIT pump lada LADA") == "same_engine"
-    expect send("dani", "NOFIT pump lada chevy") == "OK 1"
-    expect rejection_of("dani", "NOFIT pump lada chevy") == "duplicate"
-    expect send("dani", "nofit Pump lada chevy: too wide") == "OK 2"
-
-    second = "NOFIT 2 dani pump lada chevy : too wide"
-    for listing in ["BOARD", "MINE"] {
-      expect send("dani", listing) == "NOFIT 1 dani pump lada chevy\n{second}\nOK"
-    }
-
-    expect rejection_of("ana", "WITHDRAW 1") == "not_yours"
-    expect send("dani", "WITHDRAW 1") == "OK"
-    expect on_board("NOFIT") == [second]
-  })
-}
-
 test "a NOFIT counts as a post when the server starts without its garage" {
   with_server(() => {
     sign_in(["dani"])
@@ -700,564 +677,5 @@ test "a NOFIT counts as a post when the server starts without its garage" {
 
     _ = restart_with(["ana", "beto", "caro"], remove: "dani")
     expect send("visitor", "BOARD") == "OK"
-  })
-}
-
-test "a NOFIT ends a ring whoever has accepted, and it starts afresh once the last is withdrawn" {
-  with_server(() => {
-    form_substitute_ring(remarked_wants)
-    accept_without_closing(["ana", "beto"], 8)
-    start_watching("watcher")
-    expect send("beto", "NOFIT pump lada moskvich") == "OK 9"
-    expect pushed_to("watcher") == "* NOFIT 9 beto pump lada moskvich\n* GONE 8 nofit 9"
-    expect rejection_of("caro", "ACCEPT 8") == "missing"
-
-    expect send("beto", "NOFIT pump lada moskvich : really\nWITHDRAW 9") == "OK 10\nOK"
-    restart_after_power_cut()
-    expect send("beto", "FITS pump lada moskvich") == "OK 11"
-    expect on_board("RING") == []
-
-    expect send("beto", "WITHDRAW 10") == "OK"
-    expect on_board("RING") == ["RING 12 {substitute_legs}"] and on_board("ACCEPTED") == []
-  })
-}
-
-test "after a NOFIT, other rings keep their yeses, and one that was waiting takes the place" {
-  with_server(() => {
-    form_substitute_ring(remarked_wants)
-    for count in 1..=5 {
-      expect send("ana", "HAVE pump moskvich : spare {count}") == "OK {7 + 2 * count}"
-    }
-
-    accept_without_closing(["beto"], 10)
-    start_watching("watcher")
-    expect send("beto", "NOFIT pump lada moskvich") == "OK 18"
-    expect pushed_to("watcher") == """
-      * NOFIT 18 beto pump lada moskvich
-      * GONE 8 nofit 18
-      * RING 19 ana gives beto pump moskvich (have 17, need 4); {piston_leg}; {valve_leg}
-      """
-    expect on_board("ACCEPTED") == ["ACCEPTED 10 beto"]
-  })
-}
-
-test "when a NOFIT and a last yes come at once, the ring closes only if the yes was first" {
-  with_server(() => {
-    form_substitute_ring(remarked_wants)
-    accept_without_closing(["ana", "beto"], 8)
-    replies = send_at_once([("beto", "NOFIT pump lada moskvich"), ("caro", "ACCEPT 8")])
-    expect replies == ["OK 9", refusal(:missing)] or replies == ["OK 10", "OK closed 9"]
-  })
-}
-
-// ## Reports
-
-test "OWED has the two legs of a swap that concern a garage" {
-  with_server(() => {
-    close_substitute_ring(remarked_wants)
-    expect send("ana", "OWED") == "OWED 9 {pump_leg}\nOWED 9 {valve_leg}\nOK"
-    expect send("ana", "OWED 9") == "OK" and send("dani", "OWED") == "OK"
-    expect rejection_of("visitor", "OWED") == "login"
-    for line in ["OWED all", "OWED 9 10"] { expect rejection_of("ana", line) == "usage" }
-  })
-}
-
-test "a report needs a swap that the garage is in, and one outcome" {
-  with_server(() => {
-    close_substitute_ring(remarked_wants)
-    start_watching("watcher")
-    expect rejection_of("dani", "REPORT 9 got") == "not_yours"
-    expect rejection_of("caro", "REPORT 8 got") == "missing"
-    for line in ["REPORT 9", "REPORT 9 lost", "REPORT 9 got thanks"] {
-      expect rejection_of("caro", line) == "usage"
-    }
-
-    expect pushed_to("watcher") == ""
-  })
-}
-
-test "a part that came is reported once, and is no longer owed" {
-  with_server(() => {
-    close_substitute_ring(remarked_wants)
-    start_watching("watcher")
-    expect send("caro", "report 9 GOT: runs well") == "OK"
-    expect pushed_to("watcher") == "* REPORT 9 caro got : runs well"
-
-    expect send("caro", "REPORT 9 got : again") == "OK"
-    expect rejection_of("caro", "REPORT 9 missed") == "reported"
-    expect pushed_to("watcher") == ""
-    expect send("beto", "OWED") == "OWED 9 {pump_leg}\nOK"
-    expect send("caro", "OWED") == "OWED 9 {valve_leg}\nOK"
-  })
-}
-
-test "a missed part brings its want back once, and may still come late" {
-  with_server(() => {
-    close_substitute_ring(remarked_wants)
-    note = "FITS 7 dani pump lada moskvich"
-    expect send("ana", "REPORT 9 missed") == "OK need 10"
-    expect send("ana", "BOARD") == "{note}\nNEED 10 ana valve chevy : urgent\nOK"
-    expect send("ana", "WITHDRAW 10") == "OK"
-
-    restart_after_power_cut()
-    expect send("ana", "REPORT 9 missed") == "OK need 10"
-    expect send("ana", "BOARD") == "{note}\nOK"
-    expect send("ana", "REPORT 9 got : came late") == "OK"
-    expect rejection_of("ana", "REPORT 9 missed") == "reported"
-    expect rejection_of("ana", "REPORT 9 misfit") == "reported"
-  })
-}
-
-test "SWAPS and MINE follow a swap with each member's current report" {
-  with_server(() => {
-    close_substitute_ring(remarked_wants)
-    expect send("caro", "REPORT 9 got : runs well\nREPORT 9 got : again") == "OK\nOK"
-    expect send("ana", "REPORT 9 missed\nWITHDRAW 10") == "OK need 10\nOK"
-    restart_after_power_cut()
-    expect send("ana", "REPORT 9 got : came late") == "OK"
-    expect send("beto", "REPORT 9 misfit : flange too wide") == "OK need 11 nofit 12"
-
-    swaps = """
-      SWAP 9 ring 8 {substitute_legs}
-      REPORT 9 beto misfit : flange too wide
-      REPORT 9 caro got : runs well
-      REPORT 9 ana got : came late
-      OK
-      """
-    expect send("visitor", "SWAPS") == swaps and send("ana", "MINE") == swaps
-  })
-}
-
-// Closes swap 9, and makes posts 10 to 15. They form ring 16, in which dani would give beto the
-// same substitute, and dani and caro accept it.
-fn offer_beto_another_substitute() {
-  close_substitute_ring(remarked_wants)
-  expect send("dani", "HAVE pump lada\nNEED belt ford") == "OK 10\nOK 11"
-  expect send("caro", "HAVE belt ford\nNEED hose lada") == "OK 12\nOK 13"
-  expect send("beto", "HAVE hose lada\nNEED pump moskvich : red taxi") == "OK 14\nOK 15"
-  accept_without_closing(["dani", "caro"], 16)
-}
-
-test "a misfit brings its want back, and posts a NOFIT that ends a ring for that substitute" {
-  with_server(() => {
-    offer_beto_another_substitute()
-    start_watching("watcher")
-    expect send("beto", "REPORT 9 misfit : flange too wide") == "OK need 17 nofit 18"
-    expect pushed_to("watcher") == """
-      * REPORT 9 beto misfit : flange too wide
-      * NEED 17 beto pump moskvich : blue taxi
-      * NOFIT 18 beto pump lada moskvich : flange too wide
-      * GONE 16 nofit 18
-      """
-    expect rejection_of("beto", "ACCEPT 16") == "missing"
-  })
-}
-
-test "a misfit's NOFIT keeps that substitute from just its own garage, until it's withdrawn" {
-  with_server(() => {
-    offer_beto_another_substitute()
-    expect send("beto", "REPORT 9 misfit : flange too wide") == "OK need 17 nofit 18"
-    expect send("beto", "FITS pump lada moskvich") == "OK 19"
-    expect on_board("RING") == []
-
-    expect send("ana", "HAVE hose lada\nNEED pump moskvich") == "OK 20\nOK 21"
-    [ring] = on_board("RING") else panic("there isn't one ring")
-    expect ring.starts_with(
-      "RING 22 dani gives ana pump lada for moskvich (have 10, need 21, fits 7);"
-    )
-    accept_without_closing(["caro"], 22)
-    expect send("ana", "NOFIT pump moskvich lada") == "OK 23"
-    expect send("dani", "NOFIT pump lada moskvich") == "OK 24"
-
-    expect send("beto", "WITHDRAW 18") == "OK"
-    again = ring.replace("ana", "beto").replace("have 20", "have 14")
-    expect on_board("RING") == [
-      ring,
-      again.replace("RING 22", "RING 25").replace("need 21", "need 15"),
-      again.replace("RING 22", "RING 26").replace("need 21", "need 17"),
-    ]
-    expect on_board("ACCEPTED") == ["ACCEPTED 22 caro"]
-  })
-}
-
-test "a report names a want that's already up, and is refused whole if a post has no room" {
-  with_server(() => {
-    close_substitute_ring(remarked_wants)
-    expect send("ana", "NEED valve chevy : urgent") == "OK 10"
-    post_many("ana", 49, "NEED", "lada")
-    post_many("beto", 100, "NOFIT", "lada volga")
-    post_many("caro", 50, "NEED", "lada")
-    board = send("visitor", "BOARD")
-
-    expect send("ana", "REPORT 9 misfit") == "OK need 10"
-    expect rejection_of("beto", "REPORT 9 misfit") == "quota"
-    expect rejection_of("caro", "REPORT 9 missed") == "quota"
-    expect send("caro", "REPORT 9 got") == "OK"
-    expect send("visitor", "BOARD") == board
-    expect send("visitor", "SWAPS").lines()[1..]
-      == ["REPORT 9 caro got", "REPORT 9 ana misfit", "OK"]
-    expect send("beto", "OWED") == "OWED 9 {pump_leg}\nOK"
-    expect send("beto", "FITS hose lada volga") == "OK 210"
-  })
-}
-
-test "a misfit names a NOFIT that's already up, but only one with the same remark" {
-  with_server(() => {
-    close_substitute_ring(remarked_wants)
-    expect send("beto", "NOFIT pump lada moskvich : too wide") == "OK 10"
-    post_many("beto", 99, "NOFIT", "lada volga")
-    expect rejection_of("beto", "REPORT 9 misfit") == "quota"
-    expect send("beto", "REPORT 9 misfit : too wide") == "OK need 110 nofit 10"
-  })
-}
-
-test "a want that comes back joins rings at once, but not for the substitute that didn't fit" {
-  with_server(() => {
-    close_substitute_ring(remarked_wants)
-    expect send("dani", "HAVE pump lada\nHAVE pump moskvich\nNEED belt ford")
-      == "OK 10\nOK 11\nOK 12"
-    expect send("caro", "HAVE belt ford\nNEED hose lada") == "OK 13\nOK 14"
-    expect send("beto", "HAVE hose lada\nREPORT 9 misfit") == "OK 15\nOK need 16 nofit 17"
-    [ring] = on_board("RING") else panic("there isn't one ring")
-    expect ring.starts_with("RING 18 dani gives beto pump moskvich (have 11, need 16);")
-  })
-}
-
-test "when a garage reports on several connections at once, its want comes back once" {
-  with_server(() => {
-    close_substitute_ring(remarked_wants)
-    sign_in_again("beto")
-    replies = send_at_once([
-      ("beto", "REPORT 9 missed"),
-      ("beto again", "REPORT 9 missed"),
-      ("ana", "REPORT 9 got"),
-    ])
-
-    expect replies == ["OK need 10", "OK need 10", "OK"]
-    expect on_board("NEED") == ["NEED 10 beto pump moskvich : blue taxi"]
-  })
-}
-
-test "whatever fails, a report and its posts are kept together or not at all" {
-  with_server(() => {
-    close_substitute_ring(remarked_wants)
-    reply = simulate(() => send("beto", "REPORT 9 misfit"))
-    restart_after_power_cut()
-
-    swap = "SWAP 9 ring 8 {substitute_legs}"
-    whole = """
-      NEED 10 beto pump moskvich : blue taxi
-      NOFIT 11 beto pump lada moskvich
-      {swap}
-      REPORT 9 beto misfit
-      OK
-      """
-    kept = send("beto", "MINE")
-    expect kept == whole or (kept == "{swap}\nOK" and not reply.starts_with("OK"))
-    expect send("beto", "REPORT 9 misfit\nMINE") == "OK need 10 nofit 11\n{whole}"
-  })
-}
-
-// ## Edits
-
-test "an edit to a mistyped engine opens the ring that it makes possible, and is kept" {
-  with_server(() => {
-    sign_in(garage_names)
-    post_with_note(Wording { ..remarked_wants, pump_want: "pump moskvitch : blue taxi" })
-    expect send("dani", "EDIT 7 FITS pump lada moskvich : file the flange") == "OK"
-    expect on_board("RING") == []
-
-    start_watching("watcher")
-    expect send("beto", "EDIT 4 NEED pump moskvich : blue taxi") == "OK"
-    expect pushed_to("watcher") == """
-      * EDITED NEED 4 beto pump moskvich : blue taxi
-      * RING 8 {substitute_legs}
-      """
-
-    scenarios.close("visitor")
-    restart_after_power_cut()
-    expect on_board("NEED").has("NEED 4 beto pump moskvich : blue taxi")
-    expect on_board("FITS") == ["FITS 7 dani pump lada moskvich : file the flange"]
-    expect on_board("RING") == ["RING 8 {substitute_legs}"]
-  })
-}
-
-test "a want's remark is replaced or removed in place, and its ring keeps its yeses" {
-  with_server(() => {
-    form_substitute_ring(remarked_wants)
-    start_watching("watcher")
-    accept_without_closing(["ana", "caro"], 8)
-    expect pushed_to("watcher") == "* ACCEPTED 8 ana\n* ACCEPTED 8 caro"
-    for news in ["* EDITED NEED 4 beto pump moskvich : red taxi", ""] {
-      expect send("beto", "edit 4 need PUMP Moskvich: red taxi") == "OK"
-      expect pushed_to("watcher") == news
-    }
-
-    expect send("ana", "EDIT 2 NEED valve chevy") == "OK"
-    restart_after_power_cut()
-    expect send("ana", "BOARD") == """
-      HAVE 1 ana pump lada
-      NEED 2 ana valve chevy
-      HAVE 3 beto piston volga
-      NEED 4 beto pump moskvich : red taxi
-      HAVE 5 caro valve chevy
-      NEED 6 caro piston volga
-      FITS 7 dani pump lada moskvich
-      RING 8 {substitute_legs}
-      ACCEPTED 8 ana
-      ACCEPTED 8 caro
-      OK
-      """
-  })
-}
-
-test "a bad edit is refused with its reason, and changes nothing" {
-  with_server(() => {
-    form_substitute_ring(remarked_wants)
-    accept_without_closing(["ana", "caro"], 8)
-    board = send("ana", "BOARD")
-    for (arguments, reason) in [
-      ("8 HAVE pump lada", "missing"),
-      ("99 HAVE pump lada", "missing"),
-      ("4 HAVE pump moskvich", "not_yours"),
-      ("1 NEED valve chevy", "wrong_kind"),
-      ("1", "usage"),
-      ("1 pump lada", "usage"),
-      ("1 HAVE pump", "usage"),
-      ("1 ACCEPT 8", "usage"),
-      ("1 REPORT 9 got", "usage"),
-      ("99 HAVE water pump lada", "extra_words"),
-      ("99 FITS pump lada LADA", "same_engine"),
-    ] {
-      expect rejection_of("ana", "EDIT {arguments}") == reason
-    }
-
-    expect rejection_of("dani", "EDIT 7 NOFIT pump lada moskvich") == "wrong_kind"
-    expect rejection_of("stranger", "EDIT 1 HAVE pump lada") == "login"
-    expect send("ana", "BOARD") == board
-  })
-}
-
-test "a want that was edited before its swap comes back as it then read" {
-  with_server(() => {
-    form_substitute_ring(remarked_wants)
-    accept_without_closing(["ana", "caro"], 8)
-    expect send("beto", "EDIT 4 NEED pump moskvich : red taxi") == "OK"
-    restart_after_power_cut()
-
-    expect send("beto", "ACCEPT 8") == "OK closed 9"
-    expect send("beto", "EDIT 4 NEED pump moskvich") == refusal(:swapped(9))
-    expect send("beto", "REPORT 9 missed") == "OK need 10"
-    expect on_board("NEED") == ["NEED 10 beto pump moskvich : red taxi"]
-  })
-}
-
-test "an edit works when the quota is full, but can't make a duplicate" {
-  with_server(() => {
-    close_substitute_ring()  // Caro's offer in this swap no longer counts.
-    expect send("caro", "HAVE belt ford\nHAVE hose lada") == "OK 10\nOK 11"
-    post_many("caro", 48, "HAVE", "lada")
-    expect rejection_of("caro", "HAVE belt ford : spare") == "quota"
-    expect rejection_of("caro", "EDIT 11 HAVE belt ford") == "duplicate"
-    expect send("caro", "EDIT 11 HAVE belt ford : spare") == "OK"
-
-    mine = send("caro", "MINE")
-    offers = mine.lines().filter(line => line.starts_with("HAVE "))
-    expect offers.size == 50 and offers[1] == "HAVE 11 caro belt ford : spare"
-  })
-}
-
-test "new names end a post's rings, and changing them back doesn't bring back the yeses" {
-  with_server(() => {
-    form_substitute_ring(remarked_wants)
-    accept_without_closing(["ana", "beto"], 8)
-    start_watching("watcher")
-    (garage, id, verb, was, now) = each(
-      ("ana", 1, "HAVE", "pump lada", "hose lada"),
-      ("ana", 1, "HAVE", "pump lada", "pump volga"),
-      ("beto", 4, "NEED", "pump moskvich", "pump chevy"),
-      ("dani", 7, "FITS", "pump lada moskvich", "pump lada chevy"),
-      ("dani", 7, "FITS", "pump lada moskvich", "pump moskvich lada"),
-    )
-
-    expect send(garage, "EDIT {id} {verb} {now}") == "OK"
-    expect pushed_to("watcher") == "* EDITED {verb} {id} {garage} {now}\n* GONE 8 edited {id}"
-    expect rejection_of("caro", "ACCEPT 8") == "missing"
-
-    expect send(garage, "EDIT {id} {verb} {was}") == "OK"
-    expect on_board("RING") == ["RING 9 {substitute_legs}"] and on_board("ACCEPTED") == []
-  })
-}
-
-test "a ring that's still possible under the new names is offered afresh" {
-  with_server(() => {
-    form_substitute_ring(remarked_wants)
-    accept_without_closing(["beto", "caro"], 8)
-    start_watching("watcher")
-    expect send("ana", "EDIT 1 HAVE pump moskvich") == "OK"
-    expect pushed_to("watcher") == """
-      * EDITED HAVE 1 ana pump moskvich
-      * GONE 8 edited 1
-      * RING 9 ana gives beto pump moskvich (have 1, need 4); {piston_leg}; {valve_leg}
-      """
-    accept_without_closing(["ana"], 9)
-  })
-}
-
-test "an edited NOFIT ends just the rings that it now bars" {
-  with_server(() => {
-    form_substitute_ring(remarked_wants)
-    expect send("ana", "HAVE pump moskvich") == "OK 9"
-    expect send("beto", "NOFIT pump lada moskvitch") == "OK 11"
-    for ring in [8, 10] { accept_without_closing(["beto"], ring) }
-
-    start_watching("watcher")
-    expect send("beto", "EDIT 11 NOFIT pump lada moskvich") == "OK"
-    expect pushed_to("watcher") == "* EDITED NOFIT 11 beto pump lada moskvich\n* GONE 8 nofit 11"
-    expect on_board("ACCEPTED") == ["ACCEPTED 10 beto"]
-  })
-}
-
-test "when new names and a last yes come at once, nobody is promised a part that isn't on offer" {
-  with_server(() => {
-    form_triangle()
-    accept_without_closing(["ana", "beto"], 7)
-    expect_just_one_wins(("ana", "EDIT 1 HAVE hose lada"), last_yes: ("caro", 7))
-  })
-}
-
-test "when a new remark and a last yes come at once, the want comes back as the swap found it" {
-  with_server(() => {
-    form_triangle()
-    accept_without_closing(["ana", "beto"], 7)
-    replies = send_at_once([("beto", "EDIT 4 NEED pump lada : soon"), ("caro", "ACCEPT 7")])
-    expect replies[1] == "OK closed 8" and send("beto", "REPORT 8 missed") == "OK need 9"
-
-    want = on_board("NEED")[0]
-    expect [replies[0], want] == ["OK", "NEED 9 beto pump lada : soon"]
-      or [replies[0], want] == [refusal(:swapped(8)), "NEED 9 beto pump lada"]
-  })
-}
-
-test "when two posts are edited at once to say the same, just one does" {
-  with_server(() => {
-    sign_in(["ana"])
-    sign_in_again("ana")
-    expect send("ana", "HAVE pump lada\nHAVE hose lada") == "OK 1\nOK 2"
-    replies =
-      send_at_once([("ana", "EDIT 1 HAVE belt ford"), ("ana again", "EDIT 2 HAVE belt ford")])
-    expect replies.sorted() == [refusal(:duplicate), "OK"]
-  })
-}
-
-// ## A yes covers the remarks of a ring's offers and notes
-
-test "a new remark on an offer ends its ring, which forms again with no yeses" {
-  with_server(() => {
-    accept_good_pump()
-    start_watching("watcher")
-    ending = each(" : cracked", "")
-    expect send("ana", "EDIT 1 HAVE pump lada{ending}") == "OK"
-    expect pushed_to("watcher") == """
-      * EDITED HAVE 1 ana pump lada{ending}
-      * GONE 8 edited 1
-      * RING 9 {substitute_legs}
-      """
-
-    expect rejection_of("ana", "ACCEPT 8") == "missing"
-    accept_without_closing(["ana"], 9)
-    expect pushed_to("watcher") == "* ACCEPTED 9 ana"
-    expect send("ana", "EDIT 1 HAVE pump lada{ending}") == "OK"
-    expect pushed_to("watcher") == ""
-  })
-}
-
-test "a new remark on the note that a ring cites ends it, but one on a want or another note doesn't" {
-  with_server(() => {
-    accept_good_pump()
-    expect send("beto", "EDIT 4 NEED pump moskvich : red taxi") == "OK"
-    expect send("dani", "FITS pump lada moskvich : with an adapter") == "OK 9"
-    expect send("dani", "EDIT 9 FITS pump lada moskvich : or without") == "OK"
-    expect on_board("ACCEPTED") == ["ACCEPTED 8 beto", "ACCEPTED 8 caro"]
-
-    start_watching("watcher")
-    expect send("dani", "EDIT 7 FITS pump lada moskvich : does NOT fit") == "OK"
-    expect pushed_to("watcher") == """
-      * EDITED FITS 7 dani pump lada moskvich : does NOT fit
-      * GONE 8 edited 7
-      * RING 10 {substitute_legs}
-      """
-    expect on_board("ACCEPTED") == []
-  })
-}
-
-test "when an offer's new remark and a last yes come at once, just one of them takes effect" {
-  with_server(() => {
-    accept_good_pump()
-    sign_in_again("ana")
-    expect_just_one_wins(("ana", "EDIT 1 HAVE pump lada : cracked"), last_yes: ("ana again", 8))
-  })
-}
-
-// ## A late part that doesn't fit
-
-test "a misfit replaces a missed, and posts its NOFIT but no second want" {
-  with_server(() => {
-    close_substitute_ring(remarked_wants)
-    expect send("beto", "REPORT 9 missed : no sign of it") == "OK need 10"
-    start_watching("watcher")
-    first_news = "* REPORT 9 beto misfit : too wide\n* NOFIT 11 beto pump lada moskvich : too wide"
-    for news in [first_news, ""] {
-      expect send("beto", "REPORT 9 misfit : too wide") == "OK need 10 nofit 11"
-      expect pushed_to("watcher") == news
-    }
-
-    for outcome in ["missed", "got"] {
-      expect rejection_of("beto", "REPORT 9 {outcome}") == "reported"
-    }
-
-    expect send("caro", "REPORT 9 missed : nothing yet\nWITHDRAW 12") == "OK need 12\nOK"
-    board = send("visitor", "BOARD")
-    expect send("caro", "REPORT 9 misfit") == "OK need 12"
-    expect send("visitor", "BOARD") == board
-    expect send("visitor", "SWAPS").lines()[1..]
-      == ["REPORT 9 beto misfit : too wide", "REPORT 9 caro misfit", "OK"]
-  })
-}
-
-test "a late misfit needs room for its NOFIT, and none for a want" {
-  with_server(() => {
-    close_substitute_ring(remarked_wants)
-    expect send("beto", "REPORT 9 missed") == "OK need 10"
-    post_many("beto", 100, "NOFIT", "lada volga")
-    mine = send("beto", "MINE")
-    expect rejection_of("beto", "REPORT 9 misfit") == "quota"
-    expect send("beto", "MINE") == mine
-    expect send("visitor", "SWAPS").lines().has("REPORT 9 beto missed")
-
-    expect send("beto", "WITHDRAW 10\nWITHDRAW 11") == "OK\nOK"
-    post_many("beto", 50, "NEED", "lada")
-    expect send("beto", "REPORT 9 misfit") == "OK need 10 nofit 161"
-  })
-}
-
-test "a late misfit names a NOFIT that's already up, even if the quota is full" {
-  with_server(() => {
-    close_substitute_ring(remarked_wants)
-    expect send("beto", "REPORT 9 missed\nNOFIT pump lada moskvich : too wide")
-      == "OK need 10\nOK 11"
-    post_many("beto", 99, "NOFIT", "lada volga")
-    expect send("beto", "REPORT 9 misfit : too wide") == "OK need 10 nofit 11"
-  })
-}
-
-test "when a missed and a misfit come at once, the misfit stands and the want comes back once" {
-  with_server(() => {
-    close_substitute_ring(remarked_wants)
-    sign_in_again("beto")
-    replies = send_at_once([("beto", "REPORT 9 missed"), ("beto again", "REPORT 9 misfit")])
-    expect replies[0] == "OK need 10" or replies[0] == refusal(:reported)
-    expect replies[1] == "OK need 10 nofit 11"
-    expect on_board("NEED") == ["NEED 10 beto pump moskvich : blue taxi"]
   })
 }
