@@ -7,7 +7,7 @@ import ../main {
 }
 import ./floors {
   Wording, accept_good_pump, close_substitute_ring, form_substitute_ring, form_triangle, piston_leg,
-  post_with_note, remarked_wants, substitute_legs, valve_leg,
+  post_with_note, pump_leg, remarked_wants, substitute_legs, valve_leg,
 }
 
 with scenarios
@@ -123,6 +123,53 @@ test "a ring that's still possible under the new names is offered afresh" {
       * RING 9 ana gives beto pump moskvich (have 1, need 4); {piston_leg}; {valve_leg}
       """
     accept_without_closing(["ana"], 9)
+  })
+}
+
+test "an edited offer can join a ring of four, and is swapped under its new names" {
+  with_server(() => {
+    form_substitute_ring()
+    expect send("caro", "EDIT 5 HAVE belt ford") == "OK"
+    expect send("dani", "NEED belt ford\nHAVE valve chevy") == "OK 9\nOK 10"
+    accept_without_closing(["ana", "beto", "caro"], 11)
+    expect send("dani", "ACCEPT 11") == "OK closed 12"
+
+    belt_leg = "caro gives dani belt ford (have 5, need 9)"
+    expect send("caro", "OWED") == "OWED 12 {piston_leg}\nOWED 12 {belt_leg}\nOK"
+    expect send("dani", "REPORT 12 misfit") == "OK need 13"
+    expect send("caro", "OWED") == "OWED 12 {piston_leg}\nOK"
+    expect send("dani", "WITHDRAW 10") == refusal(:swapped(12))
+    expect send("dani", "WITHDRAW 7") == "OK"
+  })
+}
+
+test "an open ring keeps its note when an older one is edited to fit, but a new ring cites that" {
+  with_server(() => {
+    form_substitute_ring()
+    expect send("ana", "FITS pump lada moskvich") == "OK 9"
+    expect send("dani", "EDIT 7 FITS belt ford chevy") == "OK"
+    on_anas_note = "RING 10 {substitute_legs.replace("fits 7", "fits 9")}"
+    expect on_board("RING") == [on_anas_note]
+    accept_without_closing(["beto"], 10)
+
+    expect send("dani", "EDIT 7 FITS pump lada moskvich") == "OK"
+    expect on_board("RING") == [on_anas_note] and on_board("ACCEPTED") == ["ACCEPTED 10 beto"]
+
+    expect send("ana", "EDIT 9 FITS pump lada moskvich : bolts on") == "OK"
+    expect on_board("RING") == ["RING 11 {substitute_legs}"] and on_board("ACCEPTED") == []
+  })
+}
+
+test "new names on a note leave a closed swap that cited it as it was" {
+  with_server(() => {
+    close_substitute_ring()
+    start_watching("watcher")
+    expect send("dani", "EDIT 7 FITS belt ford chevy") == "OK"
+    expect pushed_to("watcher") == "* EDITED FITS 7 dani belt ford chevy"
+
+    expect send("beto", "OWED") == "OWED 9 {pump_leg}\nOWED 9 {piston_leg}\nOK"
+    expect send("beto", "REPORT 9 misfit") == "OK need 10 nofit 11"
+    expect on_board("NOFIT") == ["NOFIT 11 beto pump lada moskvich"]
   })
 }
 

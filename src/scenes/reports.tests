@@ -4,7 +4,10 @@ import ../main {
   accept_without_closing, on_board, post_many, pushed_to, refusal, rejection_of,
   restart_after_power_cut, send, send_at_once, sign_in_again, start_watching, with_server,
 }
-import ./floors { close_substitute_ring, pump_leg, remarked_wants, substitute_legs, valve_leg }
+import ./floors {
+  close_substitute_ring, post_offers_and_wants, pump_leg, remarked_wants, substitute_legs,
+  valve_leg,
+}
 
 with scenarios
 
@@ -220,6 +223,23 @@ test "a misfit names a NOFIT that's already up, but only one with the same remar
   })
 }
 
+test "two missed parts with identical wants bring back one want, and their misfits one NOFIT" {
+  with_server(() => {
+    close_substitute_ring()
+    post_offers_and_wants(first: 10)
+    accept_without_closing(["ana", "beto"], 16)
+    expect send("caro", "ACCEPT 16") == "OK closed 17"
+
+    for swap in [9, 17] { expect send("beto", "REPORT {swap} missed") == "OK need 18" }
+    for swap in [17, 9] {
+      expect send("beto", "REPORT {swap} misfit") == "OK need 18 nofit 19"
+    }
+
+    expect on_board("NEED") == ["NEED 18 beto pump moskvich"]
+    expect on_board("NOFIT") == ["NOFIT 19 beto pump lada moskvich"]
+  })
+}
+
 // ## A late part that doesn't fit
 
 test "a misfit replaces a missed, and posts its NOFIT but no second want" {
@@ -243,6 +263,31 @@ test "a misfit replaces a missed, and posts its NOFIT but no second want" {
     expect send("visitor", "BOARD") == board
     expect send("visitor", "SWAPS").lines()[1..]
       == ["REPORT 9 beto misfit : too wide", "REPORT 9 caro misfit", "OK"]
+  })
+}
+
+test "a late misfit ends the ring that its want had joined, and a repeat ignores an edited NOFIT" {
+  with_server(() => {
+    close_substitute_ring()
+    expect send("beto", "REPORT 9 missed") == "OK need 10"
+    expect send("ana", "HAVE pump lada\nNEED valve chevy") == "OK 11\nOK 12"
+    expect send("beto", "HAVE piston volga") == "OK 13"
+    expect send("caro", "HAVE valve chevy\nNEED piston volga") == "OK 14\nOK 15"
+    accept_without_closing(["ana", "beto"], 16)
+
+    start_watching("watcher")
+    expect send("beto", "REPORT 9 misfit : too wide") == "OK need 10 nofit 17"
+    expect pushed_to("watcher") == """
+      * REPORT 9 beto misfit : too wide
+      * NOFIT 17 beto pump lada moskvich : too wide
+      * GONE 16 nofit 17
+      """
+    expect rejection_of("caro", "ACCEPT 16") == "missing"
+
+    expect send("beto", "EDIT 17 NOFIT pump lada moskvich : by 2 mm") == "OK"
+    expect pushed_to("watcher") == "* EDITED NOFIT 17 beto pump lada moskvich : by 2 mm"
+    expect send("beto", "REPORT 9 misfit") == "OK need 10 nofit 17"
+    expect pushed_to("watcher") == ""
   })
 }
 

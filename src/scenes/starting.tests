@@ -4,7 +4,10 @@ import ../main {
   accept_without_closing, flags, garage_list, garage_names, on_board, reconnect, rejection_of, send,
   sign_in, token_of, with_server,
 }
-import ./floors { form_rival, form_triangle, good_pump, post_offers_and_wants, triangle }
+import ./floors {
+  close_substitute_ring, form_rival, form_triangle, good_pump, post_offers_and_wants,
+  substitute_legs, triangle, valve_leg,
+}
 
 with scenarios
 
@@ -202,6 +205,20 @@ test "a garage that's removed loses its notes, and the rings that cited them" {
     scenarios.close("visitor")
     expect on_board("FITS") == []
     expect on_board("RING") == ["RING 7 {triangle}"] and on_board("ACCEPTED") == ["ACCEPTED 7 ana"]
+  })
+}
+
+test "a garage that's removed loses the want that came back, but its swap and its report stay" {
+  with_server(() => {
+    close_substitute_ring()
+    expect send("beto", "REPORT 9 missed") == "OK need 10"
+    _ = restart_with(["ana", "dani"], remove: "beto")
+
+    reconnect(["ana"])
+    expect send("ana", "BOARD") == "FITS 7 dani pump lada moskvich\nOK"
+    expect send("ana", "SWAPS") == "SWAP 9 ring 8 {substitute_legs}\nREPORT 9 beto missed\nOK"
+    expect send("ana", "OWED") == "OWED 9 {valve_leg}\nOK"
+    expect send("ana", "REPORT 9 got\nOWED") == "OK\nOK"
   })
 }
 
