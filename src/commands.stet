@@ -6,7 +6,7 @@ import ./posts { Id, Post, Word }
 import ./promises {
   all_posts_are_from, awaits_only, backs_out_of, closes_ring, forges_no_yes, has_full_nofit_quota,
   has_full_quota, is_member, is_own_swap, is_promised_part, is_sound, keeps_other_rings,
-  keeps_posts_and_swaps, keeps_terms_of_open_rings, leaves_others_posts, may_correct, may_post,
+  keeps_posts_and_swaps, keeps_terms_of_open_rings, leaves_others_posts, may_edit, may_post,
   posts_no_want, posts_only_due_nofit, posts_what_is_due, records_report, records_yes,
   sets_only_post, sets_only_report,
 }
@@ -26,7 +26,7 @@ pub fn run(edit floor: Floor, garage: Word, command: Command) -> Text {
     old floor,
     floor,
     garage,
-    if command is :correct(id, _, _, _) { id } else { none },
+    if command is :edit_post(id, _, _, _) { id } else { none },
   )
   claim keeps_other_rings(
     old floor,
@@ -48,15 +48,15 @@ pub fn run(edit floor: Floor, garage: Word, command: Command) -> Text {
     }
   }
 
-  claim if command is :correct(id, kind, item, remark) {
-    succeeds == may_correct(old floor, id, Post { garage, kind, item, remark })
+  claim if command is :edit_post(id, kind, item, remark) {
+    succeeds == may_edit(old floor, id, Post { garage, kind, item, remark })
       and if succeeds {
         result == "OK" and sets_only_post(old floor, floor, id, Post { garage, kind, item, remark })
       }
   }
 
   // A new remark on a want or a NOFIT costs nobody a ring or a yes, and nor does a repeated edit.
-  claim if command is :correct(id, kind, item, remark)
+  claim if command is :edit_post(id, kind, item, remark)
       and (old floor).posts.row(id) is some(was)
       and (was.kind == kind and was.item == item)
       and (kind is :want | :nofit(_) or was.remark == remark) {
@@ -110,7 +110,7 @@ pub fn run(edit floor: Floor, garage: Word, command: Command) -> Text {
     match command {
       :decline(ring) => floor.rings.row(ring) is none
       :accept(ring) => if awaits_only(old floor, ring, garage) { floor.rings.row(ring) is none }
-      :post(_, _, _) | :correct(_, _, _, _) | :withdraw(_) | :report(_, _, _) => true
+      :post(_, _, _) | :edit_post(_, _, _, _) | :withdraw(_) | :report(_, _, _) => true
     }
   }
 
@@ -235,8 +235,8 @@ spec fn only_opens_rings(before: Floor, after: Floor) -> Bool {
 fn apply(edit floor: Floor, garage: Word, command: Command) -> Text {
   match command {
     :post(kind, item, remark) => "OK {floor.add_post(Post { garage, kind, item, remark })}"
-    :correct(id, kind, item, remark) => {
-      floor.correct(id, Post { garage, kind, item, remark })
+    :edit_post(id, kind, item, remark) => {
+      floor.edit_post(id, Post { garage, kind, item, remark })
       "OK"
     }
     :withdraw(id) => {

@@ -4,8 +4,8 @@ import ./news { Cause, News }
 import ./posts { Id, Item, Kind, Post, Remark, Word }
 import ./promises {
   closes_ring, has_full_nofit_quota, has_full_quota, is_barred, is_member, is_promised_part,
-  is_real, is_sound, keeps_other_rings, keeps_terms_of_open_rings, may_correct, may_post,
-  posts_like, posts_only_due_nofit, posts_what_is_due, rules_out,
+  is_real, is_sound, keeps_other_rings, keeps_terms_of_open_rings, may_edit, may_post, posts_like,
+  posts_only_due_nofit, posts_what_is_due, rules_out,
 }
 import ./rejection { Rejection }
 import ./reports { Outcome, Report }
@@ -69,8 +69,8 @@ DeclineIndexes is store.Indexes<Id, Decline> {
   }
 }
 
-// Posts, rings and swaps take their numbers from one count, so that a mistyped command can't hit
-// the wrong kind of thing.
+// Everything takes its number from one count, so that a mistyped command can't hit the wrong kind
+// of thing.
 pub type Floor {
   pub readonly last_id: Id = 0,
   pub readonly posts: store.Table<Id, Post, store.InMemory, PostIndexes> = store.Table(),
@@ -162,9 +162,9 @@ fn Floor.check_room_for(self, post: Post) {
   if alike.size >= quota(post.kind) { fail Rejection.quota }
 }
 
-// Replaces a post with its garage's correction of it.
-pub fn Floor.correct(edit self, id: Id, post: Post) {
-  claim succeeds == may_correct(old self, id, post)
+// Replaces the post that has this number.
+pub fn Floor.edit_post(edit self, id: Id, post: Post) {
+  claim succeeds == may_edit(old self, id, post)
   claim if is_sound(old self) { keeps_terms_of_open_rings(old self, self) }
   claim keeps_other_rings(old self, self, none)
   claim if is_sound(old self) { is_sound(self) }

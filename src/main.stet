@@ -20,7 +20,7 @@ claim never uses saved_state.Database.change except [talk.save, clear_out_former
 
 // The same goes for the claims about commands, if anything else could change the floor.
 claim never uses Floor.add_post except [commands.run]
-claim never uses Floor.correct except [commands.run]
+claim never uses Floor.edit_post except [commands.run]
 claim never uses Floor.withdraw except [commands.run]
 claim never uses Floor.accept except [commands.run]
 claim never uses Floor.decline except [commands.run]

@@ -10,8 +10,8 @@ import ./rings { Leg }
 // Without a limit, a few dozen popular parts would make millions of rings.
 const max_rings_per_post = 5
 
-// An offer or a want.
-data Listing {
+// An offer or a want that the search may put in a ring.
+data Candidate {
   id: Id,
   item: Item,
   room: Int,                     // how many more rings it may join
@@ -19,7 +19,7 @@ data Listing {
 }
 
 // A garage's offers and wants, oldest first.
-data Stall { garage: Word, offers: List<Listing> = [], wants: List<Listing> = [] }
+data Stall { garage: Word, offers: List<Candidate> = [], wants: List<Candidate> = [] }
 
 data Fit {
   note: Id,                   // the oldest that says so
@@ -29,14 +29,14 @@ data Fit {
 // For each item, the other engines that it fits.
 type Notes = Map<Item, Map<Word, Fit>>
 
-// A hand-over, by the positions of two stalls and of a listing in each.
+// A hand-over, by the positions of two stalls and of a candidate in each.
 data Pick { giver: Size, offer: Size, receiver: Size, want: Size, note: Id? }
 
 type Search {
   stalls: List<Stall>,
   notes: Notes,
   // For each stall, those that it may be able to give to, and to get from. A link is cut once it
-  // turns out that its listings have no room left.
+  // turns out that its candidates have no room left.
   gives_to: List<BitSet>,
   gets_from: List<BitSet>,
   put_off: List<(Id, List<Size>)> = [],  // cycles, each with the latest decline among its garages
@@ -85,8 +85,8 @@ fn read_posts(floor: Floor) -> (List<Stall>, Notes) {
       :nofit(target) => nofits.push((post.garage, post.item, target))
       :offer | :want => if room > 0 {
         edit stall = stalls.get_or_insert_by(post.garage, () => Stall { garage: post.garage })
-        edit listings = if post.kind is :offer { stall.offers } else { stall.wants }
-        listings.push(Listing { id, item: post.item, room })
+        edit candidates = if post.kind is :offer { stall.offers } else { stall.wants }
+        candidates.push(Candidate { id, item: post.item, room })
       }
     }
 

@@ -132,8 +132,8 @@ test "a ring stays declined just while each of its offers and wants has the name
   for names in [changed, (part, "lada", "lada")] {
     offered = Item { part: names.0, engine: names.1 }
     wanted = Item { part: names.0, engine: names.2 }
-    _ = commands.run(edit floor, giver, :correct(offer, :offer, offered, "edited"))
-    _ = commands.run(edit floor, receiver, :correct(offer + 1, :want, wanted, "edited"))
+    _ = commands.run(edit floor, giver, :edit_post(offer, :offer, offered, "edited"))
+    _ = commands.run(edit floor, receiver, :edit_post(offer + 1, :want, wanted, "edited"))
     expect has_ring(floor, "a") == (names != (part, "lada", "lada"))
   }
 }

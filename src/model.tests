@@ -23,7 +23,7 @@ data Call {
 data Proposal { pairs: List<(Int, Int)>, notes: List<Int>, legs: Text, yeses: Set<Text> = Set() }
 
 // A ring that was declined, with the names that each of its offers and wants had then.
-data Refusal { pairs: List<(Int, Int)>, names: List<Text> }
+data Decline { pairs: List<(Int, Int)>, names: List<Text> }
 
 data Verdict { outcome: Text, ending: Text, reply: Text }
 
@@ -31,7 +31,7 @@ data Model {
   calls: Map<Int, Call> = Map(),
   open: Map<Int, Proposal> = Map(),
   closed: Map<Int, (Int, Proposal)> = Map(),  // by ring, with the swap's number
-  declined: List<Refusal> = [],  // oldest first
+  declined: List<Decline> = [],  // oldest first
   history: Map<Int, Call> = Map(),  // every post that there has ever been, as it last read
   verdicts: Map<Int, Verdict> = Map(),  // the current reports, by the want that the part was for
 }
@@ -52,7 +52,7 @@ fn Model.names(self, pairs: [(Int, Int)]) -> List<Text> {
 }
 
 fn Model.is_declined(self, pairs: [(Int, Int)]) -> Bool {
-  @declined.any(refusal => refusal.pairs == pairs and refusal.names == @names(pairs))
+  @declined.any(decline => decline.pairs == pairs and decline.names == @names(pairs))
 }
 
 fn says_it_fits(note: Call, offer: Call, want: Call) -> Bool {
@@ -163,7 +163,7 @@ fn Model.why_gone(self, garage: Str, post: Int) -> Text {
   "missing"
 }
 
-fn Model.correct(edit self, call: Call, id: Int) -> Text {
+fn Model.edit_post(edit self, call: Call, id: Int) -> Text {
   was = @calls.get(id) else return @why_gone(call.garage, id)
   if was.garage != call.garage { return "not_yours" }
   if was.verb != call.verb { return "wrong_kind" }
@@ -182,7 +182,7 @@ fn Model.decline(edit self, garage: Str, id: Int) -> Text {
 
   ring = @open.get(id) else return "missing"
   if not @members(ring).has(garage) { return "not_yours" }
-  @declined.push(Refusal { pairs: ring.pairs, names: @names(ring.pairs) })
+  @declined.push(Decline { pairs: ring.pairs, names: @names(ring.pairs) })
   _ = @open.swap_remove(id)
   "OK"
 }
@@ -284,7 +284,7 @@ fn Model.judge(edit self, board: [Text]) {
 
   // A new ring mustn't be the reason that one whose turn comes earlier has no room.
   expect opened.all(((_, ring)) => possible.has(ring.pairs))
-  decliners = @declined.map(refusal => @givers(refusal.pairs))
+  decliners = @declined.map(decline => @givers(decline.pairs))
   by_turn = possible.keys().group_by(pairs => @turn(pairs, decliners))
   for turn in by_turn.keys().sorted() {
     for (id, ring) in opened {
@@ -447,7 +447,7 @@ fn play_edit(edit rng: random.Rng, edit floor: Floor, edit model: Model, garage:
     }
   }
 
-  expect reply_to(edit floor, call.garage, "EDIT {id} {call.typed()}") == model.correct(call, id)
+  expect reply_to(edit floor, call.garage, "EDIT {id} {call.typed()}") == model.edit_post(call, id)
 }
 
 // Any garage reports on any number, or more often on a swap.

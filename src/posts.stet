@@ -4,7 +4,7 @@ import unicode
 pub const max_word_size = 48  // in bytes, as is the next
 pub const max_remark_size = 200
 
-// The number of a post. A number is never given out twice.
+// The number of a post, a ring, a swap or a decline. A number is never given out twice.
 pub type Id = Int
 
 // The name of a garage, a part or an engine. It can't hold a space or the protocol's punctuation.

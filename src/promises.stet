@@ -175,7 +175,7 @@ pub spec fn is_own_swap(floor: Floor, swap_id: Id, ring_id: Id, garage: Word) ->
 pub spec fn backs_out_of(floor: Floor, swap_id: Id, garage: Word, command: Command) -> Bool {
   match command {
     :decline(ring) => is_own_swap(floor, swap_id, ring, garage)
-    :withdraw(post) | :correct(post, _, _, _) => used_own_post(floor, swap_id, post, garage)
+    :withdraw(post) | :edit_post(post, _, _, _) => used_own_post(floor, swap_id, post, garage)
     :post(_, _, _) | :accept(_) | :report(_, _, _) => false
   }
 }
@@ -283,7 +283,7 @@ pub spec fn may_post(floor: Floor, post: Post) -> Bool {
 
 // That number has a post of the same garage and kind. Either it says just this already, or none
 // does.
-pub spec fn may_correct(floor: Floor, id: Id, post: Post) -> Bool {
+pub spec fn may_edit(floor: Floor, id: Id, post: Post) -> Bool {
   floor.posts.row(id) is some(was)
     and was.garage == post.garage
     and is_same_kind(was.kind, post.kind)

@@ -6,7 +6,7 @@ import ./reports { Outcome }
 // A request that changes the floor. It names no garage, since it's always the signed-in one's.
 pub type Command =
   | post(kind: Kind, item: Item, remark: Remark)
-  | correct(post: Id, kind: Kind, item: Item, remark: Remark)  // EDIT
+  | edit_post(post: Id, kind: Kind, item: Item, remark: Remark)  // `edit` is a reserved word.
   | withdraw(Id)
   | accept(Id)
   | decline(Id)
@@ -44,7 +44,7 @@ pub fn parse(line: [u8]) -> Request fails Rejection {
       and head.word_list().size == if kind is :fit(_) | :nofit(_) { 4 } else { 3 }
   }
 
-  claim if succeeds and result is :command(:correct(_, kind, _, remark)) {
+  claim if succeeds and result is :command(:edit_post(_, kind, _, remark)) {
     (head, tail) = line.cut(':')
     remark.bytes == (tail else []).word_list().join(" ")
       and head.word_list().size == if kind is :fit(_) | :nofit(_) { 6 } else { 5 }
@@ -130,7 +130,7 @@ fn parse_edit(arguments: [Str], remark: Str) -> Command {
   [_, verb, ..] = arguments else fail Rejection.usage
   id = parse_id(arguments[..1])
   (kind, item) = parse_subject(verb, arguments[2..]) else fail Rejection.usage
-  :correct(id, kind, item, parse_remark(remark))
+  :edit_post(id, kind, item, parse_remark(remark))
 }
 
 fn parse_report(arguments: [Str], remark: Str) -> Command {

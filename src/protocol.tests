@@ -27,7 +27,7 @@ test "a post or an edit has just its names before the first colon, and just its 
   if count == needed {
     item = Item { part: "pump", engine: "lada" }
     expect parse(line) == :command(:post(kind, item, remark))
-    expect parse("Edit 4 {line}") == :command(:correct(4, kind, item, remark))
+    expect parse("Edit 4 {line}") == :command(:edit_post(4, kind, item, remark))
   } else {
     expect rejection_of(line) == if count < needed { "usage" } else { "extra_words" }
     expect rejection_of("Edit 4 {line}") == rejection_of(line)

@@ -11,7 +11,7 @@ import ./floors {
 
 with scenarios
 
-test "a member can decline even after accepting, and that ring never comes back" {
+test "a member can decline even after accepting, and a restart doesn't bring that ring back" {
   with_server(() => {
     form_triangle()
     form_rival()
