@@ -118,31 +118,6 @@ fn Floor.put_up(edit self, post: Post) -> Id {
   id
 }
 
-fn Floor.end_rings_barred_by(edit self, nofit_id: Id, nofit: Post) {
-  claim every id: Id {
-    @rings.row(id) == if (old self).is_ended_by(id, nofit) { none } else { (old @rings).row(id) }
-  }
-
-  ring_ids = @rings.keys_in(:all)
-  for done, ring_id in ring_ids {
-    invariant every id: Id {
-      @rings.row(id)
-        == if ring_ids[..done].has(id) and (old self).is_ended_by(id, nofit) {
-          none
-        } else {
-          (old @rings).row(id)
-        }
-    }
-
-    ring = @rings.get(ring_id) else panic("it was just listed")
-    if ring.legs.any(leg => leg.is_barred_by(nofit)) { @remove_ring(ring_id, :nofit(nofit_id)) }
-  }
-}
-
-spec fn Floor.is_ended_by(self, ring_id: Id, nofit: Post) -> Bool {
-  @rings.row(ring_id) is some(ring) and any leg in ring.legs { rules_out(nofit, leg) }
-}
-
 fn Floor.check_room_for(self, post: Post) {
   claim succeeds == may_post(self, post)
 
@@ -193,7 +168,7 @@ pub fn Floor.withdraw(edit self, garage: Word, id: Id) {
 
   post = @posts.get(id) else fail @why_post_is_gone(garage, id)
   if post.garage != garage { fail Rejection.not_yours }
-  @remove_posts([id], none)
+  @remove_posts([id], withdrawn => Cause.withdrawn(withdrawn))
 }
 
 // A garage that's told only that its post is missing could take a promised part to be free.
@@ -211,13 +186,12 @@ pub fn Floor.withdraw_all_of(edit self, garages: [Text]) -> Int {
   claim if is_sound(old self) { is_sound(self) }
 
   theirs = @posts.all().to_list().filter(((_, post)) => garages.has(post.garage))
-  @remove_posts(theirs.map(row => row.0), none)
+  @remove_posts(theirs.map(row => row.0), post => Cause.withdrawn(post))
   theirs.size
 }
 
-// Removes these posts, and every ring that relies on one of them. They were used up by `swap`, or
-// else withdrawn.
-fn Floor.remove_posts(edit self, ids: [Id], swap: Id?) {
+// Removes these posts, and every ring that relies on one of them. `cause` says why a post went.
+fn Floor.remove_posts(edit self, ids: [Id], cause: fn(Id) -> Cause) {
   claim @last_id == old @last_id and identical(@swaps, old @swaps)
   claim every id: Id {
     @posts.row(id) == if ids.has(id) { none } else { (old @posts).row(id) }
@@ -227,43 +201,10 @@ fn Floor.remove_posts(edit self, ids: [Id], swap: Id?) {
     @rings.row(id) == if (old self).needs_any(id, ids) { none } else { (old @rings).row(id) }
   }
 
-  @end_rings_relying_on(ids, post => cause_for(post, swap))
+  @end_rings_relying_on(ids, cause)
   for post in ids {
     @posts.remove(post)
-    @news.add(:gone(post, cause_for(post, swap)))
-  }
-}
-
-// This reads every open ring, so give it all the posts at once.
-fn Floor.end_rings_relying_on(edit self, ids: [Id], cause: fn(Id) -> Cause) {
-  claim every id: Id {
-    @rings.row(id) == if (old self).needs_any(id, ids) { none } else { (old @rings).row(id) }
-  }
-
-  leaving = Set.of(ids)
-  ring_ids = @rings.keys_in(:all)
-  for done, ring_id in ring_ids {
-    invariant every id: Id {
-      @rings.row(id)
-        == if ring_ids[..done].has(id) and (old self).needs_any(id, ids) {
-          none
-        } else {
-          (old @rings).row(id)
-        }
-    }
-
-    ring = @rings.get(ring_id) else panic("it was just listed")
-    if ring.first_post_in(leaving) is some(post) { @remove_ring(ring_id, cause(post)) }
-  }
-}
-
-fn cause_for(post: Id, swap: Id?) -> Cause {
-  if swap is some(id) { :swapped(id) } else { :withdrawn(post) }
-}
-
-spec fn Floor.needs_any(self, ring_id: Id, ids: [Id]) -> Bool {
-  @rings.row(ring_id) is some(ring) and any leg in ring.legs {
-    ids.has(leg.offer) or ids.has(leg.want) or (leg.note is some(note) and ids.has(note))
+    @news.add(:gone(post, cause(post)))
   }
 }
 
@@ -323,9 +264,69 @@ pub fn Floor.open_ring(edit self, legs: Legs) {
   @news.add(:opened(id, legs))
 }
 
+// ## Ending rings
+
 fn Floor.remove_ring(edit self, id: Id, cause: Cause) {
   @rings.remove(id)
   @news.add(:gone(id, cause))
+}
+
+// Ends each open ring for which `cause_for` has a cause.
+fn Floor.end_rings(edit self, cause_for: fn(Ring) -> Cause?) {
+  ring_ids = @rings.keys_in(:all)
+  for done, ring_id in ring_ids {
+    invariant every id: Id {
+      @rings.row(id)
+        == if ring_ids[..done].has(id)
+            and (old @rings).row(id) is some(ring)
+            and cause_for(ring) is not none {
+              none
+            } else {
+              (old @rings).row(id)
+            }
+    }
+
+    ring = @rings.get(ring_id) else panic("it was just listed")
+    if cause_for(ring) is some(cause) { @remove_ring(ring_id, cause) }
+  }
+}
+
+// This reads every open ring, so give it all the posts at once.
+fn Floor.end_rings_relying_on(edit self, ids: [Id], cause: fn(Id) -> Cause) {
+  claim every id: Id {
+    @rings.row(id) == if (old self).needs_any(id, ids) { none } else { (old @rings).row(id) }
+  }
+
+  leaving = Set.of(ids)
+  @end_rings(ring => cause(try ring.first_post_in(leaving)))
+}
+
+spec fn Floor.needs_any(self, ring_id: Id, ids: [Id]) -> Bool {
+  @rings.row(ring_id) is some(ring) and any leg in ring.legs {
+    ids.has(leg.offer) or ids.has(leg.want) or (leg.note is some(note) and ids.has(note))
+  }
+}
+
+fn Floor.end_rings_barred_by(edit self, nofit_id: Id, nofit: Post) {
+  claim every id: Id {
+    @rings.row(id) == if (old self).is_ended_by(id, nofit) { none } else { (old @rings).row(id) }
+  }
+
+  @end_rings(ring => {
+    if ring.legs.any(leg => leg.is_barred_by(nofit)) { Cause.nofit(nofit_id) } else { none }
+  })
+}
+
+spec fn Floor.is_ended_by(self, ring_id: Id, nofit: Post) -> Bool {
+  @rings.row(ring_id) is some(ring) and any leg in ring.legs { rules_out(nofit, leg) }
+}
+
+// What became of a ring that isn't on the board, as one garage sees it.
+type Fate = own_swap(Id) | others_swap | no_swap
+
+fn Floor.fate_of(self, ring_id: Id, garage: Word) -> Fate {
+  (id, swap) = @swaps.find(it => it.ring, ring_id) else return :no_swap
+  if swap.ring.has_member(garage) { :own_swap(id) } else { :others_swap }
 }
 
 // ## Accepting
@@ -349,7 +350,12 @@ pub fn Floor.accept(edit self, garage: Word, id: Id) -> Id? {
   claim keeps_other_rings(old self, self, id)
   claim if is_sound(old self) { keeps_terms_of_open_rings(old self, self) }
 
-  var ring = @rings.get(id) else return @earlier_swap(garage, id)
+  var ring = @rings.get(id) else match @fate_of(id, garage) {
+    :own_swap(swap) => return swap  // A member whose reply was lost can accept again.
+    :others_swap => fail Rejection.not_yours
+    :no_swap => fail Rejection.missing
+  }
+
   if not ring.has_member(garage) { fail Rejection.not_yours }
   if ring.accepted.has(garage) { return none }
 
@@ -358,13 +364,6 @@ pub fn Floor.accept(edit self, garage: Word, id: Id) -> Id? {
   if ring.is_accepted_by_all() { return @close(id, ring) }
   @rings.put(id, ring)
   none
-}
-
-// A member whose reply was lost can accept again, and learn that the ring closed.
-fn Floor.earlier_swap(self, garage: Word, ring_id: Id) -> Id {
-  (id, swap) = @swaps.find(it => it.ring, ring_id) else fail Rejection.missing
-  if not swap.ring.has_member(garage) { fail Rejection.not_yours }
-  id
 }
 
 // The swap uses up its offers and wants, which ends every ring that competed for them.
@@ -381,7 +380,8 @@ fn Floor.close(edit self, ring_id: Id, ring: Ring) -> Id {
   @news.add(:closed(id, swap))
 
   @remove_ring(ring_id, :swapped(id))
-  @remove_posts(ring.legs.map(leg => leg.offer) + ring.legs.map(leg => leg.want), id)
+  used_up = ring.legs.map(leg => leg.offer) + ring.legs.map(leg => leg.want)
+  @remove_posts(used_up, _ => Cause.swapped(id))
   id
 }
 
@@ -396,17 +396,16 @@ pub fn Floor.decline(edit self, garage: Word, id: Id) {
   claim if succeeds { @rings.row(id) is none }
   claim if is_sound(old self) { is_sound(self) }
 
-  ring = @rings.get(id) else fail @why_ring_is_gone(garage, id)
+  ring = @rings.get(id) else match @fate_of(id, garage) {
+    :own_swap(swap) => fail Rejection.swapped(swap)
+    :others_swap | :no_swap => fail Rejection.missing
+  }
+
   if not ring.has_member(garage) { fail Rejection.not_yours }
 
   @remove_ring(id, :declined(garage))
   @make_room_for_decline(garage)
   @declines.insert(@new_id(), Decline { garage, legs: ring.legs })
-}
-
-fn Floor.why_ring_is_gone(self, garage: Word, ring_id: Id) -> Rejection {
-  (id, swap) = @swaps.find(it => it.ring, ring_id) else return :missing
-  if swap.ring.has_member(garage) { :swapped(id) } else { :missing }
 }
 
 // Forgets a decline whose ring can never form again, if there's one, and otherwise the oldest.
