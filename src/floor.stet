@@ -103,7 +103,8 @@ pub fn Floor.add_post(edit self, post: Post) -> Id {
   claim if is_sound(old self) { keeps_terms_of_open_rings(old self, self) }
   claim if is_sound(old self) { is_sound(self) }
 
-  @check_room_for(post)
+  // A post that's sent again, as after a lost reply, mustn't turn one part into two.
+  if @place_for(post) is :taken(_) { fail Rejection.duplicate }
   @put_up(post)
 }
 
@@ -118,23 +119,47 @@ fn Floor.put_up(edit self, post: Post) -> Id {
   id
 }
 
-fn Floor.check_room_for(self, post: Post) {
-  claim succeeds == may_post(self, post)
+// Where a post would go. A place is taken if a post that stands for it has a number already.
+type Place = taken(by: Id) | free(post: Post)
 
-  earlier = @posts.all_with_key(it => it.garage, post.garage).to_list()
-  alike = earlier.filter(((_, other)) => other.kind.is_like(post.kind))
+// An identical post takes the place. If there's none, this fails unless the garage has room.
+fn Floor.place_for(self, post: Post) -> Place {
+  claim (succeeds and result is :free(_)) == may_post(self, post)
+  claim if succeeds and result is :taken(id) {
+    @posts.row(id) == post
+  } else {
+    every id: Id { @posts.row(id) != post }
+  }
+
+  own = @posts_of(post.garage)
+  if number_of(post, own) is some(id) { return :taken(id) }
+  alike = own.filter(((_, other)) => other.kind.is_like(post.kind))
 
   // The index finds each post that counts toward the quota, and finds it once.
   spec counted = posts_like(self, post)
   prove @posts.entries().all_distinct(row => row.0)
   prove counted.all_distinct(row => row.0)
-  prove every row in counted { earlier.map(it => it.0).has(row.0) }
+  prove own.all_distinct(row => row.0)
+  prove alike.all_distinct(row => row.0)
+  prove every row in own { @posts.row(row.0) == row.1 and row.1.garage == post.garage }
+  prove every row in own { @posts.entries().has(row) }
+  prove every row in alike { counted.has(row) }
+  prove every row in alike { counted.map(it => it.0).has(row.0) }
+  prove every row in counted { own.map(it => it.0).has(row.0) }
   proof pigeonhole(alike, row => row.0, counted.map(row => row.0))
   proof pigeonhole(counted, row => row.0, alike.map(row => row.0))
 
-  // A post that's sent again, as after a lost reply, mustn't turn one part into two.
-  if earlier.any(((_, other)) => other == post) { fail Rejection.duplicate }
   if alike.size >= quota(post.kind) { fail Rejection.quota }
+  :free(post)
+}
+
+fn Floor.posts_of(self, garage: Word) -> List<(Id, Post)> {
+  @posts.all_with_key(it => it.garage, garage).to_list()
+}
+
+// Returns the number of an identical post, if there's one among these.
+fn number_of(post: Post, among: [(Id, Post)]) -> Id? {
+  (try among.first_where(((_, other)) => other == post)).0
 }
 
 // Replaces the post that has this number.
@@ -149,16 +174,18 @@ pub fn Floor.edit_post(edit self, id: Id, post: Post) {
   if was.garage != post.garage { fail Rejection.not_yours }
   if not was.kind.is_like(post.kind) { fail Rejection.wrong_kind }
   if was == post { return }
-  if @number_of(post) is not none { fail Rejection.duplicate }
+  if number_of(post, @posts_of(post.garage)) is not none { fail Rejection.duplicate }
 
   @posts.put(id, post)
   @news.add(:edited(id, post))
-  keeps_names = was.item == post.item and was.kind == post.kind
-  if keeps_names and post.kind is :want | :nofit(_) { return }
 
   // A yes is given to a ring's names, and to all that its offers and fit notes say.
-  @end_rings_relying_on([id], edited => Cause.edited(edited))
-  if post.kind is :nofit(_) { @end_rings_barred_by(id, post) }
+  has_new_names = was.item != post.item or was.kind != post.kind
+  match post.kind {
+    :offer | :fit(_) => @end_rings_relying_on([id], _ => Cause.edited(id))
+    :want => if has_new_names { @end_rings_relying_on([id], _ => Cause.edited(id)) }
+    :nofit(_) => if has_new_names { @end_rings_barred_by(id, post) }
+  }
 }
 
 pub fn Floor.withdraw(edit self, garage: Word, id: Id) {
@@ -453,31 +480,38 @@ pub fn Floor.report(edit self, garage: Word, id: Id, outcome: Outcome, remark: R
     if not outcome.may_replace(current.outcome) { fail Rejection.reported }
   }
 
-  leg = swap.ring.legs[at]
-  want = swap.want_at(at)
-  nofit = Post { garage, kind: :nofit(leg.needed_for), item: leg.item, remark }
-  needs_want = earlier is none and outcome is :missed | :misfit
-  needs_nofit = outcome is :misfit and leg.is_substitute()
-  if needs_want and @number_of(want) is none { @check_room_for(want) }
-  if needs_nofit and @number_of(nofit) is none { @check_room_for(nofit) }
+  // Both places are found before either is filled, so that a full quota changes nothing.
+  want = @place_for_want(swap.want_at(at), outcome, earlier)
+  nofit = @place_for_nofit(swap.ring.legs[at], outcome, remark)
 
   @news.add(:reported(id, garage, outcome, remark))
-  var report = Report { outcome, remark }
-  if outcome is :misfit { report.want = earlier?.want }
-  if needs_want { report.want = @number_of(want) else @put_up(want) }
-  if needs_nofit { report.nofit = @number_of(nofit) else @put_up(nofit) }
+  report = Report { outcome, remark, want: @fill(want), nofit: @fill(nofit) }
   @reports.put((id, garage), report)
   report
 }
 
-// Returns the number of an identical post, if there's one on the floor.
-fn Floor.number_of(self, post: Post) -> Id? {
-  claim if result is some(id) {
-    @posts.row(id) == post
-  } else {
-    every id: Id { @posts.row(id) != post }
+// A want comes back with the first report, unless the part came. A late misfit names that one.
+fn Floor.place_for_want(self, want: Post, outcome: Outcome, earlier: Report?) -> Place? {
+  match (outcome, earlier) {
+    (:got, _) => none
+    (:missed | :misfit, none) => @place_for(want)
+    (:missed | :misfit, some(report)) => :taken(try report.want)
   }
+}
 
-  own = @posts.all_with_key(it => it.garage, post.garage).to_list()
-  (try own.first_where(((_, other)) => other == post)).0
+// A substitute that doesn't fit is ruled out.
+fn Floor.place_for_nofit(self, leg: Leg, outcome: Outcome, remark: Remark) -> Place? {
+  if outcome is not :misfit or not leg.is_substitute() { return none }
+  @place_for(Post { garage: leg.receiver, kind: :nofit(leg.needed_for), item: leg.item, remark })
+}
+
+// Puts a post up if its place is free. Returns the number of the one that's there.
+fn Floor.fill(edit self, place: Place?) -> Id? {
+  claim @last_id >= old @last_id
+  claim if is_sound(old self) { is_sound(self) }
+
+  match try place {
+    :taken(id) => id
+    :free(post) => @put_up(post)
+  }
 }
