@@ -1,161 +1,61 @@
 // Carries out the commands that change the floor. Each edits a draft, which is discarded if the
 // command is rejected.
+import ./command_specs {
+  awaits_only, backs_out_of, does_command, keeps_other_rings, keeps_posts_and_swaps,
+}
 import ./floor { Floor }
 import ./matching
 import ./posts { Id, Post, Word }
 import ./promises {
-  all_posts_are_from, awaits_only, backs_out_of, closes_ring, forges_no_yes, has_full_nofit_quota,
-  has_full_quota, is_member, is_own_swap, is_promised_part, is_sound, keeps_other_rings,
-  keeps_posts_and_swaps, keeps_terms_of_open_rings, leaves_others_posts, may_edit, may_post,
-  posts_no_want, posts_only_due_nofit, posts_what_is_due, records_report, records_yes,
-  sets_only_post, sets_only_report,
+  all_posts_are_from, alters_only_post, forges_no_yes, is_promised_part, is_sound,
+  keeps_terms_of_open_rings, leaves_others_posts, posts_no_want, sets_only_report,
 }
 import ./protocol { Command }
 import ./rejection { Rejection }
 
-// Returns the reply.
+// Returns the reply. The rules are those of NOTES.md, and promises.stet has a section for each.
 pub fn run(edit floor: Floor, garage: Word, command: Command) -> Text {
-  claim forges_no_yes(
-    old floor,
-    floor,
-    if command is :accept(ring) { (garage, ring) } else { none },
-  )
-  claim if is_sound(old floor) { is_sound(floor) }
+  // Rule 1: No swap closes without me.
+  claim forges_no_yes(old floor, floor, yes_given_by(garage, command))
   claim if is_sound(old floor) { keeps_terms_of_open_rings(old floor, floor) }
-  claim leaves_others_posts(
-    old floor,
-    floor,
-    garage,
-    if command is :edit_post(id, _, _, _) { id } else { none },
-  )
-  claim keeps_other_rings(
-    old floor,
-    floor,
-    if command is :accept(ring) | :decline(ring) { ring } else { none },
-  )
-  claim if fails { identical(floor, old floor) }
 
-  // Those would all hold of a server that refused everything, so these say what each command does.
-  claim if command is :post(kind, item, remark) {
-    succeeds == may_post(old floor, Post { garage, kind, item, remark })
-  }
+  // Rules 2 to 4: My part is promised once, and I'm never offered a guess or what I've ruled out.
+  claim if is_sound(old floor) { is_sound(floor) }
 
-  claim if command is :post(kind, item, remark) and succeeds {
-    any id: Id {
-      id > old floor.last_id
-        and result == "OK {id}"
-        and sets_only_post(old floor, floor, id, Post { garage, kind, item, remark })
-    }
-  }
-
-  claim if command is :edit_post(id, kind, item, remark) {
-    succeeds == may_edit(old floor, id, Post { garage, kind, item, remark })
-      and if succeeds {
-        result == "OK" and sets_only_post(old floor, floor, id, Post { garage, kind, item, remark })
-      }
-  }
-
-  // A new remark on a want or a NOFIT costs nobody a ring or a yes, and nor does a repeated edit.
-  claim if command is :edit_post(id, kind, item, remark)
-      and (old floor).posts.row(id) is some(was)
-      and (was.kind == kind and was.item == item)
-      and (kind is :want | :nofit(_) or was.remark == remark) {
-    every ring: Id {
-      (old floor).rings.row(ring) is none or floor.rings.row(ring) == (old floor).rings.row(ring)
-    }
-  }
-
-  claim if command is :withdraw(id) {
-    succeeds == ((old floor).posts.row(id)?.garage == garage)
-      and if succeeds {
-        result == "OK" and sets_only_post(old floor, floor, id, none)
-      }
-  }
-
-  claim if command is :accept(ring) and (old floor).rings.row(ring) is not none {
-    succeeds == is_member(old floor, ring, garage)
-  }
-
-  claim if command is :accept(ring) and awaits_only(old floor, ring, garage) {
-    succeeds and any swap: Id {
-      result == "OK closed {swap}" and closes_ring(old floor, floor, ring, swap)
-    }
-  }
-
-  claim if command is :accept(ring)
-      and is_member(old floor, ring, garage)
-      and not awaits_only(old floor, ring, garage) {
-    succeeds and result == "OK open" and records_yes(old floor, floor, ring, garage)
-  }
-
-  claim if command is :accept(ring) and not awaits_only(old floor, ring, garage) {
-    keeps_posts_and_swaps(old floor, floor)
-  }
-
-  // Once a ring is off the board, a yes gets nothing but news of the swap that it became.
-  claim if command is :accept(ring) and (old floor).rings.row(ring) is none and succeeds {
-    any swap: Id {
-      result == "OK closed {swap}" and is_own_swap(old floor, swap, ring, garage)
-    }
-  }
-
-  claim if command is :decline(ring) {
-    succeeds == is_member(old floor, ring, garage)
-      and keeps_posts_and_swaps(old floor, floor)
-      and if succeeds { result == "OK" }
-  }
-
-  // A ring that has been declined or has closed is off the board.
-  claim if is_sound(old floor) and succeeds {
-    match command {
-      :decline(ring) => floor.rings.row(ring) is none
-      :accept(ring) => if awaits_only(old floor, ring, garage) { floor.rings.row(ring) is none }
-      :post(_, _, _) | :edit_post(_, _, _, _) | :withdraw(_) | :report(_, _, _) => true
-    }
-  }
-
-  // I'm never told that there's no such thing, if a swap of mine has taken it.
-  claim if fails Rejection.missing {
-    every swap: Id { not backs_out_of(old floor, swap, garage, command) }
-  }
-
-  claim if fails Rejection.swapped(swap) { backs_out_of(old floor, swap, garage, command) }
-
-  // Only I can report on my part, and no report is ever removed.
-  claim if command is :report(swap, outcome, remark) and succeeds {
-    is_promised_part(old floor, swap, garage)
-      and sets_only_report(old floor, floor, swap, garage)
-      and records_report(old floor, floor, swap, garage, outcome, remark)
+  // Rule 5: Nobody speaks for me.
+  claim leaves_others_posts(old floor, floor, garage, post_edited_by(command))
+  claim if command is :report(swap, _, _) and succeeds {
+    is_promised_part(old floor, swap, garage) and sets_only_report(old floor, floor, swap, garage)
   } else {
     identical(floor.reports, old floor.reports)
   }
 
-  // Just the first report can post a want, so it comes back at most once.
+  // Rule 6: An edit touches one post.
+  claim if post_edited_by(command) is some(id) and succeeds {
+    alters_only_post(old floor, floor, id)
+  }
+
+  // Rule 7: My want comes back once, since only the first report can post it.
   claim if command is :report(swap, _, _) and (old floor).reports.row((swap, garage)) is not none {
     posts_no_want(old floor, floor)
   }
 
-  // Once a missed part turns up, I can say whether it fits. No other report can be replaced.
-  claim if command is :report(swap, outcome, _) and is_promised_part(old floor, swap, garage) {
-    if (old floor).reports.row((swap, garage)) is some(was) {
-      if was.outcome is :missed and outcome is :misfit {
-        if succeeds {
-          posts_only_due_nofit(old floor, floor, swap, garage)
-        } else {
-          has_full_nofit_quota(old floor, garage)
-        }
-      } else {
-        keeps_posts_and_swaps(old floor, floor)
-          and succeeds == (outcome == was.outcome or was.outcome is :missed)
-      }
-    } else if succeeds {
-      posts_what_is_due(old floor, floor, swap, garage)
-    } else {
-      outcome is not :got and has_full_quota(old floor, garage)
-    }
+  // Those would all hold of a server that refused everything, so this says what each command does.
+  claim does_command(old floor, floor, garage, command, if succeeds { result } else { none })
+
+  // A refusal changes nothing, and nobody else's business undoes my yes.
+  claim if fails { identical(floor, old floor) }
+  claim keeps_other_rings(old floor, floor, ring_answered_by(command))
+
+  // If a swap of mine has taken something, I'm told that, and never that there's no such thing.
+  claim if fails Rejection.swapped(swap) { backs_out_of(old floor, swap, garage, command) }
+  claim if fails Rejection.missing {
+    every swap: Id { not backs_out_of(old floor, swap, garage, command) }
   }
 
   reply = apply(edit floor, garage, command)
+
+  prove floor.last_id >= old floor.last_id
 
   // A ring that has closed has an old number, which no new ring can take.
   prove if is_sound(old floor)
@@ -168,11 +68,24 @@ pub fn run(edit floor: Floor, garage: Word, command: Command) -> Text {
   reply
 }
 
+spec fn yes_given_by(garage: Word, command: Command) -> (Word, Id)? {
+  if command is :accept(ring) { (garage, ring) } else { none }
+}
+
+spec fn post_edited_by(command: Command) -> Id? {
+  if command is :edit_post(id, _, _, _) { id } else { none }
+}
+
+spec fn ring_answered_by(command: Command) -> Id? {
+  if command is :accept(ring) | :decline(ring) { ring } else { none }
+}
+
 // The garages that have posts, but are neither listed nor known to have left.
 pub data Unlisted { post_counts: Map<Text, Int> }
 
 // Withdraws the posts of the garages that have left. Returns how many there were.
 pub fn clear_out(edit floor: Floor, listed: [Text], former: [Text]) -> Int {
+  // Rule 8: A slip in the list costs me nothing.
   claim succeeds == all_posts_are_from(old floor, listed + former)
   claim if fails { identical(floor, old floor) }
   claim if succeeds {
@@ -186,6 +99,7 @@ pub fn clear_out(edit floor: Floor, listed: [Text], former: [Text]) -> Int {
     }
   }
 
+  // It leaves everything else alone, and keeps rule 1.
   claim identical(floor.swaps, old floor.swaps) and identical(floor.reports, old floor.reports)
   claim keeps_other_rings(old floor, floor, none) and forges_no_yes(old floor, floor, none)
   claim if is_sound(old floor) { keeps_terms_of_open_rings(old floor, floor) }

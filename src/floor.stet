@@ -1,12 +1,12 @@
 // Everything that's on the floor. Only this module can change it.
 import server/store
+import ./command_specs {
+  closes_ring, does_first_report, does_late_misfit, is_member, keeps_other_rings, may_edit,
+  may_post, posts_like,
+}
 import ./news { Cause, News }
 import ./posts { Id, Item, Kind, Post, Remark, Word }
-import ./promises {
-  closes_ring, has_full_nofit_quota, has_full_quota, is_barred, is_member, is_promised_part,
-  is_real, is_sound, keeps_other_rings, keeps_terms_of_open_rings, may_edit, may_post, posts_like,
-  posts_only_due_nofit, posts_what_is_due, rules_out,
-}
+import ./promises { is_barred, is_real, is_sound, keeps_terms_of_open_rings, rules_out }
 import ./rejection { Rejection }
 import ./reports { Outcome, Report }
 import ./rings { Leg, Legs, Ring, Swap }
@@ -136,7 +136,7 @@ fn Floor.place_for(self, post: Post) -> Place {
   alike = own.filter(((_, other)) => other.kind.is_like(post.kind))
 
   // The index finds each post that counts toward the quota, and finds it once.
-  spec counted = posts_like(self, post)
+  spec counted = posts_like(self, post.garage, post.kind)
   prove @posts.entries().all_distinct(row => row.0)
   prove counted.all_distinct(row => row.0)
   prove own.all_distinct(row => row.0)
@@ -454,23 +454,8 @@ pub fn Floor.report(edit self, garage: Word, id: Id, outcome: Outcome, remark: R
   claim if is_sound(old self) { is_sound(self) }
   claim keeps_other_rings(old self, self, none)
   claim if is_sound(old self) { keeps_terms_of_open_rings(old self, self) }
-  claim if is_promised_part(old self, id, garage) and (old @reports).row((id, garage)) is none {
-    if succeeds {
-      posts_what_is_due(old self, self, id, garage)
-    } else {
-      outcome is not :got and has_full_quota(old self, garage)
-    }
-  }
-
-  claim if is_promised_part(old self, id, garage)
-      and (old @reports).row((id, garage)) is some(was)
-      and (was.outcome is :missed and outcome is :misfit) {
-    if succeeds {
-      posts_only_due_nofit(old self, self, id, garage)
-    } else {
-      has_full_nofit_quota(old self, garage)
-    }
-  }
+  claim does_first_report(old self, self, garage, id, outcome, succeeds)
+  claim does_late_misfit(old self, self, garage, id, outcome, succeeds)
 
   swap = @swaps.get(id) else fail Rejection.missing
   at = swap.ring.legs.find_where(leg => leg.receiver == garage) else fail Rejection.not_yours

@@ -28,7 +28,7 @@ claim never uses Floor.report except [commands.run]
 claim never uses Floor.withdraw_all_of except [commands.clear_out]
 claim never uses Floor.open_ring except [commands.run, commands.clear_out]
 
-// A start runs no command, and clears out only the garages that --remove named.
+// Rule 8: A start runs no command, and clears out only the garages that --remove named.
 claim never uses commands.run except [talk.save]
 
 claim before commands.clear_out(_, _, former) {

@@ -37,7 +37,7 @@ pub const help = """
   """
 
 pub fn parse(line: [u8]) -> Request fails Rejection {
-  // A remark is just what follows the first colon, and no word before that is left over.
+  // Rule 10: A remark is just what follows the first colon, and no word before that is left over.
   claim if succeeds and result is :command(:post(kind, _, remark)) {
     (head, tail) = line.cut(':')
     remark.bytes == (tail else []).word_list().join(" ")

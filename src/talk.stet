@@ -36,7 +36,7 @@ data Session {
 }
 
 pub fn handle_connection(edit connection: listener.Connection, garages: Garages) {
-  // A command runs only for a garage whose token, of 16 bytes or more, was given on this
+  // Rule 9: A command runs only for a garage whose token, of 16 bytes or more, was given on this
   // connection. That's the one in the latest LOGIN that was accepted.
   claim before save(garage, _) { is_signed_in_as(garage) }
 
