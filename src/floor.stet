@@ -140,11 +140,9 @@ fn Floor.place_for(self, post: Post) -> Place {
   prove @posts.entries().all_distinct(row => row.0)
   prove counted.all_distinct(row => row.0)
   prove own.all_distinct(row => row.0)
-  prove alike.all_distinct(row => row.0)
   prove every row in own { @posts.row(row.0) == row.1 and row.1.garage == post.garage }
   prove every row in own { @posts.entries().has(row) }
   prove every row in alike { counted.has(row) }
-  prove every row in alike { counted.map(it => it.0).has(row.0) }
   prove every row in counted { own.map(it => it.0).has(row.0) }
   proof pigeonhole(alike, row => row.0, counted.map(row => row.0))
   proof pigeonhole(counted, row => row.0, alike.map(row => row.0))
