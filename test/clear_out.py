@@ -3,7 +3,7 @@
 import os
 import pathlib
 
-from support.harness import Client, Server
+from support.harness import Client, Server, stock_garages
 
 GARAGES = [f"garage{number}" for number in range(40)]
 
@@ -17,11 +17,8 @@ def restart_with(garages, remove=()):
 
 
 with Server(GARAGES):
-    for client in [Client(garage) for garage in GARAGES]:
-        for count in range(50):
-            client.send(f"HAVE pump lada : number {count}\nNEED pump volga : number {count}")
-        assert all(client.read().startswith("OK") for _ in range(100))
-    assert client.ask("FITS pump lada volga").startswith("OK")
+    clients = stock_garages(GARAGES)
+    assert clients[-1].ask("FITS pump lada volga").startswith("OK")
 
 usual, board = restart_with(GARAGES)
 assert sum(line.startswith("RING") for line in board) > 3000

@@ -1,16 +1,11 @@
 #!/usr/bin/env python3
 """One fit note opens thousands of rings, over and over, while a watcher has stopped reading."""
-from support.harness import Client, Server, Watcher
+from support.harness import Server, Watcher, stock_garages
 
 GARAGES = [f"garage{number}" for number in range(40)]
 
 with Server(GARAGES):
-    clients = [Client(garage) for garage in GARAGES]
-    for client in clients:
-        for count in range(50):
-            client.send(f"HAVE pump lada : number {count}\nNEED pump volga : number {count}")
-        assert all(client.read().startswith("OK") for _ in range(100))
-
+    clients = stock_garages(GARAGES)
     watcher, client = Watcher(), clients[0]
     for _ in range(40):
         note = client.ask("FITS pump lada volga").removeprefix("OK ")

@@ -1,6 +1,6 @@
 #!/usr/bin/env python3
 """On a machine with little memory, a crowd that's slow to read gets each long answer in full."""
-from support.harness import Client, Server
+from support.harness import Client, Server, stock_garages
 
 GARAGES = [f"garage{number}" for number in range(80)]
 
@@ -21,11 +21,7 @@ def all_hear(crowd, ending):
 
 
 with Server(GARAGES, memory="128M"):
-    garages = [Client(garage) for garage in GARAGES]
-    for client in garages:
-        for count in range(50):
-            client.send(f"HAVE pump lada : number {count}\nNEED pump volga : number {count}")
-        assert all(client.read().startswith("OK") for _ in range(100))
+    garages = stock_garages(GARAGES)
 
     # Each has an address of its own, and so its own allowance of listings.
     crowd = [Client(source=f"127.0.1.{number + 1}") for number in range(100)]

@@ -69,6 +69,19 @@ class Client:
         return lines
 
 
+def stock_garages(garages):
+    """Has each garage offer 50 Lada pumps and ask for 50 Volga ones, and returns their clients.
+
+    No ring opens until somebody posts `FITS pump lada volga`, and then thousands do.
+    """
+    clients = [Client(garage) for garage in garages]
+    for client in clients:
+        for count in range(50):
+            client.send(f"HAVE pump lada : number {count}\nNEED pump volga : number {count}")
+        assert all(client.read().startswith("OK") for _ in range(100))
+    return clients
+
+
 class Watcher(Client):
     """Keeps a board of its own, from nothing but what WATCH sends."""
 
