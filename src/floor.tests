@@ -1,50 +1,50 @@
 import server/saved_state
 import ./state { State }
 
-fn pump_post(garage: Word, kind: Kind, remark: Str) -> Post {
-  Post { garage, kind, item: Item { part: "pump", engine: "lada" }, remark }
+// matching.tests uses this too.
+pub fn call_out(
+  edit floor: Floor,
+  garage: Word,
+  kind: Kind,
+  part: Word,
+  engine: Word = "lada",
+  remark: Remark = "",
+) -> Id {
+  floor.add_post(Post { garage, kind, item: Item { part, engine }, remark })
 }
 
 test "each garage has a quota for each kind of post, and withdrawing one makes room" {
   var floor = Floor.new()
   quotas = [(Kind.offer, 50), (Kind.want, 50), (Kind.fit("volga"), 100), (Kind.nofit("volga"), 100)]
   for (kind, limit) in quotas {
-    for count in 0..limit { _ = floor.add_post(pump_post("ana", kind, "{count}")) }
+    for count in 0..limit {
+      _ = call_out(edit floor, "ana", kind, "pump", remark: "{count}")
+    }
+
     newest = floor.last_id
 
-    expect floor.add_post(pump_post("ana", kind, "extra")) fails :quota
-    expect floor.add_post(pump_post("beto", kind, "extra")) succeeds
+    expect call_out(edit floor, "ana", kind, "pump", remark: "extra") fails :quota
+    expect call_out(edit floor, "beto", kind, "pump", remark: "extra") succeeds
     floor.withdraw("ana", newest)
-    expect floor.add_post(pump_post("ana", kind, "extra")) succeeds
+    expect call_out(edit floor, "ana", kind, "pump", remark: "extra") succeeds
   }
 }
 
-test "the quota on fit notes counts them all, whichever engine they lead to" {
+test "the quotas on fit notes and on NOFITs count them all, whichever engine they lead to" {
   var floor = Floor.new()
-  for count in 0..100 {
-    _ = floor.add_post(pump_post("ana", :fit("engine-{count}"), ""))
-  }
+  is_nofit = each(false, true)
+  kinds = List.filled_by(101, number => {
+    if is_nofit { Kind.nofit("engine-{number}") } else { Kind.fit("engine-{number}") }
+  })
 
-  expect floor.add_post(pump_post("ana", :fit("volga"), "")) fails :quota
-}
-
-test "the quota on NOFITs counts them all too" {
-  var floor = Floor.new()
-  for count in 0..100 {
-    _ = floor.add_post(pump_post("ana", :nofit("engine-{count}"), ""))
-  }
-
-  expect floor.add_post(pump_post("ana", :nofit("volga"), "")) fails :quota
-}
-
-fn Floor.call_out(edit self, garage: Word, kind: Kind, part: Word, engine: Word) -> Id {
-  @add_post(Post { garage, kind, item: Item { part, engine } })
+  for kind in kinds[..100] { _ = call_out(edit floor, "ana", kind, "pump") }
+  expect call_out(edit floor, "ana", kinds[100], "pump") fails :quota
 }
 
 // Posts an offer of a Lada part and a want for one, and returns the leg between them.
 fn Floor.post_leg(edit self, giver: Word, receiver: Word, part: Word) -> Leg {
-  offer = @call_out(giver, :offer, part, "lada")
-  want = @call_out(receiver, :want, part, "lada")
+  offer = call_out(edit self, giver, :offer, part)
+  want = call_out(edit self, receiver, :want, part)
   item = Item { part, engine: "lada" }
   Leg { giver, receiver, item, needed_for: "lada", offer, want, note: none }
 }
@@ -77,19 +77,19 @@ test "a leg has to say what its posts do" {
 
 test "a substitute needs a note for that part, from its engine straight to the receiver's" {
   var floor = Floor.new()
-  want = floor.call_out("beto", :want, "pump", "chevy")
+  want = call_out(edit floor, "beto", :want, "pump", "chevy")
   leg = Leg { ..floor.post_leg("ana", "beto", "pump"), want, needed_for: "chevy" }
   expect not floor.backs(leg)
 
-  first_half = floor.call_out("eli", :fit("volga"), "pump", "lada")
-  second_half = floor.call_out("eli", :fit("chevy"), "pump", "volga")
-  backward = floor.call_out("eli", :fit("lada"), "pump", "chevy")
-  other_part = floor.call_out("eli", :fit("chevy"), "valve", "lada")
+  first_half = call_out(edit floor, "eli", :fit("volga"), "pump", "lada")
+  second_half = call_out(edit floor, "eli", :fit("chevy"), "pump", "volga")
+  backward = call_out(edit floor, "eli", :fit("lada"), "pump", "chevy")
+  other_part = call_out(edit floor, "eli", :fit("chevy"), "valve", "lada")
   for note in [first_half, second_half, backward, other_part, leg.offer] {
     expect not floor.backs(Leg { ..leg, note })
   }
 
-  direct = floor.call_out("eli", :fit("chevy"), "pump", "lada")
+  direct = call_out(edit floor, "eli", :fit("chevy"), "pump", "lada")
   expect floor.backs(Leg { ..leg, note: direct })
 }
 
@@ -97,15 +97,15 @@ test "a leg is barred only by its receiver's NOFIT, for that part in that direct
   var floor = Floor.new()
   exact = floor.post_leg("ana", "beto", "pump")
   leg = Leg { ..exact, needed_for: "chevy" }
-  _ = floor.call_out("ana", :nofit("chevy"), "pump", "lada")
-  _ = floor.call_out("beto", :nofit("lada"), "pump", "chevy")
-  _ = floor.call_out("beto", :nofit("chevy"), "valve", "lada")
-  _ = floor.call_out("beto", :nofit("chevy"), "pump", "volga")
-  _ = floor.call_out("beto", :nofit("volga"), "pump", "lada")
-  _ = floor.call_out("beto", :fit("chevy"), "pump", "lada")
+  _ = call_out(edit floor, "ana", :nofit("chevy"), "pump", "lada")
+  _ = call_out(edit floor, "beto", :nofit("lada"), "pump", "chevy")
+  _ = call_out(edit floor, "beto", :nofit("chevy"), "valve", "lada")
+  _ = call_out(edit floor, "beto", :nofit("chevy"), "pump", "volga")
+  _ = call_out(edit floor, "beto", :nofit("volga"), "pump", "lada")
+  _ = call_out(edit floor, "beto", :fit("chevy"), "pump", "lada")
   expect not floor.bars(leg)
 
-  _ = floor.call_out("beto", :nofit("chevy"), "pump", "lada")
+  _ = call_out(edit floor, "beto", :nofit("chevy"), "pump", "lada")
   expect floor.bars(leg) and not floor.bars(exact)
 }
 
@@ -113,7 +113,7 @@ test "a ring goes when one of its posts is withdrawn" {
   var floor = Floor.new()
   legs = floor.post_triangle()
   floor.open_ring(legs)
-  floor.withdraw("ana", floor.call_out("ana", :offer, "hose", "lada"))
+  floor.withdraw("ana", call_out(edit floor, "ana", :offer, "hose", "lada"))
   expect floor.rings.size() == 1
 
   floor.withdraw("beto", each(legs[0].want, legs[1].offer))
@@ -123,7 +123,7 @@ test "a ring goes when one of its posts is withdrawn" {
 test "a swap remembers each want as it was posted" {
   var floor = Floor.new()
   legs = floor.post_triangle()
-  want = pump_post("beto", :want, "blue taxi")
+  want = Post { garage: "beto", kind: :want, item: legs[0].item, remark: "blue taxi" }
   floor.open_ring(legs[1..] + [Leg { ..legs[0], want: floor.add_post(want) }])
   for member in ["ana", "beto", "caro"] { _ = floor.accept(member, 8) }
 
@@ -145,10 +145,9 @@ test "past its quota, a garage's spent declines are forgotten first, and then it
   legs = floor.post_triangle()
   floor.open_ring(legs)
   floor.decline("beto", floor.last_id)
-  pumps = List.filled_by(20, i => floor.add_post(pump_post("ana", :offer, "number {i}")))
-  valves = List.filled_by(11, i => {
-    floor.add_post(Post { garage: "caro", kind: :offer, item: legs[2].item, remark: "number {i}" })
-  })
+  pumps = List.filled_by(20, i => call_out(edit floor, "ana", :offer, "pump", remark: "number {i}"))
+  valves =
+    List.filled_by(11, i => call_out(edit floor, "caro", :offer, "valve", remark: "number {i}"))
 
   var declined = List<List<Leg>>()
   for valve in valves[..10] {
@@ -174,7 +173,7 @@ test "each garage has its own quota of declines, and a withdrawn want spends one
 
   var declined: List<List<Leg>> = [legs]
   for count in 0..201 {
-    want = floor.add_post(pump_post("beto", :want, "number {count}"))
+    want = call_out(edit floor, "beto", :want, "pump", remark: "number {count}")
     variant = [Leg { ..legs[0], want }] + legs[1..]
     declined.push(variant)
     floor.open_ring(variant)

@@ -1,17 +1,12 @@
 import ./commands
-import ./posts { Kind, Post }
-
-fn call_out(edit floor: Floor, garage: Word, kind: Kind, part: Word, engine: Word = "lada") {
-  item = Item { part, engine }
-  _ = floor.add_post(Post { garage, kind, item, remark: "number {floor.last_id}" })
-}
+import ./floor { call_out }
 
 // Takes pairs such as "ab", in which a has a part that only b needs.
 fn floor_with(pairs: Str) -> Floor {
   var floor = Floor.new()
   for pair in pairs.words() {
-    call_out(edit floor, pair[..1], :offer, pair)
-    call_out(edit floor, pair[1..], :want, pair)
+    _ = call_out(edit floor, pair[..1], :offer, pair)
+    _ = call_out(edit floor, pair[1..], :want, pair)
   }
 
   floor
@@ -33,20 +28,23 @@ test "rings have three or four different garages, and the shorter come first" {
 
 test "a fit isn't read backward, or through another substitute" {
   var floor = floor_with("bc ca")
-  call_out(edit floor, "a", :offer, "pump", "lada")
-  call_out(edit floor, "b", :want, "pump", "chevy")
-  call_out(edit floor, "e", :fit("volga"), "pump", "lada")
-  call_out(edit floor, "e", :fit("chevy"), "pump", "volga")
-  call_out(edit floor, "e", :fit("lada"), "pump", "chevy")
+  _ = call_out(edit floor, "a", :offer, "pump", "lada")
+  _ = call_out(edit floor, "b", :want, "pump", "chevy")
+  _ = call_out(edit floor, "e", :fit("volga"), "pump", "lada")
+  _ = call_out(edit floor, "e", :fit("chevy"), "pump", "volga")
+  _ = call_out(edit floor, "e", :fit("lada"), "pump", "chevy")
   expect circles(floor) == []
 
-  call_out(edit floor, "e", :fit("chevy"), "pump", "lada")
+  _ = call_out(edit floor, "e", :fit("chevy"), "pump", "lada")
   expect circles(floor) == ["bca"]
 }
 
 test "a post is in five rings at most, and a ring that's on the board isn't found again" {
   var floor = floor_with("ab bc ca")
-  for _ in 0..6 { call_out(edit floor, "a", :offer, "ab") }
+  for count in 0..6 {
+    _ = call_out(edit floor, "a", :offer, "ab", remark: "{count}")
+  }
+
   found = new_rings(floor)
   expect found.size == 5
 
@@ -64,11 +62,11 @@ fn decline_oldest_ring(edit floor: Floor, garage: Word) {
 
 test "a garage with a large stock that never answers doesn't hide another garage's ring" {
   var floor = floor_with("ab")
-  call_out(edit floor, "a", :want, "valve")
-  call_out(edit floor, "b", :offer, "piston")
-  for garage in List.filled(15, "c") + ["d"] {
-    call_out(edit floor, garage, :want, "piston")
-    call_out(edit floor, garage, :offer, "valve")
+  _ = call_out(edit floor, "a", :want, "valve")
+  _ = call_out(edit floor, "b", :offer, "piston")
+  for count, garage in List.filled(15, "c") + ["d"] {
+    _ = call_out(edit floor, garage, :want, "piston", remark: "{count}")
+    _ = call_out(edit floor, garage, :offer, "valve", remark: "{count}")
   }
 
   for legs in new_rings(floor) { floor.open_ring(legs) }
@@ -89,17 +87,17 @@ test "a mechanic who keeps declining is soon offered each set of partners" (
   hoses: Stocks,
 ) {
   var floor = floor_with("ab"), unseen = Set<Text>()
-  call_out(edit floor, "a", :want, "valve")
-  call_out(edit floor, "b", :offer, "piston")
-  call_out(edit floor, "z", :want, "hose")
-  call_out(edit floor, "z", :offer, "valve")
+  _ = call_out(edit floor, "a", :want, "valve")
+  _ = call_out(edit floor, "b", :offer, "piston")
+  _ = call_out(edit floor, "z", :want, "hose")
+  _ = call_out(edit floor, "z", :offer, "valve")
   for (part, stocks) in [("valve", valves), ("hose", hoses)] {
     for number, stock in stocks {
       garage = "{part}-{number}"
       unseen.add(garage)
-      for _ in 0..stock {
-        call_out(edit floor, garage, :want, "piston")
-        call_out(edit floor, garage, :offer, part)
+      for count in 0..stock {
+        _ = call_out(edit floor, garage, :want, "piston", remark: "{count}")
+        _ = call_out(edit floor, garage, :offer, part, remark: "{count}")
       }
     }
   }
@@ -121,8 +119,8 @@ test "a ring stays declined just while each of its offers and wants has the name
   (giver, receiver, offer) = each(("a", "b", 1), ("b", "c", 3), ("c", "a", 5))
   part = "{giver}{receiver}"
   for fitted in [part, "hose"] {
-    call_out(edit floor, "e", :fit("volga"), fitted, "lada")
-    call_out(edit floor, "e", :fit("lada"), fitted, "volga")
+    _ = call_out(edit floor, "e", :fit("volga"), fitted, "lada")
+    _ = call_out(edit floor, "e", :fit("lada"), fitted, "volga")
   }
 
   for legs in new_rings(floor) { floor.open_ring(legs) }
