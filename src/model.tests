@@ -366,7 +366,7 @@ fn Model.owed(self, garage: Str) -> List<Text> {
   listing
 }
 
-// ## Playing
+// ## Talking to the real floor
 
 fn reply_to(edit floor: Floor, garage: Str, line: Str) -> Text {
   :command(command) = protocol.parse(line) else panic("that changes nothing")
@@ -394,6 +394,8 @@ fn follow(edit board: List<Text>, news: Str) {
     else => board.push(news)
   }
 }
+
+// ## Picking at random
 
 fn one_of(edit rng: random.Rng, words: Str) -> Text {
   rng.choice(words.words().list()) else panic("there are no words")
@@ -428,104 +430,134 @@ fn some_declined_post(edit rng: random.Rng, model: Model) -> Int? {
   if model.calls.has(post) { post } else { none }
 }
 
-// Any garage edits any number, or more often one of its posts. At times it changes just the remark,
-// or just the engine of a post in a declined ring.
-fn play_edit(edit rng: random.Rng, edit floor: Floor, edit model: Model, garage: Str) {
-  var id = rng.below(floor.last_id + 2)
-  if rng.below(2) == 0 and some_swapped_number(edit rng, model) is some(swapped) { id = swapped }
+// ## Playing
+// Each move is made on both the floor and the model, and their replies are compared.
 
-  var call = some_call(edit rng, one_of(edit rng, "HAVE NEED FITS NOFIT"), garage) else return
-  if rng.below(3) == 0 and some_declined_post(edit rng, model) is some(post) {
-    id = post
-    call = Call { ..model.call(post), engine: call.engine }
-  } else if rng.below(5) > 0 and rng.choice(model.calls.entry_list()) is some(entry) {
-    id = entry.key
-    call = if rng.below(3) == 0 {
-      Call { ..entry.value, ending: " : {one_of(edit rng, "new used")}" }
-    } else {
-      some_call(edit rng, entry.value.verb, entry.value.garage) else return
-    }
-  }
-
-  expect reply_to(edit floor, call.garage, "EDIT {id} {call.typed()}") == model.edit_post(call, id)
-}
-
-// Any garage reports on any number, or more often on a swap.
-fn play_report(edit rng: random.Rng, edit floor: Floor, edit model: Model, garage: Str) {
-  var id = rng.below(floor.last_id + 2)
-  if rng.below(5) > 0 and rng.choice(model.closed.values()) is some((swap, _)) { id = swap }
-
-  (outcome, ending) = (one_of(edit rng, "got missed misfit"), some_ending(edit rng))
-  reply = reply_to(edit floor, garage, "REPORT {id} {outcome}{ending}")
-  expect reply == model.report(garage, id, outcome, ending, reply)
-
-  var owed = List<Text>()
-  lines.owed(floor, garage, Int.max_value(), line => owed.push(line))
-  expect owed == model.owed(garage)
+// `watched` is the board of a watcher who has followed the news.
+data Day {
+  rng: random.Rng,
+  floor: Floor = Floor.new(),
+  model: Model = Model {},
+  watched: List<Text> = [],
 }
 
 fn play_day(seed: Int) -> Model {
-  var rng = random.new(seed), floor = Floor.new(), model = Model {}, watched = List<Text>()
+  var day = Day { rng: random.new(seed) }
   for _ in 0..195 {
-    var garage = one_of(edit rng, "a b c d e")
-    seen = floor.news.latest
-    verb = one_of(
-      edit rng,
-      "HAVE HAVE NEED NEED FITS NOFIT WITHDRAW DECLINE ACCEPT ACCEPT ACCEPT REPORT EDIT",
-    )
-    if rng.below(100) == 0 {
-      // The garage is taken off the list, and is put back later. Its posts go once it's named.
-      listed: List<Text> = "a b c d e".words().filter(name => name != garage).map(name => "{name}")
-      count = model.remove_garage(garage)
-      if count > 0 {
-        post_counts = Map.of_pairs([(garage, count)])
-        expect commands.clear_out(edit floor, listed, []) fails commands.Unlisted { post_counts }
-      }
-
-      expect commands.clear_out(edit floor, listed, [garage]) == count
-    } else if verb == "REPORT" {
-      play_report(edit rng, edit floor, edit model, garage)
-    } else if verb == "EDIT" {
-      play_edit(edit rng, edit floor, edit model, garage)
-    } else if verb is "HAVE" | "NEED" | "FITS" | "NOFIT" {
-      call = some_call(edit rng, verb, garage) else continue
-      reply = reply_to(edit floor, garage, call.typed())
-      expect (reply == "duplicate") == model.calls.values().has(call)
-      if reply != "duplicate" { model.post(call, number(reply.trim_prefix("OK "))) }
-    } else {
-      // Any number at all, or more often one of the first few rings and one of its members.
-      var id = rng.below(floor.last_id + 2)
-      ring = rng.choice(model.open.entry_list().first_items(3))
-      if verb != "WITHDRAW" and rng.below(5) > 0 and ring is some(entry) {
-        id = entry.key
-        garage = rng.choice(model.members(entry.value).keys()) else panic("it has members")
-      } else if rng.below(4) == 0 and some_swapped_number(edit rng, model) is some(swapped) {
-        id = swapped
-      } else if rng.below(2) == 0 and model.history.get(id) is some(call) {
-        garage = call.garage
-      }
-
-      reply = reply_to(edit floor, garage, "{verb} {id}")
-      expect reply == match verb {
-        "WITHDRAW" => model.withdraw(garage, id)
-        "DECLINE" => model.decline(garage, id)
-        else => model.accept(garage, id, reply)
-      }
-    }
-
-    board = board_of(floor)
-    model.judge(board)
-    for event in floor.news.after(seen)?.values() else [] {
-      follow(edit watched, lines.event_line(event))
-    }
-
-    expect watched.sorted() == board.sorted()
+    seen = day.floor.news.latest
+    day.play_move()
+    day.check_boards(seen)
   }
 
   var swaps = List<Text>()
-  lines.swaps(floor, Int.max_value(), line => swaps.push(line))
-  expect swaps == model.swaps()
-  model
+  lines.swaps(day.floor, Int.max_value(), line => swaps.push(line))
+  expect swaps == day.model.swaps()
+  day.model
+}
+
+fn Day.play_move(edit self) {
+  garage = one_of(edit @rng, "a b c d e")
+  verb = one_of(
+    edit @rng,
+    "HAVE HAVE NEED NEED FITS NOFIT WITHDRAW DECLINE ACCEPT ACCEPT ACCEPT REPORT EDIT",
+  )
+  if @rng.below(100) == 0 { return @play_removal(garage) }
+
+  match verb {
+    "HAVE" | "NEED" | "FITS" | "NOFIT" => @play_post(garage, verb)
+    "EDIT" => @play_edit(garage)
+    "REPORT" => @play_report(garage)
+    else => @play_numbered(garage, verb)
+  }
+}
+
+// Judges the floor's board, and that of the watcher once it has heard what came after `seen`.
+fn Day.check_boards(edit self, seen: Int) {
+  board = board_of(@floor)
+  @model.judge(board)
+  for event in @floor.news.after(seen)?.values() else [] {
+    follow(edit @watched, lines.event_line(event))
+  }
+
+  expect @watched.sorted() == board.sorted()
+}
+
+// The garage is taken off the list, and is put back later. Its posts go once it's named.
+fn Day.play_removal(edit self, garage: Text) {
+  listed: List<Text> = "a b c d e".words().filter(name => name != garage).map(name => "{name}")
+  count = @model.remove_garage(garage)
+  if count > 0 {
+    post_counts = Map.of_pairs([(garage, count)])
+    expect commands.clear_out(edit @floor, listed, []) fails commands.Unlisted { post_counts }
+  }
+
+  expect commands.clear_out(edit @floor, listed, [garage]) == count
+}
+
+fn Day.play_post(edit self, garage: Str, verb: Str) {
+  call = some_call(edit @rng, verb, garage) else return
+  reply = reply_to(edit @floor, garage, call.typed())
+  expect (reply == "duplicate") == @model.calls.values().has(call)
+  if reply != "duplicate" { @model.post(call, number(reply.trim_prefix("OK "))) }
+}
+
+// Any garage edits any number, or more often one of its posts. At times it changes just the remark,
+// or just the engine of a post in a declined ring.
+fn Day.play_edit(edit self, garage: Str) {
+  var id = @rng.below(@floor.last_id + 2)
+  if @rng.below(2) == 0 and some_swapped_number(edit @rng, @model) is some(swapped) { id = swapped }
+
+  var call = some_call(edit @rng, one_of(edit @rng, "HAVE NEED FITS NOFIT"), garage) else return
+  if @rng.below(3) == 0 and some_declined_post(edit @rng, @model) is some(post) {
+    id = post
+    call = Call { ..@model.call(post), engine: call.engine }
+  } else if @rng.below(5) > 0 and @rng.choice(@model.calls.entry_list()) is some(entry) {
+    id = entry.key
+    call = if @rng.below(3) == 0 {
+      Call { ..entry.value, ending: " : {one_of(edit @rng, "new used")}" }
+    } else {
+      some_call(edit @rng, entry.value.verb, entry.value.garage) else return
+    }
+  }
+
+  expect reply_to(edit @floor, call.garage, "EDIT {id} {call.typed()}")
+    == @model.edit_post(call, id)
+}
+
+// Any garage reports on any number, or more often on a swap.
+fn Day.play_report(edit self, garage: Str) {
+  var id = @rng.below(@floor.last_id + 2)
+  if @rng.below(5) > 0 and @rng.choice(@model.closed.values()) is some((swap, _)) { id = swap }
+
+  (outcome, ending) = (one_of(edit @rng, "got missed misfit"), some_ending(edit @rng))
+  reply = reply_to(edit @floor, garage, "REPORT {id} {outcome}{ending}")
+  expect reply == @model.report(garage, id, outcome, ending, reply)
+
+  var owed = List<Text>()
+  lines.owed(@floor, garage, Int.max_value(), line => owed.push(line))
+  expect owed == @model.owed(garage)
+}
+
+// A WITHDRAW, a DECLINE or an ACCEPT names any number at all, or more often one of the first few
+// rings, and then comes from one of its members.
+fn Day.play_numbered(edit self, take anyone: Text, verb: Str) {
+  var garage = anyone, id = @rng.below(@floor.last_id + 2)
+  ring = @rng.choice(@model.open.entry_list().first_items(3))
+  if verb != "WITHDRAW" and @rng.below(5) > 0 and ring is some(entry) {
+    id = entry.key
+    garage = @rng.choice(@model.members(entry.value).keys()) else panic("it has members")
+  } else if @rng.below(4) == 0 and some_swapped_number(edit @rng, @model) is some(swapped) {
+    id = swapped
+  } else if @rng.below(2) == 0 and @model.history.get(id) is some(call) {
+    garage = call.garage
+  }
+
+  reply = reply_to(edit @floor, garage, "{verb} {id}")
+  expect reply == match verb {
+    "WITHDRAW" => @model.withdraw(garage, id)
+    "DECLINE" => @model.decline(garage, id)
+    else => @model.accept(garage, id, reply)
+  }
 }
 
 test "the floor does what the model says" (seed: Int) {
